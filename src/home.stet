@@ -1,0 +1,8 @@
+// Where everything is in the daemon's folder.
+
+pub type Home { pub readonly folder: Path }
+
+pub fn Home.new(folder: Path) -> Home { Home { folder } }
+
+pub fn Home.lock(self) -> Path { "{@folder}/lock" }
+pub fn Home.socket(self) -> Path { "{@folder}/socket" }

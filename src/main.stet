@@ -1,0 +1,58 @@
+// periods FOLDER serve runs the daemon, and every other command asks it something.
+import cli
+import io
+import sockets
+import system
+import tasks
+import time { Date }
+import ./control
+import ./daemon
+import ./home { Home }
+import ./protocol { Announce, Request }
+import ./revisions { Revision }
+
+// Runs reports for business periods once their inputs are complete.
+data Options { folder: cli.File, command: Command }
+
+type Command =
+  | serve                                                 // run the daemon
+  | announce(feed: Text, date: Date, revision: Revision)  // say that a feed's figures have arrived
+
+Options is cli.Cli { folder as "FOLDER", command as "COMMAND" }
+
+// A wrong command line exits with 2.
+const exit_failed: u8 = 1
+const exit_no_answer: u8 = 3
+
+const answer_timeout = 5m
+
+fn serve(home: Home) -> u8 {
+  sockets.receive_signals([:term, :int], signals => daemon.serve(home, signals)) catch e {
+    return io.report(exit_failed, "periods: {e}")
+  }
+
+  0
+}
+
+fn ask(home: Home, request: Request) -> u8 {
+  reply = tasks.limit_waits(answer_timeout, () => control.ask(home.socket(), request)) catch e {
+    return io.report(exit_no_answer, "periods: no answer from the daemon: {e}")
+  }
+
+  match reply {
+    :refused(reason) => io.report(exit_failed, "periods: {system.unquoted_line(reason)}")
+    :done(text) => {
+      for line in text.lines() { Console.print(line) }
+      0
+    }
+  }
+}
+
+fn main() -> u8 {
+  options = cli.read<Options>("periods") catch e { return cli.report(e) }
+  home = Home.new(options.folder.path())
+  match options.command {
+    :serve => serve(home)
+    :announce(feed, date, revision) => ask(home, :announce(Announce { feed, date, revision }))
+  }
+}

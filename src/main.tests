@@ -1,0 +1,88 @@
+// These tests run the real daemon and its clients on a simulated machine, where today is Monday
+// 2027-03-01.
+import net
+import tasks
+import server/scenarios { CommandResult, HostProcess, becomes_true, run_command, start_command }
+
+with scenarios
+
+fn start_daemon() -> HostProcess {
+  process = start_command("bank serve")
+  expect becomes_true(10s, () => process.stderr().contains("listening"))
+  process
+}
+
+fn with_daemon(scene: fn(HostProcess)) {
+  scenarios.run(main, autostart: false, files: [("bank/README", "")], () => scene(start_daemon()))
+}
+
+// Runs a command that has to succeed, and returns what it printed.
+fn output(command: Str) -> Text {
+  outcome = run_command("bank {command}")
+  expect outcome.stderr == "" and outcome.exit_code == 0
+  outcome.stdout.trim_end()
+}
+
+// Sends these bytes as a client of someone else's might, and returns the reply.
+fn send_raw(request: Str) -> Text {
+  scenarios.main_host().run_function(() => {
+    connection = net.connect_at("bank/socket")
+    connection.add(request)
+    _ = Net.shutdown(connection)
+    (connection.next() else []).utf8_lossy()
+  })
+}
+
+test "only a higher revision is news" {
+  with_daemon(_ => {
+    expect output("announce cash 2027-02-01 2") == "recorded cash 2027-02-01 revision 2"
+    expect output("announce cash 2027-02-01 2")
+      == "ignored cash 2027-02-01 revision 2: already have revision 2"
+    expect output("announce cash 2027-02-01 1")
+      == "ignored cash 2027-02-01 revision 1: already have revision 2"
+    expect output("announce fx 2027-02-01 1") == "recorded fx 2027-02-01 revision 1"
+    expect output("announce cash 2027-02-01 3") == "recorded cash 2027-02-01 revision 3"
+  })
+}
+
+test "of several loaders that announce the same revision at once, one is recorded" {
+  with_daemon(_ => {
+    replies =
+      simulate(only: [], () => tasks.map_index(3, _ => output("announce cash 2027-02-01 1")))
+    expect replies.count(reply => reply.starts_with("recorded")) == 1
+  })
+}
+
+test "a wrong command line exits with 2" {
+  with_daemon(_ => {
+    arguments = each("cash 2027-02-30 1", "cash 2027-02-01 -1", "cash 2027-02-01")
+    expect run_command("bank announce {arguments}").exit_code == 2
+  })
+}
+
+test "a bad request is refused, and changes nothing" {
+  with_daemon(_ => {
+    request = `{"command":"announce","feed":"cash","date":"2027-02-01","revision":1}`
+    expect send_raw(request).contains("has to end with a newline")
+    expect send_raw("hello\n").contains("isn't valid")
+    expect send_raw(request.replace(":1", ":-1") + "\n").contains("can't be negative")
+    expect send_raw(" ".repeat(70_000)).contains("too long")
+    expect send_raw("{request}\n") == `{"done":"recorded cash 2027-02-01 revision 1\n"}` + "\n"
+  })
+}
+
+test "a second daemon refuses to start, and leaves the first one serving" {
+  with_daemon(_ => {
+    expect run_command("bank serve")
+      == CommandResult { exit_code: 1, stderr: "periods: another daemon is using bank\n" }
+    expect output("announce cash 2027-02-01 1").starts_with("recorded")
+  })
+}
+
+test "after SIGTERM the daemon exits, and its clients get no answer" {
+  with_daemon(process => {
+    process.signal(:term)
+    expect process.wait_for_exit(1s) == 0
+    expect run_command("bank announce cash 2027-02-01 1").exit_code == 3
+  })
+}

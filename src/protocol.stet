@@ -1,0 +1,13 @@
+// What's said on the daemon's socket. A client sends one request, and gets one reply. Each is a
+// line of JSON, so a message that was cut short can't pass for a whole one.
+import json { Json }
+import time { Date }
+import ./revisions { Revision }
+
+pub type Request = announce(Announce)
+pub data Announce { feed: Text, date: Date, revision: Revision }
+pub Request is Json { tag = :member("command") }
+
+// Both hold text for a person to read.
+pub type Reply = done(Text) | refused(Text)
+pub Reply is Json

@@ -1,0 +1,34 @@
+// The latest revision that has been announced of each feed's figures for each date.
+import time { Date }
+
+pub type Revision = Int where it >= 0, "can't be negative"
+
+// One feed's figures for one business date.
+pub data Source { feed: Text, date: Date }
+
+// One revision of those figures.
+pub data Input { source: Source, revision: Revision }
+
+pub Source is Shown {
+  fn text(self) -> Text { "{@feed} {@date}" }
+}
+
+pub Input is Shown {
+  fn text(self) -> Text { "{@source} revision {@revision}" }
+}
+
+pub type Revisions { pub readonly latest: Map<Source, Revision> = Map() }
+
+pub fn Revisions.new() -> Revisions { Revisions {} }
+
+// Returns false for a revision that has been heard before, or that a later one has overtaken.
+pub fn Revisions.is_new(self, input: Input) -> Bool {
+  known = @latest.get(input.source) else return true
+  input.revision > known
+}
+
+pub fn Revisions.record(edit self, input: Input) {
+  require @is_new(input)
+
+  @latest[input.source] = input.revision
+}
