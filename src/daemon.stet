@@ -5,10 +5,11 @@ import sockets
 import tasks
 import ./control
 import ./home { Home }
+import ./journal { Journal }
 import ./protocol { Announce, Reply, Request }
-import ./revisions { Input, Revisions, Source }
+import ./revisions { Input, Source }
 
-type Daemon { server: control.Server, revisions: Revisions }
+type Daemon { server: control.Server, journal: Journal }
 
 // Serves until a signal says to stop. Signals are events of the loop, so one never interrupts a
 // change halfway.
@@ -18,7 +19,8 @@ pub fn serve(home: Home, signals: sockets.SignalQueue) {
     fail error.other("another daemon is using {home.folder.display()}")
   }
 
-  var daemon = Daemon { server: control.Server.listen(home.socket()), revisions: Revisions.new() }
+  journal = Journal.open(home.journal())
+  var daemon = Daemon { server: control.Server.listen(home.socket()), journal }
   Log.line("listening")
   daemon.run(signals)
 }
@@ -40,10 +42,11 @@ fn Daemon.answer(edit self, request: Request) -> Reply {
 }
 
 fn Daemon.announce(edit self, input: Input) -> Text {
-  if not @revisions.is_new(input) {
-    return "ignored {input}: already have revision {@revisions.latest[input.source]}\n"
+  revisions = @journal.ledger.revisions
+  if not revisions.is_new(input) {
+    return "ignored {input}: already have revision {revisions.latest[input.source]}\n"
   }
 
-  @revisions.record(input)
+  @journal.commit(:announced(input))
   "recorded {input}\n"
 }

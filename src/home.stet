@@ -4,5 +4,6 @@ pub type Home { pub readonly folder: Path }
 
 pub fn Home.new(folder: Path) -> Home { Home { folder } }
 
+pub fn Home.journal(self) -> Path { "{@folder}/journal" }
 pub fn Home.lock(self) -> Path { "{@folder}/lock" }
 pub fn Home.socket(self) -> Path { "{@folder}/socket" }

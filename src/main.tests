@@ -2,7 +2,9 @@
 // 2027-03-01.
 import net
 import tasks
-import server/scenarios { CommandResult, HostProcess, becomes_true, run_command, start_command }
+import server/scenarios {
+  CommandResult, HostProcess, becomes_true, power_loss, run_command, set_disk_fault, start_command,
+}
 
 with scenarios
 
@@ -84,5 +86,26 @@ test "after SIGTERM the daemon exits, and its clients get no answer" {
     process.signal(:term)
     expect process.wait_for_exit(1s) == 0
     expect run_command("bank announce cash 2027-02-01 1").exit_code == 3
+  })
+}
+
+test "an announcement that was acknowledged outlasts a power cut" {
+  with_daemon(_ => {
+    expect output("announce cash 2027-02-01 2").starts_with("recorded")
+    power_loss()
+    _ = start_daemon()
+    expect output("announce cash 2027-02-01 1").ends_with("already have revision 2")
+  })
+}
+
+test "a daemon that can't save an announcement stops, and doesn't acknowledge it" {
+  with_daemon(process => {
+    set_disk_fault(:full)
+    expect run_command("bank announce cash 2027-02-01 1").exit_code == 3
+    expect process.wait_for_exit(10s) == 1
+
+    set_disk_fault(:ok)
+    _ = start_daemon()
+    expect output("announce cash 2027-02-01 1").starts_with("recorded")
   })
 }

@@ -1,4 +1,5 @@
 // The latest revision that has been announced of each feed's figures for each date.
+import bytes { Bytes }
 import time { Date }
 
 pub type Revision = Int where it >= 0, "can't be negative"
@@ -8,6 +9,9 @@ pub data Source { feed: Text, date: Date }
 
 // One revision of those figures.
 pub data Input { source: Source, revision: Revision }
+
+pub Source is Bytes
+pub Input is Bytes
 
 pub Source is Shown {
   fn text(self) -> Text { "{@feed} {@date}" }
