@@ -1,0 +1,72 @@
+// Which periods a report has, and which business days each one covers.
+import time { Date, YearMonth }
+import ./calendar { Calendar }
+
+// A rolling report has a period for each business day, which covers that many business days.
+pub type Cadence = daily | monthly | rolling(WindowSize)
+pub type WindowSize = Int where it >= 1, "a window has at least one day"
+
+// A rolling period is named by its last day.
+pub type Period = day(Date) | month(YearMonth)
+
+pub Period is Shown {
+  fn text(self) -> Text {
+    match self {
+      :day(date) => "{date}"
+      :month(month) => "{month}"
+    }
+  }
+}
+
+pub Period is FromText {
+  fn read(text: Str) -> Period? {
+    if Date.parse(text) is some(date) { :day(date) } else { :month(try YearMonth.parse(text)) }
+  }
+}
+
+pub fn Period.last_day(self) -> Date {
+  match self {
+    :day(date) => date
+    :month(month) => month.last_day()
+  }
+}
+
+// Lists the business days that a period covers, in order. It's empty if the cadence has no such
+// period.
+pub fn Cadence.dates(self, period: Period, calendar: Calendar) -> List<Date> {
+  match (self, period) {
+    (:daily, :day(date)) => calendar.business_days(date, date)
+    (:monthly, :month(month)) => calendar.business_days(month.first_day(), month.last_day())
+    (:rolling(size), :day(last)) if calendar.is_business_day(last) => {
+      first = calendar.business_days_before(last, size - 1) else return []
+      calendar.business_days(first, last)
+    }
+    else => []
+  }
+}
+
+// Lists the period of each business day from `first` to `last`, in order and with no repeats.
+pub fn Cadence.periods(self, first: Date, last: Date, calendar: Calendar) -> List<Period> {
+  var periods = calendar.business_days(first, last).map(date => @period_of(date))
+  periods.dedup()
+  periods
+}
+
+// Lists the periods that cover a business day, leaving out any that are named for a day after
+// `horizon`.
+pub fn Cadence.periods_covering(
+  self,
+  date: Date,
+  horizon: Date,
+  calendar: Calendar,
+) -> List<Period> {
+  :rolling(size) = self else return [@period_of(date)]
+  @periods(date, horizon, calendar).first_items(size)
+}
+
+pub fn Cadence.period_of(self, date: Date) -> Period {
+  match self {
+    :daily | :rolling(_) => :day(date)
+    :monthly => :month(date.year_month())
+  }
+}

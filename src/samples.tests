@@ -1,0 +1,4 @@
+// Helpers that the tests of several modules share.
+import time { Date }
+
+pub fn date(text: Str) -> Date { Date.parse(text) else panic("{text} isn't a date") }
