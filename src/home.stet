@@ -4,6 +4,8 @@ pub type Home { pub readonly folder: Path }
 
 pub fn Home.new(folder: Path) -> Home { Home { folder } }
 
+pub fn Home.reports_file(self) -> Path { "{@folder}/reports.json" }
+pub fn Home.holidays_file(self) -> Path { "{@folder}/holidays.txt" }
 pub fn Home.journal(self) -> Path { "{@folder}/journal" }
 pub fn Home.lock(self) -> Path { "{@folder}/lock" }
 pub fn Home.socket(self) -> Path { "{@folder}/socket" }

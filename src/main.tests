@@ -3,10 +3,19 @@
 import net
 import tasks
 import server/scenarios {
-  CommandResult, HostProcess, becomes_true, power_loss, run_command, set_disk_fault, start_command,
+  CommandResult, HostProcess, becomes_true, kill, power_loss, remove_file, run_command,
+  set_disk_fault, start_command,
 }
 
 with scenarios
+
+const reports = """
+  \{"reports": [
+    \{"name": "liquidity", "cadence": "daily", "feeds": ["cash", "fx"], "first_date": "2027-02-25"},
+    \{"name": "capital", "cadence": "monthly", "feeds": ["cash"], "first_date": "2027-02-01"},
+    \{"name": "risk", "cadence": \{"rolling": 3}, "feeds": ["fx"], "first_date": "2027-02-26"}
+  ]}
+  """
 
 fn start_daemon() -> HostProcess {
   process = start_command("bank serve")
@@ -15,7 +24,8 @@ fn start_daemon() -> HostProcess {
 }
 
 fn with_daemon(scene: fn(HostProcess)) {
-  scenarios.run(main, autostart: false, files: [("bank/README", "")], () => scene(start_daemon()))
+  files: [(Str, [u8])] = [("bank/reports.json", reports), ("bank/holidays.txt", "2027-02-15\n")]
+  scenarios.run(main, autostart: false, files: files, () => scene(start_daemon()))
 }
 
 // Runs a command that has to succeed, and returns what it printed.
@@ -23,6 +33,13 @@ fn output(command: Str) -> Text {
   outcome = run_command("bank {command}")
   expect outcome.stderr == "" and outcome.exit_code == 0
   outcome.stdout.trim_end()
+}
+
+// Runs a command that has to be refused, and returns the reason.
+fn refusal(command: Str) -> Text {
+  outcome = run_command("bank {command}")
+  expect outcome.stdout == "" and outcome.exit_code == 1
+  outcome.stderr.trim_prefix("periods: ").trim_end()
 }
 
 // Sends these bytes as a client of someone else's might, and returns the reply.
@@ -107,5 +124,23 @@ test "a daemon that can't save an announcement stops, and doesn't acknowledge it
     set_disk_fault(:ok)
     _ = start_daemon()
     expect output("announce cash 2027-02-01 1").starts_with("recorded")
+  })
+}
+
+test "an announcement has to be of a known feed, and a business day that isn't in the future" {
+  with_daemon(_ => {
+    expect refusal("announce csah 2027-02-01 1") == "no report uses the feed csah"
+    expect refusal("announce cash 2027-02-13 1") == "2027-02-13 isn't a business day"
+    expect refusal("announce cash 2027-02-15 1") == "2027-02-15 isn't a business day"
+    expect refusal("announce cash 2027-03-03 1") == "2027-03-03 is in the future"
+    expect output("announce cash 2027-03-02 1").starts_with("recorded")
+  })
+}
+
+test "the daemon doesn't start without its calendar" {
+  with_daemon(_ => {
+    kill()
+    remove_file("bank/holidays.txt")
+    expect refusal("serve") == "bank/holidays.txt: no such file or folder"
   })
 }

@@ -1,0 +1,80 @@
+// The team's two files: reports.json and holidays.txt.
+import io
+import json { Json }
+import system
+import time { Date }
+import ./calendar { BadHoliday, Calendar, Weekday, parse_holidays }
+import ./home { Home }
+import ./periods { Cadence }
+
+// A name has to be safe as a folder's name, as a word on a command line and as a cell of a CSV.
+pub type Name = Text
+  where is_name(it), "has to begin with a letter or a digit, and have only those and - _ ."
+
+fn is_name(text: Str) -> Bool {
+  first = text.get(0) else return false
+  (first.is_letter() or first.is_digit())
+    and text.bytes.all(byte => byte.is_letter() or byte.is_digit() or byte is '-' | '_' | '.')
+}
+
+pub data Report {
+  name: Name,
+  cadence: Cadence,
+  feeds: List<Name>,
+  first_date: Date,  // The report has no periods before this date's.
+}
+
+data ReportsFile { weekend: List<Weekday> = [:saturday, :sunday], reports: List<Report> }
+ReportsFile is Json
+
+pub data Config { calendar: Calendar, reports: Map<Text, Report> }
+
+pub data BadConfig { problem: Text }
+
+BadConfig is Shown {
+  fn text(self) -> LogLine { system.unquoted_line(@problem) }
+}
+
+pub fn Config.load(home: Home) -> Config {
+  Config.parse(
+    io.read_text(home.reports_file()),
+    io.read_text(home.holidays_file()),
+  ) catch io.Error(e) {
+    fail BadConfig { problem: e.unquoted() }
+  }
+}
+
+pub fn Config.parse(reports_json: Str, holidays_text: Str) -> Config {
+  holidays = parse_holidays(holidays_text) catch BadHoliday { line_number } {
+    fail BadConfig { problem: "holidays.txt: line {line_number} doesn't begin with a date" }
+  }
+
+  file = json.decode_strict<ReportsFile>(reports_json) catch e { fail bad_reports("{e}") }
+  if Weekday.all.all(day => file.weekend.has(day)) {
+    fail bad_reports("every day is in the weekend")
+  }
+
+  var config = Config { calendar: Calendar { weekend: file.weekend, holidays }, reports: Map() }
+  for report in file.reports { config.add(report) }
+  config
+}
+
+fn Config.add(edit self, take report: Report) {
+  if @reports.has(report.name) { fail bad_reports("two reports are named {report.name}") }
+  if report.feeds.is_empty() { fail bad_reports("{report.name} has no feeds") }
+  if report.cadence is :rolling(size)
+      and @calendar.business_days_before(report.first_date, size) is none {
+    fail bad_reports("the window of {report.name} begins before the year 0")
+  }
+
+  // A run's inputs are in this order, so rearranging the list mustn't make it look stale.
+  report.feeds.sort()
+  report.feeds.dedup()
+  @reports[report.name] = report
+}
+
+fn bad_reports(problem: Str) -> BadConfig { BadConfig { problem: "reports.json: {problem}" } }
+
+pub fn Config.has_feed(self, feed: Str) -> Bool {
+  @reports.any((_, report) => report.feeds.has(feed))
+}

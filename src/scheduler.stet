@@ -1,0 +1,35 @@
+// Decides what each request does. It does no I/O of its own, apart from saving to the journal.
+import time { Date }
+import ./config { Config }
+import ./journal { Journal }
+import ./revisions { Input }
+
+// A request that wasn't carried out, and changed nothing.
+pub data Refused { reason: Text }
+
+pub type Scheduler { pub readonly config: Config, pub readonly journal: Journal }
+
+pub fn Scheduler.new(take config: Config, take journal: Journal) -> Scheduler {
+  Scheduler { config, journal }
+}
+
+// Returns what to tell the loader.
+pub fn Scheduler.announce(edit self, input: Input, today: Date) -> Text {
+  (feed, date) = (input.source.feed, input.source.date)
+  if not @config.has_feed(feed) { fail Refused { reason: "no report uses the feed {feed}" } }
+  if not @config.calendar.is_business_day(date) {
+    fail Refused { reason: "{date} isn't a business day" }
+  }
+
+  // If a mistyped date were kept, that day's real figures would be taken for a repeat. Tomorrow is
+  // allowed, for a loader in a time zone to the east.
+  if time.days_between(today, date) > 1 { fail Refused { reason: "{date} is in the future" } }
+
+  revisions = @journal.ledger.revisions
+  if not revisions.is_new(input) {
+    return "ignored {input}: already have revision {revisions.latest[input.source]}\n"
+  }
+
+  @journal.commit(:announced(input))
+  "recorded {input}\n"
+}
