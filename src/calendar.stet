@@ -33,6 +33,17 @@ pub fn Calendar.business_days_before(self, date: Date, count: Int) -> Date? {
   day
 }
 
+// Splits business days that are in order into stretches that skip no business day.
+pub fn Calendar.stretches(self, dates: [Date]) -> List<List<Date>> {
+  var stretches = List<List<Date>>()
+  for index, date in dates {
+    if index == 0 or @business_days_before(date, 1) != dates[index - 1] { stretches.push([]) }
+    stretches[stretches.size - 1].push(date)
+  }
+
+  stretches
+}
+
 pub data BadHoliday { line_number: Int }
 
 // Each line has a date, and may have a name after it. Blank lines and those that begin with # are

@@ -5,7 +5,8 @@ import system
 import time { Date }
 import ./calendar { BadHoliday, Calendar, Weekday, parse_holidays }
 import ./home { Home }
-import ./periods { Cadence }
+import ./periods { Cadence, Job }
+import ./revisions { Source }
 
 // A name has to be safe as a folder's name, as a word on a command line and as a cell of a CSV.
 pub type Name = Text
@@ -77,4 +78,25 @@ fn bad_reports(problem: Str) -> BadConfig { BadConfig { problem: "reports.json: 
 
 pub fn Config.has_feed(self, feed: Str) -> Bool {
   @reports.any((_, report) => report.feeds.has(feed))
+}
+
+// Lists what a job needs, by feed and then by date. It's empty if there's no such job.
+pub fn Config.needs(self, job: Job) -> List<Source> {
+  report = @reports.get(job.report) else return []
+  if job.period.last_day() < report.first_date { return [] }
+  dates = report.cadence.dates(job.period, @calendar)
+  report.feeds.flat_map(feed => dates.map(date => Source { feed, date }))
+}
+
+// Lists the jobs whose periods have begun by this date, by report and then by period.
+pub fn Config.jobs_through(self, last: Date) -> List<Job> {
+  var jobs = List<Job>()
+  for name, report in @reports {
+    first = report.cadence.period_of(report.first_date).first_day()
+    for period in report.cadence.periods(first, last, @calendar) {
+      jobs.push(Job { report: name, period })
+    }
+  }
+
+  jobs
 }

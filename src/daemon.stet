@@ -10,7 +10,7 @@ import ./config { Config }
 import ./control
 import ./home { Home }
 import ./journal { Journal }
-import ./protocol { Announce, Reply, Request }
+import ./protocol { Announce, Reply, Request, Status }
 import ./revisions { Input, Source }
 import ./scheduler { Refused, Scheduler }
 
@@ -50,6 +50,7 @@ fn Daemon.carry_out(edit self, request: Request) -> Text {
     :announce(Announce { feed, date, revision }) => {
       @scheduler.announce(Input { source: Source { feed, date }, revision }, @today())
     }
+    :status(Status { report, since }) => @scheduler.status(report, since, @today())
   }
 }
 

@@ -8,7 +8,7 @@ import time { Date }
 import ./control
 import ./daemon
 import ./home { Home }
-import ./protocol { Announce, Request }
+import ./protocol { Announce, Request, Status }
 import ./revisions { Revision }
 
 // Runs reports for business periods once their inputs are complete.
@@ -17,8 +17,14 @@ data Options { folder: cli.File, command: Command }
 type Command =
   | serve                                                 // run the daemon
   | announce(feed: Text, date: Date, revision: Revision)  // say that a feed's figures have arrived
+  | status(report: Text?, StatusOptions)                  // list what each unfinished report lacks
+
+data StatusOptions {
+  since: Date?,  // leave out the periods that ended before this date
+}
 
 Options is cli.Cli { folder as "FOLDER", command as "COMMAND" }
+StatusOptions is cli.Cli { since as "--since DATE" }
 
 // A wrong command line exits with 2.
 const exit_failed: u8 = 1
@@ -54,5 +60,6 @@ fn main() -> u8 {
   match options.command {
     :serve => serve(home)
     :announce(feed, date, revision) => ask(home, :announce(Announce { feed, date, revision }))
+    :status(report, StatusOptions { since }) => ask(home, :status(Status { report, since }))
   }
 }

@@ -3,7 +3,7 @@
 import net
 import tasks
 import server/scenarios {
-  CommandResult, HostProcess, becomes_true, kill, power_loss, remove_file, run_command,
+  CommandResult, HostProcess, becomes_true, kill, move_clock, power_loss, remove_file, run_command,
   set_disk_fault, start_command,
 }
 
@@ -142,5 +142,53 @@ test "the daemon doesn't start without its calendar" {
     kill()
     remove_file("bank/holidays.txt")
     expect refusal("serve") == "bank/holidays.txt: no such file or folder"
+  })
+}
+
+// Announces revision 1 of a feed for these days of February.
+fn deliver(feed: Str, days: [Int]) {
+  for day in days { _ = output("announce {feed} 2027-02-{day.zero_pad(2)} 1") }
+}
+
+test "status shows exactly what each period that has begun lacks" {
+  with_daemon(_ => {
+    deliver("cash", [1, 2, 3, 5, 8, 9, 19, 22, 25])
+    deliver("fx", [24, 26])
+    expect output("status") == """
+      liquidity 2027-02-25: waiting
+        lacks fx: 2027-02-25
+      liquidity 2027-02-26: waiting
+        lacks cash: 2027-02-26
+      liquidity 2027-03-01: waiting
+        lacks cash: 2027-03-01
+        lacks fx: 2027-03-01
+      capital 2027-02: waiting
+        lacks cash: 2027-02-04, 2027-02-10 to 2027-02-18 (6 business days), 2027-02-23, 2027-02-24, 2027-02-26
+      capital 2027-03: waiting
+        lacks cash: 2027-03-01 to 2027-03-31 (23 business days)
+      risk 2027-02-26: waiting
+        lacks fx: 2027-02-25
+      risk 2027-03-01: waiting
+        lacks fx: 2027-02-25, 2027-03-01
+      """
+  })
+}
+
+test "status can be narrowed to one report, and to recent periods" {
+  with_daemon(_ => {
+    expect output("status capital --since 2027-03-01") == """
+      capital 2027-03: waiting
+        lacks cash: 2027-03-01 to 2027-03-31 (23 business days)
+      """
+    expect output("status --since 2027-04-01") == "nothing is unfinished"
+    expect refusal("status capitol") == "there's no report named capitol"
+  })
+}
+
+test "a period is listed once its day comes, or once any figures for that day do" {
+  with_daemon(_ => {
+    expect not output("status liquidity").contains("2027-03-02")
+    if each(true, false) { move_clock(24h) } else { _ = output("announce cash 2027-03-02 1") }
+    expect output("status liquidity").contains("lacks fx: 2027-03-02")
   })
 }

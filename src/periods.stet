@@ -24,6 +24,20 @@ pub Period is FromText {
   }
 }
 
+// One report for one period.
+pub data Job { report: Text, period: Period }
+
+pub Job is Shown {
+  fn text(self) -> Text { "{@report} {@period}" }
+}
+
+pub fn Period.first_day(self) -> Date {
+  match self {
+    :day(date) => date
+    :month(month) => month.first_day()
+  }
+}
+
 pub fn Period.last_day(self) -> Date {
   match self {
     :day(date) => date

@@ -4,8 +4,9 @@ import json { Json }
 import time { Date }
 import ./revisions { Revision }
 
-pub type Request = announce(Announce)
+pub type Request = announce(Announce) | status(Status)
 pub data Announce { feed: Text, date: Date, revision: Revision }
+pub data Status { report: Text?, since: Date? }
 pub Request is Json { tag = :member("command") }
 
 // Both hold text for a person to read.

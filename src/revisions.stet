@@ -21,7 +21,10 @@ pub Input is Shown {
   fn text(self) -> Text { "{@source} revision {@revision}" }
 }
 
-pub type Revisions { pub readonly latest: Map<Source, Revision> = Map() }
+pub type Revisions {
+  pub readonly latest: Map<Source, Revision> = Map(),
+  pub readonly last_date: Date? = none,  // The latest date that any feed has arrived for.
+}
 
 pub fn Revisions.new() -> Revisions { Revisions {} }
 
@@ -35,4 +38,10 @@ pub fn Revisions.record(edit self, input: Input) {
   require @is_new(input)
 
   @latest[input.source] = input.revision
+  date = input.source.date
+  if not (@last_date is some(last) and last >= date) { @last_date = date }
+}
+
+pub fn Revisions.missing(self, needs: [Source]) -> List<Source> {
+  needs.filter(source => not @latest.has(source))
 }

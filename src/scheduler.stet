@@ -3,6 +3,7 @@ import time { Date }
 import ./config { Config }
 import ./journal { Journal }
 import ./revisions { Input }
+import ./status
 
 // A request that wasn't carried out, and changed nothing.
 pub data Refused { reason: Text }
@@ -32,4 +33,18 @@ pub fn Scheduler.announce(edit self, input: Input, today: Date) -> Text {
 
   @journal.commit(:announced(input))
   "recorded {input}\n"
+}
+
+// Lists the unfinished jobs of one report or of all, leaving out periods that ended before `since`.
+pub fn Scheduler.status(self, report: Text?, since: Date?, today: Date) -> Text {
+  if report is some(name) and not @config.reports.has(name) {
+    fail Refused { reason: "there's no report named {name}" }
+  }
+
+  ledger = @journal.ledger
+  horizon = if ledger.revisions.last_date is some(last) and last > today { last } else { today }
+  var jobs = @config.jobs_through(horizon)
+  if report is some(name) { jobs.retain(job => job.report == name) }
+  if since is some(date) { jobs.retain(job => job.period.last_day() >= date) }
+  status.unfinished(jobs, @config, ledger)
 }
