@@ -15,7 +15,7 @@ pub fn Journal.open(folder: Path) -> Journal {
   log = wal.open_blocking(folder, "events", record => {
     entry = bytes.try_decode<Entry>(record) else return false
     if not ledger.allows(entry.event) { return false }
-    ledger.apply(entry.event)
+    ledger.apply(entry.event, entry.at)
     true
   })
 
@@ -34,5 +34,5 @@ pub fn Journal.commit(edit self, take event: Event) {
 
   entry = Entry { at: Clock.now(), event }
   @log.append(bytes.encode(entry))
-  @ledger.apply(entry.event)
+  @ledger.apply(entry.event, entry.at)
 }

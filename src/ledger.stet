@@ -1,23 +1,86 @@
 // Everything that the daemon remembers. It changes only by events, so replaying the journal's
 // events rebuilds it.
-import ./revisions { Input, Revisions }
+import ./periods { Job }
+import ./revisions { Input, Revisions, Source }
 
-pub type Event = announced(Input)
+pub type Event =
+  | announced(Input)
+  | started(job: Job, inputs: List<Input>)
+  | ended(job: Job, outcome: Outcome)
 
-pub type Ledger { pub readonly revisions: Revisions = Revisions.new() }
+pub type Outcome =
+  | succeeded
+  | failed(reason: Text)
+  | superseded   // Its inputs changed midway.
+  | interrupted  // The daemon stopped midway.
+
+// A run has no outcome until it ends.
+pub data Run { inputs: List<Input>, started: Moment, outcome: Outcome? = none }
+
+// A job's runs are numbered from 1, and only the last one can be running or current.
+pub data History { runs: List<Run> } where @runs.size > 0
+
+pub fn History.last(self) -> read Run { @runs[@runs.size - 1] }
+
+pub type Ledger {
+  pub readonly revisions: Revisions = Revisions.new(),
+  pub readonly histories: Map<Job, History> = Map(),
+}
 
 pub fn Ledger.new() -> Ledger { Ledger {} }
 
 pub fn Ledger.allows(self, event: Event) -> Bool {
   match event {
     :announced(input) => @revisions.is_new(input)
+    :started(job, inputs) => not @is_running(job) and @revisions.are_latest(inputs)
+    :ended(job, outcome) => {
+      @is_running(job)
+        and (outcome is not :succeeded or @revisions.are_latest(@histories[job].last().inputs))
+    }
   }
 }
 
-pub fn Ledger.apply(edit self, take event: Event) {
+pub fn Ledger.apply(edit self, take event: Event, at: Moment) {
   require @allows(event)
 
   match take event {
     :announced(input) => @revisions.record(input)
+    :started(job, inputs) => {
+      run = Run { inputs, started: at }
+      if edit @histories.get(job) is some(history) {
+        history.runs.push(run)
+      } else {
+        @histories[job] = History { runs: [run] }
+      }
+    }
+    :ended(job, outcome) => {
+      edit history = @histories[job]
+      history.runs[history.runs.size - 1].outcome = outcome
+    }
+  }
+}
+
+pub fn Ledger.is_running(self, job: Job) -> Bool {
+  @histories.get(job) is some(history) and history.last().outcome is none
+}
+
+pub type Standing =
+  | waiting  // Some of its inputs haven't arrived.
+  | ready    // It needs a run, and can have one.
+  | running
+  | failed   // Its last run had the latest inputs, and failed.
+  | current  // Its last run had the latest inputs, and succeeded.
+
+// Says where a job stands, given what it needs. This is worked out each time and never stored, so
+// there's no mark that a correction or a new calendar could forget to clear.
+pub fn Ledger.standing(self, job: Job, needs: [Source]) -> Standing {
+  if @is_running(job) { return :running }
+  if not @revisions.has_all(needs) { return :waiting }
+  history = @histories.get(job) else return :ready
+  if not @revisions.are_latest_of(history.last().inputs, needs) { return :ready }
+  match history.last().outcome else panic("it isn't running") {
+    :succeeded => :current
+    :failed(_) => :failed
+    :superseded | :interrupted => :ready
   }
 }

@@ -1,4 +1,5 @@
 // Which periods a report has, and which business days each one covers.
+import bytes { Bytes }
 import time { Date, YearMonth }
 import ./calendar { Calendar }
 
@@ -26,6 +27,8 @@ pub Period is FromText {
 
 // One report for one period.
 pub data Job { report: Text, period: Period }
+
+pub Job is Bytes
 
 pub Job is Shown {
   fn text(self) -> Text { "{@report} {@period}" }

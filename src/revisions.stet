@@ -45,3 +45,23 @@ pub fn Revisions.record(edit self, input: Input) {
 pub fn Revisions.missing(self, needs: [Source]) -> List<Source> {
   needs.filter(source => not @latest.has(source))
 }
+
+pub fn Revisions.has_all(self, needs: [Source]) -> Bool { needs.all(source => @latest.has(source)) }
+
+// Returns the latest revision of each of these.
+pub fn Revisions.inputs_for(self, needs: [Source]) -> List<Input> {
+  require @has_all(needs)
+
+  needs.map(source => Input { source, revision: @latest[source] })
+}
+
+pub fn Revisions.are_latest(self, inputs: [Input]) -> Bool {
+  inputs.all(input => @latest.get(input.source) == input.revision)
+}
+
+// Returns whether these inputs are the latest revisions of exactly what's needed.
+pub fn Revisions.are_latest_of(self, inputs: [Input], needs: [Source]) -> Bool {
+  inputs.size == needs.size
+    and (every i in 0..needs.size { inputs[i].source == needs[i] })
+    and @are_latest(inputs)
+}
