@@ -18,11 +18,16 @@ fn is_name(text: Str) -> Bool {
     and text.bytes.all(byte => byte.is_letter() or byte.is_digit() or byte is '-' | '_' | '.')
 }
 
+pub type CommandLine = List<Text> where it.size > 0, "needs a program"
+pub type Timeout = time.NanoDuration where it.ns > 0, "has to be longer than 0s"
+
 pub data Report {
   name: Name,
   cadence: Cadence,
   feeds: List<Name>,
   first_date: Date,  // The report has no periods before this date's.
+  command: CommandLine,
+  timeout: Timeout? = none,
 }
 
 data ReportsFile { weekend: List<Weekday> = [:saturday, :sunday], reports: List<Report> }
@@ -95,6 +100,19 @@ pub fn Config.jobs_through(self, last: Date) -> List<Job> {
     first = report.cadence.period_of(report.first_date).first_day()
     for period in report.cadence.periods(first, last, @calendar) {
       jobs.push(Job { report: name, period })
+    }
+  }
+
+  jobs
+}
+
+// Lists the jobs that need a source, leaving out any that are named for a day after `horizon`.
+pub fn Config.jobs_needing(self, source: Source, horizon: Date) -> List<Job> {
+  var jobs = List<Job>()
+  for name, report in @reports {
+    if not report.feeds.has(source.feed) { continue }
+    for period in report.cadence.periods_covering(source.date, horizon, @calendar) {
+      if period.last_day() >= report.first_date { jobs.push(Job { report: name, period }) }
     }
   }
 

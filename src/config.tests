@@ -1,5 +1,4 @@
-const report =
-  `{"name":"risk","cadence":{"rolling":3},"feeds":["fx","cash","fx"],"first_date":"2027-01-04"}`
+const report = `{"name":"risk","cadence":{"rolling":3},"feeds":["fx","cash","fx"],"first_date":"2027-01-04","command":["true"]}`
 
 fn problem_with(reports_json: Str, holidays: Str = "") -> Text {
   _ = Config.parse(reports_json, holidays) catch e { return e.problem }
@@ -25,6 +24,8 @@ test "a mistake is refused, and says where it is" {
   expect problem_after(":3", ":9223372036854775807").contains("begins before the year 0")
   expect problem_after(`"fx","cash","fx"`, "") == "reports.json: risk has no feeds"
   expect problem_after(`"name"`, `"colour":1,"name"`).ends_with("column 14 isn't allowed here")
+  expect problem_after(`"true"`, "").contains("needs a program")
+  expect problem_after(`"name"`, `"timeout":"0s","name"`).contains("longer than 0s")
   expect problem_after(report, "{report},{report}") == "reports.json: two reports are named risk"
   expect problem_with(`{"reports":[]}`, "\n1 Jan")
     == "holidays.txt: line 2 doesn't begin with a date"

@@ -10,15 +10,23 @@ import ./config { Config }
 import ./control
 import ./home { Home }
 import ./journal { Journal }
+import ./ledger { Outcome, RunId }
 import ./protocol { Announce, Reply, Request, Status }
 import ./revisions { Input, Source }
+import ./runner { Runner }
 import ./scheduler { Refused, Scheduler }
 
-type Daemon { server: control.Server, scheduler: Scheduler, time_zone: zone.Zone }
+type Daemon {
+  server: control.Server,
+  scheduler: Scheduler,
+  runner: Runner,
+  max_running: Int,
+  time_zone: zone.Zone,
+}
 
 // Serves until a signal says to stop. Signals are events of the loop, so one never interrupts a
 // change halfway.
-pub fn serve(home: Home, signals: sockets.SignalQueue) {
+pub fn serve(home: Home, max_running: Int, signals: sockets.SignalQueue) {
   config = Config.load(home)
   time_zone = zone.local(system.time_zone())
 
@@ -27,18 +35,51 @@ pub fn serve(home: Home, signals: sockets.SignalQueue) {
     fail error.other("another daemon is using {home.folder.display()}")
   }
 
-  scheduler = Scheduler.new(config, Journal.open(home.journal()))
-  var daemon = Daemon { server: control.Server.listen(home.socket()), scheduler, time_zone }
+  var daemon = Daemon {
+    scheduler: Scheduler.resume(config, Journal.open(home.journal())),
+    server: control.Server.listen(home.socket()),
+    runner: Runner.new(home),
+    max_running,
+    time_zone,
+  }
+
   Log.line("listening")
-  daemon.run(signals)
+  daemon.run(signals) catch e {
+    daemon.runner.stop_all()
+    fail e
+  }
+
+  // The next daemon records these runs as interrupted, just as it would after a crash.
+  daemon.runner.stop_all()
 }
 
 fn Daemon.run(edit self, signals: sockets.SignalQueue) {
   loop {
-    (_, signal) = tasks.race(() => @server.wait(), () => signals.next())
+    @start_runs()
+    (_, signal) = tasks.cancel_when_with(
+      edit @runner,
+      () => tasks.race(() => @server.wait(), () => signals.next()),
+      (edit commands) => commands.wait(),
+    )
+
     if signal is not none { return }
     while @server.next_call() is some(call) { @server.reply(call.client, @answer(call.request)) }
+    while @runner.next_ending() is some(ending) { @finish(ending.run, ending.outcome) }
   }
+}
+
+fn Daemon.start_runs(edit self) {
+  while @scheduler.start_next(@max_running) is some(run) {
+    Log.line(system.unquoted_line("{run.id} started"))
+    @runner.start(run.id, @scheduler.config.reports[run.id.job.report], run.inputs) catch e {
+      @finish(run.id, :failed("its folder couldn't be made: {e.unquoted()}"))
+    }
+  }
+}
+
+fn Daemon.finish(edit self, run: RunId, reported: Outcome) {
+  outcome = @scheduler.finish(run.job, reported)
+  Log.line(system.unquoted_line("{run} {outcome}"))
 }
 
 fn Daemon.answer(edit self, request: Request) -> Reply {

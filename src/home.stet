@@ -1,4 +1,6 @@
 // Where everything is in the daemon's folder.
+import ./ledger { RunId }
+import ./periods { Job }
 
 pub type Home { pub readonly folder: Path }
 
@@ -9,3 +11,10 @@ pub fn Home.holidays_file(self) -> Path { "{@folder}/holidays.txt" }
 pub fn Home.journal(self) -> Path { "{@folder}/journal" }
 pub fn Home.lock(self) -> Path { "{@folder}/lock" }
 pub fn Home.socket(self) -> Path { "{@folder}/socket" }
+
+pub fn Home.job_folder(self, job: Job) -> Path {
+  period = "{job.period}"
+  "{@folder}/runs/{job.report}/{period}"
+}
+
+pub fn Home.run_folder(self, run: RunId) -> Path { "{@job_folder(run.job)}/{run.number}" }

@@ -1,5 +1,6 @@
 // Everything that the daemon remembers. It changes only by events, so replaying the journal's
 // events rebuilds it.
+import bytes { Bytes }
 import ./periods { Job }
 import ./revisions { Input, Revisions, Source }
 
@@ -14,11 +15,30 @@ pub type Outcome =
   | superseded   // Its inputs changed midway.
   | interrupted  // The daemon stopped midway.
 
+pub Outcome is Shown {
+  fn text(self) -> Text {
+    match self {
+      :succeeded => "succeeded"
+      :failed(reason) => "failed: {reason}"
+      :superseded => "was discarded: its inputs changed midway"
+      :interrupted => "was interrupted"
+    }
+  }
+}
+
+pub Outcome is Bytes
+
 // A run has no outcome until it ends.
 pub data Run { inputs: List<Input>, started: Moment, outcome: Outcome? = none }
 
 // A job's runs are numbered from 1, and only the last one can be running or current.
 pub data History { runs: List<Run> } where @runs.size > 0
+
+pub data RunId { job: Job, number: Int }
+
+pub RunId is Shown {
+  fn text(self) -> Text { "{@job} run {@number}" }
+}
 
 pub fn History.last(self) -> read Run { @runs[@runs.size - 1] }
 
@@ -63,6 +83,8 @@ pub fn Ledger.apply(edit self, take event: Event, at: Moment) {
 pub fn Ledger.is_running(self, job: Job) -> Bool {
   @histories.get(job) is some(history) and history.last().outcome is none
 }
+
+pub fn Ledger.running_jobs(self) -> List<Job> { @histories.keys().filter(job => @is_running(job)) }
 
 pub type Standing =
   | waiting  // Some of its inputs haven't arrived.

@@ -15,15 +15,22 @@ import ./revisions { Revision }
 data Options { folder: cli.File, command: Command }
 
 type Command =
-  | serve                                                 // run the daemon
+  | serve(ServeOptions)                                   // run the daemon
   | announce(feed: Text, date: Date, revision: Revision)  // say that a feed's figures have arrived
   | status(report: Text?, StatusOptions)                  // list what each unfinished report lacks
+
+data ServeOptions {
+  jobs: JobCount = 2,  // how many reports to run at once
+}
+
+type JobCount = Int where it >= 1
 
 data StatusOptions {
   since: Date?,  // leave out the periods that ended before this date
 }
 
 Options is cli.Cli { folder as "FOLDER", command as "COMMAND" }
+ServeOptions is cli.Cli { jobs as "-j --jobs" }
 StatusOptions is cli.Cli { since as "--since DATE" }
 
 // A wrong command line exits with 2.
@@ -32,8 +39,8 @@ const exit_no_answer: u8 = 3
 
 const answer_timeout = 5m
 
-fn serve(home: Home) -> u8 {
-  sockets.receive_signals([:term, :int], signals => daemon.serve(home, signals)) catch e {
+fn serve(home: Home, jobs: Int) -> u8 {
+  sockets.receive_signals([:term, :int], signals => daemon.serve(home, jobs, signals)) catch e {
     return io.report(exit_failed, "periods: {e}")
   }
 
@@ -58,7 +65,7 @@ fn main() -> u8 {
   options = cli.read<Options>("periods") catch e { return cli.report(e) }
   home = Home.new(options.folder.path())
   match options.command {
-    :serve => serve(home)
+    :serve(ServeOptions { jobs }) => serve(home, jobs)
     :announce(feed, date, revision) => ask(home, :announce(Announce { feed, date, revision }))
     :status(report, StatusOptions { since }) => ask(home, :status(Status { report, since }))
   }

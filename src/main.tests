@@ -1,19 +1,23 @@
 // These tests run the real daemon and its clients on a simulated machine, where today is Monday
 // 2027-03-01.
+import exec { Script }
 import net
 import tasks
 import server/scenarios {
-  CommandResult, HostProcess, becomes_true, kill, move_clock, power_loss, remove_file, run_command,
-  set_disk_fault, start_command,
+  CommandResult, HostProcess, becomes_true, kill, move_clock, power_loss, read_file, remove_file,
+  run_command, set_disk_fault, start_command, wait,
 }
 
 with scenarios
 
 const reports = """
   \{"reports": [
-    \{"name": "liquidity", "cadence": "daily", "feeds": ["cash", "fx"], "first_date": "2027-02-25"},
-    \{"name": "capital", "cadence": "monthly", "feeds": ["cash"], "first_date": "2027-02-01"},
-    \{"name": "risk", "cadence": \{"rolling": 3}, "feeds": ["fx"], "first_date": "2027-02-26"}
+    \{"name": "liquidity", "cadence": "daily", "feeds": ["cash", "fx"],
+     "first_date": "2027-02-25", "command": ["liquidity", "--quiet"], "timeout": "1m"},
+    \{"name": "capital", "cadence": "monthly", "feeds": ["cash"],
+     "first_date": "2027-02-01", "command": ["capital"]},
+    \{"name": "risk", "cadence": \{"rolling": 3}, "feeds": ["fx"],
+     "first_date": "2027-02-26", "command": ["risk"]}
   ]}
   """
 
@@ -23,7 +27,12 @@ fn start_daemon() -> HostProcess {
   process
 }
 
+// Each report's command takes ten seconds.
 fn with_daemon(scene: fn(HostProcess)) {
+  for program in ["liquidity", "capital", "risk"] {
+    Exec.register(program, Script { steps: [:sleep(10s)] })
+  }
+
   files: [(Str, [u8])] = [("bank/reports.json", reports), ("bank/holidays.txt", "2027-02-15\n")]
   scenarios.run(main, autostart: false, files: files, () => scene(start_daemon()))
 }
@@ -190,5 +199,91 @@ test "a period is listed once its day comes, or once any figures for that day do
     expect not output("status liquidity").contains("2027-03-02")
     if each(true, false) { move_clock(24h) } else { _ = output("announce cash 2027-03-02 1") }
     expect output("status liquidity").contains("lacks fx: 2027-03-02")
+  })
+}
+
+// Returns the first line of each entry in the status of February's periods.
+fn standings() -> List<Text> {
+  output("status")
+    .lines()
+    .filter(line => not line.starts_with(" ") and line.contains(" 2027-02"))
+    .map(line => copy line)
+}
+
+fn programs_run() -> List<Text> { Exec.calls.map(words => words[0]) }
+
+const february = [1, 2, 3, 4, 5, 8, 9, 10, 11, 12, 16, 17, 18, 19, 22, 23, 24, 25, 26]
+
+test "a daily report starts when its last feed arrives, and is told its inputs" {
+  with_daemon(_ => {
+    _ = output("announce fx 2027-02-25 7")
+    expect Exec.calls.is_empty()
+    _ = output("announce cash 2027-02-25 1")
+    expect standings().has("liquidity 2027-02-25: running")
+    expect Exec.calls == [["liquidity", "--quiet"]]
+    expect read_file("bank/runs/liquidity/2027-02-25/1/inputs.csv")
+      == "feed,date,revision\ncash,2027-02-25,1\nfx,2027-02-25,7\n"
+
+    wait(11s)
+    expect not output("status").contains("liquidity 2027-02-25")
+  })
+}
+
+test "a monthly report waits for a late day, but not for a holiday" {
+  with_daemon(_ => {
+    deliver("cash", february.filter(day => day != 9))
+    expect Exec.calls.is_empty()
+    deliver("cash", [9])
+    expect standings().has("capital 2027-02: running") and programs_run() == ["capital"]
+  })
+}
+
+test "a late day releases each window that it's in, oldest first and two at a time" {
+  with_daemon(_ => {
+    deliver("fx", [24, 26])
+    deliver("cash", [25])
+    _ = output("announce fx 2027-03-01 1")
+    deliver("fx", [25])
+    expect output("status risk") == "risk 2027-02-26: running\nrisk 2027-03-01: ready"
+    wait(21s)
+    expect output("status risk") == "nothing is unfinished"
+    expect programs_run() == ["liquidity", "risk", "risk"]
+  })
+}
+
+test "a run that fails says why, and isn't repeated" {
+  with_daemon(_ => {
+    (script, reason) = each(
+      (Script { code: 3 }, "it exited with 3"),
+      (Script { steps: [:sleep(1h)] }, "it ran past its timeout"),
+      (Script { runnable: false }, "its command can't be run"),
+    )
+    Exec.register_once("liquidity", script)
+    deliver("cash", [25])
+    deliver("fx", [25])
+    wait(2m)
+    expect output("status").starts_with("liquidity 2027-02-25: failed\n  run 1 failed: {reason}\n")
+  })
+}
+
+test "a restart repeats the run that it interrupted, in a new folder, and no finished one" {
+  with_daemon(process => {
+    deliver("cash", [25, 26])
+    deliver("fx", [25])
+    wait(11s)
+    deliver("fx", [26])
+    wait(1s)
+    if each(true, false) {
+      power_loss()
+    } else {
+      process.signal(:term)
+      expect process.wait_for_exit(10s) == 0
+    }
+
+    _ = start_daemon()
+    wait(11s)
+    expect output("status liquidity").starts_with("liquidity 2027-03-01")
+    expect read_file("bank/runs/liquidity/2027-02-26/2/inputs.csv") is not none
+    expect Exec.calls.size == 3
   })
 }

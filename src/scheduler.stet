@@ -1,17 +1,76 @@
-// Decides what each request does. It does no I/O of its own, apart from saving to the journal.
+// Decides what each request does, and which job runs next. It saves to the journal, and knows
+// nothing of sockets or processes.
+import sorted { SortedMap }
 import time { Date }
 import ./config { Config }
 import ./journal { Journal }
+import ./ledger { Outcome, RunId }
+import ./periods { Job }
 import ./revisions { Input }
 import ./status
 
 // A request that wasn't carried out, and changed nothing.
 pub data Refused { reason: Text }
 
-pub type Scheduler { pub readonly config: Config, pub readonly journal: Journal }
+pub type Scheduler {
+  pub readonly config: Config,
+  pub readonly journal: Journal,
+  // Every job that's ready is here, with the oldest period first. So are some that aren't ready.
+  candidates: SortedMap<(Date, Text), Job> = SortedMap.new(),
+  running: Set<Job> = Set(),
+}
 
-pub fn Scheduler.new(take config: Config, take journal: Journal) -> Scheduler {
-  Scheduler { config, journal }
+// Takes up where the last daemon left off.
+pub fn Scheduler.resume(take config: Config, take journal: Journal) -> Scheduler {
+  var scheduler = Scheduler { config, journal }
+  for job in scheduler.journal.ledger.running_jobs() {
+    scheduler.journal.commit(:ended(job, :interrupted))
+  }
+
+  scheduler.consider_all()
+  scheduler
+}
+
+fn Scheduler.consider(edit self, job: Job) {
+  _ = @candidates.put((job.period.last_day(), job.report), job)
+}
+
+fn Scheduler.consider_all(edit self) {
+  last_date = @journal.ledger.revisions.last_date else return
+  for job in @config.jobs_through(last_date) { @consider(job) }
+}
+
+pub data NewRun { id: RunId, inputs: List<Input> }
+
+// Records the start of the next run, if there's one to start and room for it.
+pub fn Scheduler.start_next(edit self, max_running: Int) -> NewRun? {
+  while @running.size < max_running and @candidates.pop_first() is some(candidate) {
+    job = candidate.value
+    needs = @config.needs(job)
+    if @journal.ledger.standing(job, needs) is not :ready { continue }
+
+    inputs = @journal.ledger.revisions.inputs_for(needs)
+    @journal.commit(:started(job, inputs))
+    @running.add(job)
+    return NewRun { id: RunId { job, number: @journal.ledger.histories[job].runs.size }, inputs }
+  }
+
+  none
+}
+
+// Records the end of a job's run, and returns the outcome that counts.
+pub fn Scheduler.finish(edit self, job: Job, reported: Outcome) -> Outcome {
+  outcome: Outcome = if @is_superseded(job) { :superseded } else { reported }
+  @journal.commit(:ended(job, outcome))
+  _ = @running.swap_remove(job)
+  @consider(job)
+  outcome
+}
+
+// Returns whether the job's last run has other inputs than one that started now would.
+fn Scheduler.is_superseded(self, job: Job) -> Bool {
+  ledger = @journal.ledger
+  not ledger.revisions.are_latest_of(ledger.histories[job].last().inputs, @config.needs(job))
 }
 
 // Returns what to tell the loader.
@@ -32,6 +91,8 @@ pub fn Scheduler.announce(edit self, input: Input, today: Date) -> Text {
   }
 
   @journal.commit(:announced(input))
+  last_date = @journal.ledger.revisions.last_date else panic("something has just arrived")
+  for job in @config.jobs_needing(input.source, last_date) { @consider(job) }
   "recorded {input}\n"
 }
 

@@ -8,14 +8,18 @@ import ./revisions { Source }
 // Lists the unfinished ones among these jobs.
 pub fn unfinished(jobs: [Job], config: Config, ledger: Ledger) -> Text {
   var text = ""
-  for job in jobs { text += describe(job, config, ledger) }
-  if text.is_empty() { "nothing is unfinished\n" } else { text }
-}
+  for job in jobs {
+    needs = config.needs(job)
+    standing = ledger.standing(job, needs)
+    if standing is :current { continue }
 
-fn describe(job: Job, config: Config, ledger: Ledger) -> Text {
-  missing = ledger.revisions.missing(config.needs(job))
-  if missing.is_empty() { return "{job}: ready\n" }
-  "{job}: waiting\n" + describe_missing(missing, config)
+    text += "{job}: {standing.name}\n" + describe_missing(ledger.revisions.missing(needs), config)
+    if standing is :failed and ledger.histories[job].last().outcome is some(outcome) {
+      text += "  run {ledger.histories[job].runs.size} {outcome}\n"
+    }
+  }
+
+  if text.is_empty() { "nothing is unfinished\n" } else { text }
 }
 
 fn describe_missing(missing: [Source], config: Config) -> Text {

@@ -1,0 +1,101 @@
+// Runs the reports' commands, each in a new folder of its own.
+import children { Children }
+import exec
+import file_details
+import io
+import system
+import ./config { Report }
+import ./home { Home }
+import ./ledger { Outcome, RunId }
+import ./revisions { Input }
+
+// How long a command has to clean up, between SIGTERM and SIGKILL.
+const grace = 5s
+
+pub type Runner { home: Home, commands: Children<RunId> }
+
+pub data Ending { run: RunId, outcome: Outcome }
+
+pub fn Runner.new(home: Home) -> Runner {
+  // The commands aren't sent any input, so they need no room to queue it.
+  Runner { home, commands: Children<RunId>.new(0) }
+}
+
+// Fails if the run's folder can't be set up. Otherwise `next_ending` will report how it went.
+pub fn Runner.start(edit self, run: RunId, report: Report, inputs: [Input]) {
+  folder = @home.run_folder(run)
+  make_run_folder(@home.job_folder(run.job), folder, inputs)
+
+  absolute = io.real_path(folder)
+  options = exec.Start {
+    folder: @home.folder,
+    output: :file("{folder}/log", :append),
+    error: :same_as_output,
+    // Whatever the command starts ends with it, so nothing can go on writing to a finished result.
+    group: :tree(0s),
+    env: [
+      exec.Variable { name: "PERIODS_REPORT", value: run.job.report },
+      exec.Variable { name: "PERIODS_PERIOD", value: "{run.job.period}" },
+      exec.Variable { name: "PERIODS_INPUTS", value: "{absolute}/inputs.csv" },
+      exec.Variable { name: "PERIODS_OUTPUT", value: "{absolute}/output" },
+    ],
+  }
+
+  started = exec.start(exec.any_program(report.command[0], report.command[1..]), options)
+  timeout = report.timeout?.duration() else forever
+  if not @commands.add(run, started, timeout, exec.StopOptions { grace }) {
+    panic("no run is started twice")
+  }
+}
+
+// Fails if the folder exists. That can happen once the journal has been restored from an older
+// backup, and the folder may then hold a submitted result.
+fn make_run_folder(parent: Path, folder: Path, inputs: [Input]) {
+  io.make_folders(parent)
+  file_details.make_folder(folder, 0o777)
+  file_details.make_folder("{folder}/output", 0o777)
+
+  var csv = "feed,date,revision\n"
+  for input in inputs {
+    csv += "{input.source.feed},{input.source.date},{input.revision}\n"
+  }
+
+  io.save_new("{folder}/inputs.csv", csv)
+}
+
+// Waits until a command has ended. Canceling it loses nothing.
+pub fn Runner.wait(edit self) { @commands.wait() }
+
+pub fn Runner.next_ending(edit self) -> Ending? {
+  while @commands.next() is some(event) {
+    if event is :exited(run, ended) { return Ending { run, outcome: @outcome(run, ended) } }
+  }
+
+  none
+}
+
+fn Runner.outcome(self, run: RunId, ended: exec.RunResult) -> Outcome {
+  match ended.status {
+    :exited(0) if ended.complete => @keep_result(run)
+    :exited(0) => :failed("it left a process running, which was killed")
+    :exited(code) => :failed("it exited with {code}")
+    :killed(signal) => :failed("it was killed by signal {signal}")
+    :timed_out => :failed("it ran past its timeout")
+    :needs_terminal => :failed("it needed a terminal")
+    :not_runnable => :failed("its command can't be run")
+    :failed(e) => :failed("its command didn't start: {e}")
+    :canceled => :interrupted
+    :too_large => panic("no output is collected")
+  }
+}
+
+// A result has to be on the disk before the journal says that it exists.
+fn Runner.keep_result(self, run: RunId) -> Outcome {
+  io.sync_tree(@home.run_folder(run)) catch e {
+    return :failed("its result couldn't be saved: {e.unquoted()}")
+  }
+
+  :succeeded
+}
+
+pub fn Runner.stop_all(edit self) { @commands.stop_all() }
