@@ -1,0 +1,63 @@
+#!/bin/sh
+# Tests the built program with real sockets, processes and signals.
+set -eu
+. "$(dirname "$0")/helpers.sh"
+
+is_gone() { ! kill -0 "$1" 2> /dev/null; }
+
+mkdir bank
+echo '2026-12-25 Christmas' > bank/holidays.txt
+cat > bank/reports.json <<'END'
+{"reports": [{"name": "daily", "cadence": "daily", "feeds": ["cash"],
+              "first_date": "2026-12-01", "command": ["./report", "two words"]}]}
+END
+
+# The file `mode` says how the report behaves.
+cat > bank/report <<'END'
+#!/bin/sh
+case $(cat mode) in
+  quick) echo "$PERIODS_REPORT $PERIODS_PERIOD $1 $(tail -n 1 "$PERIODS_INPUTS")" > "$PERIODS_OUTPUT/total" ;;
+  broken) echo unbalanced >&2; exit 3 ;;
+  slow) trap 'exit 0' TERM; sleep 60 & echo $! > "$PERIODS_OUTPUT/pid"; wait ;;
+  untidy) setsid sleep 60 & ;;
+esac
+END
+chmod +x bank/report
+runs=bank/runs/daily
+start_daemon
+
+echo "Loaders that announce the same figures at once cause one run"
+echo quick > bank/mode
+seq 20 | xargs -P 20 -I N "$PROGRAM" bank announce cash 2026-12-01 1 > replies
+expect_equal "$(grep -c recorded replies)" 1
+wait_for was_logged 'daily 2026-12-01 run 1 succeeded'
+expect_equal "$(cat $runs/2026-12-01/1/output/total)" 'daily 2026-12-01 two words cash,2026-12-01,1'
+expect_equal "$(ls $runs/2026-12-01)" 1
+
+echo "A failed run keeps what it printed"
+echo broken > bank/mode
+periods announce cash 2026-12-02 1
+wait_for was_logged 'daily 2026-12-02 run 1 failed: it exited with 3'
+expect_equal "$(cat $runs/2026-12-02/1/log)" unbalanced
+
+echo "A run that leaves a process behind isn't finished"
+echo untidy > bank/mode
+periods announce cash 2026-12-03 1
+wait_for was_logged 'daily 2026-12-03 run 1 failed: it left a process running'
+
+echo "A killed daemon takes its runs with it, and the next one repeats them"
+echo slow > bank/mode
+periods announce cash 2026-12-04 1
+wait_for test -s $runs/2026-12-04/1/output/pid
+kill -KILL "$daemon"
+wait_for is_gone "$(cat $runs/2026-12-04/1/output/pid)"
+start_daemon
+wait_for test -s $runs/2026-12-04/2/output/pid
+
+echo "A run that exits with 0 because the daemon is stopping isn't a result"
+kill -TERM "$daemon"
+wait "$daemon"
+is_gone "$(cat $runs/2026-12-04/2/output/pid)"
+echo quick > bank/mode
+start_daemon
+wait_for was_logged 'daily 2026-12-04 run 3 succeeded'
