@@ -65,6 +65,7 @@ fn Daemon.run(edit self, signals: sockets.SignalQueue) {
     if signal is not none { return }
     while @server.next_call() is some(call) { @server.reply(call.client, @answer(call.request)) }
     while @runner.next_ending() is some(ending) { @finish(ending.run, ending.outcome) }
+    for run in @scheduler.superseded_runs() { @runner.stop(run) }
   }
 }
 

@@ -287,3 +287,75 @@ test "a restart repeats the run that it interrupted, in a new folder, and no fin
     expect Exec.calls.size == 3
   })
 }
+
+// Delivers all of February, and lets its reports finish.
+fn finish_february() {
+  deliver("cash", february)
+  deliver("fx", [24, 25, 26])
+  wait(1m)
+  expect standings().is_empty() and Exec.calls.size == 4
+}
+
+test "a correction reruns the daily and monthly results that it makes stale, and no others" {
+  with_daemon(_ => {
+    finish_february()
+    expect output("announce cash 2027-02-25 2") == """
+      recorded cash 2027-02-25 revision 2
+        stale: liquidity 2027-02-25 run 1
+        stale: capital 2027-02 run 1
+      """
+    expect output("status capital").starts_with("capital 2027-02: running\ncapital 2027-03")
+    wait(1m)
+    expect standings().is_empty() and programs_run()[4..] == ["liquidity", "capital"]
+
+    folder = "bank/runs/liquidity/2027-02-25"
+    expect read_file("{folder}/1/inputs.csv")?.contains("cash,2027-02-25,1\n") == true
+    expect read_file("{folder}/2/inputs.csv")?.contains("cash,2027-02-25,2\n") == true
+  })
+}
+
+test "a repeat, an older revision or a date outside every period reruns nothing" {
+  with_daemon(_ => {
+    finish_february()
+    for source in [
+      "cash 2027-02-25 1", "cash 2027-02-25 0", "fx 2027-02-23 2", "cash 2027-01-29 2",
+    ] {
+      expect not output("announce {source}").contains("stale")
+    }
+
+    wait(1m)
+    expect Exec.calls.size == 4
+  })
+}
+
+test "a run whose input changes midway is stopped, and run again once it has ended" {
+  with_daemon(_ => {
+    // It carries on when it's asked to stop, and exits with 0.
+    Exec.register_once("liquidity", Script { steps: [:sleep(3s)], ignores_signals: true })
+    deliver("cash", [25])
+    deliver("fx", [25])
+    _ = output("announce fx 2027-02-25 2")
+    _ = output("announce fx 2027-02-25 3")
+    expect output("status").starts_with("""
+      liquidity 2027-02-25: running
+        run 1 is stale: fx 2027-02-25 went from revision 1 to 3
+      """)
+    expect Exec.signals == [:term, :cont] and Exec.calls.size == 1
+
+    wait(5s)
+    expect output("status").starts_with("liquidity 2027-02-25: running\nliquidity")
+    wait(10s)
+    expect not output("status").contains("liquidity 2027-02-25") and Exec.calls.size == 2
+  })
+}
+
+test "a correction gives a failed report another run" {
+  with_daemon(_ => {
+    Exec.register_once("liquidity", Script { code: 1 })
+    deliver("cash", [25])
+    deliver("fx", [25])
+    wait(1s)
+    _ = output("announce cash 2027-02-25 2")
+    expect standings().has("liquidity 2027-02-25: running")
+  })
+}

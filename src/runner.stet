@@ -12,7 +12,7 @@ import ./revisions { Input }
 // How long a command has to clean up, between SIGTERM and SIGKILL.
 const grace = 5s
 
-pub type Runner { home: Home, commands: Children<RunId> }
+pub type Runner { home: Home, commands: Children<RunId>, stopping: Set<RunId> = Set() }
 
 pub data Ending { run: RunId, outcome: Outcome }
 
@@ -68,7 +68,9 @@ pub fn Runner.wait(edit self) { @commands.wait() }
 
 pub fn Runner.next_ending(edit self) -> Ending? {
   while @commands.next() is some(event) {
-    if event is :exited(run, ended) { return Ending { run, outcome: @outcome(run, ended) } }
+    :exited(run, ended) = event else continue
+    _ = @stopping.swap_remove(run)
+    return Ending { run, outcome: @outcome(run, ended) }
   }
 
   none
@@ -96,6 +98,11 @@ fn Runner.keep_result(self, run: RunId) -> Outcome {
   }
 
   :succeeded
+}
+
+// Begins to stop a run. Asking again doesn't signal it again.
+pub fn Runner.stop(edit self, run: RunId) {
+  if @stopping.add(run) { @commands.stop(run) }
 }
 
 pub fn Runner.stop_all(edit self) { @commands.stop_all() }

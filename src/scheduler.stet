@@ -17,7 +17,7 @@ pub type Scheduler {
   pub readonly journal: Journal,
   // Every job that's ready is here, with the oldest period first. So are some that aren't ready.
   candidates: SortedMap<(Date, Text), Job> = SortedMap.new(),
-  running: Set<Job> = Set(),
+  running: List<RunId> = [],
 }
 
 // Takes up where the last daemon left off.
@@ -51,8 +51,9 @@ pub fn Scheduler.start_next(edit self, max_running: Int) -> NewRun? {
 
     inputs = @journal.ledger.revisions.inputs_for(needs)
     @journal.commit(:started(job, inputs))
-    @running.add(job)
-    return NewRun { id: RunId { job, number: @journal.ledger.histories[job].runs.size }, inputs }
+    id = RunId { job, number: @journal.ledger.histories[job].runs.size }
+    @running.push(id)
+    return NewRun { id, inputs }
   }
 
   none
@@ -62,9 +63,14 @@ pub fn Scheduler.start_next(edit self, max_running: Int) -> NewRun? {
 pub fn Scheduler.finish(edit self, job: Job, reported: Outcome) -> Outcome {
   outcome: Outcome = if @is_superseded(job) { :superseded } else { reported }
   @journal.commit(:ended(job, outcome))
-  _ = @running.swap_remove(job)
+  @running.retain(run => run.job != job)
   @consider(job)
   outcome
+}
+
+// Lists the runs that are still going, though their results can no longer count.
+pub fn Scheduler.superseded_runs(self) -> List<RunId> {
+  @running.filter(run => @is_superseded(run.job))
 }
 
 // Returns whether the job's last run has other inputs than one that started now would.
@@ -92,8 +98,9 @@ pub fn Scheduler.announce(edit self, input: Input, today: Date) -> Text {
 
   @journal.commit(:announced(input))
   last_date = @journal.ledger.revisions.last_date else panic("something has just arrived")
-  for job in @config.jobs_needing(input.source, last_date) { @consider(job) }
-  "recorded {input}\n"
+  affected = @config.jobs_needing(input.source, last_date)
+  for job in affected { @consider(job) }
+  "recorded {input}\n" + status.made_stale(affected, @journal.ledger)
 }
 
 // Lists the unfinished jobs of one report or of all, leaving out periods that ended before `since`.

@@ -1,9 +1,9 @@
 // Words the state of the reports for people.
 import time { Date }
 import ./config { Config }
-import ./ledger { Ledger }
+import ./ledger { Ledger, Standing }
 import ./periods { Job }
-import ./revisions { Source }
+import ./revisions { Input, Revisions, Source }
 
 // Lists the unfinished ones among these jobs.
 pub fn unfinished(jobs: [Job], config: Config, ledger: Ledger) -> Text {
@@ -11,15 +11,57 @@ pub fn unfinished(jobs: [Job], config: Config, ledger: Ledger) -> Text {
   for job in jobs {
     needs = config.needs(job)
     standing = ledger.standing(job, needs)
-    if standing is :current { continue }
-
-    text += "{job}: {standing.name}\n" + describe_missing(ledger.revisions.missing(needs), config)
-    if standing is :failed and ledger.histories[job].last().outcome is some(outcome) {
-      text += "  run {ledger.histories[job].runs.size} {outcome}\n"
-    }
+    if standing is not :current { text += describe(job, standing, needs, config, ledger) }
   }
 
   if text.is_empty() { "nothing is unfinished\n" } else { text }
+}
+
+// Lists the runs that a new revision has made stale, given the jobs that need it.
+pub fn made_stale(affected: [Job], ledger: Ledger) -> Text {
+  var text = ""
+  for job in affected {
+    history = ledger.histories.get(job) else continue
+    text += "  stale: {job} run {history.runs.size}\n"
+  }
+
+  text
+}
+
+fn describe(job: Job, standing: Standing, needs: [Source], config: Config, ledger: Ledger) -> Text {
+  var text = "{job}: {standing.name}\n" + describe_missing(ledger.revisions.missing(needs), config)
+  history = ledger.histories.get(job) else return text
+  (run, number) = (history.last(), history.runs.size)
+  if run.outcome is some(outcome) and outcome is not :succeeded {
+    text += "  run {number} {outcome}\n"
+  }
+
+  for change in changes(run.inputs, needs, ledger.revisions) {
+    text += "  run {number} is stale: {change}\n"
+  }
+
+  text
+}
+
+// Lists the ways in which a run's inputs differ from those that it would have now.
+fn changes(inputs: [Input], needs: [Source], revisions: Revisions) -> List<Text> {
+  needed = Set.of(needs)
+  used = Set.of(inputs.map(input => input.source))
+  var found = List<Text>()
+  for input in inputs {
+    latest = revisions.latest[input.source]
+    if not needed.has(input.source) {
+      found.push("{input.source} is no longer needed")
+    } else if latest != input.revision {
+      found.push("{input.source} went from revision {input.revision} to {latest}")
+    }
+  }
+
+  for source in needs {
+    if not used.has(source) { found.push("{source} is now needed too") }
+  }
+
+  found
 }
 
 fn describe_missing(missing: [Source], config: Config) -> Text {

@@ -61,3 +61,13 @@ is_gone "$(cat $runs/2026-12-04/2/output/pid)"
 echo quick > bank/mode
 start_daemon
 wait_for was_logged 'daily 2026-12-04 run 3 succeeded'
+
+echo "A correction stops the run that it supersedes"
+echo slow > bank/mode
+periods announce cash 2026-12-07 1
+wait_for test -s $runs/2026-12-07/1/output/pid
+echo quick > bank/mode
+periods announce cash 2026-12-07 2
+wait_for was_logged 'daily 2026-12-07 run 2 succeeded'
+was_logged 'daily 2026-12-07 run 1 was discarded'
+is_gone "$(cat $runs/2026-12-07/1/output/pid)"
