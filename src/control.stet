@@ -3,6 +3,7 @@ import conns { Conns }
 import error
 import json
 import net
+import sockets
 import streams
 import system
 import ./protocol { Reply, Request }
@@ -23,11 +24,14 @@ pub type ClientId = distinct Int
 pub type Server {
   listener: net.Conn,
   clients: Conns<ClientId>,
-  unfinished_requests: Map<ClientId, List<u8>> = Map(),
+  unfinished_requests: Map<ClientId, UnfinishedRequest> = Map(),
   accepted: Int = 0,
 }
 
-pub data Call { client: ClientId, request: Request }
+type UnfinishedRequest { user: Int?, received: List<u8> = [] }
+
+// `user` is the id of the client's user, which comes from the system and so can't be forged.
+pub data Call { client: ClientId, user: Int?, request: Request }
 
 pub fn Server.listen(socket: Path) -> Server {
   Server { listener: net.listen_at(socket), clients: Conns<ClientId>.new(limits) }
@@ -41,9 +45,7 @@ pub fn Server.next_call(edit self) -> Call? {
   while @clients.next() is some(event) {
     match take event {
       :accepted(connection, _) => @accept(connection)
-      :data(client, bytes) => if @receive(client, bytes) is some(request) {
-        return Call { client, request }
-      }
+      :data(client, bytes) => if @receive(client, bytes) is some(call) { return call }
       :read_closed(client) => if @unfinished_requests.has(client) {
         @reply(client, :refused("a request has to end with a newline"))
       }
@@ -64,23 +66,26 @@ pub fn Server.reply(edit self, client: ClientId, reply: Reply) {
 fn Server.accept(edit self, take connection: net.Conn) {
   @accepted += 1
   client = ClientId(@accepted)
-  if @clients.add(client, connection) { @unfinished_requests[client] = [] }
+  user: Int? = if Sockets.peer_credentials(connection) is :known(peer) { peer.user } else { none }
+  if @clients.add(client, connection) { @unfinished_requests[client] = UnfinishedRequest { user } }
 }
 
 // Returns the client's request once its line is complete. A bad one is refused here.
-fn Server.receive(edit self, client: ClientId, bytes: [u8]) -> Request? {
-  edit received = @unfinished_requests.get(client) else return none
-  received.extend(bytes)
-  if received.size > max_request_bytes {
+fn Server.receive(edit self, client: ClientId, bytes: [u8]) -> Call? {
+  edit unfinished = @unfinished_requests.get(client) else return none
+  unfinished.received.extend(bytes)
+  if unfinished.received.size > max_request_bytes {
     @reply(client, :refused("the request is too long"))
     return none
   }
 
-  end = try received.find('\n')
-  json.decode_strict<Request>(received[..end]) catch e {
+  end = try unfinished.received.find('\n')
+  request = json.decode_strict<Request>(unfinished.received[..end]) catch e {
     @reply(client, :refused("the request isn't valid: {e}"))
     return none
   }
+
+  Call { client, user: unfinished.user, request }
 }
 
 // The client's end. If this fails, the daemon may or may not have carried the request out.

@@ -11,7 +11,8 @@ import ./control
 import ./home { Home }
 import ./journal { Journal }
 import ./ledger { Outcome, RunId }
-import ./protocol { Announce, Reply, Request, Status }
+import ./periods { Job }
+import ./protocol { Announce, Reply, Status, Submit }
 import ./revisions { Input, Source }
 import ./runner { Runner }
 import ./scheduler { Refused, Scheduler }
@@ -63,7 +64,7 @@ fn Daemon.run(edit self, signals: sockets.SignalQueue) {
     )
 
     if signal is not none { return }
-    while @server.next_call() is some(call) { @server.reply(call.client, @answer(call.request)) }
+    while @server.next_call() is some(call) { @server.reply(call.client, @answer(call)) }
     while @runner.next_ending() is some(ending) { @finish(ending.run, ending.outcome) }
     for run in @scheduler.superseded_runs() { @runner.stop(run) }
   }
@@ -83,16 +84,19 @@ fn Daemon.finish(edit self, run: RunId, reported: Outcome) {
   Log.line(system.unquoted_line("{run} {outcome}"))
 }
 
-fn Daemon.answer(edit self, request: Request) -> Reply {
-  :done(@carry_out(request) catch Refused { reason } { return :refused(reason) })
+fn Daemon.answer(edit self, call: control.Call) -> Reply {
+  :done(@carry_out(call) catch Refused { reason } { return :refused(reason) })
 }
 
-fn Daemon.carry_out(edit self, request: Request) -> Text {
-  match request {
+fn Daemon.carry_out(edit self, call: control.Call) -> Text {
+  match call.request {
     :announce(Announce { feed, date, revision }) => {
       @scheduler.announce(Input { source: Source { feed, date }, revision }, @today())
     }
     :status(Status { report, since }) => @scheduler.status(report, since, @today())
+    :submit(Submit { report, period, run }) => {
+      @scheduler.submit(RunId { job: Job { report, period }, number: run }, call.user)
+    }
   }
 }
 

@@ -8,7 +8,8 @@ import time { Date }
 import ./control
 import ./daemon
 import ./home { Home }
-import ./protocol { Announce, Request, Status }
+import ./periods { Period }
+import ./protocol { Announce, Request, Status, Submit }
 import ./revisions { Revision }
 
 // Runs reports for business periods once their inputs are complete.
@@ -18,6 +19,7 @@ type Command =
   | serve(ServeOptions)                                   // run the daemon
   | announce(feed: Text, date: Date, revision: Revision)  // say that a feed's figures have arrived
   | status(report: Text?, StatusOptions)                  // list what each unfinished report lacks
+  | submit(report: Text, period: Period, run: Int)        // mark a current result as submitted
 
 data ServeOptions {
   jobs: JobCount = 2,  // how many reports to run at once
@@ -68,5 +70,6 @@ fn main() -> u8 {
     :serve(ServeOptions { jobs }) => serve(home, jobs)
     :announce(feed, date, revision) => ask(home, :announce(Announce { feed, date, revision }))
     :status(report, StatusOptions { since }) => ask(home, :status(Status { report, since }))
+    :submit(report, period, run) => ask(home, :submit(Submit { report, period, run }))
   }
 }

@@ -359,3 +359,60 @@ test "a correction gives a failed report another run" {
     expect standings().has("liquidity 2027-02-25: running")
   })
 }
+
+test "a submitted report isn't rerun by a correction, even after a restart" {
+  with_daemon(_ => {
+    finish_february()
+    expect output("submit capital 2027-02 1") == "submitted capital 2027-02 run 1"
+    expect standings().is_empty()
+    expect output("announce cash 2027-02-25 2")
+      .ends_with("stale: capital 2027-02 run 1 (submitted, so it won't run again)")
+    wait(1m)
+    power_loss()
+    _ = start_daemon()
+    wait(1m)
+
+    expect programs_run()[4..] == ["liquidity"]
+    expect output("status capital").starts_with("""
+      capital 2027-02: submitted, but stale
+        run 1 is stale: cash 2027-02-25 went from revision 1 to 2
+      """)
+    expect output("submit capital 2027-02 1") == "capital 2027-02 run 1 was already submitted"
+  })
+}
+
+test "only the current run can be submitted" {
+  with_daemon(_ => {
+    finish_february()
+    _ = output("announce cash 2027-02-01 2")
+    expect refusal("submit capital 2027-02 1")
+      == "capital 2027-02 has no current result: it's running"
+    wait(1m)
+    expect refusal("submit capital 2027-02 1")
+      == "the current result of capital 2027-02 is run 2, not run 1"
+    expect refusal("submit capital 2027-03 1")
+      == "capital 2027-03 has no current result: it's waiting"
+    expect refusal("submit capital 2027-01 1") == "capital has no period 2027-01"
+    expect refusal("submit capital 2027-02-01 1") == "capital has no period 2027-02-01"
+    expect refusal("submit capitol 2027-02 1") == "there's no report named capitol"
+    expect output("submit capital 2027-02 2") == "submitted capital 2027-02 run 2"
+  })
+}
+
+test "when a submission races a correction, the report is either submitted or rerun" {
+  with_daemon(_ => {
+    deliver("cash", [25])
+    deliver("fx", [25])
+    wait(11s)
+    (submission, _) = simulate(
+      only: [],
+      () => tasks.all(
+        () => run_command("bank submit liquidity 2027-02-25 1"),
+        () => output("announce fx 2027-02-25 2"),
+      ),
+    )
+
+    expected = if submission.exit_code == 0 { "submitted, but stale" } else { "running" }
+    expect standings()[0] == "liquidity 2027-02-25: {expected}"
+  })
+}

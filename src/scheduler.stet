@@ -4,7 +4,7 @@ import sorted { SortedMap }
 import time { Date }
 import ./config { Config }
 import ./journal { Journal }
-import ./ledger { Outcome, RunId }
+import ./ledger { Outcome, RunId, Standing }
 import ./periods { Job }
 import ./revisions { Input }
 import ./status
@@ -105,9 +105,7 @@ pub fn Scheduler.announce(edit self, input: Input, today: Date) -> Text {
 
 // Lists the unfinished jobs of one report or of all, leaving out periods that ended before `since`.
 pub fn Scheduler.status(self, report: Text?, since: Date?, today: Date) -> Text {
-  if report is some(name) and not @config.reports.has(name) {
-    fail Refused { reason: "there's no report named {name}" }
-  }
+  if report is some(name) { @check_report(name) }
 
   ledger = @journal.ledger
   horizon = if ledger.revisions.last_date is some(last) and last > today { last } else { today }
@@ -115,4 +113,40 @@ pub fn Scheduler.status(self, report: Text?, since: Date?, today: Date) -> Text 
   if report is some(name) { jobs.retain(job => job.report == name) }
   if since is some(date) { jobs.retain(job => job.period.last_day() >= date) }
   status.unfinished(jobs, @config, ledger)
+}
+
+// Marks a job's current result as submitted. The caller names the run that they looked at, so that
+// a rerun that has finished since isn't submitted in its place.
+pub fn Scheduler.submit(edit self, run: RunId, user: Int?) -> Text {
+  job = run.job
+  standing = @standing(job)
+  if standing is not :current | :submitted | :submitted_stale {
+    fail Refused { reason: "{job} has no current result: it's {standing.text}" }
+  }
+
+  last = @journal.ledger.histories[job].runs.size
+  if run.number != last {
+    fail Refused {
+      reason: "the {standing.text} result of {job} is run {last}, not run {run.number}",
+    }
+  }
+
+  if standing is not :current { return "{run} was already submitted\n" }
+  @journal.commit(:submitted(job, user))
+  "submitted {run}\n"
+}
+
+// Refuses a job that has never existed.
+fn Scheduler.standing(self, job: Job) -> Standing {
+  needs = @config.needs(job)
+  if needs.is_empty() and not @journal.ledger.histories.has(job) {
+    @check_report(job.report)
+    fail Refused { reason: "{job.report} has no period {job.period}" }
+  }
+
+  @journal.ledger.standing(job, needs)
+}
+
+fn Scheduler.check_report(self, name: Str) {
+  if not @config.reports.has(name) { fail Refused { reason: "there's no report named {name}" } }
 }

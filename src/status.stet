@@ -11,7 +11,7 @@ pub fn unfinished(jobs: [Job], config: Config, ledger: Ledger) -> Text {
   for job in jobs {
     needs = config.needs(job)
     standing = ledger.standing(job, needs)
-    if standing is not :current { text += describe(job, standing, needs, config, ledger) }
+    if not standing.is_finished { text += describe(job, standing, needs, config, ledger) }
   }
 
   if text.is_empty() { "nothing is unfinished\n" } else { text }
@@ -22,14 +22,15 @@ pub fn made_stale(affected: [Job], ledger: Ledger) -> Text {
   var text = ""
   for job in affected {
     history = ledger.histories.get(job) else continue
-    text += "  stale: {job} run {history.runs.size}\n"
+    remark = if history.submission is none { "" } else { " (submitted, so it won't run again)" }
+    text += "  stale: {job} run {history.runs.size}{remark}\n"
   }
 
   text
 }
 
 fn describe(job: Job, standing: Standing, needs: [Source], config: Config, ledger: Ledger) -> Text {
-  var text = "{job}: {standing.name}\n" + describe_missing(ledger.revisions.missing(needs), config)
+  var text = "{job}: {standing.text}\n" + describe_missing(ledger.revisions.missing(needs), config)
   history = ledger.histories.get(job) else return text
   (run, number) = (history.last(), history.runs.size)
   if run.outcome is some(outcome) and outcome is not :succeeded {

@@ -71,3 +71,19 @@ periods announce cash 2026-12-07 2
 wait_for was_logged 'daily 2026-12-07 run 2 succeeded'
 was_logged 'daily 2026-12-07 run 1 was discarded'
 is_gone "$(cat $runs/2026-12-07/1/output/pid)"
+
+echo "A submitted result is left alone by a correction"
+periods submit daily 2026-12-01 1
+cp -a $runs/2026-12-01 submitted
+periods announce cash 2026-12-01 2
+periods status | grep -qx 'daily 2026-12-01: submitted, but stale'
+diff -r submitted $runs/2026-12-01
+
+echo "And even by a daemon that has lost its journal"
+kill -TERM "$daemon"
+wait "$daemon"
+rm -r bank/journal
+start_daemon
+periods announce cash 2026-12-01 3
+wait_for was_logged "daily 2026-12-01 run 1 failed: its folder couldn't be made"
+diff -r submitted $runs/2026-12-01
