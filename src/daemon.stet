@@ -94,6 +94,7 @@ fn Daemon.carry_out(edit self, call: control.Call) -> Text {
       @scheduler.announce(Input { source: Source { feed, date }, revision }, @today())
     }
     :status(Status { report, since }) => @scheduler.status(report, since, @today())
+    :show(job) => @scheduler.show(job)
     :submit(Submit { report, period, run }) => {
       @scheduler.submit(RunId { job: Job { report, period }, number: run }, call.user)
     }

@@ -8,7 +8,7 @@ import time { Date }
 import ./control
 import ./daemon
 import ./home { Home }
-import ./periods { Period }
+import ./periods { Job, Period }
 import ./protocol { Announce, Request, Status, Submit }
 import ./revisions { Revision }
 
@@ -16,10 +16,11 @@ import ./revisions { Revision }
 data Options { folder: cli.File, command: Command }
 
 type Command =
-  | serve(ServeOptions)                                   // run the daemon
+  | serve(ServeOptions)  // run the daemon
   | announce(feed: Text, date: Date, revision: Revision)  // say that a feed's figures have arrived
-  | status(report: Text?, StatusOptions)                  // list what each unfinished report lacks
-  | submit(report: Text, period: Period, run: Int)        // mark a current result as submitted
+  | status(report: Text?, StatusOptions)  // list what each unfinished report lacks
+  | show(report: Text, period: Period)  // list a period's runs, and the revisions that each used
+  | submit(report: Text, period: Period, run: Int)  // mark a current result as submitted
 
 data ServeOptions {
   jobs: JobCount = 2,  // how many reports to run at once
@@ -70,6 +71,7 @@ fn main() -> u8 {
     :serve(ServeOptions { jobs }) => serve(home, jobs)
     :announce(feed, date, revision) => ask(home, :announce(Announce { feed, date, revision }))
     :status(report, StatusOptions { since }) => ask(home, :status(Status { report, since }))
+    :show(report, period) => ask(home, :show(Job { report, period }))
     :submit(report, period, run) => ask(home, :submit(Submit { report, period, run }))
   }
 }

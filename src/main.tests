@@ -416,3 +416,47 @@ test "when a submission races a correction, the report is either submitted or re
     expect standings()[0] == "liquidity 2027-02-25: {expected}"
   })
 }
+
+// Leaves out the times of day, which depend on how long each simulated command takes.
+fn without_times(text: Str) -> Text {
+  text.lines()
+    .map(line => {
+      (before, some(after)) = line.cut_text("T09:") else return copy line
+      before + (after.cut('Z').1 else "")
+    })
+    .join("\n")
+}
+
+test "show lists every run with the revisions that it used, after a power cut too" {
+  with_daemon(_ => {
+    deliver("fx", [24, 25, 26])
+    _ = output("announce fx 2027-02-24 5")
+    wait(1m)
+    _ = output("submit risk 2027-02-26 2")
+    before = output("show risk 2027-02-26")
+    expect without_times(before) == """
+      risk 2027-02-26: submitted
+      run 1, started at 2027-03-01, was discarded: its inputs changed midway
+        used fx 2027-02-24 revision 1
+        used fx 2027-02-25 revision 1
+        used fx 2027-02-26 revision 1
+      run 2, started at 2027-03-01, succeeded
+        used fx 2027-02-24 revision 5
+        used fx 2027-02-25 revision 1
+        used fx 2027-02-26 revision 1
+      run 2 was submitted at 2027-03-01 by user 0
+      """
+
+    power_loss()
+    _ = start_daemon()
+    expect output("show risk 2027-02-26") == before
+  })
+}
+
+test "show says what a period that has never run lacks" {
+  with_daemon(_ => {
+    expect output("show risk 2027-02-26")
+      == "risk 2027-02-26: waiting\n  lacks fx: 2027-02-24 to 2027-02-26 (3 business days)"
+    expect refusal("show risk 2027-02-27") == "risk has no period 2027-02-27"
+  })
+}

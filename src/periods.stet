@@ -1,5 +1,6 @@
 // Which periods a report has, and which business days each one covers.
 import bytes { Bytes }
+import json { Json }
 import time { Date, YearMonth }
 import ./calendar { Calendar }
 
@@ -28,7 +29,7 @@ pub Period is FromText {
 // One report for one period.
 pub data Job { report: Text, period: Period }
 
-pub Job is Bytes
+pub Job is Bytes, Json
 
 pub Job is Shown {
   fn text(self) -> Text { "{@report} {@period}" }

@@ -2,10 +2,10 @@
 // line of JSON, so a message that was cut short can't pass for a whole one.
 import json { Json }
 import time { Date }
-import ./periods { Period }
+import ./periods { Job, Period }
 import ./revisions { Revision }
 
-pub type Request = announce(Announce) | status(Status) | submit(Submit)
+pub type Request = announce(Announce) | status(Status) | show(Job) | submit(Submit)
 pub data Announce { feed: Text, date: Date, revision: Revision }
 pub data Status { report: Text?, since: Date? }
 pub data Submit { report: Text, period: Period, run: Int }

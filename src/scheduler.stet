@@ -115,6 +115,10 @@ pub fn Scheduler.status(self, report: Text?, since: Date?, today: Date) -> Text 
   status.unfinished(jobs, @config, ledger)
 }
 
+pub fn Scheduler.show(self, job: Job) -> Text {
+  status.history(job, @standing(job), @config, @journal.ledger)
+}
+
 // Marks a job's current result as submitted. The caller names the run that they looked at, so that
 // a rerun that has finished since isn't submitted in its place.
 pub fn Scheduler.submit(edit self, run: RunId, user: Int?) -> Text {

@@ -29,6 +29,24 @@ pub fn made_stale(affected: [Job], ledger: Ledger) -> Text {
   text
 }
 
+// Says where a job stands, and lists each of its runs with the inputs that it used.
+pub fn history(job: Job, standing: Standing, config: Config, ledger: Ledger) -> Text {
+  var text = describe(job, standing, config.needs(job), config, ledger)
+  recorded = ledger.histories.get(job) else return text
+  for index, run in recorded.runs {
+    ending = if run.outcome is some(outcome) { "{outcome}" } else { "is running" }
+    text += "run {index + 1}, started at {run.started}, {ending}\n"
+    for input in run.inputs { text += "  used {input}\n" }
+  }
+
+  if recorded.submission is some(submission) {
+    who = if submission.user is some(id) { "user {id}" } else { "an unknown user" }
+    text += "run {recorded.runs.size} was submitted at {submission.at} by {who}\n"
+  }
+
+  text
+}
+
 fn describe(job: Job, standing: Standing, needs: [Source], config: Config, ledger: Ledger) -> Text {
   var text = "{job}: {standing.text}\n" + describe_missing(ledger.revisions.missing(needs), config)
   history = ledger.histories.get(job) else return text

@@ -74,6 +74,7 @@ is_gone "$(cat $runs/2026-12-07/1/output/pid)"
 
 echo "A submitted result is left alone by a correction"
 periods submit daily 2026-12-01 1
+periods show daily 2026-12-01 | grep -q "was submitted at .* by user $(id -u)$"
 cp -a $runs/2026-12-01 submitted
 periods announce cash 2026-12-01 2
 periods status | grep -qx 'daily 2026-12-01: submitted, but stale'
