@@ -95,6 +95,7 @@ fn Daemon.carry_out(edit self, call: control.Call) -> Text {
     }
     :status(Status { report, since }) => @scheduler.status(report, since, @today())
     :show(job) => @scheduler.show(job)
+    :rerun(job) => @scheduler.rerun(job)
     :submit(Submit { report, period, run }) => {
       @scheduler.submit(RunId { job: Job { report, period }, number: run }, call.user)
     }

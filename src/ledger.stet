@@ -8,6 +8,7 @@ pub type Event =
   | announced(Input)
   | started(job: Job, inputs: List<Input>)
   | ended(job: Job, outcome: Outcome)
+  | rerun_requested(job: Job)
   | submitted(job: Job, user: Int?)
 
 pub type Outcome =
@@ -36,7 +37,8 @@ pub data Run { inputs: List<Input>, started: Moment, outcome: Outcome? = none }
 pub data Submission { at: Moment, user: Int? }
 
 // A job's runs are numbered from 1. Only the last one can be running, current or submitted.
-pub data History { runs: List<Run>, submission: Submission? = none } where @runs.size > 0
+pub data History { runs: List<Run>, wants_rerun: Bool = false, submission: Submission? = none }
+  where @runs.size > 0
 
 pub data RunId { job: Job, number: Int }
 
@@ -62,6 +64,7 @@ pub fn Ledger.allows(self, event: Event) -> Bool {
       @is_running(job)
         and (outcome is not :succeeded or @revisions.are_latest(@histories[job].last().inputs))
     }
+    :rerun_requested(job) => @histories.has(job) and not @is_submitted(job) and not @is_running(job)
     :submitted(job, _) => {
       history = @histories.get(job) else return false
       history.submission is none
@@ -80,6 +83,7 @@ pub fn Ledger.apply(edit self, take event: Event, at: Moment) {
       run = Run { inputs, started: at }
       if edit @histories.get(job) is some(history) {
         history.runs.push(run)
+        history.wants_rerun = false
       } else {
         @histories[job] = History { runs: [run] }
       }
@@ -88,6 +92,7 @@ pub fn Ledger.apply(edit self, take event: Event, at: Moment) {
       edit history = @histories[job]
       history.runs[history.runs.size - 1].outcome = outcome
     }
+    :rerun_requested(job) => @histories[job].wants_rerun = true
     :submitted(job, user) => @histories[job].submission = Submission { at, user }
   }
 }
@@ -131,7 +136,10 @@ pub fn Ledger.standing(self, job: Job, needs: [Source]) -> Standing {
   if needs.is_empty() { return :unscheduled }
   if not @revisions.has_all(needs) { return :waiting }
   history = @histories.get(job) else return :ready
-  if not @revisions.are_latest_of(history.last().inputs, needs) { return :ready }
+  if history.wants_rerun or not @revisions.are_latest_of(history.last().inputs, needs) {
+    return :ready
+  }
+
   match history.last().outcome else panic("it isn't running") {
     :succeeded => :current
     :failed(_) => :failed

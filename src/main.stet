@@ -20,6 +20,7 @@ type Command =
   | announce(feed: Text, date: Date, revision: Revision)  // say that a feed's figures have arrived
   | status(report: Text?, StatusOptions)  // list what each unfinished report lacks
   | show(report: Text, period: Period)  // list a period's runs, and the revisions that each used
+  | rerun(report: Text, period: Period)  // run a failed or current report again
   | submit(report: Text, period: Period, run: Int)  // mark a current result as submitted
 
 data ServeOptions {
@@ -72,6 +73,7 @@ fn main() -> u8 {
     :announce(feed, date, revision) => ask(home, :announce(Announce { feed, date, revision }))
     :status(report, StatusOptions { since }) => ask(home, :status(Status { report, since }))
     :show(report, period) => ask(home, :show(Job { report, period }))
+    :rerun(report, period) => ask(home, :rerun(Job { report, period }))
     :submit(report, period, run) => ask(home, :submit(Submit { report, period, run }))
   }
 }

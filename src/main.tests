@@ -460,3 +460,21 @@ test "show says what a period that has never run lacks" {
     expect refusal("show risk 2027-02-27") == "risk has no period 2027-02-27"
   })
 }
+
+test "a failed or current report can be rerun by hand, but no other" {
+  with_daemon(_ => {
+    rerun = "rerun liquidity 2027-02-25"
+    Exec.register_once("liquidity", Script { code: each(0, 1) })
+    expect refusal(rerun) == "liquidity 2027-02-25 can't be rerun: it's waiting"
+    deliver("cash", [25])
+    deliver("fx", [25])
+    wait(1s)
+
+    expect output(rerun) == "liquidity 2027-02-25 will run again"
+    expect refusal(rerun) == "liquidity 2027-02-25 can't be rerun: it's running"
+    wait(1m)
+    _ = output("submit liquidity 2027-02-25 2")
+    expect refusal(rerun) == "liquidity 2027-02-25 can't be rerun: it's submitted"
+    expect Exec.calls.size == 2
+  })
+}

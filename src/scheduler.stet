@@ -119,6 +119,18 @@ pub fn Scheduler.show(self, job: Job) -> Text {
   status.history(job, @standing(job), @config, @journal.ledger)
 }
 
+// Gives a job another run with the same inputs, as after its command has been mended.
+pub fn Scheduler.rerun(edit self, job: Job) -> Text {
+  standing = @standing(job)
+  if standing is not :failed | :current {
+    fail Refused { reason: "{job} can't be rerun: it's {standing.text}" }
+  }
+
+  @journal.commit(:rerun_requested(job))
+  @consider(job)
+  "{job} will run again\n"
+}
+
 // Marks a job's current result as submitted. The caller names the run that they looked at, so that
 // a rerun that has finished since isn't submitted in its place.
 pub fn Scheduler.submit(edit self, run: RunId, user: Int?) -> Text {
