@@ -18,6 +18,7 @@ import ./runner { Runner }
 import ./scheduler { Refused, Scheduler }
 
 type Daemon {
+  home: Home,
   server: control.Server,
   scheduler: Scheduler,
   runner: Runner,
@@ -37,6 +38,7 @@ pub fn serve(home: Home, max_running: Int, signals: sockets.SignalQueue) {
   }
 
   var daemon = Daemon {
+    home,
     scheduler: Scheduler.resume(config, Journal.open(home.journal())),
     server: control.Server.listen(home.socket()),
     runner: Runner.new(home),
@@ -63,7 +65,12 @@ fn Daemon.run(edit self, signals: sockets.SignalQueue) {
       (edit commands) => commands.wait(),
     )
 
-    if signal is not none { return }
+    match signal {
+      none => {}
+      some(:hup) => @reload() catch e { Log.line("not reloaded: {e}") }
+      some(_) => return
+    }
+
     while @server.next_call() is some(call) { @server.reply(call.client, @answer(call)) }
     while @runner.next_ending() is some(ending) { @finish(ending.run, ending.outcome) }
     for run in @scheduler.superseded_runs() { @runner.stop(run) }
@@ -99,7 +106,17 @@ fn Daemon.carry_out(edit self, call: control.Call) -> Text {
     :submit(Submit { report, period, run }) => {
       @scheduler.submit(RunId { job: Job { report, period }, number: run }, call.user)
     }
+    :reload => {
+      @reload() catch e { fail Refused { reason: e.problem } }
+      "reloaded\n"
+    }
   }
+}
+
+// If the files have a mistake, the daemon carries on with what it had.
+fn Daemon.reload(edit self) {
+  @scheduler.reconfigure(Config.load(@home))
+  Log.line("reloaded")
 }
 
 fn Daemon.today(self) -> Date { @time_zone.to_local(Clock.now()).date }

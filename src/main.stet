@@ -22,6 +22,7 @@ type Command =
   | show(report: Text, period: Period)  // list a period's runs, and the revisions that each used
   | rerun(report: Text, period: Period)  // run a failed or current report again
   | submit(report: Text, period: Period, run: Int)  // mark a current result as submitted
+  | reload  // read reports.json and holidays.txt again
 
 data ServeOptions {
   jobs: JobCount = 2,  // how many reports to run at once
@@ -44,7 +45,10 @@ const exit_no_answer: u8 = 3
 const answer_timeout = 5m
 
 fn serve(home: Home, jobs: Int) -> u8 {
-  sockets.receive_signals([:term, :int], signals => daemon.serve(home, jobs, signals)) catch e {
+  sockets.receive_signals(
+    [:term, :int, :hup],
+    signals => daemon.serve(home, jobs, signals),
+  ) catch e {
     return io.report(exit_failed, "periods: {e}")
   }
 
@@ -75,5 +79,6 @@ fn main() -> u8 {
     :show(report, period) => ask(home, :show(Job { report, period }))
     :rerun(report, period) => ask(home, :rerun(Job { report, period }))
     :submit(report, period, run) => ask(home, :submit(Submit { report, period, run }))
+    :reload => ask(home, :reload)
   }
 }

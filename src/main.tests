@@ -5,7 +5,7 @@ import net
 import tasks
 import server/scenarios {
   CommandResult, HostProcess, becomes_true, kill, move_clock, power_loss, read_file, remove_file,
-  run_command, set_disk_fault, start_command, wait,
+  run_command, set_disk_fault, start_command, wait, write_file,
 }
 
 with scenarios
@@ -476,5 +476,53 @@ test "a failed or current report can be rerun by hand, but no other" {
     _ = output("submit liquidity 2027-02-25 2")
     expect refusal(rerun) == "liquidity 2027-02-25 can't be rerun: it's submitted"
     expect Exec.calls.size == 2
+  })
+}
+
+test "a holiday that's added late releases the reports that were waiting for it" {
+  with_daemon(process => {
+    deliver("cash", february.filter(day => day != 9))
+    write_file("bank/holidays.txt", "2027-02-09\n2027-02-15\n")
+    if each(true, false) { process.signal(:hup) } else { expect output("reload") == "reloaded" }
+    wait(1s)
+    expect standings().has("capital 2027-02: running")
+  })
+}
+
+test "a new calendar makes stale the results whose days it changes" {
+  with_daemon(_ => {
+    finish_february()
+    write_file("bank/holidays.txt", "2027-02-25\n2027-02-15\n")
+    _ = output("reload")
+    wait(1m)
+    expect programs_run()[4..] == ["capital"]
+    expect output("status risk").starts_with("""
+      risk 2027-02-26: waiting
+        lacks fx: 2027-02-23
+        run 1 is stale: fx 2027-02-25 is no longer needed
+        run 1 is stale: fx 2027-02-23 is now needed too
+      """)
+    expect output("show liquidity 2027-02-25").starts_with("liquidity 2027-02-25: not scheduled")
+  })
+}
+
+test "removing a report stops its run" {
+  with_daemon(_ => {
+    deliver("fx", [24, 25, 26])
+    write_file("bank/reports.json", `{"reports": []}`)
+    _ = output("reload")
+    wait(1s)
+    expect output("show risk 2027-02-26").contains("run 1 was discarded") and Exec.calls.size == 1
+  })
+}
+
+test "a reload with a mistake changes nothing" {
+  with_daemon(process => {
+    before = output("status")
+    write_file("bank/holidays.txt", "2027-02-09\n9 Feb\n")
+    expect refusal("reload") == "holidays.txt: line 2 doesn't begin with a date"
+    process.signal(:hup)
+    expect becomes_true(1s, () => process.stderr().contains("not reloaded: holidays.txt: line 2"))
+    expect output("status") == before
   })
 }

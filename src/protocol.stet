@@ -5,7 +5,14 @@ import time { Date }
 import ./periods { Job, Period }
 import ./revisions { Revision }
 
-pub type Request = announce(Announce) | status(Status) | show(Job) | rerun(Job) | submit(Submit)
+pub type Request =
+  | announce(Announce)
+  | status(Status)
+  | show(Job)
+  | rerun(Job)
+  | submit(Submit)
+  | reload
+
 pub data Announce { feed: Text, date: Date, revision: Revision }
 pub data Status { report: Text?, since: Date? }
 pub data Submit { report: Text, period: Period, run: Int }

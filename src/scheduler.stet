@@ -31,6 +31,13 @@ pub fn Scheduler.resume(take config: Config, take journal: Journal) -> Scheduler
   scheduler
 }
 
+// Takes up new reports or a new calendar. A result whose period now needs other inputs is stale.
+pub fn Scheduler.reconfigure(edit self, take config: Config) {
+  @config = config
+  @candidates.clear()
+  @consider_all()
+}
+
 fn Scheduler.consider(edit self, job: Job) {
   _ = @candidates.put((job.period.last_day(), job.report), job)
 }
@@ -64,7 +71,9 @@ pub fn Scheduler.finish(edit self, job: Job, reported: Outcome) -> Outcome {
   outcome: Outcome = if @is_superseded(job) { :superseded } else { reported }
   @journal.commit(:ended(job, outcome))
   @running.retain(run => run.job != job)
-  @consider(job)
+
+  // If a reload has changed the report's cadence, this job would displace a real candidate.
+  if not @config.needs(job).is_empty() { @consider(job) }
   outcome
 }
 
