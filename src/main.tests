@@ -526,3 +526,67 @@ test "a reload with a mistake changes nothing" {
     expect output("status") == before
   })
 }
+
+test "whatever fails, nothing that was acknowledged is lost, and the rest can be repeated" {
+  set_time_limit(120s)
+  with_daemon(_ => {
+    deliver("cash", [25, 26])
+    deliver("fx", [25])
+    wait(11s)
+    submitted_inputs = read_file("bank/runs/liquidity/2027-02-25/1/inputs.csv")
+
+    requests: [Str] = [
+      "submit liquidity 2027-02-25 1",
+      "announce fx 2027-02-26 1",
+      "announce fx 2027-02-26 2",
+    ]
+    exit_codes = simulate(() => {
+      codes = requests.map(request => run_command("bank {request}").exit_code)
+      wait(11s)
+      codes
+    })
+
+    power_loss()
+    _ = start_daemon()
+    for index, request in requests {
+      reply = output(request)
+      if exit_codes[index] == 0 { expect reply.contains("already") }
+    }
+
+    // A fault may have failed the last run, and then it's left for a person to repeat.
+    wait(1m)
+    if standings().has("liquidity 2027-02-26: failed") { _ = output("rerun liquidity 2027-02-26") }
+    _ = output("announce fx 2027-02-25 2")
+    wait(1m)
+
+    shown = output("show liquidity 2027-02-26")
+    expect shown.starts_with("liquidity 2027-02-26: current\n")
+    expect shown.ends_with(
+      "succeeded\n  used cash 2027-02-26 revision 1\n  used fx 2027-02-26 revision 2"
+    )
+    last_run = shown.count("started at")
+    expect read_file("bank/runs/liquidity/2027-02-26/{last_run}/inputs.csv")
+      == "feed,date,revision\ncash,2027-02-26,1\nfx,2027-02-26,2\n"
+
+    expect output("show liquidity 2027-02-25").count("started at") == 1
+    expect read_file("bank/runs/liquidity/2027-02-25/1/inputs.csv") == submitted_inputs
+  })
+}
+
+test "a client that says nothing holds nobody up, and is dropped in the end" {
+  with_daemon(_ => {
+    (ending, _) = tasks.all(
+      () => scenarios.main_host().run_function(() => {
+        connection = net.connect_at("bank/socket") catch _ { return "no connection" }
+        if (connection.next() catch _ { none }) is none { "dropped" } else { "answered" }
+      }),
+      () => {
+        began = Clock.monotonic()
+        deliver("cash", [25])
+        expect Clock.monotonic() - began < 1s
+      },
+    )
+
+    expect ending == "dropped"
+  })
+}
