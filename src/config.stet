@@ -30,6 +30,9 @@ pub data Report {
   timeout: Timeout? = none,
 }
 
+// The text comes from a client, and may not be a valid Name.
+fn Report.has_feed(self, feed: Str) -> Bool { Name.of(feed) is some(name) and @feeds.has(name) }
+
 data ReportsFile { weekend: List<Weekday> = [:saturday, :sunday], reports: List<Report> }
 ReportsFile is Json
 
@@ -82,7 +85,7 @@ fn Config.add(edit self, take report: Report) {
 fn bad_reports(problem: Str) -> BadConfig { BadConfig { problem: "reports.json: {problem}" } }
 
 pub fn Config.has_feed(self, feed: Str) -> Bool {
-  @reports.any((_, report) => report.feeds.has(feed))
+  @reports.any((_, report) => report.has_feed(feed))
 }
 
 // Lists what a job needs, by feed and then by date. It's empty if there's no such job.
@@ -110,7 +113,7 @@ pub fn Config.jobs_through(self, last: Date) -> List<Job> {
 pub fn Config.jobs_needing(self, source: Source, horizon: Date) -> List<Job> {
   var jobs = List<Job>()
   for name, report in @reports {
-    if not report.feeds.has(source.feed) { continue }
+    if not report.has_feed(source.feed) { continue }
     for period in report.cadence.periods_covering(source.date, horizon, @calendar) {
       if period.last_day() >= report.first_date { jobs.push(Job { report: name, period }) }
     }

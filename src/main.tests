@@ -1,12 +1,14 @@
 // These tests run the real daemon and its clients on a simulated machine, where today is Monday
 // 2027-03-01.
 import exec { Script }
+import json
 import net
 import tasks
 import server/scenarios {
   CommandResult, HostProcess, becomes_true, kill, move_clock, power_loss, read_file, remove_file,
   run_command, set_disk_fault, start_command, wait, write_file,
 }
+import ./protocol { Reply }
 
 with scenarios
 
@@ -588,5 +590,19 @@ test "a client that says nothing holds nobody up, and is dropped in the end" {
     )
 
     expect ending == "dropped"
+  })
+}
+
+test "a name that no feed or report could have is refused" {
+  with_daemon(_ => {
+    expect refusal("announce 'a b' 2027-02-01 1") == "no report uses the feed a b"
+    expect refusal("show ../x 2027-02") == "there's no report named ../x"
+  })
+}
+
+test "any request gets a reply, and leaves the daemon serving" (request: Request) {
+  with_daemon(_ => {
+    expect json.try_decode<Reply>(send_raw("{json.encode(request)}\n")) is not none
+    expect output("status --since 2027-04-01") == "nothing is unfinished"
   })
 }
