@@ -32,8 +32,9 @@ pub fn serve(home: Home, max_running: Int, signals: sockets.SignalQueue) {
   config = Config.load(home)
   time_zone = zone.local(system.time_zone())
 
-  // The system releases the lock however this process ends, so it's never left stale.
-  _lock = io.lock(home.lock(), 0s) catch io.Error { reason: :busy, .. } {
+  // The system releases the lock however this process ends, so it's never left stale. The wait
+  // is for a daemon that has just been killed, and hasn't finished exiting.
+  _lock = io.lock(home.lock(), 3s) catch io.Error { reason: :busy, .. } {
     fail error.other("another daemon is using {home.folder.display()}")
   }
 

@@ -606,3 +606,12 @@ test "any request gets a reply, and leaves the daemon serving" (request: Request
     expect output("status --since 2027-04-01") == "nothing is unfinished"
   })
 }
+
+test "a new daemon waits for one that's on its way out" {
+  with_daemon(first => {
+    second = start_command("bank serve")
+    wait(1s)
+    first.signal(:term)
+    expect becomes_true(5s, () => second.stderr().contains("listening"))
+  })
+}
