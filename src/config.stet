@@ -90,6 +90,15 @@ pub fn Config.has_feed(self, feed: Str) -> Bool {
 
 // Lists what a job needs, by feed and then by date. It's empty if there's no such job.
 pub fn Config.needs(self, job: Job) -> List<Source> {
+  // A job needs each of its report's feeds for each day of its period, and nothing else.
+  claim if @reports.get(job.report) is some(report) and job.period.last_day() >= report.first_date {
+    every source: Source {
+      result.has(source)
+        == (report.feeds.any(feed => feed == source.feed)
+          and report.cadence.dates(job.period, @calendar).has(source.date))
+    }
+  }
+
   report = @reports.get(job.report) else return []
   if job.period.last_day() < report.first_date { return [] }
   dates = report.cadence.dates(job.period, @calendar)

@@ -31,6 +31,7 @@ pub fn Journal.open(folder: Path) -> Journal {
 // replay the event, so the daemon has to stop.
 pub fn Journal.commit(edit self, take event: Event) {
   require @ledger.allows(event)
+  claim before Ledger.apply(_, _, _) { wal.BlockingLog.append returned _ }
 
   entry = Entry { at: Clock.now(), event }
   @log.append(bytes.encode(entry))

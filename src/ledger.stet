@@ -52,6 +52,42 @@ pub type Ledger {
   pub readonly revisions: Revisions = Revisions.new(),
   pub readonly histories: Map<Job, History> = Map(),
 }
+  claim every _, history in @histories {
+    if history.submission is not none { history.last().outcome is some(:succeeded) }
+  }
+  claim every method { keeps_submitted(old self, self) }
+  claim every method { keeps_inputs(old self, self) }
+  claim every method { keeps_revisions(old self, self) }
+
+// Nothing about a submitted job ever changes, and it gets no more runs.
+spec fn keeps_submitted(before: Ledger, after: Ledger) -> Bool {
+  every job, history in before.histories {
+    if history.submission is not none { after.histories.get(job) == history }
+  }
+}
+
+// No run is forgotten, and its record of its inputs never changes.
+spec fn keeps_inputs(before: Ledger, after: Ledger) -> Bool {
+  every job, history in before.histories {
+    after.histories.get(job) is some(later)
+      and later.runs.size >= history.runs.size
+      and every i in 0..history.runs.size { later.runs[i].inputs == history.runs[i].inputs }
+  }
+}
+
+// A revision never goes back, so an input that has been corrected is never the latest again.
+spec fn keeps_revisions(before: Ledger, after: Ledger) -> Bool {
+  every source, revision in before.revisions.latest {
+    after.revisions.latest.get(source) is some(later) and later >= revision
+  }
+}
+
+// The inputs are exactly what's needed, each at the latest revision that has been announced.
+pub spec fn Ledger.is_up_to_date(self, inputs: [Input], needs: [Source]) -> Bool {
+  inputs.size == needs.size and every i in 0..needs.size {
+    inputs[i].source == needs[i] and @revisions.latest.get(needs[i]) == inputs[i].revision
+  }
+}
 
 pub fn Ledger.new() -> Ledger { Ledger {} }
 
@@ -76,6 +112,10 @@ pub fn Ledger.allows(self, event: Event) -> Bool {
 
 pub fn Ledger.apply(edit self, take event: Event, at: Moment) {
   require @allows(event)
+  claim if old event is :announced(input) { @revisions.latest.get(input.source) == input.revision }
+  claim if old event is :started(job, inputs) {
+    @histories.get(job) is some(history) and history.last().inputs == inputs
+  }
 
   match take event {
     :announced(input) => @revisions.record(input)
@@ -127,6 +167,25 @@ pub table Standing | text: Str              | is_finished: Bool {
 // Says where a job stands, given what it needs. This is worked out each time and never stored, so
 // there's no mark that a correction or a new calendar could forget to clear.
 pub fn Ledger.standing(self, job: Job, needs: [Source]) -> Standing {
+  // A job is only ready once all that it needs has arrived, and never after it's been submitted.
+  claim if result is :ready {
+    needs.size > 0
+      and (every source in needs { @revisions.latest.has(source) })
+      and @histories.get(job)?.submission is none
+  }
+
+  claim if needs.size > 0 and not @histories.has(job) {
+    (result is :ready) == every source in needs { @revisions.latest.has(source) }
+  }
+
+  // A result is only current if its run succeeded, and none of its inputs has changed since it
+  // began.
+  claim if result is :current {
+    @histories.get(job) is some(history)
+      and history.last().outcome is some(:succeeded)
+      and @is_up_to_date(history.last().inputs, needs)
+  }
+
   if @is_submitted(job) {
     is_fresh = @revisions.are_latest_of(@histories[job].last().inputs, needs)
     return if is_fresh { :submitted } else { :submitted_stale }
@@ -144,5 +203,42 @@ pub fn Ledger.standing(self, job: Job, needs: [Source]) -> Standing {
     :succeeded => :current
     :failed(_) => :failed
     :superseded | :interrupted => :ready
+  }
+}
+
+// Returns the ledger as it would be after an announcement.
+fn Ledger.after(self, input: Input, at: Moment) -> Ledger {
+  var next = copy self
+  if next.allows(:announced(input)) { next.apply(:announced(input), at) }
+  next
+}
+
+// An announcement only affects a job if it's a higher revision of something that the job needs.
+pub proof fn other_jobs_are_unaffected(
+  ledger: Ledger,
+  input: Input,
+  at: Moment,
+  job: Job,
+  needs: [Source],
+) {
+  require not needs.has(input.source)
+    or (ledger.revisions.latest.get(input.source) is some(known) and input.revision <= known)
+
+  claim ledger.after(input, at).standing(job, needs) == ledger.standing(job, needs)
+}
+
+// A correction to something that a current result used makes its job ready to run again.
+pub proof fn a_correction_calls_for_a_rerun(
+  ledger: Ledger,
+  input: Input,
+  at: Moment,
+  job: Job,
+  needs: [Source],
+) {
+  require needs.has(input.source)
+  require ledger.revisions.latest.get(input.source) is some(known) and input.revision > known
+
+  claim if ledger.standing(job, needs) is :current {
+    ledger.after(input, at).standing(job, needs) is :ready
   }
 }

@@ -52,6 +52,22 @@ pub fn Period.last_day(self) -> Date {
 // Lists the business days that a period covers, in order. It's empty if the cadence has no such
 // period.
 pub fn Cadence.dates(self, period: Period, calendar: Calendar) -> List<Date> {
+  claim every date in result { calendar.is_business_day(date) }
+  claim if (self, period) is (:daily, :day(day)) {
+    every date: Date {
+      result.has(date) == (date == day and calendar.is_business_day(date))
+    }
+  }
+
+  claim if (self, period) is (:monthly, :month(month)) {
+    every date: Date {
+      result.has(date)
+        == (date.year == month.year
+          and date.month == month.month
+          and calendar.is_business_day(date))
+    }
+  }
+
   match (self, period) {
     (:daily, :day(date)) => calendar.business_days(date, date)
     (:monthly, :month(month)) => calendar.business_days(month.first_day(), month.last_day())

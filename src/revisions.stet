@@ -43,6 +43,10 @@ pub fn Revisions.record(edit self, input: Input) {
 }
 
 pub fn Revisions.missing(self, needs: [Source]) -> List<Source> {
+  claim every source: Source {
+    result.has(source) == (needs.has(source) and not @latest.has(source))
+  }
+
   needs.filter(source => not @latest.has(source))
 }
 

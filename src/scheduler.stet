@@ -51,6 +51,16 @@ pub data NewRun { id: RunId, inputs: List<Input> }
 
 // Records the start of the next run, if there's one to start and room for it.
 pub fn Scheduler.start_next(edit self, max_running: Int) -> NewRun? {
+  // A run starts with the latest revision of all that its job needs, and that's what is recorded.
+  claim if succeeds and result is some(run) {
+    run.inputs.size > 0
+      and @journal.ledger.is_up_to_date(run.inputs, @config.needs(run.id.job))
+      and @journal.ledger.histories.get(run.id.job) is some(history)
+      and history.runs.size == run.id.number
+      and history.last().inputs == run.inputs
+      and history.submission is none
+  }
+
   while @running.size < max_running and @candidates.pop_first() is some(candidate) {
     job = candidate.value
     needs = @config.needs(job)
