@@ -30,8 +30,10 @@ pub fn Journal.open(folder: Path) -> Journal {
 // Saves the event, and only then applies it. After a failure it isn't known whether a restart would
 // replay the event, so the daemon has to stop.
 pub fn Journal.commit(edit self, take event: Event) {
-  require @ledger.allows(event)
   claim before Ledger.apply(_, _, _) { wal.BlockingLog.append returned _ }
+
+  // This keeps a bug from writing an event that the next start would refuse to replay.
+  if not @ledger.allows(event) { panic("the scheduler only commits what the ledger allows") }
 
   entry = Entry { at: Clock.now(), event }
   @log.append(bytes.encode(entry))

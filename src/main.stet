@@ -1,4 +1,6 @@
 // periods FOLDER serve runs the daemon, and every other command asks it something.
+must only panic explicitly
+
 import cli
 import io
 import sockets

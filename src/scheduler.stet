@@ -95,7 +95,8 @@ pub fn Scheduler.superseded_runs(self) -> List<RunId> {
 // Returns whether the job's last run has other inputs than one that started now would.
 fn Scheduler.is_superseded(self, job: Job) -> Bool {
   ledger = @journal.ledger
-  not ledger.revisions.are_latest_of(ledger.histories[job].last().inputs, @config.needs(job))
+  history = ledger.histories.get(job) else panic("the job has been started")
+  not ledger.revisions.are_latest_of(history.last().inputs, @config.needs(job))
 }
 
 // Returns what to tell the loader.

@@ -68,7 +68,7 @@ fn changes(inputs: [Input], needs: [Source], revisions: Revisions) -> List<Text>
   used = Set.of(inputs.map(input => input.source))
   var found = List<Text>()
   for input in inputs {
-    latest = revisions.latest[input.source]
+    latest = revisions.latest.get(input.source) else panic("a run only uses what has arrived")
     if not needed.has(input.source) {
       found.push("{input.source} is no longer needed")
     } else if latest != input.revision {
