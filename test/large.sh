@@ -1,0 +1,40 @@
+#!/bin/sh
+# Loads two years of four feeds from eight loaders at once, out of order, and then corrects a day.
+set -eu
+. "$(dirname "$0")/helpers.sh"
+
+mkdir bank
+: > bank/holidays.txt
+cat > bank/reports.json <<'END'
+{"reports": [
+  {"name": "daily", "cadence": "daily", "feeds": ["a", "b", "c", "d"],
+   "first_date": "2025-01-01", "command": ["true"]},
+  {"name": "monthly", "cadence": "monthly", "feeds": ["a", "b", "c", "d"],
+   "first_date": "2025-01-01", "command": ["true"]},
+  {"name": "yearly", "cadence": {"rolling": 250}, "feeds": ["a", "b"],
+   "first_date": "2025-01-01", "command": ["true"]}
+]}
+END
+
+# The weekdays of 2024 and 2025, of which 2025 has 261.
+seq 0 730 | sed 's/.*/2024-01-01 + & days/' | date -u -f - '+%u %F' | sed -n 's/^[1-5] //p' > days
+
+has_succeeded() { [ "$(grep -c succeeded daemon.log)" -ge "$1" ]; }
+
+start_daemon --jobs 4
+for feed in a b c d; do sort -r days | sed "s/.*/$feed & 1/"; done \
+  | xargs -P 8 -L 1 "$PROGRAM" bank announce > /dev/null
+wait_for has_succeeded $((261 + 12 + 261))
+expect_equal "$(grep -c started daemon.log)" $((261 + 12 + 261))
+
+kill -KILL "$daemon"
+start_daemon --jobs 4
+periods status > status
+expect_equal "$(grep -c '^[a-z]* 2025' status)" 0
+
+# It's in one day, one month and the windows that end on 2025-01-02 and the next 249 weekdays.
+periods announce a 2025-01-02 2 > reply
+expect_equal "$(grep -c stale reply)" $((1 + 1 + 250))
+wait_for has_succeeded $((1 + 1 + 250))
+expect_equal "$(grep -c started daemon.log)" $((1 + 1 + 250))
+expect_equal "$(periods show yearly 2025-06-02 | grep -c used)" $((2 * 2 * 250))
