@@ -17,3 +17,25 @@
    others. Hearing a revision twice, or hearing an older one late, reruns nothing.
 6. Whatever the daemon has acknowledged survives a crash or a power cut.
 7. `status` shows exactly what each unfinished report lacks.
+
+## Other rules
+- An announcement is refused if no report uses its feed, if its date isn't a business day, or if its
+  date is after tomorrow in the daemon's time zone.
+- A report's first period is the day or the month of its `first_date`. That month, or a rolling
+  window, may need days before that date. A month with no business days has no period.
+- `status` lists a period once its day has come (for a month, its first business day), or once any
+  feed has arrived for that day or a later one. Starting a report never depends on the clock.
+- Ready periods start in the order of their last days. A period has one run at a time.
+- A run that's superseded, past its timeout or still going when the daemon stops gets SIGTERM, and
+  SIGKILL five seconds later. A superseded or interrupted run is repeated by itself.
+- A failed run is only repeated by `rerun`, or when its inputs change. A command that exits with 0
+  but leaves a process running has failed, and that process is killed.
+- Only a period's last run can be current, so an earlier result stops counting as soon as `rerun` is
+  asked for.
+- Mark a result as submitted before sending it, since `submit` refuses one that has gone stale. A
+  submission can't be undone.
+- Changing the calendar, or a report's feeds or window, makes stale every result whose period now
+  needs other inputs, however old it is. Changing its command reruns nothing. A period that no longer
+  exists leaves `status`, and `show` still lists its runs.
+- A reload that finds a mistake changes nothing.
+- If the journal can't be written, the daemon exits with 1, and doesn't acknowledge that request.

@@ -1,0 +1,3 @@
+# One date on each line. Anything after it is a name.
+2026-12-25 Christmas Day
+2027-01-01 New Year's Day
