@@ -1,6 +1,7 @@
 // These tests run the real daemon and its clients on a simulated machine, where today is Monday
 // 2027-03-01.
 import exec { Script }
+import io
 import json
 import net
 import tasks
@@ -613,5 +614,82 @@ test "a new daemon waits for one that's on its way out" {
     wait(1s)
     first.signal(:term)
     expect becomes_true(5s, () => second.stderr().contains("listening"))
+  })
+}
+
+const month_end = """
+  \{"reports": [\{"name": "books", "cadence": "monthly", "feeds": ["cash", "fx"],
+                "first_date": "2027-02-01", "command": ["copy-inputs"]}]}
+  """
+
+// A report that copies its list of inputs to its result. Like most programs, it syncs nothing.
+fn copy_inputs(_name: Str) -> u8 {
+  inputs = Env.get("PERIODS_INPUTS") else return 2
+  folder = Env.get("PERIODS_OUTPUT") else return 2
+  io.make_folders("{folder}/tables", durable: false) catch _ { return 1 }
+  io.save("{folder}/tables/used.csv", io.read("{inputs}"), durable: false) catch _ { return 1 }
+  0
+}
+
+fn with_month_end(scene: fn()) {
+  files: [(Str, [u8])] = [("bank/reports.json", month_end), ("bank/holidays.txt", "2027-02-15\n")]
+  scenarios.run(main, autostart: false, files: files, other_programs: copy_inputs, () => {
+    _ = start_daemon()
+    scene()
+  })
+}
+
+// Gives each feed's figures for each day of February a revision of their own, and returns what
+// inputs.csv should then hold.
+fn deliver_month_end() -> Text {
+  var csv = "feed,date,revision\n", revision = 0
+  for feed in ["cash", "fx"] {
+    for day in february {
+      revision += 1
+      _ = output("announce {feed} 2027-02-{day.zero_pad(2)} {revision}")
+      csv += "{feed},2027-02-{day.zero_pad(2)},{revision}\n"
+    }
+  }
+
+  csv
+}
+
+test "a command is told every input that the journal records" {
+  with_month_end(() => {
+    csv = deliver_month_end()
+    wait(1s)
+    expect read_file("bank/runs/books/2027-02/1/output/tables/used.csv") == csv
+
+    recorded = output("show books 2027-02")
+      .lines()[2..]
+      .map(line => line.trim_prefix("  used ").replace(" revision", "").replace(" ", ","))
+    expect recorded.size == 38 and recorded.join("\n") == csv.cut('\n').1?.trim_end()
+  })
+}
+
+test "the files of a current or submitted result outlast a power cut" {
+  with_month_end(() => {
+    csv = deliver_month_end()
+    wait(1s)
+    standing = each("current", "submitted")
+    if standing == "submitted" { _ = output("submit books 2027-02 1") }
+    power_loss()
+    _ = start_daemon()
+
+    expect output("show books 2027-02").starts_with("books 2027-02: {standing}\n")
+    expect read_file("bank/runs/books/2027-02/1/inputs.csv") == csv
+    expect read_file("bank/runs/books/2027-02/1/output/tables/used.csv") == csv
+  })
+}
+
+test "a result that can't be put on the disk isn't current" {
+  with_daemon(_ => {
+    deliver("cash", [25])
+    deliver("fx", [25])
+    wait(1s)
+    scenarios.main_host().edit_disk((edit disk) => disk.failing_syncs = 1)
+    wait(10s)
+    expect output("status")
+      .starts_with("liquidity 2027-02-25: failed\n  run 1 failed: its result couldn't be saved")
   })
 }

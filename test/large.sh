@@ -38,3 +38,7 @@ expect_equal "$(grep -c stale reply)" $((1 + 1 + 250))
 wait_for has_succeeded $((1 + 1 + 250))
 expect_equal "$(grep -c started daemon.log)" $((1 + 1 + 250))
 expect_equal "$(periods show yearly 2025-06-02 | grep -c used)" $((2 * 2 * 250))
+
+# The command of a long window is told all 500 of the inputs that the journal records.
+recorded=$(periods show yearly 2025-06-02 | sed -n '/^run 2/,$ s/  used \(.*\) \(.*\) revision /\1,\2,/p')
+expect_equal "$(tail -n +2 bank/runs/yearly/2025-06-02/2/inputs.csv)" "$recorded"
