@@ -24,8 +24,8 @@ const reports = """
   ]}
   """
 
-fn start_daemon() -> HostProcess {
-  process = start_command("bank serve")
+fn start_daemon(command: Str = "bank serve") -> HostProcess {
+  process = start_command(command)
   expect becomes_true(10s, () => process.stderr().contains("listening"))
   process
 }
@@ -691,5 +691,104 @@ test "a result that can't be put on the disk isn't current" {
     wait(10s)
     expect output("status")
       .starts_with("liquidity 2027-02-25: failed\n  run 1 failed: its result couldn't be saved")
+  })
+}
+
+const stubborn = Script { steps: [:sleep(1000h)], ignores_signals: true }
+
+test "a superseded command that ignores SIGTERM is killed after five seconds, and then rerun" {
+  with_daemon(_ => {
+    Exec.register_once("liquidity", stubborn)
+    deliver("cash", [25])
+    deliver("fx", [25])
+    _ = output("announce fx 2027-02-25 2")
+    wait(4500ms)
+    expect Exec.signals == [:term, :cont] and Exec.calls.size == 1
+
+    // Another correction doesn't give it longer.
+    _ = output("announce fx 2027-02-25 3")
+    wait(1s)
+    expect Exec.signals.has(:kill) and Exec.calls.size == 2
+    wait(10s)
+    expect output("show liquidity 2027-02-25").starts_with("liquidity 2027-02-25: current\n")
+  })
+}
+
+test "a command that ignores SIGTERM is killed five seconds after its timeout" {
+  with_daemon(_ => {
+    Exec.register_once("liquidity", stubborn)
+    deliver("cash", [25])
+    deliver("fx", [25])
+    wait(59s)
+    expect Exec.signals.is_empty()
+    wait(5s)
+    expect Exec.signals == [:term, :cont]
+    wait(2s)
+    expect Exec.signals.has(:kill)
+    expect output("status")
+      .starts_with("liquidity 2027-02-25: failed\n  run 1 failed: it ran past its timeout\n")
+  })
+}
+
+test "a command that ignores SIGTERM delays the daemon's exit by five seconds" {
+  with_daemon(process => {
+    Exec.register_once("liquidity", stubborn)
+    deliver("cash", [25])
+    deliver("fx", [25])
+    process.signal(each(:term, :int))
+    wait(4500ms)
+    expect process.exit_code() is none and Exec.signals == [:term, :cont]
+    expect process.wait_for_exit(1s) == 0 and Exec.signals.has(:kill)
+  })
+}
+
+// It may have cut its work short, though its inputs are the right ones again when it exits with 0.
+test "a run that was asked to stop doesn't count, even if the calendar is changed back" {
+  with_daemon(_ => {
+    Exec.register_once("risk", Script { steps: [:sleep(3s)], ignores_signals: true })
+    deliver("fx", [24, 25, 26])
+    for holidays in ["2027-02-15\n2027-02-25\n", "2027-02-15\n"] {
+      write_file("bank/holidays.txt", holidays)
+      _ = output("reload")
+    }
+
+    wait(1m)
+    shown = without_times(output("show risk 2027-02-26"))
+    expect shown.starts_with("risk 2027-02-26: current\n")
+    expect shown.contains("run 1, started at 2027-03-01, was interrupted\n")
+    expect shown.contains("run 2, started at 2027-03-01, succeeded\n")
+  })
+}
+
+test "--jobs says how many reports run at once" {
+  with_daemon(_ => {
+    jobs = each(1, 3)
+    kill()
+    _ = start_daemon("bank serve --jobs {jobs}")
+    deliver("cash", february)
+    deliver("fx", [24, 25, 26])
+    expect standings().count(line => line.ends_with("running")) == jobs
+    wait(1m)
+    expect standings().is_empty()
+  })
+}
+
+test "the day changes at midnight in the daemon's time zone" {
+  with_daemon(_ => {
+    // How long it is from 09:00 UTC to the next midnight there.
+    (zone, until_midnight) = each(("UTC", 15h), ("JST-9", 6h), ("EST5", 20h))
+    kill()
+    _ = start_daemon("TZ={zone} bank serve")
+
+    move_clock(until_midnight - 1m)
+    expect output("status liquidity --since 2027-03-01").starts_with("liquidity 2027-03-01")
+    expect output("status --since 2027-03-02").count("2027-03-02: waiting") == 0
+    expect refusal("announce cash 2027-03-03 1") == "2027-03-03 is in the future"
+
+    move_clock(1m)
+    expect output("status --since 2027-03-02").count("2027-03-02: waiting") == 2
+    expect output("status --since 2027-03-03").count("2027-03-03: waiting") == 0
+    expect refusal("announce cash 2027-03-04 1") == "2027-03-04 is in the future"
+    expect output("announce cash 2027-03-03 1").starts_with("recorded")
   })
 }

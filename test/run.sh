@@ -19,6 +19,7 @@ case $(cat mode) in
   quick) echo "$PERIODS_REPORT $PERIODS_PERIOD $1 $(tail -n 1 "$PERIODS_INPUTS")" > "$PERIODS_OUTPUT/total" ;;
   broken) echo unbalanced >&2; exit 3 ;;
   slow) trap 'exit 0' TERM; sleep 60 & echo $! > "$PERIODS_OUTPUT/pid"; wait ;;
+  stubborn) trap '' TERM; sleep 60 & echo $! > "$PERIODS_OUTPUT/pid"; wait ;;
   untidy) setsid sleep 60 & ;;
 esac
 END
@@ -71,6 +72,15 @@ periods announce cash 2026-12-07 2
 wait_for was_logged 'daily 2026-12-07 run 2 succeeded'
 was_logged 'daily 2026-12-07 run 1 was discarded'
 is_gone "$(cat $runs/2026-12-07/1/output/pid)"
+
+echo "And kills it if it ignores SIGTERM"
+echo stubborn > bank/mode
+periods announce cash 2026-12-08 1
+wait_for test -s $runs/2026-12-08/1/output/pid
+echo quick > bank/mode
+periods announce cash 2026-12-08 2
+wait_for was_logged 'daily 2026-12-08 run 2 succeeded'
+is_gone "$(cat $runs/2026-12-08/1/output/pid)"
 
 echo "A submitted result is left alone by a correction"
 periods submit daily 2026-12-01 1
