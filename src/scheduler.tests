@@ -1,6 +1,8 @@
 // Compares the scheduler with a model that's written from the spec, and shares no code with it. The
-// model's world has five business days, across a weekend and the end of a month.
+// model's world has five business days, across a weekend and the end of a month. That month ends on
+// a business day, so a day's period and a month's can end together.
 import error
+import json
 import system { FakeDisk }
 import ./periods { Period }
 import ./revisions { Source }
@@ -8,22 +10,32 @@ import ./samples { date }
 
 with Fs, Disk, FileInfo, FileControl = FakeDisk.new()
 
-const days: List<Text> = ["2027-01-27", "2027-01-28", "2027-01-29", "2027-02-01", "2027-02-02"]
+const days: List<Text> = ["2027-04-28", "2027-04-29", "2027-04-30", "2027-05-03", "2027-05-04"]
 
-const reports = """
-  \{"reports": [
-    \{"name": "daily", "cadence": "daily", "feeds": ["a", "b"],
-     "first_date": "2027-01-27", "command": ["true"]},
-    \{"name": "monthly", "cadence": "monthly", "feeds": ["a"],
-     "first_date": "2027-01-30", "command": ["true"]},
-    \{"name": "rolling", "cadence": \{"rolling": 2}, "feeds": ["b"],
-     "first_date": "2027-01-29", "command": ["true"]}
-  ]}
-  """
+// The business days before those. A window can reach them, but their figures never arrive.
+const earlier_days: List<Text> = ["2027-03-30", "2027-03-31"]
 
 type Feed = a | b
 type DayIndex = Int where 0 <= it < 5
 type SmallRevision = Int where 1 <= it <= 3
+type SmallWindow = Int where 1 <= it <= 3
+
+type ReportName = capital | liquidity | risk
+type ModelCadence = daily | monthly | rolling(SmallWindow)
+type ModelReport { cadence: ModelCadence, feeds: Feeds, first: DayIndex }
+
+table Feeds | names: Str {
+  just_a    | "a"
+  just_b    | "b"
+  both      | "a b"
+}
+
+// How many runs there can be at once.
+table Room | max_running: Int {
+  one      | 1
+  two      | 2
+  plenty   | 100
+}
 
 // A u8 picks one of the jobs that have run.
 type Step =
@@ -31,7 +43,9 @@ type Step =
   | finish(u8, succeeds: Bool)
   | submit(u8)
   | rerun(u8)
-  | toggle_holiday  // The second day becomes a holiday, or stops being one.
+  | toggle_holiday(DayIndex)  // The day becomes a holiday, or stops being one.
+  | change_report(ReportName, ModelReport)
+  | remove_report(ReportName)
   | restart
 
 type ModelJob {
@@ -42,73 +56,131 @@ type ModelJob {
 
 type ModelState = due | running | failed | done | submitted
 
+const first_reports = Map.of_pairs([
+  (ReportName.capital, ModelReport { cadence: :monthly, feeds: :just_a, first: 2 }),
+  (ReportName.liquidity, ModelReport { cadence: :daily, feeds: :both, first: 0 }),
+  (ReportName.risk, ModelReport { cadence: :rolling(2), feeds: :just_b, first: 2 }),
+])
+
 type Model {
-  has_holiday: Bool = false,
-  revisions: Map<Text, Int> = Map(),  // The keys are like "a 2027-01-27".
-  jobs: Map<Text, ModelJob> = Map(),  // The keys are like "daily 2027-01-27".
+  reports: Map<ReportName, ModelReport> = first_reports,
+  holidays: Set<Text> = Set(),
+  revisions: Map<Text, Int> = Map(),  // The keys are like "a 2027-04-28".
+  jobs: Map<Text, ModelJob> = Map(),  // The keys are like "liquidity 2027-04-28".
 }
 
 fn Model.business_days(self) -> List<Text> {
-  days.filter(day => not (@has_holiday and day == days[1]))
+  (earlier_days + days).filter(day => not @holidays.has(day))
+}
+
+// Lists a report's periods, each with the days that it covers.
+fn Model.periods(self, report: ModelReport) -> Map<Text, List<Text>> {
+  var periods = Map<Text, List<Text>>()
+  (open, first) = (@business_days(), days[report.first])
+  for index, day in open {
+    match report.cadence {
+      :daily => if day >= first { periods[day] = [day] }
+      :monthly => if day[..7] >= first[..7] { periods.get_or_insert(day[..7], []).push(day) }
+      :rolling(size) => if day >= first { periods[day] = open[..index + 1].last_items(size) }
+    }
+  }
+
+  periods
 }
 
 // Lists every job, with all that it needs.
 fn Model.needs(self) -> Map<Text, List<Text>> {
   var needs = Map<Text, List<Text>>()
-  open = @business_days()
-  for index, day in open {
-    needs["daily {day}"] = ["a {day}", "b {day}"]
-    needs.get_or_insert("monthly {day[..7]}", []).push("a {day}")
-    if day >= "2027-01-29" { needs["rolling {day}"] = ["b {open[index - 1]}", "b {day}"] }
+  for name, report in @reports {
+    for period, covered in @periods(report) {
+      needs["{name.name} {period}"] =
+        report.feeds.names.words().list().flat_map(feed => covered.map(day => "{feed} {day}"))
+    }
   }
 
   needs
 }
 
 // Returns the inputs that a run would have now, or none if it can't have one.
-fn Model.inputs(self, job: Str) -> List<Text>? {
+fn Model.inputs(self, needs: [Text]) -> List<Text>? {
   var inputs = List<Text>()
-  all = @needs()
-  for source in try all.get(job) {
+  for source in needs {
     inputs.push("{source} revision {try @revisions.get(source)}")
   }
 
   inputs
 }
 
-fn Model.has_latest(self, job: Str) -> Bool { @inputs(job) == @jobs[job].used }
-
-fn Model.start_all(edit self) -> List<Text> {
-  var started = List<Text>()
-  for name in @needs().keys() {
-    inputs = @inputs(name) else continue
-    edit job = @jobs.get_or_insert(name, ModelJob {})
-    if job.state is :due or (job.state is :failed | :done and job.used != inputs) {
-      job = ModelJob { used: inputs, runs: job.runs + 1, state: :running }
-      started.push("{name} run {job.runs}: {inputs.join(", ")}")
-    }
-  }
-
-  started.sorted()
+fn Model.has_latest(self, name: Str) -> Bool {
+  all = @needs()
+  all.get(name) is some(needs) and @inputs(needs) == @jobs[name].used
 }
 
 // Returns what status should say of a job, or none if it's finished.
-fn Model.standing(self, name: Str) -> Str? {
-  state = @jobs.get(name)?.state
-  if state is some(:submitted) {
-    return if @has_latest(name) { none } else { "submitted, but stale" }
+fn Model.standing(self, name: Str, needs: [Text]) -> Str? {
+  job = @jobs.get(name) else ModelJob {}
+  inputs = @inputs(needs)
+  match job.state {
+    :submitted => if inputs == job.used { none } else { "submitted, but stale" }
+    :running => "running"
+    _ if inputs is none => "waiting"
+    :failed if inputs == job.used => "failed"
+    :done if inputs == job.used => none
+    :due | :failed | :done => "ready"
   }
-
-  if state is some(:running) { return "running" }
-  if @inputs(name) is none { return "waiting" }
-  if state is some(:failed) { "failed" } else { none }
 }
 
-// Makes every day of January and February a holiday, apart from the model's business days.
+fn Model.running(self) -> List<Text> { @jobs.keys().filter(name => @jobs[name].state is :running) }
+
+// Jobs start in the order of their last days, and those that end together by their reports' names.
+fn turn_of(name: Str) -> Text {
+  period = name.cut(' ').1 else panic("a name has two words")
+  last_day = match period {
+    "2027-04" => "2027-04-30"
+    "2027-05" => "2027-05-31"
+    else => period
+  }
+
+  "{last_day} {name}"
+}
+
+fn Model.start_all(edit self, max_running: Int) -> List<Text> {
+  var started = List<Text>()
+  all = @needs()
+  for name in all.keys().sorted_by(turn_of) {
+    if @standing(name, all[name]) != "ready" or @running().size == max_running { continue }
+    inputs = @inputs(all[name]) else panic("it's ready")
+    runs = (@jobs.get(name)?.runs else 0) + 1
+    @jobs[name] = ModelJob { used: inputs, runs, state: :running }
+    started.push("{name} run {runs}: {inputs.join(", ")}")
+  }
+
+  started
+}
+
+fn report_json(name: ReportName, report: ModelReport) -> Text {
+  cadence = match report.cadence {
+    :daily => copy `"daily"`
+    :monthly => copy `"monthly"`
+    :rolling(size) => "\{\"rolling\": {size}}"
+  }
+
+  feeds = json.encode(report.feeds.names.words().map(feed => copy feed))
+  """
+    \{"name": "{name.name}", "cadence": {cadence}, "feeds": {feeds},
+     "first_date": "{days[report.first]}", "command": ["true"]}
+    """
+}
+
+// Makes every day of April and May a holiday, apart from the model's business days.
 fn config_for(model: Model) -> Config {
-  all = date("2027-01-01").through(date("2027-02-28")).map(day => "{day}")
+  reports = model.reports.map((name, report) => report_json(name, report))
+  all = date("2027-04-01").through(date("2027-05-31")).map(day => "{day}")
   open = model.business_days()
-  Config.parse(reports, all.filter(day => not open.has(day)).join("\n"))
+  Config.parse(
+    `{"reports": [` + reports.join(", ") + "]}",
+    all.filter(day => not open.has(day)).join("\n"),
+  )
 }
 
 fn job_named(name: Str) -> Job {
@@ -116,16 +188,16 @@ fn job_named(name: Str) -> Job {
   Job { report, period: Period.read(period) else panic("the second is a period") }
 }
 
-fn start_all(edit scheduler: Scheduler) -> List<Text> {
+fn start_all(edit scheduler: Scheduler, max_running: Int) -> List<Text> {
   var started = List<Text>()
-  while scheduler.start_next(100) is some(run) {
+  while scheduler.start_next(max_running) is some(run) {
     started.push("{run.id}: {run.inputs.map(input => "{input}").join(", ")}")
   }
 
-  started.sorted()
+  started
 }
 
-const today = date("2027-02-02")
+const today = date("2027-05-04")
 
 fn is_accepted(request: fn() -> Text fails Refused | error.Error) -> Bool {
   _ = request() catch Refused(_) { return false }
@@ -136,15 +208,16 @@ fn take_step(step: Step, edit scheduler: Scheduler, edit model: Model) {
   match step {
     :announce(feed, index, revision) => {
       input = Input { source: Source { feed: feed.name, date: date(days[index]) }, revision }
-      is_open = model.business_days().has(days[index])
-      expect is_accepted(() => scheduler.announce(input, today)) == is_open
+      is_wanted = model.business_days().has(days[index])
+        and model.reports.any((_, report) => report.feeds.names.contains(feed.name))
+      expect is_accepted(() => scheduler.announce(input, today)) == is_wanted
       source = "{feed.name} {days[index]}"
-      if is_open {
+      if is_wanted {
         model.revisions[source] = max(model.revisions.get(source) else 0, revision)
       }
     }
     :finish(pick, succeeds) => {
-      running = model.jobs.keys().filter(name => model.jobs[name].state is :running)
+      running = model.running()
       if running.is_empty() { return }
       name = running[Int(pick) % running.size]
       _ = scheduler.finish(job_named(name), if succeeds { :succeeded } else { :failed("no") })
@@ -165,13 +238,19 @@ fn take_step(step: Step, edit scheduler: Scheduler, edit model: Model) {
       if is_allowed { model.jobs[name].state = :due }
       expect is_accepted(() => scheduler.rerun(job_named(name))) == is_allowed
     }
-    :toggle_holiday => {
-      model.has_holiday = not model.has_holiday
+    :toggle_holiday(index) => {
+      if not model.holidays.add(days[index]) { _ = model.holidays.swap_remove(days[index]) }
       scheduler.reconfigure(config_for(model))
     }
-    :restart => for name in model.jobs.keys() {
-      if model.jobs[name].state is :running { model.jobs[name].state = :due }
+    :change_report(name, report) => {
+      model.reports[name] = report
+      scheduler.reconfigure(config_for(model))
     }
+    :remove_report(name) => {
+      _ = model.reports.swap_remove(name)
+      scheduler.reconfigure(config_for(model))
+    }
+    :restart => for name in model.running() { model.jobs[name].state = :due }
   }
 }
 
@@ -182,7 +261,7 @@ fn Model.pick(self, pick: u8) -> Text? {
 fn expect_same_status(scheduler: Scheduler, model: Model) {
   var expected = List<Text>()
   for name, needs in model.needs() {
-    if model.standing(name) is some(standing) { expected.push("{name}: {standing}") }
+    if model.standing(name, needs) is some(standing) { expected.push("{name}: {standing}") }
     missing = scheduler.journal.ledger.revisions.missing(scheduler.config.needs(job_named(name)))
     expect missing.map(source => "{source}")
       == needs.filter(source => not model.revisions.has(source))
@@ -197,25 +276,59 @@ fn resume(model: Model) -> Scheduler {
   Scheduler.resume(config_for(model), Journal.open("journal"))
 }
 
-// Random steps seldom complete a period, so half of the cases begin with every input present.
-test "the scheduler starts the same runs as the model" (begins_full: Bool, steps: List<Step>) {
-  var all_steps = List<Step>()
-  if begins_full {
-    for feed in Feed.all {
-      for index in 0..5 { all_steps.push(:announce(feed, index, 1)) }
-    }
-  }
-
+fn compare_with_model(room: Room, steps: [Step]) {
   var model = Model {}
   var scheduler = resume(model)
-  for step in all_steps + steps {
+  for step in steps {
     take_step(step, edit scheduler, edit model)
     if step is :restart {
       _ = take scheduler
       scheduler = resume(model)
     }
 
-    expect start_all(edit scheduler) == model.start_all()
-    expect_same_status(scheduler, model)
+    expect_same_runs(edit scheduler, edit model, room)
   }
+
+  // A job that had lost its place in the queue would never start.
+  while not model.running().is_empty() {
+    take_step(:finish(0, true), edit scheduler, edit model)
+    expect_same_runs(edit scheduler, edit model, room)
+  }
+}
+
+fn expect_same_runs(edit scheduler: Scheduler, edit model: Model, room: Room) {
+  expect start_all(edit scheduler, room.max_running) == model.start_all(room.max_running)
+  expect scheduler.superseded_runs().map(run => "{run.job}").sorted()
+    == model.running().filter(name => not model.has_latest(name)).sorted()
+  expect_same_status(scheduler, model)
+}
+
+fn every_input() -> List<Step> {
+  var steps = List<Step>()
+  for feed in Feed.all {
+    for index in 0..5 { steps.push(:announce(feed, index, 1)) }
+  }
+
+  steps
+}
+
+// Random steps seldom complete a period, so half of the cases begin with every input present.
+test "the scheduler starts the same runs as the model" (
+  room: Room,
+  begins_full: Bool,
+  steps: List<Step>,
+) {
+  compare_with_model(room, if begins_full { every_input() + steps } else { steps })
+}
+
+test "a run of a report's old cadence doesn't take the place of a period of its new one" {
+  (before, after) =
+    each((ModelCadence.monthly, ModelCadence.daily), (ModelCadence.daily, ModelCadence.monthly))
+
+  // The only room is taken by the run whose period ends on April 30.
+  opening: List<Step> = [
+    :change_report(:capital, ModelReport { cadence: before, feeds: :just_a, first: 2 }),
+  ]
+  change: Step = :change_report(:capital, ModelReport { cadence: after, feeds: :just_a, first: 2 })
+  compare_with_model(:one, opening + every_input() + [change])
 }
