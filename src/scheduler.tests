@@ -52,6 +52,7 @@ type ModelJob {
   used: List<Text> = [],  // The inputs of its last run.
   runs: Int = 0,
   state: ModelState = :due,
+  mishap: Text? = none,  // How its last run ended, if it has ended and didn't succeed.
 }
 
 type ModelState = due | running | failed | done | submitted
@@ -210,10 +211,11 @@ fn take_step(step: Step, edit scheduler: Scheduler, edit model: Model) {
       input = Input { source: Source { feed: feed.name, date: date(days[index]) }, revision }
       is_wanted = model.business_days().has(days[index])
         and model.reports.any((_, report) => report.feeds.names.contains(feed.name))
-      expect is_accepted(() => scheduler.announce(input, today)) == is_wanted
-      source = "{feed.name} {days[index]}"
-      if is_wanted {
-        model.revisions[source] = max(model.revisions.get(source) else 0, revision)
+      reply: Text? = scheduler.announce(input, today) catch Refused(_) { none }
+      expect (reply is not none) == is_wanted
+      if reply is some(text) {
+        expect text.lines().map(line => copy line).sorted()
+          == model.announce("{feed.name} {days[index]}", revision).sorted()
       }
     }
     :finish(pick, succeeds) => {
@@ -221,8 +223,13 @@ fn take_step(step: Step, edit scheduler: Scheduler, edit model: Model) {
       if running.is_empty() { return }
       name = running[Int(pick) % running.size]
       _ = scheduler.finish(job_named(name), if succeeds { :succeeded } else { :failed("no") })
-      state: ModelState = if succeeds { :done } else { :failed }
-      model.jobs[name].state = if model.has_latest(name) { state } else { :due }
+      if not model.has_latest(name) {
+        model.end(name, :due, "was discarded: its inputs changed midway")
+      } else if succeeds {
+        model.end(name, :done, none)
+      } else {
+        model.end(name, :failed, "failed: no")
+      }
     }
     :submit(pick) => {
       name = model.pick(pick) else return
@@ -250,26 +257,100 @@ fn take_step(step: Step, edit scheduler: Scheduler, edit model: Model) {
       _ = model.reports.swap_remove(name)
       scheduler.reconfigure(config_for(model))
     }
-    :restart => for name in model.running() { model.jobs[name].state = :due }
+    :restart => for name in model.running() { model.end(name, :due, "was interrupted") }
   }
+}
+
+// Returns the lines of the reply.
+fn Model.announce(edit self, source: Str, revision: Int) -> List<Text> {
+  if @revisions.get(source) is some(known) and known >= revision {
+    return ["ignored {source} revision {revision}: already have revision {known}"]
+  }
+
+  @revisions[source] = revision
+  var lines: List<Text> = ["recorded {source} revision {revision}"]
+  for name, needs in @needs() {
+    job = @jobs.get(name) else continue
+    remark = if job.state is :submitted { " (submitted, so it won't run again)" } else { "" }
+    if needs.has(source) { lines.push("  stale: {name} run {job.runs}{remark}") }
+  }
+
+  lines
+}
+
+fn Model.end(edit self, name: Str, state: ModelState, mishap: Text?) {
+  @jobs[name] = ModelJob { ..@jobs[name], state, mishap }
 }
 
 fn Model.pick(self, pick: u8) -> Text? {
   if @jobs.is_empty() { none } else { @jobs.keys()[Int(pick) % @jobs.size] }
 }
 
+// Lists all that status should say of a job. Each fact begins with the job's name.
+fn Model.facts(self, name: Str, needs: [Text]) -> List<Text> {
+  standing = @standing(name, needs) else return []
+  var facts: List<Text> = ["{name}: {standing}"]
+  for source in needs {
+    if not @revisions.has(source) { facts.push("{name} lacks {source}") }
+  }
+
+  job = @jobs.get(name) else return facts
+  if job.mishap is some(mishap) { facts.push("{name} run {job.runs} {mishap}") }
+
+  stale = "{name} run {job.runs} is stale:"
+  var unused = Set.of(needs)
+  for input in job.used {
+    (source, some(revision)) = input.cut_text(" revision ") else panic("an input has a revision")
+    latest = "{@revisions[source]}"
+    if not unused.swap_remove(source) {
+      facts.push("{stale} {source} is no longer needed")
+    } else if revision != latest {
+      facts.push("{stale} {source} went from revision {revision} to {latest}")
+    }
+  }
+
+  facts + unused.map(source => "{stale} {source} is now needed too")
+}
+
+// Reads the same facts from what status printed, as a person with the calendar would.
+fn read_facts(listed: Str, business_days: [Text]) -> List<Text> {
+  var facts = List<Text>(), name = ""
+  if listed == "nothing is unfinished\n" { return facts }
+  for line in listed.lines() {
+    if line.strip_prefix("  lacks ") is some(lack) {
+      (feed, some(stretches)) = lack.cut_text(": ") else panic("the dates follow the feed")
+      for stretch in stretches.split_text(", ") {
+        for day in read_stretch(stretch, business_days) { facts.push("{name} lacks {feed} {day}") }
+      }
+    } else if line.strip_prefix("  ") is some(detail) {
+      facts.push("{name} {detail}")
+    } else {
+      name = line.cut(':').0
+      facts.push(line)
+    }
+  }
+
+  facts
+}
+
+fn read_stretch(stretch: Str, business_days: [Text]) -> List<Text> {
+  [first, "to", last, ..] = stretch.words().list() else return [stretch]
+  covered = business_days.filter(day => first <= day <= last)
+  expect stretch.ends_with("({covered.size} business days)")
+  covered
+}
+
 fn expect_same_status(scheduler: Scheduler, model: Model) {
   var expected = List<Text>()
   for name, needs in model.needs() {
-    if model.standing(name, needs) is some(standing) { expected.push("{name}: {standing}") }
+    expected.append(model.facts(name, needs))
     missing = scheduler.journal.ledger.revisions.missing(scheduler.config.needs(job_named(name)))
     expect missing.map(source => "{source}")
       == needs.filter(source => not model.revisions.has(source))
   }
 
-  listed = scheduler.status(none, none, today)
-  headings = listed.lines().filter(line => not line.starts_with(" ") and line.contains(":"))
-  expect headings.map(line => copy line).sorted() == expected.sorted()
+  expect read_facts(scheduler.status(none, none, today), model.business_days()).sorted()
+    == expected.sorted()
 }
 
 fn resume(model: Model) -> Scheduler {
