@@ -53,7 +53,9 @@ pub type Ledger {
   pub readonly histories: Map<Job, History> = Map(),
 }
   claim every _, history in @histories {
-    if history.submission is not none { history.last().outcome is some(:succeeded) }
+    if history.submission is not none {
+      history.last().outcome is some(:succeeded) and not history.wants_rerun
+    }
   }
   claim every method { keeps_submitted(old self, self) }
   claim every method { keeps_inputs(old self, self) }
@@ -89,8 +91,19 @@ pub spec fn Ledger.is_up_to_date(self, inputs: [Input], needs: [Source]) -> Bool
   }
 }
 
+pub spec fn Ledger.has_current_result(self, job: Job, needs: [Source]) -> Bool {
+  needs.size > 0
+    and @histories.get(job) is some(history)
+    and history.last().outcome is some(:succeeded)
+    and @is_up_to_date(history.last().inputs, needs)
+    and not history.wants_rerun
+    and history.submission is none
+}
+
 pub fn Ledger.new() -> Ledger { Ledger {} }
 
+// These rules don't depend on the reports or the calendar, which may have changed by the time that
+// an event is replayed.
 pub fn Ledger.allows(self, event: Event) -> Bool {
   match event {
     :announced(input) => @revisions.is_new(input)
@@ -104,6 +117,7 @@ pub fn Ledger.allows(self, event: Event) -> Bool {
     :submitted(job, _) => {
       history = @histories.get(job) else return false
       history.submission is none
+        and not history.wants_rerun
         and history.last().outcome is some(:succeeded)
         and @revisions.are_latest(history.last().inputs)
     }
@@ -178,9 +192,23 @@ pub fn Ledger.standing(self, job: Job, needs: [Source]) -> Standing {
     (result is :ready) == every source in needs { @revisions.latest.has(source) }
   }
 
-  // A result is only current if its run succeeded, and none of its inputs has changed since it
-  // began.
-  claim if result is :current {
+  // A result is current just if its run succeeded, none of its inputs has changed since it began,
+  // and nobody has submitted it or asked for another.
+  claim (result is :current) == @has_current_result(job, needs)
+
+  // A submitted period is stale just if its run's inputs aren't those that it would have now.
+  claim (result is :submitted | :submitted_stale) == (@histories.get(job)?.submission is not none)
+  claim if @histories.get(job) is some(history) and history.submission is not none {
+    (result is :submitted) == @is_up_to_date(history.last().inputs, needs)
+  }
+
+  // A period that can still run is waiting just if it lacks something.
+  claim if not @is_submitted(job) and not @is_running(job) {
+    (result is :waiting) == any source in needs { not @revisions.latest.has(source) }
+  }
+
+  // Status only leaves out a period that has a good result from the latest inputs.
+  claim if needs.size > 0 and result.is_finished {
     @histories.get(job) is some(history)
       and history.last().outcome is some(:succeeded)
       and @is_up_to_date(history.last().inputs, needs)
@@ -227,7 +255,8 @@ pub proof fn other_jobs_are_unaffected(
   claim ledger.after(input, at).standing(job, needs) == ledger.standing(job, needs)
 }
 
-// A correction to something that a current result used makes its job ready to run again.
+// A correction to something that a current or failed run used makes its job ready to run again, and
+// one to a submitted result flags it as stale.
 pub proof fn a_correction_calls_for_a_rerun(
   ledger: Ledger,
   input: Input,
@@ -238,7 +267,11 @@ pub proof fn a_correction_calls_for_a_rerun(
   require needs.has(input.source)
   require ledger.revisions.latest.get(input.source) is some(known) and input.revision > known
 
-  claim if ledger.standing(job, needs) is :current {
+  claim if ledger.standing(job, needs) is :current | :failed {
     ledger.after(input, at).standing(job, needs) is :ready
+  }
+
+  claim if ledger.standing(job, needs) is :submitted {
+    ledger.after(input, at).standing(job, needs) is :submitted_stale
   }
 }

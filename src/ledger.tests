@@ -64,3 +64,13 @@ test "a result isn't current once its job needs other inputs" {
   expect ledger.standing(job, [cash]) == :ready
   expect ledger.standing(job, [cash, fx, Source { ..fx, feed: "loans" }]) == :waiting
 }
+
+test "a result can't be submitted once it's stale, or another run is wanted" {
+  var ledger = ledger_with_a_run()
+  expect not ledger.allows(:submitted(job, none))
+  ledger.record(:ended(job, :succeeded))
+  expect ledger.allows(:submitted(job, none))
+
+  if each(true, false) { ledger.record(:rerun_requested(job)) } else { ledger.announce(fx, 5) }
+  expect not ledger.allows(:submitted(job, none))
+}
