@@ -1,5 +1,5 @@
 // The team's calendar, which says what dates are business days.
-import time { Date }
+import time { Date, date_of_epoch_day, epoch_day }
 
 pub table Weekday | number: Int {
   monday          | 1
@@ -14,18 +14,51 @@ pub table Weekday | number: Int {
 pub data Calendar { weekend: List<Weekday> = [:saturday, :sunday], holidays: Set<Date> = Set() }
 
 pub fn Calendar.is_business_day(self, date: Date) -> Bool {
+  claim result == (not @holidays.has(date) and not @weekend.has(Weekday.all[date.weekday() - 1]))
+
   not @holidays.has(date) and not @weekend.any(day => day.number == date.weekday())
+}
+
+// How many business days there are before this date. So consecutive business days have consecutive
+// positions, whatever lies between them.
+pub spec fn Calendar.position(self, date: Date) -> Int { @count_before(epoch_day(date)) }
+
+const first_epoch_day = -719_528  // 0000-01-01
+
+spec fn Calendar.count_before(self, day: Int) -> Int {
+  decreases day - first_epoch_day
+  claim result >= 0
+
+  if day <= first_epoch_day { return 0 }
+  @count_before(day - 1) + if @is_business_day(date_of_epoch_day(day - 1)) { 1 } else { 0 }
 }
 
 // Lists the business days from `first` to `last`, including both.
 pub fn Calendar.business_days(self, first: Date, last: Date) -> List<Date> {
+  claim every date: Date {
+    result.has(date) == (first <= date <= last and @is_business_day(date))
+  }
+
+  claim every i, date in result { @position(date) == @position(first) + i }
+
+  proof filtered_positions(self, first.through(last), epoch_day(first))
   first.through(last).filter(date => @is_business_day(date))
 }
 
 // Returns the date that's `count` business days before this one, or none if that's before year 0.
 pub fn Calendar.business_days_before(self, date: Date, count: Int) -> Date? {
+  claim if count >= 0 { (result is none) == (@position(date) < count) }
+  claim if count >= 0 and result is some(found) {
+    @position(found) == @position(date) - count
+      and if count == 0 { found == date } else { @is_business_day(found) }
+  }
+
   var day = date, left = count
   while left > 0 {
+    invariant left <= count and (count < 0 or left >= 0)
+    invariant @position(day) - left == @position(date) - count
+    invariant left > 0 or (if count <= 0 { day == date } else { @is_business_day(day) })
+
     day = try day.plus_days(-1)
     if @is_business_day(day) { left -= 1 }
   }
@@ -57,4 +90,38 @@ pub fn parse_holidays(text: Str) -> Set<Date> {
   }
 
   holidays
+}
+
+proof fn counts_grow(calendar: Calendar, earlier: Int, later: Int) {
+  require earlier <= later
+  decreases later - earlier
+  claim calendar.count_before(earlier) <= calendar.count_before(later)
+
+  if earlier < later { counts_grow(calendar, earlier, later - 1) }
+}
+
+// Business days are in the same order as their positions.
+pub proof fn positions_are_in_order(calendar: Calendar, a: Date, b: Date) {
+  about calendar.position(a), calendar.position(b)
+  claim if a <= b { calendar.position(a) <= calendar.position(b) }
+  claim if a < b and calendar.is_business_day(a) { calendar.position(a) < calendar.position(b) }
+
+  time.epoch_day_is_monotonic(a, b)
+  time.epoch_day_round_trip(a)
+  if a < b { counts_grow(calendar, epoch_day(a) + 1, epoch_day(b)) }
+  if a < b { counts_grow(calendar, epoch_day(a), epoch_day(b)) }
+}
+
+proof fn filtered_positions(calendar: Calendar, dates: [Date], start: Int) {
+  require start >= first_epoch_day
+  require every i, date in dates { epoch_day(date) == start + i }
+
+  spec open = dates.filter(date => calendar.is_business_day(date))
+  claim open.size == calendar.count_before(start + dates.size) - calendar.count_before(start)
+  claim every i, date in open { calendar.position(date) == calendar.count_before(start) + i }
+
+  if dates.last() is some(last) {
+    time.epoch_day_round_trip(last)
+    filtered_positions(calendar, dates[..dates.size - 1], start)
+  }
 }

@@ -22,3 +22,17 @@ test "a holiday file can have names, comments and blank lines" {
     == Set.of([date("2027-01-01"), date("2027-03-26")])
   expect parse_holidays("2027-01-01\n2027-02-29\n") fails BadHoliday { line_number: 2 }
 }
+
+test "each name for a day of the weekend means that day" {
+  (day, off) = each(
+    (Weekday.monday, "2027-01-04"),
+    (Weekday.tuesday, "2027-01-05"),
+    (Weekday.wednesday, "2027-01-06"),
+    (Weekday.thursday, "2027-01-07"),
+    (Weekday.friday, "2027-01-08"),
+    (Weekday.saturday, "2027-01-09"),
+    (Weekday.sunday, "2027-01-10"),
+  )
+  week = date("2027-01-04").through(date("2027-01-10"))
+  expect week.filter(other => not Calendar { weekend: [day] }.is_business_day(other)) == [date(off)]
+}

@@ -49,24 +49,34 @@ pub fn Period.last_day(self) -> Date {
   }
 }
 
+// Whether a cadence has this period, and the period's figures include this date's.
+pub spec fn Cadence.covers(self, period: Period, date: Date, calendar: Calendar) -> Bool {
+  calendar.is_business_day(date) and match (self, period) {
+    (:daily, :day(day)) => date == day
+    (:monthly, :month(month)) => date.year == month.year and date.month == month.month
+    (:rolling(size), :day(last)) => {
+      calendar.is_business_day(last)
+        and 0 <= calendar.position(last) - calendar.position(date) < size
+    }
+    else => false
+  }
+}
+
+// A window can't reach back before the year 0.
+pub spec fn Cadence.has_room(self, last: Date, calendar: Calendar) -> Bool {
+  if self is :rolling(size) { calendar.position(last) >= size - 1 }
+}
+
 // Lists the business days that a period covers, in order. It's empty if the cadence has no such
 // period.
 pub fn Cadence.dates(self, period: Period, calendar: Calendar) -> List<Date> {
-  claim every date in result { calendar.is_business_day(date) }
-  claim if (self, period) is (:daily, :day(day)) {
-    every date: Date {
-      result.has(date) == (date == day and calendar.is_business_day(date))
-    }
+  claim every date: Date {
+    result.has(date) == (@covers(period, date, calendar) and @has_room(period.last_day(), calendar))
   }
 
-  claim if (self, period) is (:monthly, :month(month)) {
-    every date: Date {
-      result.has(date)
-        == (date.year == month.year
-          and date.month == month.month
-          and calendar.is_business_day(date))
-    }
-  }
+  // No day is counted twice, and a window is never short.
+  claim every i in 1..result.size { result[i - 1] < result[i] }
+  claim if self is :rolling(size) { result.size == 0 or result.size == size }
 
   match (self, period) {
     (:daily, :day(date)) => calendar.business_days(date, date)
@@ -81,6 +91,16 @@ pub fn Cadence.dates(self, period: Period, calendar: Calendar) -> List<Date> {
 
 // Lists the period of each business day from `first` to `last`, in order and with no repeats.
 pub fn Cadence.periods(self, first: Date, last: Date, calendar: Calendar) -> List<Period> {
+  claim every date: Date {
+    if first <= date <= last and calendar.is_business_day(date) { result.has(@period_of(date)) }
+  }
+
+  claim every period in result {
+    any date: Date {
+      first <= date <= last and calendar.is_business_day(date) and period == @period_of(date)
+    }
+  }
+
   var periods = calendar.business_days(first, last).map(date => @period_of(date))
   periods.dedup()
   periods
@@ -94,8 +114,14 @@ pub fn Cadence.periods_covering(
   horizon: Date,
   calendar: Calendar,
 ) -> List<Period> {
+  claim if calendar.is_business_day(date) and date <= horizon {
+    every period: Period {
+      result.has(period) == (@covers(period, date, calendar) and period.first_day() <= horizon)
+    }
+  }
+
   :rolling(size) = self else return [@period_of(date)]
-  @periods(date, horizon, calendar).first_items(size)
+  calendar.business_days(date, horizon).first_items(size).map(last => :day(last))
 }
 
 pub fn Cadence.period_of(self, date: Date) -> Period {
