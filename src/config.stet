@@ -5,7 +5,7 @@ import system
 import time { Date }
 import ./calendar { BadHoliday, Calendar, Weekday, parse_holidays }
 import ./home { Home }
-import ./periods { Cadence, Job }
+import ./periods { Cadence, Job, Period }
 import ./revisions { Source }
 
 // A name has to be safe as a folder's name, as a word on a command line and as a cell of a CSV.
@@ -36,7 +36,25 @@ fn Report.has_feed(self, feed: Str) -> Bool { Name.of(feed) is some(name) and @f
 data ReportsFile { weekend: List<Weekday> = [:saturday, :sunday], reports: List<Report> }
 ReportsFile is Json
 
-pub data Config { calendar: Calendar, reports: Map<Text, Report> }
+pub type Config { pub readonly calendar: Calendar, pub readonly reports: Map<Text, Report> }
+  claim every _, report in @reports {
+    report.feeds.size > 0 and report.cadence.has_room(report.first_date, @calendar)
+  }
+
+// Whether there's such a job, and it's for this feed and covers this date.
+pub spec fn Config.depends_on(self, job: Job, source: Source) -> Bool {
+  @reports.get(job.report) is some(report)
+    and job.period.last_day() >= report.first_date
+    and report.feeds.any(feed => feed == source.feed)
+    and report.cadence.covers(job.period, source.date, @calendar)
+}
+
+// Whether there's such a job, and its day has come.
+pub spec fn Config.has_begun(self, job: Job, today: Date) -> Bool {
+  @reports.get(job.report) is some(report)
+    and job.period.last_day() >= report.first_date
+    and report.cadence.has_begun(job.period, today, @calendar)
+}
 
 pub data BadConfig { problem: Text }
 
@@ -91,13 +109,7 @@ pub fn Config.has_feed(self, feed: Str) -> Bool {
 // Lists what a job needs, by feed and then by date. It's empty if there's no such job.
 pub fn Config.needs(self, job: Job) -> List<Source> {
   // A job needs each of its report's feeds for each day of its period, and nothing else.
-  claim if @reports.get(job.report) is some(report) and job.period.last_day() >= report.first_date {
-    every source: Source {
-      result.has(source)
-        == (report.feeds.any(feed => feed == source.feed)
-          and report.cadence.dates(job.period, @calendar).has(source.date))
-    }
-  }
+  claim every source: Source { result.has(source) == @depends_on(job, source) }
 
   report = @reports.get(job.report) else return []
   if job.period.last_day() < report.first_date { return [] }
@@ -107,12 +119,17 @@ pub fn Config.needs(self, job: Job) -> List<Source> {
 
 // Lists the jobs whose periods have begun by this date, by report and then by period.
 pub fn Config.jobs_through(self, last: Date) -> List<Job> {
+  claim every job: Job { result.has(job) == @has_begun(job, last) }
+
   var jobs = List<Job>()
   for name, report in @reports {
-    first = report.cadence.period_of(report.first_date).first_day()
-    for period in report.cadence.periods(first, last, @calendar) {
-      jobs.push(Job { report: name, period })
+    invariant every job: Job {
+      jobs.has(job) == (@has_begun(job, last) and not _rest.has(job.report))
     }
+
+    first = report.cadence.period_of(report.first_date).first_day()
+    periods = report.cadence.periods(first, last, @calendar)
+    jobs.append(jobs_of(name, periods))
   }
 
   jobs
@@ -120,13 +137,35 @@ pub fn Config.jobs_through(self, last: Date) -> List<Job> {
 
 // Lists the jobs that need a source, leaving out any that are named for a day after `horizon`.
 pub fn Config.jobs_needing(self, source: Source, horizon: Date) -> List<Job> {
-  var jobs = List<Job>()
-  for name, report in @reports {
-    if not report.has_feed(source.feed) { continue }
-    for period in report.cadence.periods_covering(source.date, horizon, @calendar) {
-      if period.last_day() >= report.first_date { jobs.push(Job { report: name, period }) }
+  claim if @calendar.is_business_day(source.date) and source.date <= horizon {
+    every job: Job {
+      result.has(job) == (@depends_on(job, source) and job.period.first_day() <= horizon)
     }
   }
 
+  var jobs = List<Job>()
+  for name, report in @reports {
+    invariant if @calendar.is_business_day(source.date) and source.date <= horizon {
+      every job: Job {
+        jobs.has(job)
+          == (@depends_on(job, source)
+            and job.period.first_day() <= horizon
+            and not _rest.has(job.report))
+      }
+    }
+
+    if not report.has_feed(source.feed) { continue }
+    periods = report.cadence.periods_covering(source.date, horizon, @calendar)
+    jobs.append(jobs_of(name, periods.filter(period => period.last_day() >= report.first_date)))
+  }
+
   jobs
+}
+
+fn jobs_of(report: Str, periods: [Period]) -> List<Job> {
+  claim every job: Job {
+    result.has(job) == (job.report == report and periods.has(job.period))
+  }
+
+  periods.map(period => Job { report, period })
 }

@@ -1,3 +1,5 @@
+import ./samples { date }
+
 const report = `{"name":"risk","cadence":{"rolling":3},"feeds":["fx","cash","fx"],"first_date":"2027-01-04","command":["true"]}`
 
 fn problem_with(reports_json: Str, holidays: Str = "") -> Text {
@@ -33,4 +35,10 @@ test "a mistake is refused, and says where it is" {
   week = json.encode(Weekday.all.map(day => day.name))
   expect problem_with(`{"reports":[],"weekend":` + week + "}")
     .contains("every day is in the weekend")
+}
+
+test "the weekend and the holidays come from the two files" {
+  config = Config.parse(`{"reports":[],"weekend":["friday","saturday"]}`, "2027-01-05")
+  expect config.calendar.business_days(date("2027-01-04"), date("2027-01-10"))
+    == ["2027-01-04", "2027-01-06", "2027-01-07", "2027-01-10"].map(day => date(day))
 }

@@ -62,6 +62,13 @@ pub spec fn Cadence.covers(self, period: Period, date: Date, calendar: Calendar)
   }
 }
 
+// Whether a cadence has this period, and its day has come. A month's is its first business day.
+pub spec fn Cadence.has_begun(self, period: Period, today: Date, calendar: Calendar) -> Bool {
+  any day: Date {
+    period.first_day() <= day <= today and @covers(period, day, calendar)
+  }
+}
+
 // A window can't reach back before the year 0.
 pub spec fn Cadence.has_room(self, last: Date, calendar: Calendar) -> Bool {
   if self is :rolling(size) { calendar.position(last) >= size - 1 }
@@ -91,18 +98,24 @@ pub fn Cadence.dates(self, period: Period, calendar: Calendar) -> List<Date> {
 
 // Lists the period of each business day from `first` to `last`, in order and with no repeats.
 pub fn Cadence.periods(self, first: Date, last: Date, calendar: Calendar) -> List<Period> {
-  claim every date: Date {
-    if first <= date <= last and calendar.is_business_day(date) { result.has(@period_of(date)) }
-  }
-
-  claim every period in result {
-    any date: Date {
-      first <= date <= last and calendar.is_business_day(date) and period == @period_of(date)
+  claim if first == @period_of(first).first_day() {
+    every period: Period {
+      result.has(period) == (period.first_day() >= first and @has_begun(period, last, calendar))
     }
   }
 
-  var periods = calendar.business_days(first, last).map(date => @period_of(date))
+  days = calendar.business_days(first, last)
+  var periods = days.map(date => @period_of(date))
   periods.dedup()
+  prove every day in days { periods.has(@period_of(day)) }
+  prove every period in periods {
+    any day in days { period == @period_of(day) }
+  }
+
+  prove if first == @period_of(first).first_day() {
+    every day: Date { (@period_of(day).first_day() >= first) == (day >= first) }
+  }
+
   periods
 }
 
