@@ -41,6 +41,9 @@ pub type Config { pub readonly calendar: Calendar, pub readonly reports: Map<Tex
     report.feeds.size > 0 and report.cadence.has_room(report.first_date, @calendar)
   }
 
+// Whether there's such a report, and it has this period.
+pub spec fn Config.has_job(self, job: Job) -> Bool { @has_begun(job, job.period.last_day()) }
+
 // Whether there's such a job, and it's for this feed and covers this date.
 pub spec fn Config.depends_on(self, job: Job, source: Source) -> Bool {
   @reports.get(job.report) is some(report)

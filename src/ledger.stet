@@ -100,6 +100,37 @@ pub spec fn Ledger.has_current_result(self, job: Job, needs: [Source]) -> Bool {
     and history.submission is none
 }
 
+// All that the job needs has arrived, and there's a reason to run it: it has never run, or its last
+// run had other inputs or was cut short, or someone has asked for another.
+pub spec fn Ledger.calls_for_a_run(self, job: Job, needs: [Source]) -> Bool {
+  needs.size > 0
+    and (every source in needs { @revisions.latest.has(source) })
+    and if @histories.get(job) is some(history) {
+      history.submission is none
+        and history.last().outcome is some(outcome)
+        and (not @is_up_to_date(history.last().inputs, needs)
+          or outcome is :superseded | :interrupted
+          or history.wants_rerun)
+    }
+}
+
+// An announcement changes one revision, and any other event changes one job's history.
+pub spec fn changes_only_its_subject(event: Event, before: Ledger, after: Ledger) -> Bool {
+  match event {
+    :announced(input) => {
+      identical(after.histories, before.histories) and every source: Source {
+        source == input.source
+          or after.revisions.latest.get(source) == before.revisions.latest.get(source)
+      }
+    }
+    :started(job, _) | :ended(job, _) | :rerun_requested(job) | :submitted(job, _) => {
+      identical(after.revisions, before.revisions) and every other: Job {
+        other == job or identical(after.histories.get(other), before.histories.get(other))
+      }
+    }
+  }
+}
+
 pub fn Ledger.new() -> Ledger { Ledger {} }
 
 // These rules don't depend on the reports or the calendar, which may have changed by the time that
@@ -126,6 +157,7 @@ pub fn Ledger.allows(self, event: Event) -> Bool {
 
 pub fn Ledger.apply(edit self, take event: Event, at: Moment) {
   require @allows(event)
+  claim changes_only_its_subject(old event, old self, self)
   claim if old event is :announced(input) { @revisions.latest.get(input.source) == input.revision }
   claim if old event is :started(job, inputs) {
     @histories.get(job) is some(history) and history.last().inputs == inputs
@@ -191,6 +223,8 @@ pub fn Ledger.standing(self, job: Job, needs: [Source]) -> Standing {
   claim if needs.size > 0 and not @histories.has(job) {
     (result is :ready) == every source in needs { @revisions.latest.has(source) }
   }
+
+  claim (result is :ready) == @calls_for_a_run(job, needs)
 
   // A result is current just if its run succeeded, none of its inputs has changed since it began,
   // and nobody has submitted it or asked for another.

@@ -25,6 +25,7 @@ pub type Revisions {
   pub readonly latest: Map<Source, Revision> = Map(),
   pub readonly last_date: Date? = none,  // The latest date that any feed has arrived for.
 }
+  claim every source, _ in @latest { @last_date is some(last) and source.date <= last }
 
 pub fn Revisions.new() -> Revisions { Revisions {} }
 

@@ -1,12 +1,12 @@
 // Decides what each request does, and which job runs next. It saves to the journal, and knows
 // nothing of sockets or processes.
-import sorted { SortedMap }
 import time { Date }
 import ./config { Config }
 import ./journal { Journal }
-import ./ledger { Outcome, RunId, Standing }
+import ./ledger { Event, Ledger, Outcome, RunId, Standing, changes_only_its_subject }
 import ./periods { Job }
-import ./revisions { Input }
+import ./queue { Queue }
+import ./revisions { Input, Source }
 import ./status
 
 // A request that wasn't carried out, and changed nothing.
@@ -15,36 +15,63 @@ pub data Refused { reason: Text }
 pub type Scheduler {
   pub readonly config: Config,
   pub readonly journal: Journal,
-  // Every job that's ready is here, with the oldest period first. So are some that aren't ready.
-  candidates: SortedMap<(Date, Text), Job> = SortedMap.new(),
+  candidates: Queue,
   running: List<RunId> = [],
+}
+  // No job that's ready is ever forgotten. Some that aren't ready are candidates too.
+  claim every job: Job {
+    if is_ready(job, @config, @journal.ledger) { @candidates.has(job) }
+  }
+
+spec fn is_ready(job: Job, config: Config, ledger: Ledger) -> Bool {
+  opaque
+  config.needs(job) returns _ and ledger.calls_for_a_run(job, config.needs(job))
 }
 
 // Takes up where the last daemon left off.
 pub fn Scheduler.resume(take config: Config, take journal: Journal) -> Scheduler {
-  var scheduler = Scheduler { config, journal }
-  for job in scheduler.journal.ledger.running_jobs() {
-    scheduler.journal.commit(:ended(job, :interrupted))
-  }
+  for job in journal.ledger.running_jobs() { journal.commit(:ended(job, :interrupted)) }
 
-  scheduler.consider_all()
-  scheduler
+  candidates = all_candidates(config, journal.ledger)
+  Scheduler { config, journal, candidates }
 }
 
 // Takes up new reports or a new calendar. A result whose period now needs other inputs is stale.
 pub fn Scheduler.reconfigure(edit self, take config: Config) {
+  @candidates = all_candidates(config, @journal.ledger)
   @config = config
-  @candidates.clear()
-  @consider_all()
 }
 
-fn Scheduler.consider(edit self, job: Job) {
-  _ = @candidates.put((job.period.last_day(), job.report), job)
+fn all_candidates(config: Config, ledger: Ledger) -> Queue {
+  claim every job: Job {
+    if is_ready(job, config, ledger) { result.has(job) }
+  }
+
+  prove every job: Job {
+    if is_ready(job, config, ledger) {
+      config.has_job(job)
+        and ledger.revisions.last_date is some(last)
+        and config.has_begun(job, last)
+    }
+  } by {
+    ready_jobs_have_begun(job, config, ledger)
+  }
+
+  var candidates = Queue.new()
+  last_date = ledger.revisions.last_date else return candidates
+  consider(edit candidates, config.jobs_through(last_date), config)
+  candidates
 }
 
-fn Scheduler.consider_all(edit self) {
-  last_date = @journal.ledger.revisions.last_date else return
-  for job in @config.jobs_through(last_date) { @consider(job) }
+fn consider(edit candidates: Queue, jobs: [Job], config: Config) {
+  // A job of a report's old cadence could displace a real candidate.
+  proved require every job in jobs { config.has_job(job) }
+  claim every job in jobs { candidates.has(job) }
+  claim every job: Job {
+    if config.has_job(job) and (old candidates).has(job) { candidates.has(job) }
+  }
+
+  for job in jobs { candidates.add(job) }
 }
 
 pub data NewRun { id: RunId, inputs: List<Input> }
@@ -61,13 +88,16 @@ pub fn Scheduler.start_next(edit self, max_running: Int) -> NewRun? {
       and history.submission is none
   }
 
-  while @running.size < max_running and @candidates.pop_first() is some(candidate) {
-    job = candidate.value
+  while @running.size < max_running and @candidates.first() is some(job) {
     needs = @config.needs(job)
-    if @journal.ledger.standing(job, needs) is not :ready { continue }
+    if @journal.ledger.standing(job, needs) is not :ready {
+      @candidates.remove(job)
+      continue
+    }
 
     inputs = @journal.ledger.revisions.inputs_for(needs)
     @journal.commit(:started(job, inputs))
+    @candidates.remove(job)
     id = RunId { job, number: @journal.ledger.histories[job].runs.size }
     @running.push(id)
     return NewRun { id, inputs }
@@ -83,7 +113,7 @@ pub fn Scheduler.finish(edit self, job: Job, reported: Outcome) -> Outcome {
   @running.retain(run => run.job != job)
 
   // If a reload has changed the report's cadence, this job would displace a real candidate.
-  if not @config.needs(job).is_empty() { @consider(job) }
+  if not @config.needs(job).is_empty() { consider(edit @candidates, [job], @config) }
   outcome
 }
 
@@ -119,7 +149,7 @@ pub fn Scheduler.announce(edit self, input: Input, today: Date) -> Text {
   @journal.commit(:announced(input))
   last_date = @journal.ledger.revisions.last_date else panic("something has just arrived")
   affected = @config.jobs_needing(input.source, last_date)
-  for job in affected { @consider(job) }
+  consider(edit @candidates, affected, @config)
   "recorded {input}\n" + status.made_stale(affected, @journal.ledger)
 }
 
@@ -147,7 +177,7 @@ pub fn Scheduler.rerun(edit self, job: Job) -> Text {
   }
 
   @journal.commit(:rerun_requested(job))
-  @consider(job)
+  consider(edit @candidates, [job], @config)
   "{job} will run again\n"
 }
 
@@ -185,4 +215,52 @@ fn Scheduler.standing(self, job: Job) -> Standing {
 
 fn Scheduler.check_report(self, name: Str) {
   if not @config.reports.has(name) { fail Refused { reason: "there's no report named {name}" } }
+}
+
+proof fn ready_jobs_have_begun(job: Job, config: Config, ledger: Ledger) {
+  about is_ready(job, config, ledger)
+  claim if is_ready(job, config, ledger) {
+    config.has_job(job)
+      and ledger.revisions.last_date is some(last)
+      and config.has_begun(job, last)
+      and job.period.first_day() <= last
+  }
+
+  if not is_ready(job, config, ledger) { return }
+
+  // One of the days that have arrived is the period's own, and not just in its window.
+  needs = config.needs(job)
+  source = needs[0]
+  prove config.depends_on(job, source)
+  own = match job.period {
+    :day(date) => Source { ..source, date }
+    :month(_) => source
+  }
+
+  prove config.depends_on(job, own)
+  prove needs.has(own)
+  prove ledger.revisions.latest.has(own)
+  prove ledger.revisions.last_date is some(last) and own.date <= last
+  prove job.period == config.reports[job.report].cadence.period_of(own.date)
+}
+
+// An event can only make a job ready if it's about that job, or something that the job needs.
+proof fn other_jobs_stay_as_they_are(
+  job: Job,
+  config: Config,
+  event: Event,
+  before: Ledger,
+  after: Ledger,
+) {
+  about changes_only_its_subject(event, before, after), is_ready(job, config, after)
+  claim if changes_only_its_subject(event, before, after)
+      and is_ready(job, config, after) != is_ready(job, config, before) {
+    match event {
+      :announced(input) => config.depends_on(job, input.source)
+      :started(subject, _)
+        | :ended(subject, _)
+        | :rerun_requested(subject)
+        | :submitted(subject, _) => subject == job
+    }
+  }
 }
