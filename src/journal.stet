@@ -32,6 +32,10 @@ pub fn Journal.open(folder: Path) -> Journal {
 pub fn Journal.commit(edit self, take event: Event) {
   claim before Ledger.apply(_, _, _) { wal.BlockingLog.append returned _ }
   claim if succeeds { changes_only_its_subject(old event, old @ledger, @ledger) }
+  claim if succeeds and old event is :announced(input) {
+    @ledger.revisions.latest.get(input.source) == input.revision
+  }
+
   claim if fails { identical(@ledger, old @ledger) }
 
   // This keeps a bug from writing an event that the next start would refuse to replay.

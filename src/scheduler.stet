@@ -28,6 +28,10 @@ spec fn is_ready(job: Job, config: Config, ledger: Ledger) -> Bool {
   config.needs(job) returns _ and ledger.calls_for_a_run(job, config.needs(job))
 }
 
+spec fn is_current(job: Job, config: Config, ledger: Ledger) -> Bool {
+  config.needs(job) returns _ and ledger.has_current_result(job, config.needs(job))
+}
+
 // Takes up where the last daemon left off.
 pub fn Scheduler.resume(take config: Config, take journal: Journal) -> Scheduler {
   for job in journal.ledger.running_jobs() { journal.commit(:ended(job, :interrupted)) }
@@ -88,6 +92,22 @@ pub fn Scheduler.start_next(edit self, max_running: Int) -> NewRun? {
       and history.submission is none
   }
 
+  // Only a job that's ready starts, and no older one is passed over.
+  claim if succeeds and result is some(run) {
+    is_ready(run.id.job, @config, old @journal.ledger)
+      and @running.size <= max_running
+      and every job: Job {
+        if is_ready(job, @config, old @journal.ledger) {
+          run.id.job.period.last_day() <= job.period.last_day()
+        }
+      }
+  }
+
+  // If there's room, a job that's ready does start.
+  claim if succeeds and result is none and @running.size < max_running {
+    every job: Job { not is_ready(job, @config, @journal.ledger) }
+  }
+
   while @running.size < max_running and @candidates.first() is some(job) {
     needs = @config.needs(job)
     if @journal.ledger.standing(job, needs) is not :ready {
@@ -131,6 +151,33 @@ fn Scheduler.is_superseded(self, job: Job) -> Bool {
 
 // Returns what to tell the loader.
 pub fn Scheduler.announce(edit self, input: Input, today: Date) -> Text {
+  // A correction makes ready each current result that covers its feed and date.
+  claim if succeeds
+      and (old @journal.ledger).revisions.latest.get(input.source) is some(known)
+      and input.revision > known {
+    every job: Job {
+      if @config.depends_on(job, input.source) and is_current(job, @config, old @journal.ledger) {
+        is_ready(job, @config, @journal.ledger)
+      }
+    }
+  }
+
+  // It makes no other job ready, and a repeated or older revision changes nothing at all.
+  claim every job: Job {
+    @config.depends_on(job, input.source)
+      or is_ready(job, @config, @journal.ledger) == is_ready(job, @config, old @journal.ledger)
+  }
+
+  claim if (old @journal.ledger).revisions.latest.get(input.source) is some(known)
+      and input.revision <= known {
+    identical(self, old self)
+  }
+
+  // What's acknowledged has been recorded, unless a later revision has.
+  claim if succeeds {
+    @journal.ledger.revisions.latest.get(input.source) is some(latest) and latest >= input.revision
+  }
+
   (feed, date) = (input.source.feed, input.source.date)
   if not @config.has_feed(feed) { fail Refused { reason: "no report uses the feed {feed}" } }
   if not @config.calendar.is_business_day(date) {
@@ -146,7 +193,18 @@ pub fn Scheduler.announce(edit self, input: Input, today: Date) -> Text {
     return "ignored {input}: already have revision {revisions.latest[input.source]}\n"
   }
 
+  spec before = @journal.ledger
   @journal.commit(:announced(input))
+
+  // Each current result that needs these figures used an earlier revision of them.
+  prove every job: Job {
+    if @config.depends_on(job, input.source) and is_current(job, @config, before) {
+      is_ready(job, @config, @journal.ledger)
+    }
+  } by {
+    corrected_results_are_ready(job, @config, input, before, @journal.ledger)
+  }
+
   last_date = @journal.ledger.revisions.last_date else panic("something has just arrived")
   affected = @config.jobs_needing(input.source, last_date)
   consider(edit @candidates, affected, @config)
@@ -262,5 +320,20 @@ proof fn other_jobs_stay_as_they_are(
         | :rerun_requested(subject)
         | :submitted(subject, _) => subject == job
     }
+  }
+}
+
+proof fn corrected_results_are_ready(
+  job: Job,
+  config: Config,
+  input: Input,
+  before: Ledger,
+  after: Ledger,
+) {
+  require changes_only_its_subject(:announced(input), before, after)
+  require before.revisions.latest.get(input.source) != input.revision
+  require after.revisions.latest.get(input.source) == input.revision
+  claim if config.depends_on(job, input.source) and is_current(job, config, before) {
+    is_ready(job, config, after)
   }
 }
