@@ -3,7 +3,7 @@
 import bytes { Bytes }
 import error
 import server/wal
-import ./ledger { Event, Ledger, changes_only_its_subject }
+import ./ledger { Event, Ledger, has_effect }
 
 data Entry { at: Moment, event: Event }
 Entry is Bytes { is_saved = true }
@@ -31,11 +31,7 @@ pub fn Journal.open(folder: Path) -> Journal {
 // replay the event, so the daemon has to stop.
 pub fn Journal.commit(edit self, take event: Event) {
   claim before Ledger.apply(_, _, _) { wal.BlockingLog.append returned _ }
-  claim if succeeds { changes_only_its_subject(old event, old @ledger, @ledger) }
-  claim if succeeds and old event is :announced(input) {
-    @ledger.revisions.latest.get(input.source) == input.revision
-  }
-
+  claim if succeeds { has_effect(old event, old @ledger, @ledger) }
   claim if fails { identical(@ledger, old @ledger) }
 
   // This keeps a bug from writing an event that the next start would refuse to replay.

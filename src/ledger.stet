@@ -114,6 +114,30 @@ pub spec fn Ledger.calls_for_a_run(self, job: Job, needs: [Source]) -> Bool {
     }
 }
 
+// What an event does to the ledger.
+pub spec fn has_effect(event: Event, before: Ledger, after: Ledger) -> Bool {
+  changes_only_its_subject(event, before, after) and match event {
+    :announced(input) => after.revisions.latest.get(input.source) == input.revision
+    :started(job, inputs) => {
+      after.histories.get(job) is some(history)
+        and history.runs.size == (before.histories.get(job)?.runs.size else 0) + 1
+        and history.last().inputs == inputs
+        and history.last().outcome is none
+        and history.submission is none
+    }
+    :ended(job, outcome) =>
+      after.histories.get(job) is some(history) and history.last().outcome == outcome
+    :rerun_requested(job) => after.histories.get(job) is some(history)
+      and history.wants_rerun
+      and history.last().outcome is not none
+    :submitted(job, _) => {
+      after.histories.get(job) is some(history)
+        and history.submission is not none
+        and history.runs == before.histories.get(job)?.runs
+    }
+  }
+}
+
 // An announcement changes one revision, and any other event changes one job's history.
 pub spec fn changes_only_its_subject(event: Event, before: Ledger, after: Ledger) -> Bool {
   match event {
@@ -157,11 +181,7 @@ pub fn Ledger.allows(self, event: Event) -> Bool {
 
 pub fn Ledger.apply(edit self, take event: Event, at: Moment) {
   require @allows(event)
-  claim changes_only_its_subject(old event, old self, self)
-  claim if old event is :announced(input) { @revisions.latest.get(input.source) == input.revision }
-  claim if old event is :started(job, inputs) {
-    @histories.get(job) is some(history) and history.last().inputs == inputs
-  }
+  claim has_effect(old event, old self, self)
 
   match take event {
     :announced(input) => @revisions.record(input)

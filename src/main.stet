@@ -10,9 +10,14 @@ import time { Date }
 import ./control
 import ./daemon
 import ./home { Home }
+import ./journal { Journal }
 import ./periods { Job, Period }
 import ./protocol { Announce, Request, Status, Submit }
 import ./revisions { Revision }
+import ./scheduler
+
+// No event reaches the journal without meeting the scheduler's rules.
+claim never uses Journal.commit except [scheduler.record]
 
 // Runs reports for business periods once their inputs are complete.
 data Options { folder: cli.File, command: Command }

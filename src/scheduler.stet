@@ -3,7 +3,7 @@
 import time { Date }
 import ./config { Config }
 import ./journal { Journal }
-import ./ledger { Event, Ledger, Outcome, RunId, Standing, changes_only_its_subject }
+import ./ledger { Event, Ledger, Outcome, RunId, Standing, changes_only_its_subject, has_effect }
 import ./periods { Job }
 import ./queue { Queue }
 import ./revisions { Input, Source }
@@ -32,9 +32,35 @@ spec fn is_current(job: Job, config: Config, ledger: Ledger) -> Bool {
   config.needs(job) returns _ and ledger.has_current_result(job, config.needs(job))
 }
 
+// The rules for an event that depend on the reports and the calendar. `Ledger.allows` can't have
+// these, since it also judges old events as they're replayed, and those files may have changed.
+spec fn suits(event: Event, config: Config, ledger: Ledger) -> Bool {
+  match event {
+    :started(job, inputs) =>
+      is_ready(job, config, ledger) and ledger.is_up_to_date(inputs, config.needs(job))
+    :ended(job, :succeeded) => {
+      ledger.histories.get(job) is some(history)
+        and ledger.is_up_to_date(history.last().inputs, config.needs(job))
+    }
+    :submitted(job, _) => is_current(job, config, ledger)
+    :announced(_) | :ended(_, _) | :rerun_requested(_) => true
+  }
+}
+
+// Every event is saved through here, as main.stet claims.
+fn record(edit journal: Journal, config: Config, take event: Event) {
+  proved require suits(event, config, journal.ledger)
+  claim if succeeds { has_effect(old event, old journal.ledger, journal.ledger) }
+  claim if fails { identical(journal.ledger, old journal.ledger) }
+
+  journal.commit(event)
+}
+
 // Takes up where the last daemon left off.
 pub fn Scheduler.resume(take config: Config, take journal: Journal) -> Scheduler {
-  for job in journal.ledger.running_jobs() { journal.commit(:ended(job, :interrupted)) }
+  for job in journal.ledger.running_jobs() {
+    record(edit journal, config, :ended(job, :interrupted))
+  }
 
   candidates = all_candidates(config, journal.ledger)
   Scheduler { config, journal, candidates }
@@ -116,7 +142,7 @@ pub fn Scheduler.start_next(edit self, max_running: Int) -> NewRun? {
     }
 
     inputs = @journal.ledger.revisions.inputs_for(needs)
-    @journal.commit(:started(job, inputs))
+    record(edit @journal, @config, :started(job, inputs))
     @candidates.remove(job)
     id = RunId { job, number: @journal.ledger.histories[job].runs.size }
     @running.push(id)
@@ -129,7 +155,7 @@ pub fn Scheduler.start_next(edit self, max_running: Int) -> NewRun? {
 // Records the end of a job's run, and returns the outcome that counts.
 pub fn Scheduler.finish(edit self, job: Job, reported: Outcome) -> Outcome {
   outcome: Outcome = if @is_superseded(job) { :superseded } else { reported }
-  @journal.commit(:ended(job, outcome))
+  record(edit @journal, @config, :ended(job, outcome))
   @running.retain(run => run.job != job)
 
   // If a reload has changed the report's cadence, this job would displace a real candidate.
@@ -194,7 +220,7 @@ pub fn Scheduler.announce(edit self, input: Input, today: Date) -> Text {
   }
 
   spec before = @journal.ledger
-  @journal.commit(:announced(input))
+  record(edit @journal, @config, :announced(input))
 
   // Each current result that needs these figures used an earlier revision of them.
   prove every job: Job {
@@ -234,7 +260,7 @@ pub fn Scheduler.rerun(edit self, job: Job) -> Text {
     fail Refused { reason: "{job} can't be rerun: it's {standing.text}" }
   }
 
-  @journal.commit(:rerun_requested(job))
+  record(edit @journal, @config, :rerun_requested(job))
   consider(edit @candidates, [job], @config)
   "{job} will run again\n"
 }
@@ -242,6 +268,21 @@ pub fn Scheduler.rerun(edit self, job: Job) -> Text {
 // Marks a job's current result as submitted. The caller names the run that they looked at, so that
 // a rerun that has finished since isn't submitted in its place.
 pub fn Scheduler.submit(edit self, run: RunId, user: Int?) -> Text {
+  // What's acknowledged as submitted is the run that was named, and that was current at the time.
+  claim if succeeds {
+    @journal.ledger.histories.get(run.job) is some(history)
+      and history.submission is not none
+      and history.runs.size == run.number
+      and ((old @journal.ledger).is_submitted(run.job)
+        or is_current(run.job, @config, old @journal.ledger))
+  }
+
+  // A current run is never refused.
+  claim if is_current(run.job, @config, old @journal.ledger)
+      and (old @journal.ledger).histories.get(run.job)?.runs.size == run.number {
+    never (fails Refused)
+  }
+
   job = run.job
   standing = @standing(job)
   if standing is not :current | :submitted | :submitted_stale {
@@ -256,7 +297,7 @@ pub fn Scheduler.submit(edit self, run: RunId, user: Int?) -> Text {
   }
 
   if standing is not :current { return "{run} was already submitted\n" }
-  @journal.commit(:submitted(job, user))
+  record(edit @journal, @config, :submitted(job, user))
   "submitted {run}\n"
 }
 
