@@ -211,7 +211,11 @@ pub fn Ledger.is_submitted(self, job: Job) -> Bool {
   @histories.get(job) is some(history) and history.submission is not none
 }
 
-pub fn Ledger.running_jobs(self) -> List<Job> { @histories.keys().filter(job => @is_running(job)) }
+pub fn Ledger.running_jobs(self) -> List<Job> {
+  claim every job: Job { result.has(job) == @is_running(job) }
+
+  @histories.keys().filter(job => @is_running(job))
+}
 
 pub table Standing | text: Str              | is_finished: Bool {
   // The reports and the calendar have no such job, though they may once have had.

@@ -22,6 +22,11 @@ pub type Scheduler {
   claim every job: Job {
     if is_ready(job, @config, @journal.ledger) { @candidates.has(job) }
   }
+  // A run that has ended doesn't go on taking up room, and one that hasn't is still watched.
+  claim every run in @running { @journal.ledger.is_running(run.job) }
+  claim every job: Job {
+    if @journal.ledger.is_running(job) { @running.any(run => run.job == job) }
+  }
 
 spec fn is_ready(job: Job, config: Config, ledger: Ledger) -> Bool {
   opaque
@@ -58,7 +63,12 @@ fn record(edit journal: Journal, config: Config, take event: Event) {
 
 // Takes up where the last daemon left off.
 pub fn Scheduler.resume(take config: Config, take journal: Journal) -> Scheduler {
-  for job in journal.ledger.running_jobs() {
+  interrupted = journal.ledger.running_jobs()
+  for index, job in interrupted {
+    invariant every other: Job {
+      if journal.ledger.is_running(other) { interrupted[index..].has(other) }
+    }
+
     record(edit journal, config, :ended(job, :interrupted))
   }
 
@@ -165,11 +175,22 @@ pub fn Scheduler.finish(edit self, job: Job, reported: Outcome) -> Outcome {
 
 // Lists the runs that are still going, though their results can no longer count.
 pub fn Scheduler.superseded_runs(self) -> List<RunId> {
+  claim every run in result {
+    @journal.ledger.is_running(run.job) and @is_superseded(run.job)
+  }
+
+  claim every job: Job {
+    if @journal.ledger.is_running(job) and @is_superseded(job) { result.any(run => run.job == job) }
+  }
+
   @running.filter(run => @is_superseded(run.job))
 }
 
 // Returns whether the job's last run has other inputs than one that started now would.
 fn Scheduler.is_superseded(self, job: Job) -> Bool {
+  claim @journal.ledger.histories.get(job) is some(history)
+    and result == not @journal.ledger.is_up_to_date(history.last().inputs, @config.needs(job))
+
   ledger = @journal.ledger
   history = ledger.histories.get(job) else panic("the job has been started")
   not ledger.revisions.are_latest_of(history.last().inputs, @config.needs(job))
