@@ -79,6 +79,11 @@ fn Daemon.run(edit self, signals: sockets.SignalQueue) {
 }
 
 fn Daemon.start_runs(edit self) {
+  // A command is given the very inputs that have just been recorded for its run.
+  claim before Runner.start(_, id, _, inputs) {
+    last Scheduler.start_next returned some(run) and run.id == id and run.inputs == inputs
+  }
+
   while @scheduler.start_next(@max_running) is some(run) {
     Log.line(system.unquoted_line("{run.id} started"))
     @runner.start(run.id, @scheduler.config.reports[run.id.job.report], run.inputs) catch e {

@@ -31,6 +31,12 @@ pub fn Journal.open(folder: Path) -> Journal {
 // replay the event, so the daemon has to stop.
 pub fn Journal.commit(edit self, take event: Event) {
   claim before Ledger.apply(_, _, _) { wal.BlockingLog.append returned _ }
+  claim if succeeds {
+    any wal.BlockingLog.append(_, saved) returned _ {
+      bytes.try_decode<Entry>(saved)?.event == old event
+    }
+  }
+
   claim if succeeds { has_effect(old event, old @ledger, @ledger) }
   claim if fails { identical(@ledger, old @ledger) }
 

@@ -4,6 +4,7 @@ import exec
 import file_details
 import io
 import system
+import time
 import ./config { Report }
 import ./home { Home }
 import ./ledger { Outcome, RunId }
@@ -23,6 +24,18 @@ pub fn Runner.new(home: Home) -> Runner {
 
 // Fails if the run's folder can't be set up. Otherwise `next_ending` will report how it went.
 pub fn Runner.start(edit self, run: RunId, report: Report, inputs: [Input]) {
+  // A command only starts in a folder that has just been made, and so holds no earlier result.
+  claim before exec.start(_, _) {
+    any file_details.make_folder(made, _, _) returned _ {
+      made.display() == (old @home).run_folder(run).display()
+    }
+  }
+
+  // By then it can read every one of its inputs.
+  claim before exec.start(_, _) {
+    any io.save_new(_, saved, _) returned _ { saved == csv_of(inputs) }
+  }
+
   folder = @home.run_folder(run)
   make_run_folder(@home.job_folder(run.job), folder, inputs)
 
@@ -56,17 +69,37 @@ fn make_run_folder(parent: Path, folder: Path, inputs: [Input]) {
   file_details.make_folder("{folder}/output", 0o777)
 
   var csv = "feed,date,revision\n"
-  for input in inputs {
+  for index, input in inputs {
+    invariant csv.bytes == csv_of(inputs[..index])
+
     csv += "{input.source.feed},{input.source.date},{input.revision}\n"
   }
 
   io.save_new("{folder}/inputs.csv", csv)
 }
 
+spec fn csv_of(inputs: [Input]) -> [u8] {
+  "feed,date,revision\n".bytes + inputs.flat_map(input => {
+    input.source.feed.bytes
+      + [',']
+      + time.date_text(input.source.date)
+      + [',']
+      + signed_decimal(input.revision)
+      + ['\n']
+  })
+}
+
 // Waits until a command has ended. Canceling it loses nothing.
 pub fn Runner.wait(edit self) { @commands.wait() }
 
 pub fn Runner.next_ending(edit self) -> Ending? {
+  // A run is only said to have succeeded once its own folder is on the disk.
+  claim if result is some(ending) and ending.outcome is :succeeded {
+    any io.sync_tree(synced) returned _ {
+      synced.display() == @home.run_folder(ending.run).display()
+    }
+  }
+
   while @commands.next() is some(event) {
     :exited(run, ended) = event else continue
     _ = @stopping.swap_remove(run)
