@@ -36,3 +36,8 @@ test "each name for a day of the weekend means that day" {
   week = date("2027-01-04").through(date("2027-01-10"))
   expect week.filter(other => not Calendar { weekend: [day] }.is_business_day(other)) == [date(off)]
 }
+
+test "no holiday in a long file is dropped" {
+  days = date("2027-01-01").through(date("2029-12-31"))
+  expect parse_holidays(days.map(day => "{day} Holiday\n").join("")) == Set.of(days)
+}

@@ -192,6 +192,7 @@ test "status can be narrowed to one report, and to recent periods" {
       capital 2027-03: waiting
         lacks cash: 2027-03-01 to 2027-03-31 (23 business days)
       """
+    expect output("status capital --since 2027-03-31").starts_with("capital 2027-03: waiting")
     expect output("status --since 2027-04-01") == "nothing is unfinished"
     expect refusal("status capitol") == "there's no report named capitol"
   })
@@ -393,6 +394,8 @@ test "only the current run can be submitted" {
     wait(1m)
     expect refusal("submit capital 2027-02 1")
       == "the current result of capital 2027-02 is run 2, not run 1"
+    expect refusal("submit capital 2027-02 3")
+      == "the current result of capital 2027-02 is run 2, not run 3"
     expect refusal("submit capital 2027-03 1")
       == "capital 2027-03 has no current result: it's waiting"
     expect refusal("submit capital 2027-01 1") == "capital has no period 2027-01"
@@ -790,5 +793,95 @@ test "the day changes at midnight in the daemon's time zone" {
     expect output("status --since 2027-03-03").count("2027-03-03: waiting") == 0
     expect refusal("announce cash 2027-03-04 1") == "2027-03-04 is in the future"
     expect output("announce cash 2027-03-03 1").starts_with("recorded")
+  })
+}
+
+test "status lists every gap, however many there are" {
+  with_daemon(_ => {
+    deliver("cash", [2, 4, 8, 10, 12, 17, 19, 23, 25])
+    gaps = [1, 3, 5, 9, 11, 16, 18, 22, 24, 26].map(day => "2027-02-{day.zero_pad(2)}")
+    expect output("status capital").lines()[1] == "  lacks cash: {gaps.join(", ")}"
+  })
+}
+
+test "status lists every correction to a submitted month" {
+  with_month_end(() => {
+    _ = deliver_month_end()
+    wait(1s)
+    _ = output("submit books 2027-02 1")
+    for feed in ["cash", "fx"] {
+      for day in february { _ = output("announce {feed} 2027-02-{day.zero_pad(2)} 99") }
+    }
+
+    expect output("status").count(" to 99\n") == 38
+  })
+}
+
+// No client calls meanwhile, since that would wake the daemon.
+test "one correction starts all the reruns that fit, and the next stops them all" {
+  with_daemon(_ => {
+    finish_february()
+    for program in ["liquidity", "capital"] { Exec.register_once(program, stubborn) }
+    for revision in [2, 3] {
+      _ = output("announce cash 2027-02-25 {revision}")
+      wait(1s)
+      expect programs_run()[4..] == ["liquidity", "capital"]
+    }
+
+    expect Exec.signals.count(signal => signal is :term) == 2
+  })
+}
+
+test "a restart fills all of its room at once" {
+  with_daemon(_ => {
+    deliver("cash", [25, 26])
+    deliver("fx", [25, 26])
+    kill()
+    _ = start_daemon()
+    wait(1s)
+    expect Exec.calls.size == 4
+  })
+}
+
+test "a daemon that stops for its journal lets its commands clean up" {
+  with_daemon(process => {
+    deliver("cash", [25])
+    deliver("fx", [25])
+    set_disk_fault(:full)
+    expect run_command("bank announce cash 2027-02-26 1").exit_code == 3
+    expect process.wait_for_exit(10s) == 1 and Exec.signals.first() == :term
+  })
+}
+
+// The kill comes between an event's write and its sync, so the event may not be on the disk.
+test "after a crash, the daemon doesn't serve from a journal that it has no room to recover" {
+  with_daemon(_ => {
+    deliver("cash", [25])
+    set_disk_fault(:slow(5s))
+    _ = start_command("bank announce cash 2027-02-26 1")
+    wait(1s)
+    kill()
+    set_disk_fault(:full)
+    second = start_command("bank serve")
+    expect second.wait_for_exit(10s) == 1
+    expect second.stderr().contains("no room to recover the journal")
+
+    set_disk_fault(:ok)
+    _ = start_daemon()
+    expect output("announce cash 2027-02-25 1").starts_with("ignored")
+  })
+}
+
+test "a submission records the user that the system names" {
+  with_daemon(_ => {
+    finish_february()
+    Sockets.peer_credentials.answer_next(:known(sockets.Credentials {
+      user: 1234,
+      group: 1,
+      process: 1,
+    }))
+
+    _ = output("submit capital 2027-02 1")
+    expect output("show capital 2027-02").ends_with("by user 1234")
   })
 }

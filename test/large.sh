@@ -42,3 +42,12 @@ expect_equal "$(periods show yearly 2025-06-02 | grep -c used)" $((2 * 2 * 250))
 # The command of a long window is told all 500 of the inputs that the journal records.
 recorded=$(periods show yearly 2025-06-02 | sed -n '/^run 2/,$ s/  used \(.*\) \(.*\) revision /\1,\2,/p')
 expect_equal "$(tail -n +2 bank/runs/yearly/2025-06-02/2/inputs.csv)" "$recorded"
+
+# A status of over a megabyte arrives whole. There are 26,089 weekdays from 1926 to 2025.
+cat > bank/reports.json <<'END'
+{"reports": [{"name": "old", "cadence": "daily", "feeds": ["z"],
+              "first_date": "1926-01-01", "command": ["true"]}]}
+END
+periods reload
+periods status > status
+expect_equal "$(grep -cE '^  lacks z: (19|20[01]|202[0-5])' status)" 26089

@@ -18,6 +18,7 @@ cat > bank/report <<'END'
 case $(cat mode) in
   quick) echo "$PERIODS_REPORT $PERIODS_PERIOD $1 $(tail -n 1 "$PERIODS_INPUTS")" > "$PERIODS_OUTPUT/total" ;;
   broken) echo unbalanced >&2; exit 3 ;;
+  killed) kill -KILL $$ ;;
   slow) trap 'exit 0' TERM; sleep 60 & echo $! > "$PERIODS_OUTPUT/pid"; wait ;;
   stubborn) trap '' TERM; sleep 60 & echo $! > "$PERIODS_OUTPUT/pid"; wait ;;
   untidy) setsid sleep 60 & ;;
@@ -40,6 +41,11 @@ echo broken > bank/mode
 periods announce cash 2026-12-02 1
 wait_for was_logged 'daily 2026-12-02 run 1 failed: it exited with 3'
 expect_equal "$(cat $runs/2026-12-02/1/log)" unbalanced
+
+echo "A run that the system kills has failed"
+echo killed > bank/mode
+periods announce cash 2026-12-09 1
+wait_for was_logged 'daily 2026-12-09 run 1 failed: it was killed by signal 9'
 
 echo "A run that leaves a process behind isn't finished"
 echo untidy > bank/mode
