@@ -110,6 +110,9 @@ pub fn Runner.next_ending(edit self) -> Ending? {
 }
 
 fn Runner.outcome(self, run: RunId, ended: exec.RunResult) -> Outcome {
+  // Only a command that exits with 0 by itself, and leaves nothing running, has a result.
+  claim if result is :succeeded { ended.status is :exited(0) and ended.complete }
+
   match ended.status {
     :exited(0) if ended.complete => @keep_result(run)
     :exited(0) => :failed("it left a process running, which was killed")

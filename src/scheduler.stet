@@ -225,6 +225,13 @@ pub fn Scheduler.announce(edit self, input: Input, today: Date) -> Text {
     @journal.ledger.revisions.latest.get(input.source) is some(latest) and latest >= input.revision
   }
 
+  // Figures that a report needs are never refused, once their day has come.
+  claim every job: Job {
+    if @config.depends_on(job, input.source) and input.source.date <= today {
+      never (fails Refused)
+    }
+  }
+
   (feed, date) = (input.source.feed, input.source.date)
   if not @config.has_feed(feed) { fail Refused { reason: "no report uses the feed {feed}" } }
   if not @config.calendar.is_business_day(date) {
@@ -276,6 +283,8 @@ pub fn Scheduler.show(self, job: Job) -> Text {
 
 // Gives a job another run with the same inputs, as after its command has been mended.
 pub fn Scheduler.rerun(edit self, job: Job) -> Text {
+  claim if succeeds { is_ready(job, @config, @journal.ledger) }
+
   standing = @standing(job)
   if standing is not :failed | :current {
     fail Refused { reason: "{job} can't be rerun: it's {standing.text}" }
