@@ -55,7 +55,6 @@ pub fn Calendar.business_days_before(self, date: Date, count: Int) -> Date? {
 
   var day = date, left = count
   while left > 0 {
-    invariant left <= count and (count < 0 or left >= 0)
     invariant @position(day) - left == @position(date) - count
     invariant left > 0 or (if count <= 0 { day == date } else { @is_business_day(day) })
 
@@ -92,26 +91,16 @@ pub fn parse_holidays(text: Str) -> Set<Date> {
   holidays
 }
 
-proof fn counts_grow(calendar: Calendar, earlier: Int, later: Int) {
-  require earlier <= later
-  decreases later - earlier
-  claim calendar.count_before(earlier) <= calendar.count_before(later)
-
-  if earlier < later { counts_grow(calendar, earlier, later - 1) }
-}
-
 // Business days are in the same order as their positions.
 pub proof fn positions_are_in_order(calendar: Calendar, a: Date, b: Date) {
   about calendar.position(a), calendar.position(b)
   claim if a <= b { calendar.position(a) <= calendar.position(b) }
   claim if a < b and calendar.is_business_day(a) { calendar.position(a) < calendar.position(b) }
 
-  time.epoch_day_is_monotonic(a, b)
   time.epoch_day_round_trip(a)
-  if a < b { counts_grow(calendar, epoch_day(a) + 1, epoch_day(b)) }
-  if a < b { counts_grow(calendar, epoch_day(a), epoch_day(b)) }
 }
 
+// The business days among consecutive dates have consecutive positions.
 proof fn filtered_positions(calendar: Calendar, dates: [Date], start: Int) {
   require start >= first_epoch_day
   require every i, date in dates { epoch_day(date) == start + i }

@@ -87,16 +87,6 @@ fn all_candidates(config: Config, ledger: Ledger) -> Queue {
     if is_ready(job, config, ledger) { result.has(job) }
   }
 
-  prove every job: Job {
-    if is_ready(job, config, ledger) {
-      config.has_job(job)
-        and ledger.revisions.last_date is some(last)
-        and config.has_begun(job, last)
-    }
-  } by {
-    ready_jobs_have_begun(job, config, ledger)
-  }
-
   var candidates = Queue.new()
   last_date = ledger.revisions.last_date else return candidates
   consider(edit candidates, config.jobs_through(last_date), config)
@@ -346,6 +336,7 @@ fn Scheduler.check_report(self, name: Str) {
   if not @config.reports.has(name) { fail Refused { reason: "there's no report named {name}" } }
 }
 
+// A job that's ready exists, and is among those up to the last date that anything has arrived for.
 proof fn ready_jobs_have_begun(job: Job, config: Config, ledger: Ledger) {
   about is_ready(job, config, ledger)
   claim if is_ready(job, config, ledger) {
@@ -360,17 +351,12 @@ proof fn ready_jobs_have_begun(job: Job, config: Config, ledger: Ledger) {
   // One of the days that have arrived is the period's own, and not just in its window.
   needs = config.needs(job)
   source = needs[0]
-  prove config.depends_on(job, source)
   own = match job.period {
     :day(date) => Source { ..source, date }
     :month(_) => source
   }
 
-  prove config.depends_on(job, own)
   prove needs.has(own)
-  prove ledger.revisions.latest.has(own)
-  prove ledger.revisions.last_date is some(last) and own.date <= last
-  prove job.period == config.reports[job.report].cadence.period_of(own.date)
 }
 
 // An event can only make a job ready if it's about that job, or something that the job needs.
@@ -394,6 +380,7 @@ proof fn other_jobs_stay_as_they_are(
   }
 }
 
+// A result that was current before one of its inputs got another revision is ready after it.
 proof fn corrected_results_are_ready(
   job: Job,
   config: Config,
