@@ -25,9 +25,12 @@
   window, may need days before that date. A month with no business days has no period.
 - `status` lists a period once its day has come (for a month, its first business day), or once any
   feed has arrived for that day or a later one. Starting a report never depends on the clock.
-- Ready periods start in the order of their last days. A period has one run at a time.
+- Ready periods start in the order of their last days, and then of their reports' names. A period has
+  one run at a time.
 - A run that's superseded, past its timeout or still going when the daemon stops gets SIGTERM, and
-  SIGKILL five seconds later. A superseded or interrupted run is repeated by itself.
+  SIGKILL five seconds later. A superseded or interrupted run is repeated by itself. One that was
+  asked to stop never counts, even if a second reload makes its inputs the right ones again.
+- A run whose folder can't be made, or whose result can't be synced to the disk, has failed.
 - A failed run is only repeated by `rerun`, or when its inputs change. A command that exits with 0
   but leaves a process running has failed, and that process is killed.
 - Only a period's last run can be current, so an earlier result stops counting as soon as `rerun` is
@@ -39,3 +42,5 @@
   exists leaves `status`, and `show` still lists its runs.
 - A reload that finds a mistake changes nothing.
 - If the journal can't be written, the daemon exits with 1, and doesn't acknowledge that request.
+- The daemon doesn't start if the journal holds an event that it can't read or that breaks a rule, or
+  if the disk has no room to recover the journal after a crash.
