@@ -885,3 +885,23 @@ test "a submission records the user that the system names" {
     expect output("show capital 2027-02").ends_with("by user 1234")
   })
 }
+
+// A service manager signals the commands along with the daemon, and may send SIGHUP too. A command
+// that then exits with 0 has only cleaned up.
+test "a run that ends after the daemon was told to stop doesn't count, even if the daemon was busy" {
+  with_daemon(process => {
+    Exec.register_once("liquidity", Script { steps: [:sleep(2s)] })
+    deliver("cash", [25])
+    deliver("fx", [25])
+    set_disk_fault(:slow(5s))
+    _ = start_command("bank announce cash 2027-02-26 1")
+    wait(1s)
+    process.signal(:hup)
+    process.signal(each(:term, :int))
+    expect process.wait_for_exit(5m) == 0
+
+    set_disk_fault(:ok)
+    _ = start_daemon()
+    expect output("show liquidity 2027-02-25").starts_with("liquidity 2027-02-25: running\n")
+  })
+}

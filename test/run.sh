@@ -5,6 +5,9 @@ set -eu
 
 is_gone() { ! kill -0 "$1" 2> /dev/null; }
 
+# It has ended, and its parent hasn't yet noticed.
+has_exited() { grep -q '^State:.Z' "/proc/$1/status"; }
+
 mkdir bank
 echo '2026-12-25 Christmas' > bank/holidays.txt
 cat > bank/reports.json <<'END'
@@ -19,7 +22,7 @@ case $(cat mode) in
   quick) echo "$PERIODS_REPORT $PERIODS_PERIOD $1 $(tail -n 1 "$PERIODS_INPUTS")" > "$PERIODS_OUTPUT/total" ;;
   broken) echo unbalanced >&2; exit 3 ;;
   killed) kill -KILL $$ ;;
-  slow) trap 'exit 0' TERM; sleep 60 & echo $! > "$PERIODS_OUTPUT/pid"; wait ;;
+  slow) trap 'exit 0' TERM; echo $PPID > "$PERIODS_OUTPUT/watcher"; sleep 60 & echo $! > "$PERIODS_OUTPUT/pid"; wait ;;
   stubborn) trap '' TERM; sleep 60 & echo $! > "$PERIODS_OUTPUT/pid"; wait ;;
   untidy) setsid sleep 60 & ;;
 esac
@@ -68,6 +71,23 @@ is_gone "$(cat $runs/2026-12-04/2/output/pid)"
 echo quick > bank/mode
 start_daemon
 wait_for was_logged 'daily 2026-12-04 run 3 succeeded'
+
+echo "Nor is one that's signaled along with the daemon, while a reload is pending"
+echo slow > bank/mode
+periods announce cash 2026-12-10 1
+wait_for test -s $runs/2026-12-10/1/output/pid
+kill -STOP "$daemon"
+kill -TERM "$daemon"
+kill -HUP "$daemon"
+watcher=$(cat $runs/2026-12-10/1/output/watcher)
+kill -TERM "$(cat $runs/2026-12-10/1/output/pid)"
+wait_for has_exited "$watcher"
+kill -CONT "$daemon"
+wait "$daemon"
+echo quick > bank/mode
+start_daemon
+expect_equal "$(periods show daily 2026-12-10 | grep -c '^run 1, .* was interrupted$')" 1
+wait_for was_logged 'daily 2026-12-10 run 2 succeeded'
 
 echo "A correction stops the run that it supersedes"
 echo slow > bank/mode
