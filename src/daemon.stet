@@ -5,6 +5,7 @@ import sockets
 import system
 import tasks
 import time { Date }
+import unix
 import zone
 import ./config { Config }
 import ./control
@@ -58,15 +59,15 @@ pub fn serve(home: Home, max_running: Int, signals: sockets.SignalQueue) {
 }
 
 fn Daemon.run(edit self, signals: sockets.SignalQueue) {
+  // Whatever stops the daemon may signal its commands too, and one may then exit with 0 halfway
+  // through. So an ending only counts if no signal was pending once it had been seen.
+  claim before Runner.next_ending(_) {
+    after Daemon.wait(_, _) returned _ { sockets.SignalQueue.next(wait: 0s) returned none }
+  }
+
   loop {
     @start_runs()
-    (_, signal) = tasks.cancel_when_with(
-      edit @runner,
-      () => tasks.race(() => @server.wait(), () => signals.next()),
-      (edit commands) => commands.wait(),
-    )
-
-    match signal {
+    match @wait(signals) {
       none => {}
       some(:hup) => @reload() catch e { Log.line("not reloaded: {e}") }
       some(_) => return
@@ -76,6 +77,17 @@ fn Daemon.run(edit self, signals: sockets.SignalQueue) {
     while @runner.next_ending() is some(ending) { @finish(ending.run, ending.outcome) }
     for run in @scheduler.superseded_runs() { @runner.stop(run) }
   }
+}
+
+// Waits until a client or a command has done something, or a signal has come.
+fn Daemon.wait(edit self, signals: sockets.SignalQueue) -> unix.SignalKind? {
+  (_, signal) = tasks.cancel_when_with(
+    edit @runner,
+    () => tasks.race(() => @server.wait(), () => signals.next()),
+    (edit commands) => commands.wait(),
+  )
+
+  signal
 }
 
 fn Daemon.start_runs(edit self) {
