@@ -30,6 +30,8 @@
 - A run that's superseded, past its timeout or still going when the daemon stops gets SIGTERM, and
   SIGKILL five seconds later. A superseded or interrupted run is repeated by itself. One that was
   asked to stop never counts, even if a second reload makes its inputs the right ones again.
+- Once the daemon has been sent SIGTERM or SIGINT, a run whose end it hadn't yet seen is interrupted,
+  however its command exits.
 - A run whose folder can't be made, or whose result can't be synced to the disk, has failed.
 - A failed run is only repeated by `rerun`, or when its inputs change. A command that exits with 0
   but leaves a process running has failed, and that process is killed.

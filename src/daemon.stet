@@ -67,10 +67,11 @@ fn Daemon.run(edit self, signals: sockets.SignalQueue) {
 
   loop {
     @start_runs()
-    match @wait(signals) {
-      none => {}
-      some(:hup) => @reload() catch e { Log.line("not reloaded: {e}") }
-      some(_) => return
+    var signal = @wait(signals) else signals.next(wait: 0s)
+    while signal is not none {
+      if signal is not some(:hup) { return }
+      @reload() catch e { Log.line("not reloaded: {e}") }
+      signal = signals.next(wait: 0s)
     }
 
     while @server.next_call() is some(call) { @server.reply(call.client, @answer(call)) }
