@@ -124,3 +124,14 @@ start_daemon
 periods announce cash 2026-12-01 3
 wait_for was_logged "daily 2026-12-01 run 1 failed: its folder couldn't be made"
 diff -r submitted $runs/2026-12-01
+
+echo "SIGHUP reloads a daemon that was started by nohup, before it answers the next request"
+kill -TERM "$daemon"
+wait "$daemon"
+: > daemon.log
+nohup "$PROGRAM" bank serve > /dev/null 2>> daemon.log &
+daemon=$!
+wait_for was_logged listening
+echo '2026-12-11 Founding Day' >> bank/holidays.txt
+kill -HUP "$daemon"
+expect_equal "$(periods announce cash 2026-12-11 1 2>&1)" "periods: 2026-12-11 isn't a business day"
