@@ -42,7 +42,8 @@
 - Changing the calendar, or a report's feeds or window, makes stale every result whose period now
   needs other inputs, however old it is. Changing its command reruns nothing. A period that no longer
   exists leaves `status`, and `show` still lists its runs.
-- A reload that finds a mistake changes nothing.
+- A reload that finds a mistake changes nothing. SIGHUP reloads under nohup too, and before any
+  request that's sent after it.
 - If the journal can't be written, the daemon exits with 1, and doesn't acknowledge that request.
 - The daemon doesn't start if the journal holds an event that it can't read or that breaks a rule, or
   if the disk has no room to recover the journal after a crash.

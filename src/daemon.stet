@@ -1,11 +1,11 @@
 // The event loop, which owns all of the state.
 import error
 import io
+import net { Reload }
 import sockets
 import system
 import tasks
 import time { Date }
-import unix
 import zone
 import ./config { Config }
 import ./control
@@ -25,11 +25,13 @@ type Daemon {
   runner: Runner,
   max_running: Int,
   time_zone: zone.Zone,
+  hangups_handled: Int = 0,
 }
 
 // Serves until a signal says to stop. Signals are events of the loop, so one never interrupts a
 // change halfway.
 pub fn serve(home: Home, max_running: Int, signals: sockets.SignalQueue) {
+  _ = Reload.wait(-1)  // From here on, SIGHUP is counted and doesn't end the process.
   config = Config.load(home)
   time_zone = zone.local(system.time_zone())
 
@@ -67,11 +69,13 @@ fn Daemon.run(edit self, signals: sockets.SignalQueue) {
 
   loop {
     @start_runs()
-    var signal = @wait(signals) else signals.next(wait: 0s)
-    while signal is not none {
-      if signal is not some(:hup) { return }
+    is_stopping = @wait(signals)
+    if is_stopping or signals.next(wait: 0s) is not none { return }
+
+    // Unlike a SignalQueue, Reload gets SIGHUP under nohup too. With -1 it doesn't wait.
+    if Reload.wait(-1) is :again(hangups) and hangups > @hangups_handled {
+      @hangups_handled = hangups
       @reload() catch e { Log.line("not reloaded: {e}") }
-      signal = signals.next(wait: 0s)
     }
 
     while @server.next_call() is some(call) { @server.reply(call.client, @answer(call)) }
@@ -80,15 +84,17 @@ fn Daemon.run(edit self, signals: sockets.SignalQueue) {
   }
 }
 
-// Waits until a client or a command has done something, or a signal has come.
-fn Daemon.wait(edit self, signals: sockets.SignalQueue) -> unix.SignalKind? {
-  (_, signal) = tasks.cancel_when_with(
+// Waits until a client or a command has done something, or a signal has come. Returns whether it
+// read a signal to stop.
+fn Daemon.wait(edit self, signals: sockets.SignalQueue) -> Bool {
+  handled = @hangups_handled
+  (_, signal, _) = tasks.cancel_when_with(
     edit @runner,
-    () => tasks.race(() => @server.wait(), () => signals.next()),
+    () => tasks.race(() => @server.wait(), () => signals.next(), () => Reload.wait(handled)),
     (edit commands) => commands.wait(),
   )
 
-  signal
+  signal is not none
 }
 
 fn Daemon.start_runs(edit self) {

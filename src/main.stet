@@ -52,10 +52,7 @@ const exit_no_answer: u8 = 3
 const answer_timeout = 5m
 
 fn serve(home: Home, jobs: Int) -> u8 {
-  sockets.receive_signals(
-    [:term, :int, :hup],
-    signals => daemon.serve(home, jobs, signals),
-  ) catch e {
+  sockets.receive_signals([:term, :int], signals => daemon.serve(home, jobs, signals)) catch e {
     return io.report(exit_failed, "periods: {e}")
   }
 

@@ -495,6 +495,20 @@ test "a holiday that's added late releases the reports that were waiting for it"
   })
 }
 
+test "each SIGHUP reloads once, even one that comes while the daemon is starting" {
+  with_daemon(first => {
+    second = start_command("bank serve")
+    wait(1s)
+    second.signal(:hup)
+    first.signal(:term)
+    for reloads in 1..=3 {
+      wait(5s)
+      expect second.stderr().count("reloaded") == reloads
+      second.signal(:hup)
+    }
+  })
+}
+
 test "a new calendar makes stale the results whose days it changes" {
   with_daemon(_ => {
     finish_february()
