@@ -24,6 +24,7 @@ case $(cat mode) in
   killed) kill -KILL $$ ;;
   slow) trap 'exit 0' TERM; echo $PPID > "$PERIODS_OUTPUT/watcher"; sleep 60 & echo $! > "$PERIODS_OUTPUT/pid"; wait ;;
   stubborn) trap '' TERM; sleep 60 & echo $! > "$PERIODS_OUTPUT/pid"; wait ;;
+  teed) exec bash -c 'exec > >(sleep 0.2; tee "$PERIODS_OUTPUT/total"); echo balanced' ;;
   untidy) setsid sleep 60 & ;;
 esac
 END
@@ -54,6 +55,13 @@ echo "A run that leaves a process behind isn't finished"
 echo untidy > bank/mode
 periods announce cash 2026-12-03 1
 wait_for was_logged 'daily 2026-12-03 run 1 failed: it left a process running'
+
+echo "But one whose output goes through tee is, once tee has written it"
+echo teed > bank/mode
+periods announce cash 2026-12-14 1
+wait_for grep -qE 'daily 2026-12-14 run 1 (succeeded|failed)' daemon.log
+expect_equal "$(tail -n 1 daemon.log)" 'daily 2026-12-14 run 1 succeeded'
+expect_equal "$(cat $runs/2026-12-14/1/output/total)" balanced
 
 echo "A killed daemon takes its runs with it, and the next one repeats them"
 echo slow > bank/mode
