@@ -26,3 +26,5 @@ start_daemon() {
 }
 
 was_logged() { grep -qF -- "$1" daemon.log; }
+
+is_gone() { ! kill -0 "$1" 2> /dev/null; }

@@ -3,8 +3,6 @@
 set -eu
 . "$(dirname "$0")/helpers.sh"
 
-is_gone() { ! kill -0 "$1" 2> /dev/null; }
-
 # It has ended, and its parent hasn't yet noticed.
 has_exited() { grep -q '^State:.Z' "/proc/$1/status"; }
 
