@@ -33,8 +33,9 @@
 - Once the daemon has been sent SIGTERM or SIGINT, a run whose end it hadn't yet seen is interrupted,
   however its command exits.
 - A run whose folder can't be made, or whose result can't be synced to the disk, has failed.
-- A failed run is only repeated by `rerun`, or when its inputs change. A command that exits with 0
-  but leaves a process running has failed, and that process is killed.
+- A failed run is only repeated by `rerun`, or when its inputs change.
+- A run lasts until every process that its command started has ended. If one is still going five
+  seconds after the command's exit, it's killed and the run has failed.
 - Only a period's last run can be current, so an earlier result stops counting as soon as `rerun` is
   asked for.
 - Mark a result as submitted before sending it, since `submit` refuses one that has gone stale. A

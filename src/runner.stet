@@ -13,6 +13,10 @@ import ./revisions { Input }
 // How long a command has to clean up, between SIGTERM and SIGKILL.
 const grace = 5s
 
+// How long the processes that a command started may outlast it. A helper such as `tee` only begins
+// to finish once the command has exited.
+const helper_grace = 5s
+
 pub type Runner { home: Home, commands: Children<RunId>, stopping: Set<RunId> = Set() }
 
 pub data Ending { run: RunId, outcome: Outcome }
@@ -45,7 +49,7 @@ pub fn Runner.start(edit self, run: RunId, report: Report, inputs: [Input]) {
     output: :file("{folder}/log", :append),
     error: :same_as_output,
     // Whatever the command starts ends with it, so nothing can go on writing to a finished result.
-    group: :tree(0s),
+    group: :tree(helper_grace),
     env: [
       exec.Variable { name: "PERIODS_REPORT", value: run.job.report },
       exec.Variable { name: "PERIODS_PERIOD", value: "{run.job.period}" },
