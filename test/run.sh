@@ -141,3 +141,13 @@ wait_for was_logged listening
 echo '2026-12-11 Founding Day' >> bank/holidays.txt
 kill -HUP "$daemon"
 expect_equal "$(periods announce cash 2026-12-11 1 2>&1)" "periods: 2026-12-11 isn't a business day"
+
+echo "The reports and the calendar can be links to files that the team keeps elsewhere"
+mkdir team
+for file in reports.json holidays.txt; do
+  mv bank/$file team/
+  ln -s ../team/$file bank/
+done
+echo '2026-12-15 Closing Day' >> team/holidays.txt
+periods reload
+expect_equal "$(periods announce cash 2026-12-15 1 2>&1)" "periods: 2026-12-15 isn't a business day"
