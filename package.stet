@@ -2,7 +2,8 @@ stet 55 sha384:26ddffcae810c9e652173bd82c143449b901fbec22662ef3d37be99e9c436ea6b
 
 // All that this program may access. If its code needs more, stet check says what to add.
 limits src/main.stet
-  may read $1, /etc/localtime, /usr/share/zoneinfo
+  // The two files are listed by name so that either can be a link to somewhere else.
+  may read $1, $1/reports.json, $1/holidays.txt, /etc/localtime, /usr/share/zoneinfo
   may edit $1/lock, $1/journal, $1/runs
   may listen on $1/socket
   may connect to $1/socket
