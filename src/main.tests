@@ -919,3 +919,21 @@ test "a run that ends after the daemon was told to stop doesn't count, even if t
     expect output("show liquidity 2027-02-25").starts_with("liquidity 2027-02-25: running\n")
   })
 }
+
+// Moving `first_date` on is how the team changes a report without rerunning all of its past.
+test "a correction to a submitted result is reported, even once its period isn't scheduled" {
+  with_daemon(_ => {
+    finish_february()
+    _ = output("submit liquidity 2027-02-25 1")
+    write_file("bank/reports.json", reports.replace("2027-02-25", "2027-03-01"))
+    _ = output("reload")
+    expect standings().is_empty()
+
+    expect output("announce cash 2027-02-25 2")
+      .contains("stale: liquidity 2027-02-25 run 1 (submitted, so it won't run again)")
+    expect standings().has("liquidity 2027-02-25: submitted, but stale")
+    expect output("status liquidity").contains("cash 2027-02-25 went from revision 1 to 2")
+    expect not output("status --since 2027-02-26").contains("submitted")
+    expect not output("status risk").contains("submitted")
+  })
+}
