@@ -117,6 +117,10 @@ fn Model.has_latest(self, name: Str) -> Bool {
   all.get(name) is some(needs) and @inputs(needs) == @jobs[name].used
 }
 
+fn Model.has_been_corrected(self, job: ModelJob) -> Bool {
+  @inputs(job.used.map(input => copy input.cut_text(" revision ").0)) != job.used
+}
+
 // Returns what status should say of a job, or none if it's finished.
 fn Model.standing(self, name: Str, needs: [Text]) -> Str? {
   job = @jobs.get(name) else ModelJob {}
@@ -269,10 +273,12 @@ fn Model.announce(edit self, source: Str, revision: Int) -> List<Text> {
 
   @revisions[source] = revision
   var lines: List<Text> = ["recorded {source} revision {revision}"]
-  for name, needs in @needs() {
-    job = @jobs.get(name) else continue
+  all = @needs()
+  for name, job in @jobs {
     remark = if job.state is :submitted { " (submitted, so it won't run again)" } else { "" }
-    if needs.has(source) { lines.push("  stale: {name} run {job.runs}{remark}") }
+    is_needed = all.get(name) is some(needs) and needs.has(source)
+    was_submitted = job.state is :submitted and job.used.any(input => input.starts_with(source))
+    if is_needed or was_submitted { lines.push("  stale: {name} run {job.runs}{remark}") }
   }
 
   lines
@@ -302,9 +308,8 @@ fn Model.facts(self, name: Str, needs: [Text]) -> List<Text> {
   for input in job.used {
     (source, some(revision)) = input.cut_text(" revision ") else panic("an input has a revision")
     latest = "{@revisions[source]}"
-    if not unused.swap_remove(source) {
-      facts.push("{stale} {source} is no longer needed")
-    } else if revision != latest {
+    if not unused.swap_remove(source) { facts.push("{stale} {source} is no longer needed") }
+    if revision != latest {
       facts.push("{stale} {source} went from revision {revision} to {latest}")
     }
   }
@@ -342,11 +347,19 @@ fn read_stretch(stretch: Str, business_days: [Text]) -> List<Text> {
 
 fn expect_same_status(scheduler: Scheduler, model: Model) {
   var expected = List<Text>()
-  for name, needs in model.needs() {
+  all = model.needs()
+  for name, needs in all {
     expected.append(model.facts(name, needs))
     missing = scheduler.journal.ledger.revisions.missing(scheduler.config.needs(job_named(name)))
     expect missing.map(source => "{source}")
       == needs.filter(source => not model.revisions.has(source))
+  }
+
+  // Whatever has become of its report, a submitted result is listed once it's known to be wrong.
+  for name, job in model.jobs {
+    if job.state is :submitted and not all.has(name) and model.has_been_corrected(job) {
+      expected.append(model.facts(name, []))
+    }
   }
 
   expect read_facts(scheduler.status(none, none, today), model.business_days()).sorted()
@@ -400,6 +413,19 @@ test "the scheduler starts the same runs as the model" (
   steps: List<Step>,
 ) {
   compare_with_model(room, if begins_full { every_input() + steps } else { steps })
+}
+
+// Random steps seldom submit a result, change its report and then correct it.
+test "no change to the reports or the calendar hides a correction to a submitted result" (
+  changes: List<Step>,
+) {
+  var opening = every_input(), corrections = List<Step>()
+  for pick in 0..10 { opening += [:finish(0, true), :submit(u8(pick))] }
+  for feed in Feed.all {
+    for index in 0..5 { corrections.push(:announce(feed, index, 3)) }
+  }
+
+  compare_with_model(:plenty, opening + changes + corrections)
 }
 
 test "a run of a report's old cadence doesn't take the place of a period of its new one" {
