@@ -41,8 +41,9 @@
 - Mark a result as submitted before sending it, since `submit` refuses one that has gone stale. A
   submission can't be undone.
 - Changing the calendar, or a report's feeds or window, makes stale every result whose period now
-  needs other inputs, however old it is. Changing its command reruns nothing. A period that no longer
-  exists leaves `status`, and `show` still lists its runs.
+  needs other inputs, however old it is. Changing its command reruns nothing.
+- A period that no longer exists leaves `status`, and `show` still lists its runs. But one that was
+  submitted is listed, after the others, if any figures that it used have been corrected.
 - A reload that finds a mistake changes nothing. SIGHUP reloads under nohup too, and before any
   request that's sent after it.
 - If the journal can't be written, the daemon exits with 1, and doesn't acknowledge that request.

@@ -217,6 +217,20 @@ pub fn Ledger.running_jobs(self) -> List<Job> {
   @histories.keys().filter(job => @is_running(job))
 }
 
+// Lists the submitted jobs whose results used any revision of these figures.
+pub fn Ledger.submissions_using(self, source: Source) -> List<Job> {
+  @histories.keys().filter(job => {
+    @is_submitted(job) and @histories[job].last().inputs.any(input => input.source == source)
+  })
+}
+
+// Lists the submitted jobs whose results used figures that have since been corrected.
+pub fn Ledger.corrected_submissions(self) -> List<Job> {
+  @histories.keys().filter(job => {
+    @is_submitted(job) and not @revisions.are_latest(@histories[job].last().inputs)
+  })
+}
+
 pub table Standing | text: Str              | is_finished: Bool {
   // The reports and the calendar have no such job, though they may once have had.
   unscheduled      | "not scheduled"        | true

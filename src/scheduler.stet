@@ -237,6 +237,10 @@ pub fn Scheduler.announce(edit self, input: Input, today: Date) -> Text {
     return "ignored {input}: already have revision {revisions.latest[input.source]}\n"
   }
 
+  // A submitted result may have used these figures, though its period no longer needs them.
+  is_correction = revisions.latest.has(input.source)
+  submitted = if is_correction { @journal.ledger.submissions_using(input.source) } else { [] }
+
   spec before = @journal.ledger
   record(edit @journal, @config, :announced(input))
 
@@ -252,7 +256,7 @@ pub fn Scheduler.announce(edit self, input: Input, today: Date) -> Text {
   last_date = @journal.ledger.revisions.last_date else panic("something has just arrived")
   affected = @config.jobs_needing(input.source, last_date)
   consider(edit @candidates, affected, @config)
-  "recorded {input}\n" + status.made_stale(affected, @journal.ledger)
+  "recorded {input}\n" + status.made_stale(union(affected, submitted), @journal.ledger)
 }
 
 // Lists the unfinished jobs of one report or of all, leaving out periods that ended before `since`.
@@ -261,11 +265,16 @@ pub fn Scheduler.status(self, report: Text?, since: Date?, today: Date) -> Text 
 
   ledger = @journal.ledger
   horizon = if ledger.revisions.last_date is some(last) and last > today { last } else { today }
-  var jobs = @config.jobs_through(horizon)
+
+  // A submitted result that's known to be wrong is listed even if its period no longer exists.
+  var jobs = union(@config.jobs_through(horizon), ledger.corrected_submissions())
   if report is some(name) { jobs.retain(job => job.report == name) }
   if since is some(date) { jobs.retain(job => job.period.last_day() >= date) }
   status.unfinished(jobs, @config, ledger)
 }
+
+// Lists each job once, in the order that they first appear.
+fn union(jobs: [Job], more: [Job]) -> List<Job> { Set.of(jobs + more).keys() }
 
 pub fn Scheduler.show(self, job: Job) -> Text {
   status.history(job, @standing(job), @config, @journal.ledger)

@@ -17,7 +17,7 @@ pub fn unfinished(jobs: [Job], config: Config, ledger: Ledger) -> Text {
   if text.is_empty() { "nothing is unfinished\n" } else { text }
 }
 
-// Lists the runs that a new revision has made stale, given the jobs that need it.
+// Lists the runs that a new revision has made stale, given the jobs that it affects.
 pub fn made_stale(affected: [Job], ledger: Ledger) -> Text {
   var text = ""
   for job in affected {
@@ -69,9 +69,8 @@ fn changes(inputs: [Input], needs: [Source], revisions: Revisions) -> List<Text>
   var found = List<Text>()
   for input in inputs {
     latest = revisions.latest.get(input.source) else panic("a run only uses what has arrived")
-    if not needed.has(input.source) {
-      found.push("{input.source} is no longer needed")
-    } else if latest != input.revision {
+    if not needed.has(input.source) { found.push("{input.source} is no longer needed") }
+    if latest != input.revision {
       found.push("{input.source} went from revision {input.revision} to {latest}")
     }
   }
