@@ -57,8 +57,13 @@ pub type Ledger {
       history.last().outcome is some(:succeeded) and not history.wants_rerun
     }
   }
+  // A run that begins meets the request for it.
+  claim every _, history in @histories {
+    if history.last().outcome is none { not history.wants_rerun }
+  }
   claim every method { keeps_submitted(old self, self) }
   claim every method { keeps_inputs(old self, self) }
+  claim every method { keeps_outcomes(old self, self) }
   claim every method { keeps_revisions(old self, self) }
 
 // Nothing about a submitted job ever changes, and it gets no more runs.
@@ -74,6 +79,17 @@ spec fn keeps_inputs(before: Ledger, after: Ledger) -> Bool {
     after.histories.get(job) is some(later)
       and later.runs.size >= history.runs.size
       and every i in 0..history.runs.size { later.runs[i].inputs == history.runs[i].inputs }
+  }
+}
+
+// Once a run has ended, how it ended never changes.
+spec fn keeps_outcomes(before: Ledger, after: Ledger) -> Bool {
+  every job, history in before.histories {
+    after.histories.get(job) is some(later)
+      and later.runs.size >= history.runs.size
+      and every i, run in history.runs {
+        run.outcome is none or later.runs[i].outcome == run.outcome
+      }
   }
 }
 
@@ -125,14 +141,22 @@ pub spec fn has_effect(event: Event, before: Ledger, after: Ledger) -> Bool {
         and history.last().outcome is none
         and history.submission is none
     }
-    :ended(job, outcome) =>
-      after.histories.get(job) is some(history) and history.last().outcome == outcome
+    :ended(job, outcome) => {
+      after.histories.get(job) is some(history)
+        and before.histories.get(job) is some(earlier)
+        and history.runs.size == earlier.runs.size
+        and history.last().inputs == earlier.last().inputs
+        and history.last().outcome == outcome
+        and not history.wants_rerun
+        and history.submission is none
+    }
     :rerun_requested(job) => after.histories.get(job) is some(history)
       and history.wants_rerun
       and history.last().outcome is not none
-    :submitted(job, _) => {
+    :submitted(job, user) => {
       after.histories.get(job) is some(history)
-        and history.submission is not none
+        and history.submission is some(submission)
+        and submission.user == user
         and history.runs == before.histories.get(job)?.runs
     }
   }

@@ -104,6 +104,13 @@ pub fn Runner.next_ending(edit self) -> Ending? {
     }
   }
 
+  // Every ending has been judged by `outcome`.
+  claim if result is some(ending) {
+    last Runner.outcome(_, run, _) returned outcome
+      and run == ending.run
+      and outcome == ending.outcome
+  }
+
   while @commands.next() is some(event) {
     :exited(run, ended) = event else continue
     _ = @stopping.swap_remove(run)

@@ -154,6 +154,14 @@ pub fn Scheduler.start_next(edit self, max_running: Int) -> NewRun? {
 
 // Records the end of a job's run, and returns the outcome that counts.
 pub fn Scheduler.finish(edit self, job: Job, reported: Outcome) -> Outcome {
+  // The job is then current just if its command succeeded, and its inputs are still the right ones.
+  claim if succeeds and (old @journal.ledger).histories.get(job) is some(history) {
+    is_current(job, @config, @journal.ledger)
+      == (reported is :succeeded
+        and history.last().inputs.size > 0
+        and (old @journal.ledger).is_up_to_date(history.last().inputs, @config.needs(job)))
+  }
+
   outcome: Outcome = if @is_superseded(job) { :superseded } else { reported }
   record(edit @journal, @config, :ended(job, outcome))
   @running.retain(run => run.job != job)
