@@ -250,6 +250,15 @@ pub fn Ledger.submissions_using(self, source: Source) -> List<Job> {
 
 // Lists the submitted jobs whose results used figures that have since been corrected.
 pub fn Ledger.corrected_submissions(self) -> List<Job> {
+  claim every job: Job {
+    result.has(job)
+      == (@histories.get(job) is some(history)
+        and history.submission is not none
+        and any input in history.last().inputs {
+          @revisions.latest.get(input.source) != input.revision
+        })
+  }
+
   @histories.keys().filter(job => {
     @is_submitted(job) and not @revisions.are_latest(@histories[job].last().inputs)
   })

@@ -63,6 +63,8 @@ fn record(edit journal: Journal, config: Config, take event: Event) {
 
 // Takes up where the last daemon left off.
 pub fn Scheduler.resume(take config: Config, take journal: Journal) -> Scheduler {
+  claim if succeeds { identical(result.config, old config) }
+
   interrupted = journal.ledger.running_jobs()
   for index, job in interrupted {
     invariant every other: Job {
@@ -78,6 +80,8 @@ pub fn Scheduler.resume(take config: Config, take journal: Journal) -> Scheduler
 
 // Takes up new reports or a new calendar. A result whose period now needs other inputs is stale.
 pub fn Scheduler.reconfigure(edit self, take config: Config) {
+  claim identical(@config, old config) and identical(@journal.ledger, old @journal.ledger)
+
   @candidates = all_candidates(config, @journal.ledger)
   @config = config
 }
@@ -221,6 +225,11 @@ pub fn Scheduler.announce(edit self, input: Input, today: Date) -> Text {
   // What's acknowledged has been recorded, unless a later revision has.
   claim if succeeds {
     @journal.ledger.revisions.latest.get(input.source) is some(latest) and latest >= input.revision
+  }
+
+  // A new revision is recorded just as it was announced, and nothing else is.
+  claim if succeeds and (old @journal.ledger).revisions.is_new(input) {
+    has_effect(:announced(input), old @journal.ledger, @journal.ledger)
   }
 
   // Figures that a report needs are never refused, once their day has come.
