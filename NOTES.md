@@ -7,6 +7,19 @@
   never runs again, and `status` keeps listing what has changed since it was submitted.
 - **What are a day's "pieces"?** They're taken to be its feeds, since a loader announces only a feed,
   a date and a revision. A loader that gets one feed in several files announces it after the last.
+- **Should a correction be kept even while no report needs it?** It's refused if its date is now a
+  holiday, or no report now uses its feed. If that change is then undone and the loader doesn't try
+  again, the old result is current and can be submitted. The alternative is to accept a higher
+  revision of anything that has arrived before.
+- **How is a mistyped revision withdrawn?** It can't be. After 20270105 is announced in place of 1,
+  real corrections are ignored, with exit code 0, unless they're numbered above it. The alternatives
+  are a command to withdraw one, or refusing a revision that skips ahead.
+- **Should the daemon refuse a journal that's older than runs/?** One that was restored from an older
+  backup, or cut short, is taken as it is. It has forgotten the later submissions, so a correction
+  runs those periods again, in new folders. The alternative is to mark each submission in runs/ too,
+  and not start if the two disagree.
+- **Should the log drop lines when nobody reads it?** If standard error is a pipe that has filled up,
+  the daemon waits, and meanwhile answers nobody and enforces no timeout. No line is lost that way.
 
 ## Rules that must always hold
 1. No report starts until every feed that it needs has arrived for every business day of its period.
@@ -48,4 +61,5 @@
   request that's sent after it.
 - If the journal can't be written, the daemon exits with 1, and doesn't acknowledge that request.
 - The daemon doesn't start if the journal holds an event that it can't read or that breaks a rule, or
-  if the disk has no room to recover the journal after a crash.
+  if the disk has no room to recover the journal after a crash. An incomplete last event is dropped
+  and logged, since that's what a crash leaves.
