@@ -937,3 +937,92 @@ test "a correction to a submitted result is reported, even once its period isn't
     expect not output("status risk").contains("submitted")
   })
 }
+
+const liquidity_alone = """
+  \{"reports": [\{"name": "liquidity", "cadence": "daily", "feeds": ["cash", "fx"],
+                "first_date": "2027-01-04", "command": ["liquidity"]}]}
+  """
+
+// It's 2027-01-07, and run 1 of liquidity has just begun for 2027-01-04. A run takes ten seconds,
+// unless `first_run` says otherwise.
+fn during_first_run(first_run: Script, scene: fn(HostProcess)) {
+  Exec.register("liquidity", Script { steps: [:sleep(10s)] })
+  Exec.register_once("liquidity", first_run)
+  files: [(Str, [u8])] = [("bank/reports.json", liquidity_alone), ("bank/holidays.txt", "")]
+  scenarios.run(main, autostart: false, files: files, () => {
+    move_clock(-53 * 24h)
+    process = start_daemon()
+    for feed in ["cash", "fx"] { _ = output("announce {feed} 2027-01-04 1") }
+    scene(process)
+  })
+}
+
+fn after_first_run(scene: fn()) {
+  during_first_run(Script {}, _ => {
+    wait(1s)
+    scene()
+  })
+}
+
+fn reload_with(file: Str, contents: Str) {
+  write_file("bank/{file}", contents)
+  _ = output("reload")
+}
+
+fn show_first_day() -> Text { without_times(output("show liquidity 2027-01-04")) }
+
+test "a correction is kept while its day is wrongly a holiday" {
+  after_first_run(() => {
+    reload_with("holidays.txt", "2027-01-04\n2027-01-05\n")
+    expect output("announce cash 2027-01-04 2") == "recorded cash 2027-01-04 revision 2"
+    expect output("announce cash 2027-01-04 1")
+      == "ignored cash 2027-01-04 revision 1: already have revision 2"
+    expect refusal("announce cash 2027-01-05 1") == "2027-01-05 isn't a business day"
+    wait(1m)
+    expect Exec.calls.size == 1
+
+    reload_with("holidays.txt", "")
+    wait(1m)
+    expect show_first_day().ends_with(
+      "run 2, started at 2027-01-07, succeeded\n"
+        + "  used cash 2027-01-04 revision 2\n  used fx 2027-01-04 revision 1"
+    )
+    expect refusal("submit liquidity 2027-01-04 1")
+      == "the current result of liquidity 2027-01-04 is run 2, not run 1"
+  })
+}
+
+test "a correction to a retired report's feed is kept, and flags its submitted result" {
+  after_first_run(() => {
+    _ = output("submit liquidity 2027-01-04 1")
+    on_cash = liquidity_alone.replace(`, "fx"`, "")
+    reload_with("reports.json", on_cash.replace(`"name": "liquidity"`, `"name": "balances"`))
+    expect output("announce fx 2027-01-04 2") == """
+      recorded fx 2027-01-04 revision 2
+        stale: liquidity 2027-01-04 run 1 (submitted, so it won't run again)
+      """
+    for command in ["status", "status liquidity"] {
+      expect output(command).contains("liquidity 2027-01-04: submitted, but stale\n")
+    }
+
+    expect refusal("announce fx 2027-01-05 1") == "no report uses the feed fx"
+  })
+}
+
+test "a correction is kept even if the clock has been put back to before its day" {
+  after_first_run(() => {
+    move_clock(-7 * 24h)
+    expect output("announce cash 2027-01-04 2").starts_with("recorded")
+    expect refusal("announce cash 2027-01-05 1") == "2027-01-05 is in the future"
+  })
+}
+
+test "status accepts a retired report just if it has runs" {
+  with_daemon(_ => {
+    deliver("fx", [24, 25, 26])
+    wait(11s)
+    reload_with("reports.json", `{"reports": []}`)
+    expect output("status risk") == "nothing is unfinished"
+    expect refusal("status capital") == "there's no report named capital"
+  })
+}
