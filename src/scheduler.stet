@@ -239,6 +239,9 @@ pub fn Scheduler.announce(edit self, input: Input, today: Date) -> Text {
     }
   }
 
+  // Nor is a correction, whatever the calendar, the reports and the clock now say.
+  claim if (old @journal.ledger).revisions.latest.has(input.source) { never (fails Refused) }
+
   (feed, date) = (input.source.feed, input.source.date)
   if not @config.has_feed(feed) { fail Refused { reason: "no report uses the feed {feed}" } }
   if not @config.calendar.is_business_day(date) {

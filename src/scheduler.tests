@@ -213,13 +213,14 @@ fn take_step(step: Step, edit scheduler: Scheduler, edit model: Model) {
   match step {
     :announce(feed, index, revision) => {
       input = Input { source: Source { feed: feed.name, date: date(days[index]) }, revision }
+      source = "{feed.name} {days[index]}"
       is_wanted = model.business_days().has(days[index])
         and model.reports.any((_, report) => report.feeds.names.contains(feed.name))
       reply: Text? = scheduler.announce(input, today) catch Refused(_) { none }
-      expect (reply is not none) == is_wanted
+      expect (reply is not none) == (is_wanted or model.revisions.has(source))
       if reply is some(text) {
         expect text.lines().map(line => copy line).sorted()
-          == model.announce("{feed.name} {days[index]}", revision).sorted()
+          == model.announce(source, revision).sorted()
       }
     }
     :finish(pick, succeeds) => {
@@ -364,6 +365,13 @@ fn expect_same_status(scheduler: Scheduler, model: Model) {
 
   expect read_facts(scheduler.status(none, none, today), model.business_days()).sorted()
     == expected.sorted()
+
+  // A report can be asked about for as long as it exists or has runs.
+  for report in ReportName.all {
+    is_known =
+      model.reports.has(report) or model.jobs.any((name, _) => name.starts_with(report.name))
+    expect is_accepted(() => scheduler.status(report.name, none, today)) == is_known
+  }
 }
 
 fn resume(model: Model) -> Scheduler {
