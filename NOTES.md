@@ -7,10 +7,6 @@
   never runs again, and `status` keeps listing what has changed since it was submitted.
 - **What are a day's "pieces"?** They're taken to be its feeds, since a loader announces only a feed,
   a date and a revision. A loader that gets one feed in several files announces it after the last.
-- **Should a correction be kept even while no report needs it?** It's refused if its date is now a
-  holiday, or no report now uses its feed. If that change is then undone and the loader doesn't try
-  again, the old result is current and can be submitted. The alternative is to accept a higher
-  revision of anything that has arrived before.
 - **How is a mistyped revision withdrawn?** It can't be. After 20270105 is announced in place of 1,
   real corrections are ignored, with exit code 0, unless they're numbered above it. The alternatives
   are a command to withdraw one, or refusing a revision that skips ahead.
@@ -30,10 +26,12 @@
    others. Hearing a revision twice, or hearing an older one late, reruns nothing.
 6. Whatever the daemon has acknowledged survives a crash or a power cut.
 7. `status` shows exactly what each unfinished report lacks.
+8. A correction to figures that have arrived before is never turned away because of the calendar or
+   the reports.
 
 ## Other rules
-- An announcement is refused if no report uses its feed, if its date isn't a business day, or if its
-  date is after tomorrow in the daemon's time zone.
+- The first announcement of a feed for a date is refused if no report uses that feed, if the date
+  isn't a business day, or if it's after tomorrow in the daemon's time zone. Later ones aren't.
 - A report's first period is the day or the month of its `first_date`. That month, or a rolling
   window, may need days before that date. A month with no business days has no period.
 - `status` lists a period once its day has come (for a month, its first business day), or once any
@@ -56,7 +54,8 @@
 - Changing the calendar, or a report's feeds or window, makes stale every result whose period now
   needs other inputs, however old it is. Changing its command reruns nothing.
 - A period that no longer exists leaves `status`, and `show` still lists its runs. But one that was
-  submitted is listed, after the others, if any figures that it used have been corrected.
+  submitted is listed, after the others, if any figures that it used have been corrected. A
+  loader's reply goes by the same rule, and `status REPORT` accepts a retired report that has runs.
 - A reload that finds a mistake changes nothing. SIGHUP reloads under nohup too, and before any
   request that's sent after it.
 - If the journal can't be written, the daemon exits with 1, and doesn't acknowledge that request.

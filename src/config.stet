@@ -140,15 +140,17 @@ pub fn Config.jobs_through(self, last: Date) -> List<Job> {
 
 // Lists the jobs that need a source, leaving out any that are named for a day after `horizon`.
 pub fn Config.jobs_needing(self, source: Source, horizon: Date) -> List<Job> {
-  claim if @calendar.is_business_day(source.date) and source.date <= horizon {
+  claim if source.date <= horizon {
     every job: Job {
       result.has(job) == (@depends_on(job, source) and job.period.first_day() <= horizon)
     }
   }
 
+  if not @calendar.is_business_day(source.date) { return [] }
+
   var jobs = List<Job>()
   for name, report in @reports {
-    invariant if @calendar.is_business_day(source.date) and source.date <= horizon {
+    invariant if source.date <= horizon {
       every job: Job {
         jobs.has(job)
           == (@depends_on(job, source)

@@ -235,6 +235,10 @@ pub fn Ledger.is_submitted(self, job: Job) -> Bool {
   @histories.get(job) is some(history) and history.submission is not none
 }
 
+pub fn Ledger.has_runs_of(self, report: Str) -> Bool {
+  @histories.any((job, _) => job.report == report)
+}
+
 pub fn Ledger.running_jobs(self) -> List<Job> {
   claim every job: Job { result.has(job) == @is_running(job) }
 

@@ -242,23 +242,14 @@ pub fn Scheduler.announce(edit self, input: Input, today: Date) -> Text {
   // Nor is a correction, whatever the calendar, the reports and the clock now say.
   claim if (old @journal.ledger).revisions.latest.has(input.source) { never (fails Refused) }
 
-  (feed, date) = (input.source.feed, input.source.date)
-  if not @config.has_feed(feed) { fail Refused { reason: "no report uses the feed {feed}" } }
-  if not @config.calendar.is_business_day(date) {
-    fail Refused { reason: "{date} isn't a business day" }
-  }
-
-  // If a mistyped date were kept, that day's real figures would be taken for a repeat. Tomorrow is
-  // allowed, for a loader in a time zone to the east.
-  if time.days_between(today, date) > 1 { fail Refused { reason: "{date} is in the future" } }
-
   revisions = @journal.ledger.revisions
+  is_correction = revisions.latest.has(input.source)
+  if not is_correction { @check_first_arrival(input.source, today) }
   if not revisions.is_new(input) {
     return "ignored {input}: already have revision {revisions.latest[input.source]}\n"
   }
 
   // A submitted result may have used these figures, though its period no longer needs them.
-  is_correction = revisions.latest.has(input.source)
   submitted = if is_correction { @journal.ledger.submissions_using(input.source) } else { [] }
 
   spec before = @journal.ledger
@@ -279,11 +270,25 @@ pub fn Scheduler.announce(edit self, input: Input, today: Date) -> Text {
   "recorded {input}\n" + status.made_stale(union(affected, submitted), @journal.ledger)
 }
 
+// Only figures that have never arrived are checked. A result may have used any others, so their
+// corrections matter even while no report needs them.
+fn Scheduler.check_first_arrival(self, source: Source, today: Date) {
+  (feed, date) = (source.feed, source.date)
+  if not @config.has_feed(feed) { fail Refused { reason: "no report uses the feed {feed}" } }
+  if not @config.calendar.is_business_day(date) {
+    fail Refused { reason: "{date} isn't a business day" }
+  }
+
+  // If a mistyped date were kept, that day's real figures would be taken for a repeat. Tomorrow is
+  // allowed, for a loader in a time zone to the east.
+  if time.days_between(today, date) > 1 { fail Refused { reason: "{date} is in the future" } }
+}
+
 // Lists the unfinished jobs of one report or of all, leaving out periods that ended before `since`.
 pub fn Scheduler.status(self, report: Text?, since: Date?, today: Date) -> Text {
-  if report is some(name) { @check_report(name) }
-
   ledger = @journal.ledger
+  if report is some(name) and not ledger.has_runs_of(name) { @check_report(name) }
+
   horizon = if ledger.revisions.last_date is some(last) and last > today { last } else { today }
 
   // A submitted result that's known to be wrong is listed even if its period no longer exists.
