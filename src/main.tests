@@ -1026,3 +1026,76 @@ test "status accepts a retired report just if it has runs" {
     expect refusal("status capital") == "there's no report named capital"
   })
 }
+
+// The files below a folder, by their paths within it.
+type Backup = Map<Text, List<u8>>
+
+fn back_up(folder: Str) -> Backup {
+  scenarios.main_host().edit_disk((edit disk) => {
+    var files = Backup()
+    for path, contents in disk.files {
+      if path.strip_prefix("bank/{folder}/") is some(name) { files[name] = contents }
+    }
+
+    files
+  })
+}
+
+// An empty backup leaves no journal/ at all.
+fn restore_journal(backup: Backup) {
+  scenarios.main_host().run_function(() => {
+    io.remove_tree("bank/journal")
+    for name, contents in backup {
+      io.make_folders("bank/journal")
+      io.save("bank/journal/{name}", contents)
+    }
+  })
+}
+
+fn stop_and_back_up() -> Backup {
+  kill()
+  back_up("journal")
+}
+
+// Starts a daemon that has to exit with 1 and leave runs/ alone, and returns what it said.
+fn refusal_to_start() -> Text {
+  before = back_up("runs")
+  process = start_command("bank serve")
+  expect process.wait_for_exit(10s) == 1
+  expect back_up("runs") == before and not before.is_empty()
+  process.stderr()
+}
+
+test "the daemon doesn't start on a journal that lacks a submission" {
+  after_first_run(() => {
+    older = stop_and_back_up()
+    _ = start_daemon()
+    result = back_up("runs/liquidity/2027-01-04/1")
+    _ = output("submit liquidity 2027-01-04 1")
+    newer = stop_and_back_up()
+
+    restore_journal(each(older, Backup()))
+    expect refusal_to_start().contains("liquidity 2027-01-04")
+
+    restore_journal(newer)
+    _ = start_daemon()
+    expect show_first_day().starts_with("liquidity 2027-01-04: submitted\n")
+    expect back_up("runs/liquidity/2027-01-04/1") == result
+  })
+}
+
+test "the daemon doesn't start on a journal that lacks a run, until its folder is moved away" {
+  after_first_run(() => {
+    older = stop_and_back_up()
+    _ = start_daemon()
+    _ = output("announce cash 2027-01-04 2")
+    wait(11s)
+    kill()
+
+    restore_journal(older)
+    expect refusal_to_start().contains("liquidity 2027-01-04")
+
+    scenarios.main_host().run_function(() => io.rename("bank/runs/liquidity/2027-01-04/2", "aside"))
+    _ = start_daemon()
+  })
+}
