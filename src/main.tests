@@ -1099,3 +1099,97 @@ test "the daemon doesn't start on a journal that lacks a run, until its folder i
     _ = start_daemon()
   })
 }
+
+type TwoDays = Int where 4 <= it <= 5
+
+type Mishap =
+  | correct(TwoDays)
+  | submit(TwoDays)
+  | let_runs_end
+  | crash(loses_power: Bool)
+  | back_up
+  | restore(u8)  // This picks one of the backups so far.
+
+type Mishaps = List<Mishap> where it.size <= 12
+
+// How far a period has got.
+data Progress { runs: Int, is_submitted: Bool }
+
+fn progress(day: Int) -> Progress {
+  shown = output("show liquidity 2027-01-0{day}")
+  Progress { runs: shown.count("started at"), is_submitted: shown.contains("was submitted at") }
+}
+
+test "a submitted period never runs again, whichever journal the daemon is given" (steps: Mishaps) {
+  set_time_limit(120s)
+  after_first_run(() => {
+    _ = output("announce fx 2027-01-05 1")
+    var submitted = Map<Int, Progress>()
+
+    // Each is kept with the progress that it knows of. The first is no journal at all.
+    nothing = Progress { runs: 0, is_submitted: false }
+    var backups: List<(Backup, [Progress; 2])> = [(Backup(), [nothing, nothing])]
+    for index, step in steps + [:restore(1)] {
+      now = [progress(4), progress(5)]
+      match step {
+        :correct(day) => _ = output("announce cash 2027-01-0{day} {index + 2}")
+        :submit(day) => {
+          runs = now[day - 4].runs
+          if run_command("bank submit liquidity 2027-01-0{day} {runs}").exit_code == 0 {
+            submitted[day] = Progress { runs, is_submitted: true }
+          }
+        }
+        :let_runs_end => wait(11s)
+        :crash(loses_power) => {
+          if loses_power { power_loss() } else { kill() }
+          _ = start_daemon()
+        }
+        :back_up => {
+          backups.push((stop_and_back_up(), now))
+          _ = start_daemon()
+        }
+        :restore(pick) => {
+          newest = stop_and_back_up()
+          (backup, known) = backups[Int(pick) % backups.size]
+          restore_journal(backup)
+          if known != now {
+            said = refusal_to_start()
+            for day in 4..=5 {
+              expect said.contains("liquidity 2027-01-0{day}") == (known[day - 4] != now[day - 4])
+            }
+
+            restore_journal(newest)
+          }
+
+          _ = start_daemon()
+        }
+      }
+
+      wait(100ms)
+      for day, at_submission in submitted { expect progress(day) == at_submission }
+    }
+  })
+}
+
+test "whatever fails, the daemon starts again, and not without a submission that it acknowledged" {
+  set_time_limit(120s)
+  after_first_run(() => {
+    older = stop_and_back_up()
+    _ = start_daemon()
+    is_acknowledged = simulate(() => {
+      // A loader whose first try got no answer tries again.
+      codes = [1, 2].map(_ => run_command("bank submit liquidity 2027-01-04 1").exit_code)
+      codes.has(0)
+    })
+
+    power_loss()
+    if is_acknowledged {
+      newest = back_up("journal")
+      restore_journal(older)
+      expect refusal_to_start().contains("liquidity 2027-01-04")
+      restore_journal(newest)
+    }
+
+    _ = start_daemon()
+  })
+}
