@@ -10,10 +10,6 @@
 - **How is a mistyped revision withdrawn?** It can't be. After 20270105 is announced in place of 1,
   real corrections are ignored, with exit code 0, unless they're numbered above it. The alternatives
   are a command to withdraw one, or refusing a revision that skips ahead.
-- **Should the daemon refuse a journal that's older than runs/?** One that was restored from an older
-  backup, or cut short, is taken as it is. It has forgotten the later submissions, so a correction
-  runs those periods again, in new folders. The alternative is to mark each submission in runs/ too,
-  and not start if the two disagree.
 - **Should the log drop lines when nobody reads it?** If standard error is a pipe that has filled up,
   the daemon waits, and meanwhile answers nobody and enforces no timeout. No line is lost that way.
 
@@ -28,6 +24,8 @@
 7. `status` shows exactly what each unfinished report lacks.
 8. A correction to figures that have arrived before is never turned away because of the calendar or
    the reports.
+9. While runs/ is intact, a submitted period never runs again, whichever journal the daemon is given.
+   A crash or a power cut alone never makes the daemon refuse its journal for being behind runs/.
 
 ## Other rules
 - The first announcement of a feed for a date is refused if no report uses that feed, if the date
@@ -58,7 +56,13 @@
   loader's reply goes by the same rule, and `status REPORT` accepts a retired report that has runs.
 - A reload that finds a mistake changes nothing. SIGHUP reloads under nohup too, and before any
   request that's sent after it.
-- If the journal can't be written, the daemon exits with 1, and doesn't acknowledge that request.
+- If the journal can't be written, or a submission can't be marked in runs/, the daemon exits with 1,
+  and doesn't acknowledge that request.
+- Each start marks any submission that runs/ doesn't show, and makes its period's folder again if
+  that has been cleared away. The daemon doesn't start if it can't do that, or can't list runs/, as
+  when a report's or a period's folder is a link that leads out of it.
+- The journal and runs/ are compared by each run's report, period and number, and not by what its
+  folder holds. Other names in runs/ are ignored, and so is a run that only the journal has.
 - The daemon doesn't start if the journal holds an event that it can't read or that breaks a rule, or
   if the disk has no room to recover the journal after a crash. An incomplete last event is dropped
   and logged, since that's what a crash leaves.

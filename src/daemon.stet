@@ -10,13 +10,13 @@ import zone
 import ./config { Config }
 import ./control
 import ./home { Home }
-import ./journal { Journal }
 import ./ledger { Outcome, RunId }
 import ./periods { Job }
 import ./protocol { Announce, Reply, Status, Submit }
 import ./revisions { Input, Source }
 import ./runner { Runner }
 import ./scheduler { Refused, Scheduler }
+import ./traces
 
 type Daemon {
   home: Home,
@@ -43,7 +43,7 @@ pub fn serve(home: Home, max_running: Int, signals: sockets.SignalQueue) {
 
   var daemon = Daemon {
     home,
-    scheduler: Scheduler.resume(config, Journal.open(home.journal())),
+    scheduler: Scheduler.resume(config, traces.open_journal(home)),
     server: control.Server.listen(home.socket()),
     runner: Runner.new(home),
     max_running,
@@ -129,13 +129,24 @@ fn Daemon.carry_out(edit self, call: control.Call) -> Text {
     :show(job) => @scheduler.show(job)
     :rerun(job) => @scheduler.rerun(job)
     :submit(Submit { report, period, run }) => {
-      @scheduler.submit(RunId { job: Job { report, period }, number: run }, call.user)
+      @submit(RunId { job: Job { report, period }, number: run }, call.user)
     }
     :reload => {
       @reload() catch e { fail Refused { reason: e.problem } }
       "reloaded\n"
     }
   }
+}
+
+// If the submission can't be marked the daemon stops, and the next one marks it before it serves.
+fn Daemon.submit(edit self, run: RunId, user: Int?) -> Text {
+  claim if succeeds {
+    any traces.mark_submitted(_, marked, _) returned _ { marked.has(run) }
+  }
+
+  reply = @scheduler.submit(run, user)
+  traces.mark_submitted(@home, [run], @scheduler.journal.ledger)
+  reply
 }
 
 // If the files have a mistake, the daemon carries on with what it had.

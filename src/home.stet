@@ -11,10 +11,19 @@ pub fn Home.holidays_file(self) -> Path { "{@folder}/holidays.txt" }
 pub fn Home.journal(self) -> Path { "{@folder}/journal" }
 pub fn Home.lock(self) -> Path { "{@folder}/lock" }
 pub fn Home.socket(self) -> Path { "{@folder}/socket" }
+pub fn Home.runs(self) -> Path { "{@folder}/runs" }
+pub fn Home.report_folder(self, report: Str) -> Path { "{@runs()}/{report}" }
 
 pub fn Home.job_folder(self, job: Job) -> Path {
   period = "{job.period}"
-  "{@folder}/runs/{job.report}/{period}"
+  "{@report_folder(job.report)}/{period}"
 }
 
 pub fn Home.run_folder(self, run: RunId) -> Path { "{@job_folder(run.job)}/{run.number}" }
+
+pub const submission_prefix = "submitted-"
+
+pub fn Home.submission_mark(self, run: RunId) -> Path {
+  name = "{submission_prefix}{run.number}"
+  "{@job_folder(run.job)}/{name}"
+}

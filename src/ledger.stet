@@ -235,6 +235,18 @@ pub fn Ledger.is_submitted(self, job: Job) -> Bool {
   @histories.get(job) is some(history) and history.submission is not none
 }
 
+pub fn Ledger.has_submitted(self, run: RunId) -> Bool {
+  @is_submitted(run.job) and @histories[run.job].runs.size == run.number
+}
+
+pub fn Ledger.submitted_runs(self) -> List<RunId> {
+  claim every run: RunId { result.has(run) == @has_submitted(run) }
+
+  @histories
+    .map((job, history) => RunId { job, number: history.runs.size })
+    .filter(run => @has_submitted(run))
+}
+
 pub fn Ledger.has_runs_of(self, report: Str) -> Bool {
   @histories.any((job, _) => job.report == report)
 }

@@ -14,10 +14,15 @@ import ./journal { Journal }
 import ./periods { Job, Period }
 import ./protocol { Announce, Request, Status, Submit }
 import ./revisions { Revision }
-import ./scheduler
+import ./scheduler { Scheduler }
+import ./traces
 
 // No event reaches the journal without meeting the scheduler's rules.
 claim never uses Journal.commit except [scheduler.record]
+
+// No journal is used without being compared with runs/, and no submission goes unmarked there.
+claim never uses Journal.open except [traces.open_journal]
+claim never uses Scheduler.submit except [daemon.Daemon.submit]
 
 // Runs reports for business periods once their inputs are complete.
 data Options { folder: cli.File, command: Command }

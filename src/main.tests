@@ -1,6 +1,7 @@
 // These tests run the real daemon and its clients on a simulated machine, where today is Monday
 // 2027-03-01.
 import exec { Script }
+import file_details
 import io
 import json
 import net
@@ -1188,6 +1189,88 @@ test "whatever fails, the daemon starts again, and not without a submission that
       restore_journal(older)
       expect refusal_to_start().contains("liquidity 2027-01-04")
       restore_journal(newest)
+    }
+
+    _ = start_daemon()
+  })
+}
+
+const mark = "bank/runs/liquidity/2027-01-04/submitted-1"
+
+// That's how an earlier version left runs/.
+test "a submission that isn't marked in runs/ is marked at the next start, whatever fails" {
+  set_time_limit(120s)
+  after_first_run(() => {
+    older = stop_and_back_up()
+    _ = start_daemon()
+    _ = output("submit liquidity 2027-01-04 1")
+    kill()
+    remove_file(mark)
+    result = back_up("runs/liquidity/2027-01-04/1")
+
+    simulate(() => {
+      _ = start_command("bank serve")
+      wait(1s)
+    })
+
+    kill()
+    _ = start_daemon()
+    power_loss()
+    expect back_up("runs/liquidity/2027-01-04/1") == result
+    restore_journal(older)
+    expect refusal_to_start()
+      .starts_with("the journal lacks the submission of liquidity 2027-01-04 run 1\n")
+  })
+}
+
+test "a submission is marked again if its folder was cleared away, even for a retired report" {
+  after_first_run(() => {
+    _ = output("submit liquidity 2027-01-04 1")
+    reload_with("reports.json", `{"reports": []}`)
+    kill()
+    scenarios.main_host().run_function(() => io.remove_tree("bank/runs"))
+    _ = start_daemon()
+    expect read_file(mark) == ""
+  })
+}
+
+test "a daemon that can't mark a submission doesn't acknowledge it, or serve until it can" {
+  during_first_run(Script {}, process => {
+    wait(1s)
+    folder: Path = "bank/runs/liquidity/2027-01-04"
+    scenarios.main_host()
+      .run_function(() => file_details.set_metadata(io.Folder.open_to_edit(folder), mode: 0o555))
+    expect run_command("bank submit liquidity 2027-01-04 1").exit_code == 3
+    expect process.wait_for_exit(10s) == 1
+    expect refusal_to_start().contains("denied")
+
+    scenarios.main_host()
+      .run_function(() => file_details.set_metadata(io.Folder.open_to_edit(folder), mode: 0o755))
+    _ = start_daemon()
+    expect read_file(mark) == ""
+  })
+}
+
+test "the daemon doesn't start on a journal in which another run was submitted" {
+  after_first_run(() => {
+    _ = output("rerun liquidity 2027-01-04")
+    wait(11s)
+    _ = output("submit liquidity 2027-01-04 2")
+    kill()
+    write_file(mark, "")
+    expect refusal_to_start().contains("the submission of liquidity 2027-01-04 run 1")
+  })
+}
+
+test "other files in runs/ don't keep the daemon from starting" {
+  after_first_run(() => {
+    kill()
+    for name in [
+      "README", ".trash/2027-01-04/2/log", "liquidity/notes/2/log", "liquidity/2027-01-05",
+      "liquidity/2027-01-04/2.old/log", "liquidity/2027-01-04/02/log", "liquidity/2027-01-04/3",
+      "liquidity/2027-01-04/submitted-by.txt",
+    ] {
+      write_file("bank/runs/{name}", "")
     }
 
     _ = start_daemon()

@@ -65,8 +65,7 @@ pub fn Runner.start(edit self, run: RunId, report: Report, inputs: [Input]) {
   }
 }
 
-// Fails if the folder exists. That can happen once the journal has been restored from an older
-// backup, and the folder may then hold a submitted result.
+// Fails if the folder exists, since whoever put it there may have restored a submitted result.
 fn make_run_folder(parent: Path, folder: Path, inputs: [Input]) {
   io.make_folders(parent)
   file_details.make_folder(folder, 0o777)

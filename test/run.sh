@@ -122,14 +122,25 @@ periods announce cash 2026-12-01 2
 periods status | grep -qx 'daily 2026-12-01: submitted, but stale'
 diff -r submitted $runs/2026-12-01
 
-echo "And even by a daemon that has lost its journal"
+echo "A daemon that has lost its journal doesn't start, and changes nothing"
 kill -TERM "$daemon"
 wait "$daemon"
-rm -r bank/journal
+mv bank/journal journal
+cp -a bank/runs runs-before
+code=0
+timeout 30 "$PROGRAM" bank serve 2> refusal || code=$?
+expect_equal "$code" 1
+grep -qx 'the journal lacks the submission of daily 2026-12-01 run 1' refusal
+diff -r runs-before bank/runs
+mv journal bank/journal
 start_daemon
-periods announce cash 2026-12-01 3
-wait_for was_logged "daily 2026-12-01 run 1 failed: its folder couldn't be made"
-diff -r submitted $runs/2026-12-01
+periods status | grep -qx 'daily 2026-12-01: submitted, but stale'
+
+echo "A result that's put into runs/ while the daemon is going isn't overwritten"
+cp -a submitted/1 $runs/2026-12-14/2
+periods announce cash 2026-12-14 2
+wait_for was_logged "daily 2026-12-14 run 2 failed: its folder couldn't be made"
+diff -r submitted/1 $runs/2026-12-14/2
 
 echo "SIGHUP reloads a daemon that was started by nohup, before it answers the next request"
 kill -TERM "$daemon"
