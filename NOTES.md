@@ -1,17 +1,7 @@
 # Notes
 
 ## Open questions
-- **Should a correction to a submitted period produce an amendment?** The spec says both that
-  corrections schedule reruns and that a submitted report is never overwritten. A report's command
-  may write outside the folder that it's given, so the safer reading is taken: a submitted period
-  never runs again, and `status` keeps listing what has changed since it was submitted.
-- **What are a day's "pieces"?** They're taken to be its feeds, since a loader announces only a feed,
-  a date and a revision. A loader that gets one feed in several files announces it after the last.
-- **How is a mistyped revision withdrawn?** It can't be. After 20270105 is announced in place of 1,
-  real corrections are ignored, with exit code 0, unless they're numbered above it. The alternatives
-  are a command to withdraw one, or refusing a revision that skips ahead.
-- **Should the log drop lines when nobody reads it?** If standard error is a pipe that has filled up,
-  the daemon waits, and meanwhile answers nobody and enforces no timeout. No line is lost that way.
+None.
 
 ## Rules that must always hold
 1. No report starts until every feed that it needs has arrived for every business day of its period.
@@ -26,10 +16,18 @@
    the reports.
 9. While runs/ is intact, a submitted period never runs again, whichever journal the daemon is given.
    A crash or a power cut alone never makes the daemon refuse its journal for being behind runs/.
+10. A result that used a withdrawn revision is never current again, even after a restart.
 
 ## Other rules
+- A day's pieces are its feeds. A loader that gets one feed in several files announces it after the
+  last.
 - The first announcement of a feed for a date is refused if no report uses that feed, if the date
   isn't a business day, or if it's after tomorrow in the daemon's time zone. Later ones aren't.
+- Only `withdraw` lowers a revision. The withdrawn one is refused for that feed and date for good, even
+  once a higher one has arrived. Repeating a withdrawal changes nothing, whatever has happened since.
+- A withdrawal doesn't save a run that was going when its input changed. But if a period's last run had
+  already ended, and used RIGHT, the period is current, failed or submitted again without another run.
+  The reply doesn't list a run that used the revision which is now the latest.
 - A report's first period is the day or the month of its `first_date`. That month, or a rolling
   window, may need days before that date. A month with no business days has no period.
 - `status` lists a period once its day has come (for a month, its first business day), or once any
@@ -48,7 +46,7 @@
 - Only a period's last run can be current, so an earlier result stops counting as soon as `rerun` is
   asked for.
 - Mark a result as submitted before sending it, since `submit` refuses one that has gone stale. A
-  submission can't be undone.
+  submission can't be undone, and restating a submitted period is separate work.
 - Changing the calendar, or a report's feeds or window, makes stale every result whose period now
   needs other inputs, however old it is. Changing its command reruns nothing.
 - A period that no longer exists leaves `status`, and `show` still lists its runs. But one that was
