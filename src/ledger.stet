@@ -33,6 +33,8 @@ pub Outcome is Bytes
 // A run has no outcome until it ends.
 pub data Run { inputs: List<Input>, started: Moment, outcome: Outcome? = none }
 
+fn Run.has_used(self, source: Source) -> Bool { @inputs.any(input => input.source == source) }
+
 // `user` is the id that the system gave for whoever asked.
 pub data Submission { at: Moment, user: Int? }
 
@@ -51,7 +53,16 @@ pub fn History.last(self) -> read Run { @runs[@runs.size - 1] }
 pub type Ledger {
   pub readonly revisions: Revisions = Revisions.new(),
   pub readonly histories: Map<Job, History> = Map(),
+  // The running jobs whose inputs have been the latest ever since their runs began.
+  pub readonly undisturbed: Set<Job> = Set(),
 }
+  claim every job in @undisturbed {
+    @histories.get(job) is some(history)
+      and history.last().outcome is none
+      and every input in history.last().inputs {
+        @revisions.latest.get(input.source) == input.revision
+      }
+  }
   claim every _, history in @histories {
     if history.submission is not none {
       history.last().outcome is some(:succeeded) and not history.wants_rerun
@@ -65,6 +76,7 @@ pub type Ledger {
   claim every method { keeps_inputs(old self, self) }
   claim every method { keeps_outcomes(old self, self) }
   claim every method { keeps_revisions(old self, self) }
+  claim every method { keeps_disturbances(old self, self) }
 
 // Nothing about a submitted job ever changes, and it gets no more runs.
 spec fn keeps_submitted(before: Ledger, after: Ledger) -> Bool {
@@ -97,6 +109,16 @@ spec fn keeps_outcomes(before: Ledger, after: Ledger) -> Bool {
 spec fn keeps_revisions(before: Ledger, after: Ledger) -> Bool {
   every source, revision in before.revisions.latest {
     after.revisions.latest.get(source) is some(later) and later >= revision
+  }
+}
+
+// Once a run's input has changed, nothing can make that run succeed.
+spec fn keeps_disturbances(before: Ledger, after: Ledger) -> Bool {
+  every job, history in before.histories {
+    if history.last().outcome is none and not before.undisturbed.has(job) {
+      not after.undisturbed.has(job)
+        and after.histories.get(job)?.runs.get(history.runs.size - 1)?.outcome != some(:succeeded)
+    }
   }
 }
 
@@ -188,10 +210,8 @@ pub fn Ledger.allows(self, event: Event) -> Bool {
     :announced(input) => @revisions.is_new(input)
     :started(job, inputs) =>
       not @is_submitted(job) and not @is_running(job) and @revisions.are_latest(inputs)
-    :ended(job, outcome) => {
-      @is_running(job)
-        and (outcome is not :succeeded or @revisions.are_latest(@histories[job].last().inputs))
-    }
+    :ended(job, outcome) =>
+      @is_running(job) and (outcome is not :succeeded or @undisturbed.has(job))
     :rerun_requested(job) => @histories.has(job) and not @is_submitted(job) and not @is_running(job)
     :submitted(job, _) => {
       history = @histories.get(job) else return false
@@ -207,9 +227,21 @@ pub fn Ledger.apply(edit self, take event: Event, at: Moment) {
   require @allows(event)
   claim has_effect(old event, old self, self)
 
+  // Nothing but a change to its inputs disturbs a run.
+  claim every job, history in @histories {
+    if history.last().outcome is none
+        and ((old @undisturbed).has(job) or not (old self).is_running(job)) {
+      @undisturbed.has(job) == @revisions.are_latest(history.last().inputs)
+    }
+  }
+
   match take event {
-    :announced(input) => @revisions.record(input)
+    :announced(input) => {
+      if @revisions.latest.has(input.source) { @disturb_runs_using(input.source) }
+      @revisions.record(input)
+    }
     :started(job, inputs) => {
+      @undisturbed.add(job)
       run = Run { inputs, started: at }
       if edit @histories.get(job) is some(history) {
         history.runs.push(run)
@@ -219,12 +251,17 @@ pub fn Ledger.apply(edit self, take event: Event, at: Moment) {
       }
     }
     :ended(job, outcome) => {
+      _ = @undisturbed.swap_remove(job)
       edit history = @histories[job]
       history.runs[history.runs.size - 1].outcome = outcome
     }
     :rerun_requested(job) => @histories[job].wants_rerun = true
     :submitted(job, user) => @histories[job].submission = Submission { at, user }
   }
+}
+
+fn Ledger.disturb_runs_using(edit self, source: Source) {
+  @undisturbed.retain(job => not @histories[job].last().has_used(source))
 }
 
 pub fn Ledger.is_running(self, job: Job) -> Bool {
@@ -259,9 +296,7 @@ pub fn Ledger.running_jobs(self) -> List<Job> {
 
 // Lists the submitted jobs whose results used any revision of these figures.
 pub fn Ledger.submissions_using(self, source: Source) -> List<Job> {
-  @histories.keys().filter(job => {
-    @is_submitted(job) and @histories[job].last().inputs.any(input => input.source == source)
-  })
+  @histories.keys().filter(job => @is_submitted(job) and @histories[job].last().has_used(source))
 }
 
 // Lists the submitted jobs whose results used figures that have since been corrected.
@@ -373,7 +408,9 @@ pub proof fn other_jobs_are_unaffected(
   require not needs.has(input.source)
     or (ledger.revisions.latest.get(input.source) is some(known) and input.revision <= known)
 
-  claim ledger.after(input, at).standing(job, needs) == ledger.standing(job, needs)
+  claim if ledger.after(input, at) returns after {
+    after.standing(job, needs) == ledger.standing(job, needs)
+  }
 }
 
 // A correction to something that a current or failed run used makes its job ready to run again, and
@@ -388,11 +425,12 @@ pub proof fn a_correction_calls_for_a_rerun(
   require needs.has(input.source)
   require ledger.revisions.latest.get(input.source) is some(known) and input.revision > known
 
-  claim if ledger.standing(job, needs) is :current | :failed {
-    ledger.after(input, at).standing(job, needs) is :ready
+  claim if ledger.standing(job, needs) is :current | :failed
+      and ledger.after(input, at) returns after {
+    after.standing(job, needs) is :ready
   }
 
-  claim if ledger.standing(job, needs) is :submitted {
-    ledger.after(input, at).standing(job, needs) is :submitted_stale
+  claim if ledger.standing(job, needs) is :submitted and ledger.after(input, at) returns after {
+    after.standing(job, needs) is :submitted_stale
   }
 }

@@ -158,10 +158,12 @@ pub fn Scheduler.start_next(edit self, max_running: Int) -> NewRun? {
 
 // Records the end of a job's run, and returns the outcome that counts.
 pub fn Scheduler.finish(edit self, job: Job, reported: Outcome) -> Outcome {
-  // The job is then current just if its command succeeded, and its inputs are still the right ones.
+  // The job is then current just if its command succeeded, and its inputs are the right ones and
+  // haven't changed since it began.
   claim if succeeds and (old @journal.ledger).histories.get(job) is some(history) {
     is_current(job, @config, @journal.ledger)
       == (reported is :succeeded
+        and (old @journal.ledger).undisturbed.has(job)
         and history.last().inputs.size > 0
         and (old @journal.ledger).is_up_to_date(history.last().inputs, @config.needs(job)))
   }
@@ -188,14 +190,17 @@ pub fn Scheduler.superseded_runs(self) -> List<RunId> {
   @running.filter(run => @is_superseded(run.job))
 }
 
-// Returns whether the job's last run has other inputs than one that started now would.
+// Returns whether a running job's inputs have changed midway, or its period now needs others.
 fn Scheduler.is_superseded(self, job: Job) -> Bool {
   claim @journal.ledger.histories.get(job) is some(history)
-    and result == not @journal.ledger.is_up_to_date(history.last().inputs, @config.needs(job))
+    and result
+      == not (@journal.ledger.undisturbed.has(job)
+        and @journal.ledger.is_up_to_date(history.last().inputs, @config.needs(job)))
 
   ledger = @journal.ledger
   history = ledger.histories.get(job) else panic("the job has been started")
-  not ledger.revisions.are_latest_of(history.last().inputs, @config.needs(job))
+  not ledger.undisturbed.has(job)
+    or not ledger.revisions.are_latest_of(history.last().inputs, @config.needs(job))
 }
 
 // Returns what to tell the loader.
