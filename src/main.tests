@@ -1276,3 +1276,99 @@ test "other files in runs/ don't keep the daemon from starting" {
     _ = start_daemon()
   })
 }
+
+test "a mistyped revision can be withdrawn, and is then barred for good" {
+  after_first_run(() => {
+    _ = output("announce cash 2027-01-04 20270104")
+    wait(11s)
+    withdrawal = "withdraw cash 2027-01-04 20270104 2"
+    expect output(withdrawal) == """
+      withdrew cash 2027-01-04 revision 20270104: the latest is now revision 2
+        stale: liquidity 2027-01-04 run 2
+      """
+    wait(11s)
+    expect show_first_day() == """
+      liquidity 2027-01-04: current
+      run 1, started at 2027-01-07, succeeded
+        used cash 2027-01-04 revision 1
+        used fx 2027-01-04 revision 1
+      run 2, started at 2027-01-07, succeeded
+        used cash 2027-01-04 revision 20270104
+        used fx 2027-01-04 revision 1
+      run 3, started at 2027-01-07, succeeded
+        used cash 2027-01-04 revision 2
+        used fx 2027-01-04 revision 1
+      """
+
+    kill()
+    _ = start_daemon()
+    expect output(withdrawal) == "cash 2027-01-04 revision 20270104 was already withdrawn"
+    expect refusal("announce cash 2027-01-04 20270104")
+      == "cash 2027-01-04 revision 20270104 was withdrawn"
+    wait(11s)
+    expect Exec.calls.size == 3
+
+    _ = output("announce cash 2027-01-04 3")
+    expect show_first_day().contains("run 4, started at 2027-01-07, is running\n")
+  })
+}
+
+test "a submitted result is no longer stale once its revision is the latest again" {
+  after_first_run(() => {
+    _ = output("submit liquidity 2027-01-04 1")
+    _ = output("announce cash 2027-01-04 20270104")
+    expect show_first_day().starts_with("liquidity 2027-01-04: submitted, but stale\n")
+
+    if each(true, false) {
+      expect not output("withdraw cash 2027-01-04 20270104 1").contains("stale")
+    } else {
+      expect output("withdraw cash 2027-01-04 20270104 0").contains("stale: liquidity")
+      expect not output("announce cash 2027-01-04 1").contains("stale")
+    }
+
+    wait(11s)
+    expect show_first_day().starts_with("liquidity 2027-01-04: submitted\n")
+    expect not output("status").contains("2027-01-04") and progress(4).runs == 1
+  })
+}
+
+test "only the latest revision can be withdrawn, for a lower one that hasn't been" {
+  after_first_run(() => {
+    _ = output("announce cash 2027-01-04 5")
+    expect refusal("withdraw cash 2027-01-04 1 0")
+      == "the latest revision of cash 2027-01-04 is 5, not 1"
+    expect refusal("withdraw cash 2027-01-04 5 5") == "revision 5 isn't lower than 5"
+    expect refusal("withdraw cash 2027-01-04 5 6") == "revision 6 isn't lower than 5"
+    expect refusal("withdraw cash 2027-01-05 5 1") == "cash 2027-01-05 hasn't been announced"
+    _ = output("withdraw cash 2027-01-04 5 2")
+    expect refusal("withdraw cash 2027-01-04 5 1")
+      == "the latest revision of cash 2027-01-04 is 2, not 5"
+    _ = output("announce cash 2027-01-04 9")
+    expect refusal("withdraw cash 2027-01-04 9 5") == "cash 2027-01-04 revision 5 was withdrawn"
+  })
+}
+
+test "a run whose input changed midway is discarded, even if that change is withdrawn" {
+  during_first_run(Script { steps: [:sleep(3s)], ignores_signals: true }, _ => {
+    _ = output("announce cash 2027-01-04 7")
+    _ = output("withdraw cash 2027-01-04 7 1")
+    wait(1m)
+    expect show_first_day() == """
+      liquidity 2027-01-04: current
+      run 1, started at 2027-01-07, was discarded: its inputs changed midway
+        used cash 2027-01-04 revision 1
+        used fx 2027-01-04 revision 1
+      run 2, started at 2027-01-07, succeeded
+        used cash 2027-01-04 revision 1
+        used fx 2027-01-04 revision 1
+      """
+  })
+}
+
+test "a loader can withdraw a revision on the socket" {
+  after_first_run(() => {
+    request = `{"command":"withdraw","feed":"cash","date":"2027-01-04","wrong":1,"right":0}`
+    expect send_raw(request.replace(":0", ":-1") + "\n").contains("can't be negative")
+    expect send_raw("{request}\n").starts_with(`{"done":"withdrew cash 2027-01-04 revision 1`)
+  })
+}
