@@ -1372,3 +1372,52 @@ test "a loader can withdraw a revision on the socket" {
     expect send_raw("{request}\n").starts_with(`{"done":"withdrew cash 2027-01-04 revision 1`)
   })
 }
+
+type FewRevisions = Int where 0 <= it <= 4
+
+type LoaderStep =
+  | announce(FewRevisions)
+  | withdraw_latest(right: FewRevisions)
+  | let_runs_end
+  | lose_power
+
+type LoaderSteps = List<LoaderStep> where it.size <= 10
+
+fn is_done(command: Str) -> Bool {
+  code = run_command("bank {command}").exit_code
+  expect code is 0 | 1
+  code == 0
+}
+
+test "after any slips, the current result is from the revision that the loader stands by" (
+  steps: LoaderSteps,
+) {
+  set_time_limit(120s)
+  after_first_run(() => {
+    var meant = 1, barred = Set<Int>()
+    for step in steps + [:let_runs_end] {
+      match step {
+        :announce(revision) => {
+          expect is_done("announce cash 2027-01-04 {revision}") == not barred.has(revision)
+          if not barred.has(revision) { meant = max(meant, revision) }
+        }
+        :withdraw_latest(right) => {
+          is_valid = right < meant and not barred.has(right)
+          expect is_done("withdraw cash 2027-01-04 {meant} {right}") == is_valid
+          if is_valid { barred.add(replace(edit meant, right)) }
+        }
+        :let_runs_end => wait(11s)
+        :lose_power => {
+          power_loss()
+          _ = start_daemon()
+        }
+      }
+
+      shown = show_first_day()
+      if step is :let_runs_end or shown.contains(": current\n") {
+        expect shown.contains(": current\n")
+        expect shown.ends_with("revision {meant}\n  used fx 2027-01-04 revision 1")
+      }
+    }
+  })
+}
