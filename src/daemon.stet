@@ -12,8 +12,8 @@ import ./control
 import ./home { Home }
 import ./ledger { Outcome, RunId }
 import ./periods { Job }
-import ./protocol { Announce, Reply, Status, Submit }
-import ./revisions { Input, Source }
+import ./protocol { Announce, Reply, Status, Submit, Withdraw }
+import ./revisions { Input, Source, Withdrawal }
 import ./runner { Runner }
 import ./scheduler { Refused, Scheduler }
 import ./traces
@@ -124,6 +124,9 @@ fn Daemon.carry_out(edit self, call: control.Call) -> Text {
   match call.request {
     :announce(Announce { feed, date, revision }) => {
       @scheduler.announce(Input { source: Source { feed, date }, revision }, @today())
+    }
+    :withdraw(Withdraw { feed, date, wrong, right }) => {
+      @scheduler.withdraw(Withdrawal { source: Source { feed, date }, wrong, right })
     }
     :status(Status { report, since }) => @scheduler.status(report, since, @today())
     :show(job) => @scheduler.show(job)

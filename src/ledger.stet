@@ -2,7 +2,7 @@
 // events rebuilds it.
 import bytes { Bytes }
 import ./periods { Job }
-import ./revisions { Input, Revisions, Source }
+import ./revisions { Input, Revisions, Source, Withdrawal }
 
 pub type Event =
   | announced(Input)
@@ -10,6 +10,7 @@ pub type Event =
   | ended(job: Job, outcome: Outcome)
   | rerun_requested(job: Job)
   | submitted(job: Job, user: Int?)
+  | withdrawn(Withdrawal)
 
 pub type Outcome =
   | succeeded
@@ -76,6 +77,7 @@ pub type Ledger {
   claim every method { keeps_inputs(old self, self) }
   claim every method { keeps_outcomes(old self, self) }
   claim every method { keeps_revisions(old self, self) }
+  claim every method { keeps_withdrawals(old self, self) }
   claim every method { keeps_disturbances(old self, self) }
 
 // Nothing about a submitted job ever changes, and it gets no more runs.
@@ -105,11 +107,17 @@ spec fn keeps_outcomes(before: Ledger, after: Ledger) -> Bool {
   }
 }
 
-// A revision never goes back, so an input that has been corrected is never the latest again.
+// A revision only goes back if it's withdrawn.
 spec fn keeps_revisions(before: Ledger, after: Ledger) -> Bool {
   every source, revision in before.revisions.latest {
-    after.revisions.latest.get(source) is some(later) and later >= revision
+    after.revisions.latest.get(source) is some(later)
+      and (later >= revision or after.revisions.withdrawn.has(Input { source, revision }))
   }
+}
+
+// A withdrawal is for good.
+spec fn keeps_withdrawals(before: Ledger, after: Ledger) -> Bool {
+  every input, right in before.revisions.withdrawn { after.revisions.withdrawn.get(input) == right }
 }
 
 // Once a run's input has changed, nothing can make that run succeed.
@@ -155,7 +163,18 @@ pub spec fn Ledger.calls_for_a_run(self, job: Job, needs: [Source]) -> Bool {
 // What an event does to the ledger.
 pub spec fn has_effect(event: Event, before: Ledger, after: Ledger) -> Bool {
   changes_only_its_subject(event, before, after) and match event {
-    :announced(input) => after.revisions.latest.get(input.source) == input.revision
+    :announced(input) => {
+      after.revisions.latest.get(input.source) == input.revision
+        and identical(after.revisions.withdrawn, before.revisions.withdrawn)
+    }
+    :withdrawn(withdrawal) => {
+      after.revisions.latest.get(withdrawal.source) == withdrawal.right
+        and after.revisions.withdrawn.get(withdrawal.wrong_input()) == withdrawal.right
+        and every other: Input {
+          other == withdrawal.wrong_input()
+            or after.revisions.withdrawn.get(other) == before.revisions.withdrawn.get(other)
+        }
+    }
     :started(job, inputs) => {
       after.histories.get(job) is some(history)
         and history.runs.size == (before.histories.get(job)?.runs.size else 0) + 1
@@ -184,20 +203,23 @@ pub spec fn has_effect(event: Event, before: Ledger, after: Ledger) -> Bool {
   }
 }
 
-// An announcement changes one revision, and any other event changes one job's history.
+// An announcement or a withdrawal changes one revision, and any other event changes one job's
+// history.
 pub spec fn changes_only_its_subject(event: Event, before: Ledger, after: Ledger) -> Bool {
   match event {
-    :announced(input) => {
-      identical(after.histories, before.histories) and every source: Source {
-        source == input.source
-          or after.revisions.latest.get(source) == before.revisions.latest.get(source)
-      }
-    }
+    :announced(input) => revises_only(input.source, before, after)
+    :withdrawn(withdrawal) => revises_only(withdrawal.source, before, after)
     :started(job, _) | :ended(job, _) | :rerun_requested(job) | :submitted(job, _) => {
       identical(after.revisions, before.revisions) and every other: Job {
         other == job or identical(after.histories.get(other), before.histories.get(other))
       }
     }
+  }
+}
+
+pub spec fn revises_only(source: Source, before: Ledger, after: Ledger) -> Bool {
+  identical(after.histories, before.histories) and every other: Source {
+    other == source or after.revisions.latest.get(other) == before.revisions.latest.get(other)
   }
 }
 
@@ -208,6 +230,7 @@ pub fn Ledger.new() -> Ledger { Ledger {} }
 pub fn Ledger.allows(self, event: Event) -> Bool {
   match event {
     :announced(input) => @revisions.is_new(input)
+    :withdrawn(withdrawal) => @revisions.objection_to(withdrawal) is none
     :started(job, inputs) =>
       not @is_submitted(job) and not @is_running(job) and @revisions.are_latest(inputs)
     :ended(job, outcome) =>
@@ -239,6 +262,10 @@ pub fn Ledger.apply(edit self, take event: Event, at: Moment) {
     :announced(input) => {
       if @revisions.latest.has(input.source) { @disturb_runs_using(input.source) }
       @revisions.record(input)
+    }
+    :withdrawn(withdrawal) => {
+      @disturb_runs_using(withdrawal.source)
+      @revisions.withdraw(withdrawal)
     }
     :started(job, inputs) => {
       @undisturbed.add(job)
@@ -352,6 +379,11 @@ pub fn Ledger.standing(self, job: Job, needs: [Source]) -> Standing {
   // and nobody has submitted it or asked for another.
   claim (result is :current) == @has_current_result(job, needs)
 
+  // No result that used a withdrawn revision is current, or passes for a sound submission.
+  claim if result is :current | :submitted and @histories.get(job) is some(history) {
+    every input in history.last().inputs { not @revisions.withdrawn.has(input) }
+  }
+
   // A submitted period is stale just if its run's inputs aren't those that it would have now.
   claim (result is :submitted | :submitted_stale) == (@histories.get(job)?.submission is not none)
   claim if @histories.get(job) is some(history) and history.submission is not none {
@@ -424,6 +456,7 @@ pub proof fn a_correction_calls_for_a_rerun(
 ) {
   require needs.has(input.source)
   require ledger.revisions.latest.get(input.source) is some(known) and input.revision > known
+  require not ledger.revisions.withdrawn.has(input)
 
   claim if ledger.standing(job, needs) is :current | :failed
       and ledger.after(input, at) returns after {

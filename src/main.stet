@@ -12,7 +12,7 @@ import ./daemon
 import ./home { Home }
 import ./journal { Journal }
 import ./periods { Job, Period }
-import ./protocol { Announce, Request, Status, Submit }
+import ./protocol { Announce, Request, Status, Submit, Withdraw }
 import ./revisions { Revision }
 import ./scheduler { Scheduler }
 import ./traces
@@ -30,6 +30,7 @@ data Options { folder: cli.File, command: Command }
 type Command =
   | serve(ServeOptions)  // run the daemon
   | announce(feed: Text, date: Date, revision: Revision)  // say that a feed's figures have arrived
+  | withdraw(feed: Text, date: Date, wrong: Revision, right: Revision)  // take back a revision
   | status(report: Text?, StatusOptions)  // list what each unfinished report lacks
   | show(report: Text, period: Period)  // list a period's runs, and the revisions that each used
   | rerun(report: Text, period: Period)  // run a failed or current report again
@@ -84,6 +85,8 @@ fn main() -> u8 {
   match options.command {
     :serve(ServeOptions { jobs }) => serve(home, jobs)
     :announce(feed, date, revision) => ask(home, :announce(Announce { feed, date, revision }))
+    :withdraw(feed, date, wrong, right) =>
+      ask(home, :withdraw(Withdraw { feed, date, wrong, right }))
     :status(report, StatusOptions { since }) => ask(home, :status(Status { report, since }))
     :show(report, period) => ask(home, :show(Job { report, period }))
     :rerun(report, period) => ask(home, :rerun(Job { report, period }))

@@ -7,6 +7,7 @@ import ./revisions { Revision }
 
 pub type Request =
   | announce(Announce)
+  | withdraw(Withdraw)
   | status(Status)
   | show(Job)
   | rerun(Job)
@@ -14,6 +15,7 @@ pub type Request =
   | reload
 
 pub data Announce { feed: Text, date: Date, revision: Revision }
+pub data Withdraw { feed: Text, date: Date, wrong: Revision, right: Revision }
 pub data Status { report: Text?, since: Date? }
 pub data Submit { report: Text, period: Period, run: Int }
 pub Request is Json { tag = :member("command") }

@@ -10,8 +10,15 @@ pub data Source { feed: Text, date: Date }
 // One revision of those figures.
 pub data Input { source: Source, revision: Revision }
 
+// Takes back a revision that was announced by mistake, and puts a lower one in its place.
+pub data Withdrawal { source: Source, wrong: Revision, right: Revision }
+
+pub fn Withdrawal.wrong_input(self) -> Input { Input { source: @source, revision: @wrong } }
+pub fn Withdrawal.right_input(self) -> Input { Input { source: @source, revision: @right } }
+
 pub Source is Bytes
 pub Input is Bytes
+pub Withdrawal is Bytes
 
 pub Source is Shown {
   fn text(self) -> Text { "{@feed} {@date}" }
@@ -24,15 +31,19 @@ pub Input is Shown {
 pub type Revisions {
   pub readonly latest: Map<Source, Revision> = Map(),
   pub readonly last_date: Date? = none,  // The latest date that any feed has arrived for.
+  pub readonly withdrawn: Map<Input, Revision> = Map(),  // Each has the revision that replaced it.
 }
+  claim every input, _ in @withdrawn {
+    @latest.get(input.source) is some(revision) and revision != input.revision
+  }
   claim every source, _ in @latest { @last_date is some(last) and source.date <= last }
 
 pub fn Revisions.new() -> Revisions { Revisions {} }
 
-// Returns false for a revision that has been heard before, or that a later one has overtaken.
+// Returns false for a revision that has been withdrawn, or that's no higher than the latest.
 pub fn Revisions.is_new(self, input: Input) -> Bool {
   known = @latest.get(input.source) else return true
-  input.revision > known
+  input.revision > known and not @withdrawn.has(input)
 }
 
 pub fn Revisions.record(edit self, input: Input) {
@@ -41,6 +52,26 @@ pub fn Revisions.record(edit self, input: Input) {
   @latest[input.source] = input.revision
   date = input.source.date
   if not (@last_date is some(last) and last >= date) { @last_date = date }
+}
+
+// Says why a withdrawal can't be made, or returns none if it can.
+pub fn Revisions.objection_to(self, withdrawal: Withdrawal) -> Text? {
+  (source, wrong, right) = (withdrawal.source, withdrawal.wrong, withdrawal.right)
+  latest = @latest.get(source) else return "{source} hasn't been announced"
+  if latest != wrong {
+    return "the latest revision of {source} is {latest}, not {wrong}"
+  }
+
+  if right >= wrong { return "revision {right} isn't lower than {wrong}" }
+  if @withdrawn.has(withdrawal.right_input()) { return "{withdrawal.right_input()} was withdrawn" }
+  none
+}
+
+pub fn Revisions.withdraw(edit self, withdrawal: Withdrawal) {
+  require @objection_to(withdrawal) is none
+
+  @latest[withdrawal.source] = withdrawal.right
+  @withdrawn[withdrawal.wrong_input()] = withdrawal.right
 }
 
 pub fn Revisions.missing(self, needs: [Source]) -> List<Source> {

@@ -3,10 +3,12 @@
 import time { Date }
 import ./config { Config }
 import ./journal { Journal }
-import ./ledger { Event, Ledger, Outcome, RunId, Standing, changes_only_its_subject, has_effect }
+import ./ledger {
+  Event, Ledger, Outcome, RunId, Standing, changes_only_its_subject, has_effect, revises_only,
+}
 import ./periods { Job }
 import ./queue { Queue }
-import ./revisions { Input, Source }
+import ./revisions { Input, Source, Withdrawal }
 import ./status
 
 // A request that wasn't carried out, and changed nothing.
@@ -48,7 +50,7 @@ spec fn suits(event: Event, config: Config, ledger: Ledger) -> Bool {
         and ledger.is_up_to_date(history.last().inputs, config.needs(job))
     }
     :submitted(job, _) => is_current(job, config, ledger)
-    :announced(_) | :ended(_, _) | :rerun_requested(_) => true
+    :announced(_) | :withdrawn(_) | :ended(_, _) | :rerun_requested(_) => true
   }
 }
 
@@ -237,30 +239,82 @@ pub fn Scheduler.announce(edit self, input: Input, today: Date) -> Text {
     has_effect(:announced(input), old @journal.ledger, @journal.ledger)
   }
 
-  // Figures that a report needs are never refused, once their day has come.
+  // A withdrawn revision is always refused.
+  spec is_withdrawn = (old @journal.ledger).revisions.withdrawn.has(input)
+  claim if is_withdrawn { (fails Refused) and identical(self, old self) }
+
+  // Otherwise figures that a report needs are never refused, once their day has come.
   claim every job: Job {
-    if @config.depends_on(job, input.source) and input.source.date <= today {
+    if @config.depends_on(job, input.source) and input.source.date <= today and not is_withdrawn {
       never (fails Refused)
     }
   }
 
   // Nor is a correction, whatever the calendar, the reports and the clock now say.
-  claim if (old @journal.ledger).revisions.latest.has(input.source) { never (fails Refused) }
+  claim if (old @journal.ledger).revisions.latest.has(input.source) and not is_withdrawn {
+    never (fails Refused)
+  }
 
   revisions = @journal.ledger.revisions
-  is_correction = revisions.latest.has(input.source)
-  if not is_correction { @check_first_arrival(input.source, today) }
+  if not revisions.latest.has(input.source) { @check_first_arrival(input.source, today) }
+  if revisions.withdrawn.has(input) { fail Refused { reason: "{input} was withdrawn" } }
   if not revisions.is_new(input) {
     return "ignored {input}: already have revision {revisions.latest[input.source]}\n"
   }
 
+  "recorded {input}\n" + @revise(:announced(input), input)
+}
+
+// Returns what to tell the loader.
+pub fn Scheduler.withdraw(edit self, withdrawal: Withdrawal) -> Text {
+  spec before = old @journal.ledger
+  spec is_repeat = before.revisions.withdrawn.get(withdrawal.wrong_input()) == withdrawal.right
+  spec is_valid = before.revisions.latest.get(withdrawal.source) == withdrawal.wrong
+    and withdrawal.right < withdrawal.wrong
+    and not before.revisions.withdrawn.has(withdrawal.right_input())
+
+  claim (fails Refused) == not (is_valid or is_repeat)
+  claim if not is_valid { identical(self, old self) }
+  claim if is_repeat { succeeds and identical(self, old self) }
+  claim if is_valid and succeeds { has_effect(:withdrawn(withdrawal), before, @journal.ledger) }
+
+  // Like a correction, it makes ready each current result that covers its feed and date.
+  claim if is_valid and succeeds {
+    every job: Job {
+      if @config.depends_on(job, withdrawal.source) and is_current(job, @config, before) {
+        is_ready(job, @config, @journal.ledger)
+      }
+    }
+  }
+
+  claim every job: Job {
+    @config.depends_on(job, withdrawal.source)
+      or is_ready(job, @config, @journal.ledger) == is_ready(job, @config, before)
+  }
+
+  (wrong, right) = (withdrawal.wrong_input(), withdrawal.right_input())
+  revisions = @journal.ledger.revisions
+  if revisions.withdrawn.get(wrong) == right.revision { return "{wrong} was already withdrawn\n" }
+  if revisions.objection_to(withdrawal) is some(reason) { fail Refused { reason } }
+
+  "withdrew {wrong}: the latest is now revision {right.revision}\n"
+    + @revise(:withdrawn(withdrawal), right)
+}
+
+// Records an event that makes `input` the latest revision, and lists the runs that it makes stale.
+fn Scheduler.revise(edit self, event: Event, input: Input) -> Text {
+  proved require event == :announced(input)
+    or (event is :withdrawn(withdrawal) and withdrawal.right_input() == input)
+  proved require @journal.ledger.revisions.latest.get(input.source) != input.revision
+
   // A submitted result may have used these figures, though its period no longer needs them.
+  is_correction = @journal.ledger.revisions.latest.has(input.source)
   submitted = if is_correction { @journal.ledger.submissions_using(input.source) } else { [] }
 
   spec before = @journal.ledger
-  record(edit @journal, @config, :announced(input))
+  record(edit @journal, @config, event)
 
-  // Each current result that needs these figures used an earlier revision of them.
+  // Each current result that needs these figures used another revision of them.
   prove every job: Job {
     if @config.depends_on(job, input.source) and is_current(job, @config, before) {
       is_ready(job, @config, @journal.ledger)
@@ -269,10 +323,10 @@ pub fn Scheduler.announce(edit self, input: Input, today: Date) -> Text {
     corrected_results_are_ready(job, @config, input, before, @journal.ledger)
   }
 
-  last_date = @journal.ledger.revisions.last_date else panic("something has just arrived")
+  last_date = @journal.ledger.revisions.last_date else panic("these figures have arrived")
   affected = @config.jobs_needing(input.source, last_date)
   consider(edit @candidates, affected, @config)
-  "recorded {input}\n" + status.made_stale(union(affected, submitted), @journal.ledger)
+  status.made_stale(input, union(affected, submitted), @journal.ledger)
 }
 
 // Only figures that have never arrived are checked. A result may have used any others, so their
@@ -411,6 +465,7 @@ proof fn other_jobs_stay_as_they_are(
       and is_ready(job, config, after) != is_ready(job, config, before) {
     match event {
       :announced(input) => config.depends_on(job, input.source)
+      :withdrawn(withdrawal) => config.depends_on(job, withdrawal.source)
       :started(subject, _)
         | :ended(subject, _)
         | :rerun_requested(subject)
@@ -427,7 +482,7 @@ proof fn corrected_results_are_ready(
   before: Ledger,
   after: Ledger,
 ) {
-  require changes_only_its_subject(:announced(input), before, after)
+  require revises_only(input.source, before, after)
   require before.revisions.latest.get(input.source) != input.revision
   require after.revisions.latest.get(input.source) == input.revision
   claim if config.depends_on(job, input.source) and is_current(job, config, before) {

@@ -18,10 +18,13 @@ pub fn unfinished(jobs: [Job], config: Config, ledger: Ledger) -> Text {
 }
 
 // Lists the runs that a new revision has made stale, given the jobs that it affects.
-pub fn made_stale(affected: [Job], ledger: Ledger) -> Text {
+pub fn made_stale(latest: Input, affected: [Job], ledger: Ledger) -> Text {
   var text = ""
   for job in affected {
     history = ledger.histories.get(job) else continue
+
+    // After a withdrawal, a revision that a run used can be the latest again.
+    if history.last().inputs.has(latest) { continue }
     remark = if history.submission is none { "" } else { " (submitted, so it won't run again)" }
     text += "  stale: {job} run {history.runs.size}{remark}\n"
   }
