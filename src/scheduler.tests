@@ -40,6 +40,9 @@ table Room | max_running: Int {
 // A u8 picks one of the jobs that have run.
 type Step =
   | announce(Feed, DayIndex, SmallRevision)
+  | withdraw(Feed, DayIndex, wrong: SmallRevision, right: SmallRevision)
+  // A high revision comes, and is withdrawn at once.
+  | mistype(Feed, DayIndex, right: SmallRevision)
   | finish(u8, succeeds: Bool)
   | submit(u8)
   | rerun(u8)
@@ -52,7 +55,8 @@ type ModelJob {
   used: List<Text> = [],  // The inputs of its last run.
   runs: Int = 0,
   state: ModelState = :due,
-  mishap: Text? = none,  // How its last run ended, if it has ended and didn't succeed.
+  has_changed: Bool = false,  // Whether an input changed while its last run was going.
+  mishap: Text? = none,       // How its last run ended, if it has ended and didn't succeed.
 }
 
 type ModelState = due | running | failed | done | submitted
@@ -67,6 +71,8 @@ type Model {
   reports: Map<ReportName, ModelReport> = first_reports,
   holidays: Set<Text> = Set(),
   revisions: Map<Text, Int> = Map(),  // The keys are like "a 2027-04-28".
+  // Each has such a key, and the wrong and right revisions.
+  withdrawals: List<(Text, Int, Int)> = [],
   jobs: Map<Text, ModelJob> = Map(),  // The keys are like "liquidity 2027-04-28".
 }
 
@@ -114,7 +120,9 @@ fn Model.inputs(self, needs: [Text]) -> List<Text>? {
 
 fn Model.has_latest(self, name: Str) -> Bool {
   all = @needs()
-  all.get(name) is some(needs) and @inputs(needs) == @jobs[name].used
+  all.get(name) is some(needs)
+    and @inputs(needs) == @jobs[name].used
+    and not @jobs[name].has_changed
 }
 
 fn Model.has_been_corrected(self, job: ModelJob) -> Bool {
@@ -211,17 +219,13 @@ fn is_accepted(request: fn() -> Text fails Refused | error.Error) -> Bool {
 
 fn take_step(step: Step, edit scheduler: Scheduler, edit model: Model) {
   match step {
-    :announce(feed, index, revision) => {
-      input = Input { source: Source { feed: feed.name, date: date(days[index]) }, revision }
-      source = "{feed.name} {days[index]}"
-      is_wanted = model.business_days().has(days[index])
-        and model.reports.any((_, report) => report.feeds.names.contains(feed.name))
-      reply: Text? = scheduler.announce(input, today) catch Refused(_) { none }
-      expect (reply is not none) == (is_wanted or model.revisions.has(source))
-      if reply is some(text) {
-        expect text.lines().map(line => copy line).sorted()
-          == model.announce(source, revision).sorted()
-      }
+    :announce(feed, index, revision) => announce(feed, index, revision, edit scheduler, edit model)
+    :withdraw(feed, index, wrong, right) =>
+      withdraw(feed, index, wrong, right, edit scheduler, edit model)
+    :mistype(feed, index, right) => {
+      wrong = 100 + model.withdrawals.size
+      announce(feed, index, wrong, edit scheduler, edit model)
+      withdraw(feed, index, wrong, right, edit scheduler, edit model)
     }
     :finish(pick, succeeds) => {
       running = model.running()
@@ -266,20 +270,72 @@ fn take_step(step: Step, edit scheduler: Scheduler, edit model: Model) {
   }
 }
 
-// Returns the lines of the reply.
-fn Model.announce(edit self, source: Str, revision: Int) -> List<Text> {
+fn announce(feed: Feed, index: Int, revision: Int, edit scheduler: Scheduler, edit model: Model) {
+  input = Input { source: Source { feed: feed.name, date: date(days[index]) }, revision }
+  reply: Text? = scheduler.announce(input, today) catch Refused(_) { none }
+  expect_same_reply(reply, model.announce(feed, days[index], revision))
+}
+
+fn withdraw(
+  feed: Feed,
+  index: Int,
+  wrong: Int,
+  right: Int,
+  edit scheduler: Scheduler,
+  edit model: Model,
+) {
+  source = Source { feed: feed.name, date: date(days[index]) }
+  reply: Text? = scheduler.withdraw(Withdrawal { source, wrong, right }) catch Refused(_) { none }
+  expect_same_reply(reply, model.withdraw("{feed.name} {days[index]}", wrong, right))
+}
+
+fn expect_same_reply(reply: Text?, expected: List<Text>?) {
+  expect reply.map(text => text.lines().map(line => copy line).sorted())
+    == expected.map(lines => lines.sorted())
+}
+
+fn Model.is_barred(self, source: Str, revision: Int) -> Bool {
+  @withdrawals.any(((withdrawn, wrong, _)) => withdrawn == source and wrong == revision)
+}
+
+// Returns the lines of the reply, or none if it's refused.
+fn Model.announce(edit self, feed: Feed, day: Text, revision: Int) -> List<Text>? {
+  source = "{feed.name} {day}"
+  is_wanted = @business_days().has(day)
+    and @reports.any((_, report) => report.feeds.names.contains(feed.name))
+  if not (is_wanted or @revisions.has(source)) or @is_barred(source, revision) { return none }
   if @revisions.get(source) is some(known) and known >= revision {
     return ["ignored {source} revision {revision}: already have revision {known}"]
   }
 
+  @revise(source, revision, "recorded {source} revision {revision}")
+}
+
+// Returns the lines of the reply, or none if it's refused.
+fn Model.withdraw(edit self, source: Text, wrong: Int, right: Int) -> List<Text>? {
+  if @withdrawals.has((source, wrong, right)) {
+    return ["{source} revision {wrong} was already withdrawn"]
+  }
+
+  if @revisions.get(source) != wrong or right >= wrong or @is_barred(source, right) { return none }
+  @withdrawals.push((source, wrong, right))
+  @revise(source, right, "withdrew {source} revision {wrong}: the latest is now revision {right}")
+}
+
+fn Model.revise(edit self, source: Str, revision: Int, heading: Str) -> List<Text> {
   @revisions[source] = revision
-  var lines: List<Text> = ["recorded {source} revision {revision}"]
+  var lines: List<Text> = [heading]
   all = @needs()
-  for name, job in @jobs {
+  for name, edit job in @jobs {
+    was_used = job.used.any(input => input.starts_with(source))
+    if was_used and job.state is :running { job.has_changed = true }
+    if job.used.has("{source} revision {revision}") { continue }
+
     remark = if job.state is :submitted { " (submitted, so it won't run again)" } else { "" }
     is_needed = all.get(name) is some(needs) and needs.has(source)
-    was_submitted = job.state is :submitted and job.used.any(input => input.starts_with(source))
-    if is_needed or was_submitted { lines.push("  stale: {name} run {job.runs}{remark}") }
+    if is_needed or (was_used and job.state is :submitted) {
+      lines.push("  stale: {name} run {job.runs}{remark}")
+    }
   }
 
   lines
@@ -446,4 +502,14 @@ test "a run of a report's old cadence doesn't take the place of a period of its 
   ]
   change: Step = :change_report(:capital, ModelReport { cadence: after, feeds: :just_a, first: 2 })
   compare_with_model(:one, opening + every_input() + [change])
+}
+
+// The daemon may take both requests, and then the command's exit, before it has stopped anything.
+test "a slip that's withdrawn at once discards the runs that were going, and no finished one" {
+  slip: List<Step> = [:mistype(:a, 0, 1), :mistype(:b, 2, 1)]
+  ends: List<Step> = List.filled(each(0, 3, 10), Step.finish(0, true))
+  compare_with_model(
+    each(Room.all),
+    every_input() + ends + slip + [each(:restart, :finish(0, true))],
+  )
 }
