@@ -43,6 +43,21 @@ expect_equal "$(periods show yearly 2025-06-02 | grep -c used)" $((2 * 2 * 250))
 recorded=$(periods show yearly 2025-06-02 | sed -n '/^run 2/,$ s/  used \(.*\) \(.*\) revision /\1,\2,/p')
 expect_equal "$(tail -n +2 bank/runs/yearly/2025-06-02/2/inputs.csv)" "$recorded"
 
+# Withdrawing that correction reruns the same periods, apart from one that has been submitted.
+periods submit monthly 2025-01 2
+periods withdraw a 2025-01-02 2 1 > reply
+expect_equal "$(grep -c stale reply)" $((1 + 1 + 250))
+wait_for has_succeeded $((2 * (1 + 1 + 250) - 1))
+expect_equal "$(grep -c started daemon.log)" $((2 * (1 + 1 + 250) - 1))
+
+# Without its journal, the daemon names every period, however many there are.
+kill -KILL "$daemon"
+mv bank/journal journal
+timeout 30 "$PROGRAM" bank serve 2> refusal || true
+expect_equal "$(grep -c '^the journal lacks [a-z]* 2025[-0-9]* run 1$' refusal)" $((261 + 12 + 261))
+mv journal bank/journal
+start_daemon
+
 # A status of over a megabyte arrives whole. There are 26,089 weekdays from 1926 to 2025.
 cat > bank/reports.json <<'END'
 {"reports": [{"name": "old", "cadence": "daily", "feeds": ["z"],
