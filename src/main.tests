@@ -1421,3 +1421,19 @@ test "after any slips, the current result is from the revision that the loader s
     }
   })
 }
+
+test "when withdrawals race a submission, one takes effect, and the result is submitted or rerun" {
+  after_first_run(() => {
+    (submission, replies) = simulate(
+      only: [],
+      () => tasks.all(
+        () => run_command("bank submit liquidity 2027-01-04 1"),
+        () => tasks.map_index(2, _ => output("withdraw cash 2027-01-04 1 0")),
+      ),
+    )
+
+    expect replies.count(reply => reply.starts_with("withdrew")) == 1
+    expected = if submission.exit_code == 0 { "submitted, but stale" } else { "running" }
+    expect show_first_day().starts_with("liquidity 2027-01-04: {expected}\n")
+  })
+}

@@ -68,7 +68,7 @@ pub fn Revisions.objection_to(self, withdrawal: Withdrawal) -> Text? {
 }
 
 pub fn Revisions.withdraw(edit self, withdrawal: Withdrawal) {
-  require @objection_to(withdrawal) is none
+  proved require @objection_to(withdrawal) is none
 
   @latest[withdrawal.source] = withdrawal.right
   @withdrawn[withdrawal.wrong_input()] = withdrawal.right
