@@ -50,8 +50,8 @@ None.
 - Changing the calendar, or a report's feeds or window, makes stale every result whose period now
   needs other inputs, however old it is. Changing its command reruns nothing.
 - A period that no longer exists leaves `status`, and `show` still lists its runs. But one that was
-  submitted is listed, after the others, if any figures that it used have been corrected. A
-  loader's reply goes by the same rule, and `status REPORT` accepts a retired report that has runs.
+  submitted is listed, after the others, if any figures that it used have been corrected. Likewise,
+  a loader's reply only lists such a period's run as stale if it was submitted.
 - A reload that finds a mistake changes nothing. SIGHUP reloads under nohup too, and before any
   request that's sent after it.
 - If the journal can't be written, or a submission can't be marked in runs/, the daemon exits with 1,
