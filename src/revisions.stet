@@ -54,16 +54,14 @@ pub fn Revisions.record(edit self, input: Input) {
   if not (@last_date is some(last) and last >= date) { @last_date = date }
 }
 
-// Says why a withdrawal can't be made, or returns none if it can.
-pub fn Revisions.objection_to(self, withdrawal: Withdrawal) -> Text? {
-  (source, wrong, right) = (withdrawal.source, withdrawal.wrong, withdrawal.right)
-  latest = @latest.get(source) else return "{source} hasn't been announced"
-  if latest != wrong {
-    return "the latest revision of {source} is {latest}, not {wrong}"
-  }
+pub type Objection = not_announced | not_latest(Revision) | not_lower | right_was_withdrawn
 
-  if right >= wrong { return "revision {right} isn't lower than {wrong}" }
-  if @withdrawn.has(withdrawal.right_input()) { return "{withdrawal.right_input()} was withdrawn" }
+// Says why a withdrawal can't be made, or returns none if it can.
+pub fn Revisions.objection_to(self, withdrawal: Withdrawal) -> Objection? {
+  latest = @latest.get(withdrawal.source) else return :not_announced
+  if latest != withdrawal.wrong { return :not_latest(latest) }
+  if withdrawal.right >= withdrawal.wrong { return :not_lower }
+  if @withdrawn.has(withdrawal.right_input()) { return :right_was_withdrawn }
   none
 }
 

@@ -295,7 +295,17 @@ pub fn Scheduler.withdraw(edit self, withdrawal: Withdrawal) -> Text {
   (wrong, right) = (withdrawal.wrong_input(), withdrawal.right_input())
   revisions = @journal.ledger.revisions
   if revisions.withdrawn.get(wrong) == right.revision { return "{wrong} was already withdrawn\n" }
-  if revisions.objection_to(withdrawal) is some(reason) { fail Refused { reason } }
+  if revisions.objection_to(withdrawal) is some(objection) {
+    reason = match objection {
+      :not_announced => "{wrong.source} hasn't been announced"
+      :not_latest(latest) =>
+        "the latest revision of {wrong.source} is {latest}, not {wrong.revision}"
+      :not_lower => "revision {right.revision} isn't lower than {wrong.revision}"
+      :right_was_withdrawn => "{right} was withdrawn"
+    }
+
+    fail Refused { reason }
+  }
 
   "withdrew {wrong}: the latest is now revision {right.revision}\n"
     + @revise(:withdrawn(withdrawal), right)
