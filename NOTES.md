@@ -1,22 +1,32 @@
 # Notes
 
 ## Open questions
-None.
+1. Should `restate` exit with 0 or 1 if an amendment is open but its period no longer exists? Both
+   rules apply. It's refused for now, since nothing will run.
+2. Should a loader's reply list the submitted run of a period that's being restated? For now it treats
+   the period as an unsubmitted one, and lists only the amendment's own last run. `status` shows both.
+3. Should `keep --through` act on a submitted period that no longer exists, if none of its figures has
+   been corrected? `show` calls it "submitted, but stale", though `status` leaves it out. For now it does.
 
 ## Rules that must always hold
 1. No report starts until every feed that it needs has arrived for every business day of its period.
 2. Every result records the exact input revisions that it used, and that record never changes.
 3. A run whose input changed midway is never marked current.
-4. A report that's marked as submitted is never overwritten.
-5. A correction reruns the unsubmitted reports whose periods include the corrected date, and no
-   others. Hearing a revision twice, or hearing an older one late, reruns nothing.
+4. No submitted run's files or record ever change, and a submitted period only runs again after
+   someone has asked to restate it.
+5. A correction reruns the reports that are unsubmitted or being restated, and whose periods include
+   the corrected date, and no others. Hearing a revision twice, or an older one late, reruns nothing.
 6. Whatever the daemon has acknowledged survives a crash or a power cut.
 7. `status` shows exactly what each unfinished report lacks.
 8. A correction to figures that have arrived before is never turned away because of the calendar or
    the reports.
-9. While runs/ is intact, a submitted period never runs again, whichever journal the daemon is given.
-   A crash or a power cut alone never makes the daemon refuse its journal for being behind runs/.
+9. While runs/ is intact, rule 4 holds whichever journal the daemon is given. A crash or a power cut
+   alone never makes the daemon refuse its journal for being behind runs/.
 10. A result that used a withdrawn revision is never current again, even after a restart.
+11. A decision to keep never hides a later correction.
+12. An amendment is only submitted from a run that began after it was opened, and that used the latest
+    revisions.
+13. A request with `--through` takes effect for all of its periods or none, even in a crash.
 
 ## Other rules
 - A day's pieces are its feeds. A loader that gets one feed in several files announces it after the
@@ -27,7 +37,8 @@ None.
   once a higher one has arrived. Repeating a withdrawal changes nothing, whatever has happened since.
 - A withdrawal doesn't save a run that was going when its input changed. But if a period's last run had
   already ended, and used RIGHT, the period is current, failed or submitted again without another run.
-  The reply doesn't list a run that used the revision which is now the latest.
+- A loader's reply doesn't list a run that used the revision which is now the latest, unless that takes
+  its period from "submitted, and kept" back into `status`.
 - A report's first period is the day or the month of its `first_date`. That month, or a rolling
   window, may need days before that date. A month with no business days has no period.
 - `status` lists a period once its day has come (for a month, its first business day), or once any
@@ -46,12 +57,21 @@ None.
 - Only a period's last run can be current, so an earlier result stops counting as soon as `rerun` is
   asked for.
 - Mark a result as submitted before sending it, since `submit` refuses one that has gone stale. A
-  submission can't be undone, and restating a submitted period is separate work.
+  submission can't be undone, only restated.
+- Only a period's latest decision to keep counts, and only until it's restated. If its inputs change and
+  then change back, it's kept again. `keep` records a decision whenever it closes an amendment, even if
+  nothing is stale.
+- A REASON with any kind of line break is refused, even one at its end. `show` replaces its other
+  control characters.
+- A run that `keep` stops is recorded as discarded. If the period is restated before that run has ended,
+  it's "restating, running", and its own run starts afterwards.
+- With `--through`, PERIOD and LAST needn't be periods that exist, and the report may be a retired one
+  that has runs. A range of dates has no monthly periods in it, and a range of months has no others.
 - Changing the calendar, or a report's feeds or window, makes stale every result whose period now
   needs other inputs, however old it is. Changing its command reruns nothing.
-- A period that no longer exists leaves `status`, and `show` still lists its runs. But one that was
-  submitted is listed, after the others, if any figures that it used have been corrected. Likewise,
-  a loader's reply only lists such a period's run as stale if it was submitted.
+- A period that no longer exists leaves `status`, and `show` still lists its runs. But it's listed,
+  after the others, while it's being restated, or if its last submission used figures that have been
+  corrected and it isn't kept. A loader's reply only lists such a period's run if it was submitted.
 - A reload that finds a mistake changes nothing. SIGHUP reloads under nohup too, and before any
   request that's sent after it.
 - If the journal can't be written, or a submission can't be marked in runs/, the daemon exits with 1,
