@@ -36,12 +36,22 @@ pub data Run { inputs: List<Input>, started: Moment, outcome: Outcome? = none }
 
 fn Run.has_used(self, source: Source) -> Bool { @inputs.any(input => input.source == source) }
 
-// `user` is the id that the system gave for whoever asked.
-pub data Submission { at: Moment, user: Int? }
+// Something that a person did about a job's submission. `run` is the number of the last run that
+// had then been submitted, and `user` is the id that the system gave for whoever asked.
+pub data Act { kind: ActKind, run: Int, at: Moment, user: Int? }
 
-// A job's runs are numbered from 1. Only the last one can be running, current or submitted.
-pub data History { runs: List<Run>, wants_rerun: Bool = false, submission: Submission? = none }
-  where @runs.size > 0
+pub type ActKind = | submitted
+
+// A job's runs are numbered from 1. Only the last one can be running or current. It has no acts
+// until it's submitted, and then the last one says where it stands.
+pub type History {
+  pub readonly runs: List<Run>,
+  pub readonly wants_rerun: Bool = false,
+  pub readonly acts: List<Act> = [],
+} where @runs.size > 0
+  claim every act in @acts {
+    1 <= act.run <= @runs.size and @runs[act.run - 1].outcome is some(:succeeded)
+  }
 
 pub data RunId { job: Job, number: Int }
 
@@ -50,6 +60,19 @@ pub RunId is Shown {
 }
 
 pub fn History.last(self) -> read Run { @runs[@runs.size - 1] }
+
+// Returns the number of the run that was submitted last.
+pub fn History.submitted_number(self) -> Int? { @acts.last()?.run }
+
+pub fn History.submitted_run(self) -> read Run? { @runs[(try @submitted_number()) - 1] }
+
+// A closed job has been submitted, and gets no more runs.
+pub fn History.is_closed(self) -> Bool { not @acts.is_empty() }
+
+// Returns the number of the run that the job is judged by.
+pub fn History.result_number(self) -> Int? {
+  if @is_closed() { @submitted_number() } else { @runs.size }
+}
 
 pub type Ledger {
   pub readonly revisions: Revisions = Revisions.new(),
@@ -65,8 +88,8 @@ pub type Ledger {
       }
   }
   claim every _, history in @histories {
-    if history.submission is not none {
-      history.last().outcome is some(:succeeded) and not history.wants_rerun
+    if history.is_closed() {
+      history.last().outcome is not none and not history.wants_rerun
     }
   }
   // A run that begins meets the request for it.
@@ -83,7 +106,7 @@ pub type Ledger {
 // Nothing about a submitted job ever changes, and it gets no more runs.
 spec fn keeps_submitted(before: Ledger, after: Ledger) -> Bool {
   every job, history in before.histories {
-    if history.submission is not none { after.histories.get(job) == history }
+    if history.is_closed() { after.histories.get(job) == history }
   }
 }
 
@@ -143,7 +166,7 @@ pub spec fn Ledger.has_current_result(self, job: Job, needs: [Source]) -> Bool {
     and history.last().outcome is some(:succeeded)
     and @is_up_to_date(history.last().inputs, needs)
     and not history.wants_rerun
-    and history.submission is none
+    and not history.is_closed()
 }
 
 // All that the job needs has arrived, and there's a reason to run it: it has never run, or its last
@@ -152,7 +175,7 @@ pub spec fn Ledger.calls_for_a_run(self, job: Job, needs: [Source]) -> Bool {
   needs.size > 0
     and (every source in needs { @revisions.latest.has(source) })
     and if @histories.get(job) is some(history) {
-      history.submission is none
+      not history.is_closed()
         and history.last().outcome is some(outcome)
         and (not @is_up_to_date(history.last().inputs, needs)
           or outcome is :superseded | :interrupted
@@ -180,7 +203,7 @@ pub spec fn has_effect(event: Event, before: Ledger, after: Ledger) -> Bool {
         and history.runs.size == (before.histories.get(job)?.runs.size else 0) + 1
         and history.last().inputs == inputs
         and history.last().outcome is none
-        and history.submission is none
+        and not history.is_closed()
     }
     :ended(job, outcome) => {
       after.histories.get(job) is some(history)
@@ -189,15 +212,17 @@ pub spec fn has_effect(event: Event, before: Ledger, after: Ledger) -> Bool {
         and history.last().inputs == earlier.last().inputs
         and history.last().outcome == outcome
         and not history.wants_rerun
-        and history.submission is none
+        and not history.is_closed()
     }
     :rerun_requested(job) => after.histories.get(job) is some(history)
       and history.wants_rerun
       and history.last().outcome is not none
     :submitted(job, user) => {
       after.histories.get(job) is some(history)
-        and history.submission is some(submission)
-        and submission.user == user
+        and history.acts.last() is some(act)
+        and act.kind is :submitted
+        and act.run == history.runs.size
+        and act.user == user
         and history.runs == before.histories.get(job)?.runs
     }
   }
@@ -232,13 +257,13 @@ pub fn Ledger.allows(self, event: Event) -> Bool {
     :announced(input) => @revisions.is_new(input)
     :withdrawn(withdrawal) => @revisions.objection_to(withdrawal) is none
     :started(job, inputs) =>
-      not @is_submitted(job) and not @is_running(job) and @revisions.are_latest(inputs)
+      not @is_closed(job) and not @is_running(job) and @revisions.are_latest(inputs)
     :ended(job, outcome) =>
       @is_running(job) and (outcome is not :succeeded or @undisturbed.has(job))
-    :rerun_requested(job) => @histories.has(job) and not @is_submitted(job) and not @is_running(job)
+    :rerun_requested(job) => @histories.has(job) and not @is_closed(job) and not @is_running(job)
     :submitted(job, _) => {
       history = @histories.get(job) else return false
-      history.submission is none
+      not history.is_closed()
         and not history.wants_rerun
         and history.last().outcome is some(:succeeded)
         and @revisions.are_latest(history.last().inputs)
@@ -283,7 +308,10 @@ pub fn Ledger.apply(edit self, take event: Event, at: Moment) {
       history.runs[history.runs.size - 1].outcome = outcome
     }
     :rerun_requested(job) => @histories[job].wants_rerun = true
-    :submitted(job, user) => @histories[job].submission = Submission { at, user }
+    :submitted(job, user) => {
+      edit history = @histories[job]
+      history.acts.push(Act { kind: :submitted, run: history.runs.size, at, user })
+    }
   }
 }
 
@@ -295,20 +323,23 @@ pub fn Ledger.is_running(self, job: Job) -> Bool {
   @histories.get(job) is some(history) and history.last().outcome is none
 }
 
-pub fn Ledger.is_submitted(self, job: Job) -> Bool {
-  @histories.get(job) is some(history) and history.submission is not none
+pub fn Ledger.is_closed(self, job: Job) -> Bool {
+  @histories.get(job) is some(history) and history.is_closed()
 }
 
 pub fn Ledger.has_submitted(self, run: RunId) -> Bool {
-  @is_submitted(run.job) and @histories[run.job].runs.size == run.number
+  @histories.get(run.job) is some(history)
+    and history.acts.any(act => act.kind is :submitted and act.run == run.number)
 }
 
 pub fn Ledger.submitted_runs(self) -> List<RunId> {
   claim every run: RunId { result.has(run) == @has_submitted(run) }
 
-  @histories
-    .map((job, history) => RunId { job, number: history.runs.size })
-    .filter(run => @has_submitted(run))
+  @histories.keys().flat_map(job => {
+    @histories[job].acts
+      .filter(act => act.kind is :submitted)
+      .map(act => RunId { job, number: act.run })
+  })
 }
 
 pub fn Ledger.has_runs_of(self, report: Str) -> Bool {
@@ -323,7 +354,8 @@ pub fn Ledger.running_jobs(self) -> List<Job> {
 
 // Lists the submitted jobs whose results used any revision of these figures.
 pub fn Ledger.submissions_using(self, source: Source) -> List<Job> {
-  @histories.keys().filter(job => @is_submitted(job) and @histories[job].last().has_used(source))
+  @histories.keys()
+    .filter(job => @histories[job].submitted_run() is some(run) and run.has_used(source))
 }
 
 // Lists the submitted jobs whose results used figures that have since been corrected.
@@ -331,14 +363,12 @@ pub fn Ledger.corrected_submissions(self) -> List<Job> {
   claim every job: Job {
     result.has(job)
       == (@histories.get(job) is some(history)
-        and history.submission is not none
-        and any input in history.last().inputs {
-          @revisions.latest.get(input.source) != input.revision
-        })
+        and history.submitted_run() is some(run)
+        and any input in run.inputs { @revisions.latest.get(input.source) != input.revision })
   }
 
   @histories.keys().filter(job => {
-    @is_submitted(job) and not @revisions.are_latest(@histories[job].last().inputs)
+    @histories[job].submitted_run() is some(run) and not @revisions.are_latest(run.inputs)
   })
 }
 
@@ -366,7 +396,7 @@ pub fn Ledger.standing(self, job: Job, needs: [Source]) -> Standing {
   claim if result is :ready {
     needs.size > 0
       and (every source in needs { @revisions.latest.has(source) })
-      and @histories.get(job)?.submission is none
+      and not @is_closed(job)
   }
 
   claim if needs.size > 0 and not @histories.has(job) {
@@ -380,31 +410,37 @@ pub fn Ledger.standing(self, job: Job, needs: [Source]) -> Standing {
   claim (result is :current) == @has_current_result(job, needs)
 
   // No result that used a withdrawn revision is current, or passes for a sound submission.
-  claim if result is :current | :submitted and @histories.get(job) is some(history) {
+  claim if result is :current and @histories.get(job) is some(history) {
     every input in history.last().inputs { not @revisions.withdrawn.has(input) }
   }
 
+  claim if result is :submitted and @histories.get(job)?.submitted_run() is some(run) {
+    every input in run.inputs { not @revisions.withdrawn.has(input) }
+  }
+
   // A submitted period is stale just if its run's inputs aren't those that it would have now.
-  claim (result is :submitted | :submitted_stale) == (@histories.get(job)?.submission is not none)
-  claim if @histories.get(job) is some(history) and history.submission is not none {
-    (result is :submitted) == @is_up_to_date(history.last().inputs, needs)
+  claim (result is :submitted | :submitted_stale) == @is_closed(job)
+  claim if @is_closed(job) {
+    @histories.get(job)?.submitted_run() is some(run)
+      and (result is :submitted) == @is_up_to_date(run.inputs, needs)
   }
 
   // A period that can still run is waiting just if it lacks something.
-  claim if not @is_submitted(job) and not @is_running(job) {
+  claim if not @is_closed(job) and not @is_running(job) {
     (result is :waiting) == any source in needs { not @revisions.latest.has(source) }
   }
 
   // Status only leaves out a period that has a good result from the latest inputs.
   claim if needs.size > 0 and result.is_finished {
     @histories.get(job) is some(history)
-      and history.last().outcome is some(:succeeded)
-      and @is_up_to_date(history.last().inputs, needs)
+      and (if history.is_closed() { history.submitted_run() } else { history.last() }) is some(run)
+      and run.outcome is some(:succeeded)
+      and @is_up_to_date(run.inputs, needs)
   }
 
-  if @is_submitted(job) {
-    is_fresh = @revisions.are_latest_of(@histories[job].last().inputs, needs)
-    return if is_fresh { :submitted } else { :submitted_stale }
+  if @is_closed(job) {
+    run = @histories[job].submitted_run() else panic("a closed job has been submitted")
+    return if @revisions.are_latest_of(run.inputs, needs) { :submitted } else { :submitted_stale }
   }
 
   if @is_running(job) { return :running }

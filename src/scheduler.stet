@@ -121,7 +121,7 @@ pub fn Scheduler.start_next(edit self, max_running: Int) -> NewRun? {
       and @journal.ledger.histories.get(run.id.job) is some(history)
       and history.runs.size == run.id.number
       and history.last().inputs == run.inputs
-      and history.submission is none
+      and not history.is_closed()
   }
 
   // Only a job that's ready starts, and no older one is passed over.
@@ -393,11 +393,10 @@ pub fn Scheduler.rerun(edit self, job: Job) -> Text {
 pub fn Scheduler.submit(edit self, run: RunId, user: Int?) -> Text {
   // What's acknowledged as submitted is the run that was named, and that was current at the time.
   claim if succeeds {
-    @journal.ledger.histories.get(run.job) is some(history)
-      and history.submission is not none
-      and history.runs.size == run.number
-      and ((old @journal.ledger).is_submitted(run.job)
-        or is_current(run.job, @config, old @journal.ledger))
+    @journal.ledger.has_submitted(run)
+      and ((old @journal.ledger).has_submitted(run)
+        or (is_current(run.job, @config, old @journal.ledger)
+          and (old @journal.ledger).histories.get(run.job)?.runs.size == run.number))
   }
 
   // A current run is never refused.
@@ -406,20 +405,20 @@ pub fn Scheduler.submit(edit self, run: RunId, user: Int?) -> Text {
     never (fails Refused)
   }
 
+  if @journal.ledger.has_submitted(run) { return "{run} was already submitted\n" }
   job = run.job
   standing = @standing(job)
   if standing is not :current | :submitted | :submitted_stale {
     fail Refused { reason: "{job} has no current result: it's {standing.text}" }
   }
 
-  last = @journal.ledger.histories[job].runs.size
-  if run.number != last {
+  number = @journal.ledger.histories[job].result_number() else panic("it has a result")
+  if standing is not :current or run.number != number {
     fail Refused {
-      reason: "the {standing.text} result of {job} is run {last}, not run {run.number}",
+      reason: "the {standing.text} result of {job} is run {number}, not run {run.number}",
     }
   }
 
-  if standing is not :current { return "{run} was already submitted\n" }
   record(edit @journal, @config, :submitted(job, user))
   "submitted {run}\n"
 }

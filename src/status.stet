@@ -1,7 +1,7 @@
 // Words the state of the reports for people.
 import time { Date }
 import ./config { Config }
-import ./ledger { Ledger, Standing }
+import ./ledger { Act, Ledger, Standing }
 import ./periods { Job }
 import ./revisions { Input, Revisions, Source }
 
@@ -25,7 +25,7 @@ pub fn made_stale(latest: Input, affected: [Job], ledger: Ledger) -> Text {
 
     // After a withdrawal, a revision that a run used can be the latest again.
     if history.last().inputs.has(latest) { continue }
-    remark = if history.submission is none { "" } else { " (submitted, so it won't run again)" }
+    remark = if history.is_closed() { " (submitted, so it won't run again)" } else { "" }
     text += "  stale: {job} run {history.runs.size}{remark}\n"
   }
 
@@ -42,12 +42,15 @@ pub fn history(job: Job, standing: Standing, config: Config, ledger: Ledger) -> 
     for input in run.inputs { text += "  used {input}\n" }
   }
 
-  if recorded.submission is some(submission) {
-    who = if submission.user is some(id) { "user {id}" } else { "an unknown user" }
-    text += "run {recorded.runs.size} was submitted at {submission.at} by {who}\n"
-  }
-
+  for act in recorded.acts { text += describe_act(act) }
   text
+}
+
+fn describe_act(act: Act) -> Text {
+  who = if act.user is some(id) { "user {id}" } else { "an unknown user" }
+  match act.kind {
+    :submitted => "run {act.run} was submitted at {act.at} by {who}\n"
+  }
 }
 
 fn describe(job: Job, standing: Standing, needs: [Source], config: Config, ledger: Ledger) -> Text {

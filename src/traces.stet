@@ -38,8 +38,7 @@ pub fn open_journal(home: Home) -> Journal {
           :run(run) => (result.ledger.histories.get(run.job)?.runs.size else 0) >= run.number
           :submission(run) => {
             result.ledger.histories.get(run.job) is some(history)
-              and history.submission is not none
-              and history.runs.size == run.number
+              and any act in history.acts { act.kind is :submitted and act.run == run.number }
           }
         }
       }
