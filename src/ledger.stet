@@ -11,6 +11,7 @@ pub type Event =
   | rerun_requested(job: Job)
   | submitted(job: Job, user: Int?)
   | withdrawn(Withdrawal)
+  | restated(jobs: Set<Job>, user: Int?)
 
 pub type Outcome =
   | succeeded
@@ -40,7 +41,9 @@ fn Run.has_used(self, source: Source) -> Bool { @inputs.any(input => input.sourc
 // had then been submitted, and `user` is the id that the system gave for whoever asked.
 pub data Act { kind: ActKind, run: Int, at: Moment, user: Int? }
 
-pub type ActKind = | submitted
+pub type ActKind =
+  | submitted
+  | restated(earlier_runs: Int)  // This opens an amendment, which none of those runs counts for.
 
 // A job's runs are numbered from 1. Only the last one can be running or current. It has no acts
 // until it's submitted, and then the last one says where it stands.
@@ -66,12 +69,21 @@ pub fn History.submitted_number(self) -> Int? { @acts.last()?.run }
 
 pub fn History.submitted_run(self) -> read Run? { @runs[(try @submitted_number()) - 1] }
 
-// A closed job has been submitted, and gets no more runs.
-pub fn History.is_closed(self) -> Bool { not @acts.is_empty() }
+pub fn History.is_restating(self) -> Bool { @acts.last()?.kind is some(:restated(_)) }
 
-// Returns the number of the run that the job is judged by.
+// A closed job has been submitted, and gets no more runs until it's restated.
+pub fn History.is_closed(self) -> Bool { not @acts.is_empty() and not @is_restating() }
+
+// Returns whether the last run is one that could come to be submitted.
+pub fn History.last_run_counts(self) -> Bool {
+  act = @acts.last() else return true
+  act.kind is :restated(earlier_runs) and @runs.size > earlier_runs
+}
+
+// Returns the number of the run that the job is judged by, or none if an amendment has had no run.
 pub fn History.result_number(self) -> Int? {
-  if @is_closed() { @submitted_number() } else { @runs.size }
+  if @is_closed() { return @submitted_number() }
+  if @last_run_counts() { @runs.size } else { none }
 }
 
 pub type Ledger {
@@ -103,10 +115,16 @@ pub type Ledger {
   claim every method { keeps_withdrawals(old self, self) }
   claim every method { keeps_disturbances(old self, self) }
 
-// Nothing about a submitted job ever changes, and it gets no more runs.
+// The record of a submission and of its run never changes, and a closed job gets no more runs.
 spec fn keeps_submitted(before: Ledger, after: Ledger) -> Bool {
   every job, history in before.histories {
-    if history.is_closed() { after.histories.get(job) == history }
+    after.histories.get(job) is some(later)
+      and later.runs.size >= history.runs.size
+      and later.acts.size >= history.acts.size
+      and (every i, act in history.acts {
+        identical(later.acts[i], act) and later.runs[act.run - 1] == history.runs[act.run - 1]
+      })
+      and if history.is_closed() { later.runs.size == history.runs.size }
   }
 }
 
@@ -166,11 +184,11 @@ pub spec fn Ledger.has_current_result(self, job: Job, needs: [Source]) -> Bool {
     and history.last().outcome is some(:succeeded)
     and @is_up_to_date(history.last().inputs, needs)
     and not history.wants_rerun
-    and not history.is_closed()
+    and history.last_run_counts()
 }
 
 // All that the job needs has arrived, and there's a reason to run it: it has never run, or its last
-// run had other inputs or was cut short, or someone has asked for another.
+// run had other inputs or was cut short, or someone has asked for another or for an amendment.
 pub spec fn Ledger.calls_for_a_run(self, job: Job, needs: [Source]) -> Bool {
   needs.size > 0
     and (every source in needs { @revisions.latest.has(source) })
@@ -179,7 +197,8 @@ pub spec fn Ledger.calls_for_a_run(self, job: Job, needs: [Source]) -> Bool {
         and history.last().outcome is some(outcome)
         and (not @is_up_to_date(history.last().inputs, needs)
           or outcome is :superseded | :interrupted
-          or history.wants_rerun)
+          or history.wants_rerun
+          or not history.last_run_counts())
     }
 }
 
@@ -203,7 +222,7 @@ pub spec fn has_effect(event: Event, before: Ledger, after: Ledger) -> Bool {
         and history.runs.size == (before.histories.get(job)?.runs.size else 0) + 1
         and history.last().inputs == inputs
         and history.last().outcome is none
-        and not history.is_closed()
+        and history.last_run_counts()
     }
     :ended(job, outcome) => {
       after.histories.get(job) is some(history)
@@ -212,11 +231,12 @@ pub spec fn has_effect(event: Event, before: Ledger, after: Ledger) -> Bool {
         and history.last().inputs == earlier.last().inputs
         and history.last().outcome == outcome
         and not history.wants_rerun
-        and not history.is_closed()
+        and identical(history.acts, earlier.acts)
     }
     :rerun_requested(job) => after.histories.get(job) is some(history)
       and history.wants_rerun
       and history.last().outcome is not none
+      and not history.is_closed()
     :submitted(job, user) => {
       after.histories.get(job) is some(history)
         and history.acts.last() is some(act)
@@ -225,11 +245,27 @@ pub spec fn has_effect(event: Event, before: Ledger, after: Ledger) -> Bool {
         and act.user == user
         and history.runs == before.histories.get(job)?.runs
     }
+    :restated(jobs, user) => every job in jobs {
+      after.histories.get(job) is some(history)
+        and before.histories.get(job) is some(earlier)
+        and has_one_more_act(earlier, history, user)
+        and history.acts.last()?.kind is some(:restated(earlier_runs))
+        and earlier_runs == history.runs.size
+    }
   }
 }
 
-// An announcement or a withdrawal changes one revision, and any other event changes one job's
-// history.
+// This user has done one more thing about the same submission, and no run has changed.
+pub spec fn has_one_more_act(before: History, after: History, user: Int?) -> Bool {
+  after.runs == before.runs
+    and after.acts.size == before.acts.size + 1
+    and after.acts.last() is some(act)
+    and act.run == before.submitted_number()
+    and act.user == user
+}
+
+// An announcement or a withdrawal changes one revision, and any other event changes the histories
+// of the jobs that it names.
 pub spec fn changes_only_its_subject(event: Event, before: Ledger, after: Ledger) -> Bool {
   match event {
     :announced(input) => revises_only(input.source, before, after)
@@ -237,6 +273,11 @@ pub spec fn changes_only_its_subject(event: Event, before: Ledger, after: Ledger
     :started(job, _) | :ended(job, _) | :rerun_requested(job) | :submitted(job, _) => {
       identical(after.revisions, before.revisions) and every other: Job {
         other == job or identical(after.histories.get(other), before.histories.get(other))
+      }
+    }
+    :restated(jobs, _) => {
+      identical(after.revisions, before.revisions) and every other: Job {
+        jobs.has(other) or identical(after.histories.get(other), before.histories.get(other))
       }
     }
   }
@@ -260,14 +301,17 @@ pub fn Ledger.allows(self, event: Event) -> Bool {
       not @is_closed(job) and not @is_running(job) and @revisions.are_latest(inputs)
     :ended(job, outcome) =>
       @is_running(job) and (outcome is not :succeeded or @undisturbed.has(job))
-    :rerun_requested(job) => @histories.has(job) and not @is_closed(job) and not @is_running(job)
+    :rerun_requested(job) => {
+      @histories.get(job) is some(history) and history.last_run_counts() and not @is_running(job)
+    }
     :submitted(job, _) => {
       history = @histories.get(job) else return false
-      not history.is_closed()
+      history.last_run_counts()
         and not history.wants_rerun
         and history.last().outcome is some(:succeeded)
         and @revisions.are_latest(history.last().inputs)
     }
+    :restated(jobs, _) => jobs.all(job => @is_closed(job))
   }
 }
 
@@ -312,7 +356,13 @@ pub fn Ledger.apply(edit self, take event: Event, at: Moment) {
       edit history = @histories[job]
       history.acts.push(Act { kind: :submitted, run: history.runs.size, at, user })
     }
+    :restated(jobs, user) => for job in jobs { @histories[job].restate(at, user) }
   }
+}
+
+fn History.restate(edit self, at: Moment, user: Int?) {
+  run = @submitted_number() else panic("only a submitted job is restated")
+  @acts.push(Act { kind: :restated(@runs.size), run, at, user })
 }
 
 fn Ledger.disturb_runs_using(edit self, source: Source) {
@@ -325,6 +375,10 @@ pub fn Ledger.is_running(self, job: Job) -> Bool {
 
 pub fn Ledger.is_closed(self, job: Job) -> Bool {
   @histories.get(job) is some(history) and history.is_closed()
+}
+
+pub fn Ledger.is_restating(self, job: Job) -> Bool {
+  @histories.get(job) is some(history) and history.is_restating()
 }
 
 pub fn Ledger.has_submitted(self, run: RunId) -> Bool {
@@ -352,13 +406,20 @@ pub fn Ledger.running_jobs(self) -> List<Job> {
   @histories.keys().filter(job => @is_running(job))
 }
 
-// Lists the submitted jobs whose results used any revision of these figures.
-pub fn Ledger.submissions_using(self, source: Source) -> List<Job> {
-  @histories.keys()
-    .filter(job => @histories[job].submitted_run() is some(run) and run.has_used(source))
+pub fn Ledger.restating_jobs(self) -> List<Job> {
+  claim every job: Job { result.has(job) == @is_restating(job) }
+
+  @histories.keys().filter(job => @is_restating(job))
 }
 
-// Lists the submitted jobs whose results used figures that have since been corrected.
+// Lists the closed jobs whose last submissions used any revision of these figures.
+pub fn Ledger.submissions_using(self, source: Source) -> List<Job> {
+  @histories.keys().filter(
+    job => @is_closed(job) and @histories[job].submitted_run() is some(run) and run.has_used(source)
+  )
+}
+
+// Lists the jobs whose last submissions used figures that have since been corrected.
 pub fn Ledger.corrected_submissions(self) -> List<Job> {
   claim every job: Job {
     result.has(job)
@@ -372,6 +433,7 @@ pub fn Ledger.corrected_submissions(self) -> List<Job> {
   })
 }
 
+// A job that's being restated stands as an unsubmitted one does, but is never finished.
 pub table Standing | text: Str              | is_finished: Bool {
   // The reports and the calendar have no such job, though they may once have had.
   unscheduled      | "not scheduled"        | true
@@ -392,7 +454,7 @@ pub table Standing | text: Str              | is_finished: Bool {
 // Says where a job stands, given what it needs. This is worked out each time and never stored, so
 // there's no mark that a correction or a new calendar could forget to clear.
 pub fn Ledger.standing(self, job: Job, needs: [Source]) -> Standing {
-  // A job is only ready once all that it needs has arrived, and never after it's been submitted.
+  // A job is only ready once all that it needs has arrived, and never while it's closed.
   claim if result is :ready {
     needs.size > 0
       and (every source in needs { @revisions.latest.has(source) })
@@ -447,9 +509,8 @@ pub fn Ledger.standing(self, job: Job, needs: [Source]) -> Standing {
   if needs.is_empty() { return :unscheduled }
   if not @revisions.has_all(needs) { return :waiting }
   history = @histories.get(job) else return :ready
-  if history.wants_rerun or not @revisions.are_latest_of(history.last().inputs, needs) {
-    return :ready
-  }
+  if history.wants_rerun or not history.last_run_counts() { return :ready }
+  if not @revisions.are_latest_of(history.last().inputs, needs) { return :ready }
 
   match history.last().outcome else panic("it isn't running") {
     :succeeded => :current

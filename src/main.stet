@@ -12,7 +12,7 @@ import ./daemon
 import ./home { Home }
 import ./journal { Journal }
 import ./periods { Job, Period }
-import ./protocol { Announce, Request, Status, Submit, Withdraw }
+import ./protocol { Announce, Request, Restate, Status, Submit, Withdraw }
 import ./revisions { Revision }
 import ./scheduler { Scheduler }
 import ./traces
@@ -35,6 +35,7 @@ type Command =
   | show(report: Text, period: Period)  // list a period's runs, and the revisions that each used
   | rerun(report: Text, period: Period)  // run a failed or current report again
   | submit(report: Text, period: Period, run: Int)  // mark a current result as submitted
+  | restate(report: Text, period: Period)  // open an amendment to a submitted period
   | reload  // read reports.json and holidays.txt again
 
 data ServeOptions {
@@ -91,6 +92,7 @@ fn main() -> u8 {
     :show(report, period) => ask(home, :show(Job { report, period }))
     :rerun(report, period) => ask(home, :rerun(Job { report, period }))
     :submit(report, period, run) => ask(home, :submit(Submit { report, period, run }))
+    :restate(report, period) => ask(home, :restate(Restate { report, period }))
     :reload => ask(home, :reload)
   }
 }

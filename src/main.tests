@@ -371,7 +371,7 @@ test "a submitted report isn't rerun by a correction, even after a restart" {
     expect output("submit capital 2027-02 1") == "submitted capital 2027-02 run 1"
     expect standings().is_empty()
     expect output("announce cash 2027-02-25 2")
-      .ends_with("stale: capital 2027-02 run 1 (submitted, so it won't run again)")
+      .ends_with("stale: capital 2027-02 run 1 (submitted, so restate or keep it)")
     wait(1m)
     power_loss()
     _ = start_daemon()
@@ -931,7 +931,7 @@ test "a correction to a submitted result is reported, even once its period isn't
     expect standings().is_empty()
 
     expect output("announce cash 2027-02-25 2")
-      .contains("stale: liquidity 2027-02-25 run 1 (submitted, so it won't run again)")
+      .contains("stale: liquidity 2027-02-25 run 1 (submitted, so restate or keep it)")
     expect standings().has("liquidity 2027-02-25: submitted, but stale")
     expect output("status liquidity").contains("cash 2027-02-25 went from revision 1 to 2")
     expect not output("status --since 2027-02-26").contains("submitted")
@@ -1000,7 +1000,7 @@ test "a correction to a retired report's feed is kept, and flags its submitted r
     reload_with("reports.json", on_cash.replace(`"name": "liquidity"`, `"name": "balances"`))
     expect output("announce fx 2027-01-04 2") == """
       recorded fx 2027-01-04 revision 2
-        stale: liquidity 2027-01-04 run 1 (submitted, so it won't run again)
+        stale: liquidity 2027-01-04 run 1 (submitted, so restate or keep it)
       """
     for command in ["status", "status liquidity"] {
       expect output(command).contains("liquidity 2027-01-04: submitted, but stale\n")
@@ -1435,5 +1435,145 @@ test "when withdrawals race a submission, one takes effect, and the result is su
     expect replies.count(reply => reply.starts_with("withdrew")) == 1
     expected = if submission.exit_code == 0 { "submitted, but stale" } else { "running" }
     expect show_first_day().starts_with("liquidity 2027-01-04: {expected}\n")
+  })
+}
+
+// Run 1 of liquidity has been submitted for 2027-01-04, on revision 1 of cash and fx.
+fn after_submission(scene: fn()) {
+  after_first_run(() => {
+    _ = output("submit liquidity 2027-01-04 1")
+    scene()
+  })
+}
+
+const restate_first_day = "restate liquidity 2027-01-04"
+
+// Returns all that status says of 2027-01-04.
+fn first_day_status() -> Text {
+  var lines = List<Text>(), is_wanted = false
+  for line in output("status").lines() {
+    if not line.starts_with(" ") { is_wanted = line.starts_with("liquidity 2027-01-04") }
+    if is_wanted { lines.push(line) }
+  }
+
+  lines.join("\n")
+}
+
+fn restart() {
+  kill()
+  _ = start_daemon()
+}
+
+test "a submitted period can be restated, and so can its amendment" {
+  after_submission(() => {
+    first_result = back_up("runs/liquidity/2027-01-04/1")
+    _ = output("announce cash 2027-01-04 2")
+    wait(11s)
+    expect Exec.calls.size == 1
+
+    expect output(restate_first_day) == "restating liquidity 2027-01-04"
+    wait(11s)
+    restating = """
+      liquidity 2027-01-04: restating, current
+        run 1 is stale: cash 2027-01-04 went from revision 1 to 2
+      """
+    expect first_day_status() == restating
+    expect output("submit liquidity 2027-01-04 1")
+      == "liquidity 2027-01-04 run 1 was already submitted"
+    expect first_day_status() == restating
+
+    expect output("submit liquidity 2027-01-04 2") == "submitted liquidity 2027-01-04 run 2"
+    expect first_day_status() == ""
+    expect show_first_day() == """
+      liquidity 2027-01-04: submitted
+      run 1, started at 2027-01-07, succeeded
+        used cash 2027-01-04 revision 1
+        used fx 2027-01-04 revision 1
+      run 2, started at 2027-01-07, succeeded
+        used cash 2027-01-04 revision 2
+        used fx 2027-01-04 revision 1
+      run 1 was submitted at 2027-01-07 by user 0
+      a restatement of run 1 was opened at 2027-01-07 by user 0
+      run 2 was submitted at 2027-01-07 by user 0
+      """
+    expect read_file(mark) == "" and read_file("bank/runs/liquidity/2027-01-04/submitted-2") == ""
+    expect back_up("runs/liquidity/2027-01-04/1") == first_result
+
+    expect output("announce cash 2027-01-04 3")
+      .ends_with("\n  stale: liquidity 2027-01-04 run 2 (submitted, so restate or keep it)")
+    wait(11s)
+    expect Exec.calls.size == 2
+    expect first_day_status() == """
+      liquidity 2027-01-04: submitted, but stale
+        run 2 is stale: cash 2027-01-04 went from revision 2 to 3
+      """
+    _ = output(restate_first_day)
+    expect show_first_day().contains("run 3, started at 2027-01-07, is running\n")
+  })
+}
+
+test "an amendment follows corrections, failures, restarts and rerun" {
+  after_submission(() => {
+    _ = output(restate_first_day)
+    expect first_day_status() == "liquidity 2027-01-04: restating, running"
+    Exec.register_once("liquidity", Script { code: 3 })
+    expect output("announce fx 2027-01-04 2")
+      == "recorded fx 2027-01-04 revision 2\n  stale: liquidity 2027-01-04 run 2"
+    wait(1s)
+    expect show_first_day().contains("run 2, started at 2027-01-07, was discarded")
+    expect read_file("bank/runs/liquidity/2027-01-04/3/inputs.csv")
+      == "feed,date,revision\ncash,2027-01-04,1\nfx,2027-01-04,2\n"
+
+    restart()
+    expect first_day_status() == """
+      liquidity 2027-01-04: restating, failed
+        run 3 failed: it exited with 3
+        run 1 is stale: fx 2027-01-04 went from revision 1 to 2
+      """
+    expect output(restate_first_day) == "liquidity 2027-01-04 is already being restated"
+    wait(11s)
+    expect Exec.calls.size == 3 and show_first_day().count("restatement") == 1
+
+    _ = output("rerun liquidity 2027-01-04")
+    expect refusal("submit liquidity 2027-01-04 4")
+      == "liquidity 2027-01-04 has no current result: it's restating, running"
+    wait(11s)
+    expect refusal("submit liquidity 2027-01-04 2")
+      == "the current result of liquidity 2027-01-04 is run 4, not run 2"
+    expect output("submit liquidity 2027-01-04 4") == "submitted liquidity 2027-01-04 run 4"
+  })
+}
+
+test "only a period that has been submitted, and still exists, can be restated" {
+  after_first_run(() => {
+    expect refusal(restate_first_day) == "liquidity 2027-01-04 has never been submitted"
+    expect refusal("restate liquidity 2027-01") == "liquidity has no period 2027-01"
+    expect refusal("restate liquidty 2027-01-04") == "there's no report named liquidty"
+    _ = output("submit liquidity 2027-01-04 1")
+    if each(true, false) { _ = output(restate_first_day) }
+    reload_with("holidays.txt", "2027-01-04\n")
+    expect refusal(restate_first_day) == "liquidity 2027-01-04 is no longer scheduled"
+  })
+}
+
+test "the daemon doesn't start on a journal that lacks an amendment's submission" {
+  after_submission(() => {
+    _ = output("announce cash 2027-01-04 2")
+    _ = output(restate_first_day)
+    wait(11s)
+    older = stop_and_back_up()
+    _ = start_daemon()
+    _ = output("submit liquidity 2027-01-04 2")
+    newer = stop_and_back_up()
+
+    restore_journal(older)
+    expect refusal_to_start().lines().filter(line => line.starts_with("the journal lacks"))
+      == ["the journal lacks the submission of liquidity 2027-01-04 run 2"]
+
+    // Every submission is marked again, and not just the last.
+    restore_journal(newer)
+    remove_file(mark)
+    _ = start_daemon()
+    expect read_file(mark) == ""
   })
 }

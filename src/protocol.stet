@@ -12,12 +12,14 @@ pub type Request =
   | show(Job)
   | rerun(Job)
   | submit(Submit)
+  | restate(Restate)
   | reload
 
 pub data Announce { feed: Text, date: Date, revision: Revision }
 pub data Withdraw { feed: Text, date: Date, wrong: Revision, right: Revision }
 pub data Status { report: Text?, since: Date? }
 pub data Submit { report: Text, period: Period, run: Int }
+pub data Restate { report: Text, period: Period }
 pub Request is Json { tag = :member("command") }
 
 // Both hold text for a person to read.

@@ -50,7 +50,7 @@ spec fn suits(event: Event, config: Config, ledger: Ledger) -> Bool {
         and ledger.is_up_to_date(history.last().inputs, config.needs(job))
     }
     :submitted(job, _) => is_current(job, config, ledger)
-    :announced(_) | :withdrawn(_) | :ended(_, _) | :rerun_requested(_) => true
+    :announced(_) | :withdrawn(_) | :ended(_, _) | :rerun_requested(_) | :restated(_, _) => true
   }
 }
 
@@ -360,8 +360,10 @@ pub fn Scheduler.status(self, report: Text?, since: Date?, today: Date) -> Text 
 
   horizon = if ledger.revisions.last_date is some(last) and last > today { last } else { today }
 
-  // A submitted result that's known to be wrong is listed even if its period no longer exists.
-  var jobs = union(@config.jobs_through(horizon), ledger.corrected_submissions())
+  // A submitted result that's known to be wrong, or is being restated, is listed even if its period
+  // no longer exists.
+  in_question = ledger.corrected_submissions() + ledger.restating_jobs()
+  var jobs = union(@config.jobs_through(horizon), in_question)
   if report is some(name) { jobs.retain(job => job.report == name) }
   if since is some(date) { jobs.retain(job => job.period.last_day() >= date) }
   status.unfinished(jobs, @config, ledger)
@@ -380,7 +382,9 @@ pub fn Scheduler.rerun(edit self, job: Job) -> Text {
 
   standing = @standing(job)
   if standing is not :failed | :current {
-    fail Refused { reason: "{job} can't be rerun: it's {standing.text}" }
+    fail Refused {
+      reason: "{job} can't be rerun: it's {status.label(job, standing, @journal.ledger)}",
+    }
   }
 
   record(edit @journal, @config, :rerun_requested(job))
@@ -409,7 +413,8 @@ pub fn Scheduler.submit(edit self, run: RunId, user: Int?) -> Text {
   job = run.job
   standing = @standing(job)
   if standing is not :current | :submitted | :submitted_stale {
-    fail Refused { reason: "{job} has no current result: it's {standing.text}" }
+    label = status.label(job, standing, @journal.ledger)
+    fail Refused { reason: "{job} has no current result: it's {label}" }
   }
 
   number = @journal.ledger.histories[job].result_number() else panic("it has a result")
@@ -421,6 +426,24 @@ pub fn Scheduler.submit(edit self, run: RunId, user: Int?) -> Text {
 
   record(edit @journal, @config, :submitted(job, user))
   "submitted {run}\n"
+}
+
+// Opens an amendment to a submitted job, which then runs as if it had never run.
+pub fn Scheduler.restate(edit self, job: Job, user: Int?) -> Text {
+  @check_submitted(job)
+  if @config.needs(job).is_empty() { fail Refused { reason: "{job} is no longer scheduled" } }
+  if @journal.ledger.is_restating(job) { return "{job} is already being restated\n" }
+
+  record(edit @journal, @config, :restated(Set.of([job]), user))
+  consider(edit @candidates, [job], @config)
+  "restating {job}\n"
+}
+
+fn Scheduler.check_submitted(self, job: Job) {
+  _ = @standing(job)
+  if @journal.ledger.histories.get(job)?.submitted_number() is none {
+    fail Refused { reason: "{job} has never been submitted" }
+  }
 }
 
 // Refuses a job that has never existed.
@@ -479,6 +502,7 @@ proof fn other_jobs_stay_as_they_are(
         | :ended(subject, _)
         | :rerun_requested(subject)
         | :submitted(subject, _) => subject == job
+      :restated(jobs, _) => jobs.has(job)
     }
   }
 }

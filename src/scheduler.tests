@@ -331,7 +331,7 @@ fn Model.revise(edit self, source: Str, revision: Int, heading: Str) -> List<Tex
     if was_used and job.state is :running { job.has_changed = true }
     if job.used.has("{source} revision {revision}") { continue }
 
-    remark = if job.state is :submitted { " (submitted, so it won't run again)" } else { "" }
+    remark = if job.state is :submitted { " (submitted, so restate or keep it)" } else { "" }
     is_needed = all.get(name) is some(needs) and needs.has(source)
     if is_needed or (was_used and job.state is :submitted) {
       lines.push("  stale: {name} run {job.runs}{remark}")

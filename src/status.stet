@@ -1,7 +1,7 @@
 // Words the state of the reports for people.
 import time { Date }
 import ./config { Config }
-import ./ledger { Act, Ledger, Standing }
+import ./ledger { Act, Ledger, Run, Standing }
 import ./periods { Job }
 import ./revisions { Input, Revisions, Source }
 
@@ -11,7 +11,8 @@ pub fn unfinished(jobs: [Job], config: Config, ledger: Ledger) -> Text {
   for job in jobs {
     needs = config.needs(job)
     standing = ledger.standing(job, needs)
-    if not standing.is_finished { text += describe(job, standing, needs, config, ledger) }
+    if standing.is_finished and not ledger.is_restating(job) { continue }
+    text += describe(job, standing, needs, config, ledger)
   }
 
   if text.is_empty() { "nothing is unfinished\n" } else { text }
@@ -22,11 +23,12 @@ pub fn made_stale(latest: Input, affected: [Job], ledger: Ledger) -> Text {
   var text = ""
   for job in affected {
     history = ledger.histories.get(job) else continue
+    number = history.result_number() else continue
 
     // After a withdrawal, a revision that a run used can be the latest again.
-    if history.last().inputs.has(latest) { continue }
-    remark = if history.is_closed() { " (submitted, so it won't run again)" } else { "" }
-    text += "  stale: {job} run {history.runs.size}{remark}\n"
+    if history.runs[number - 1].inputs.has(latest) { continue }
+    remark = if history.is_closed() { " (submitted, so restate or keep it)" } else { "" }
+    text += "  stale: {job} run {number}{remark}\n"
   }
 
   text
@@ -50,18 +52,36 @@ fn describe_act(act: Act) -> Text {
   who = if act.user is some(id) { "user {id}" } else { "an unknown user" }
   match act.kind {
     :submitted => "run {act.run} was submitted at {act.at} by {who}\n"
+    :restated(_) => "a restatement of run {act.run} was opened at {act.at} by {who}\n"
   }
 }
 
+pub fn label(job: Job, standing: Standing, ledger: Ledger) -> Text {
+  if ledger.is_restating(job) { "restating, {standing.text}" } else { standing.text }
+}
+
 fn describe(job: Job, standing: Standing, needs: [Source], config: Config, ledger: Ledger) -> Text {
-  var text = "{job}: {standing.text}\n" + describe_missing(ledger.revisions.missing(needs), config)
+  var text = "{job}: {label(job, standing, ledger)}\n"
+  text += describe_missing(ledger.revisions.missing(needs), config)
   history = ledger.histories.get(job) else return text
-  (run, number) = (history.last(), history.runs.size)
+  if history.last_run_counts() {
+    text += describe_run(history.last(), history.runs.size, needs, ledger.revisions)
+  }
+
+  if history.submitted_number() is some(number) {
+    text += describe_run(history.runs[number - 1], number, needs, ledger.revisions)
+  }
+
+  text
+}
+
+fn describe_run(run: Run, number: Int, needs: [Source], revisions: Revisions) -> Text {
+  var text = ""
   if run.outcome is some(outcome) and outcome is not :succeeded {
     text += "  run {number} {outcome}\n"
   }
 
-  for change in changes(run.inputs, needs, ledger.revisions) {
+  for change in changes(run.inputs, needs, revisions) {
     text += "  run {number} is stale: {change}\n"
   }
 
