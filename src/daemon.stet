@@ -99,13 +99,17 @@ fn Daemon.wait(edit self, signals: sockets.SignalQueue) -> Bool {
 
 fn Daemon.start_runs(edit self) {
   // A command is given the very inputs that have just been recorded for its run.
-  claim before Runner.start(_, id, _, inputs) {
-    last Scheduler.start_next returned some(run) and run.id == id and run.inputs == inputs
+  claim before Runner.start(_, id, _, inputs, amends) {
+    last Scheduler.start_next returned some(run)
+      and run.id == id
+      and run.inputs == inputs
+      and run.amends == amends
   }
 
   while @scheduler.start_next(@max_running) is some(run) {
     Log.line(system.unquoted_line("{run.id} started"))
-    @runner.start(run.id, @scheduler.config.reports[run.id.job.report], run.inputs) catch e {
+    report = @scheduler.config.reports[run.id.job.report]
+    @runner.start(run.id, report, run.inputs, run.amends) catch e {
       @finish(run.id, :failed("its folder couldn't be made: {e.unquoted()}"))
     }
   }

@@ -1459,6 +1459,16 @@ fn first_day_status() -> Text {
   lines.join("\n")
 }
 
+// Returns the PERIODS_AMENDS that each command so far was given, from runs/ on.
+fn amended_outputs() -> List<Text?> {
+  Exec.start_settings.map(start => {
+    variable = try start.env.first_where(variable => variable.name == "PERIODS_AMENDS")
+    copy (try variable.value.cut_text("/bank/runs/").1)
+  })
+}
+
+const first_output = "liquidity/2027-01-04/1/output"
+
 fn restart() {
   kill()
   _ = start_daemon()
@@ -1509,6 +1519,7 @@ test "a submitted period can be restated, and so can its amendment" {
       """
     _ = output(restate_first_day)
     expect show_first_day().contains("run 3, started at 2027-01-07, is running\n")
+    expect amended_outputs() == [none, first_output, "liquidity/2027-01-04/2/output"]
   })
 }
 
@@ -1541,6 +1552,7 @@ test "an amendment follows corrections, failures, restarts and rerun" {
     expect refusal("submit liquidity 2027-01-04 2")
       == "the current result of liquidity 2027-01-04 is run 4, not run 2"
     expect output("submit liquidity 2027-01-04 4") == "submitted liquidity 2027-01-04 run 4"
+    expect amended_outputs() == [none, first_output, first_output, first_output]
   })
 }
 

@@ -27,7 +27,7 @@ pub fn Runner.new(home: Home) -> Runner {
 }
 
 // Fails if the run's folder can't be set up. Otherwise `next_ending` will report how it went.
-pub fn Runner.start(edit self, run: RunId, report: Report, inputs: [Input]) {
+pub fn Runner.start(edit self, run: RunId, report: Report, inputs: [Input], amends: Int?) {
   // A command only starts in a folder that has just been made, and so holds no earlier result.
   claim before exec.start(_, _) {
     any file_details.make_folder(made, _, _) returned _ {
@@ -44,7 +44,7 @@ pub fn Runner.start(edit self, run: RunId, report: Report, inputs: [Input]) {
   make_run_folder(@home.job_folder(run.job), folder, inputs)
 
   absolute = io.real_path(folder)
-  options = exec.Start {
+  var options = exec.Start {
     folder: @home.folder,
     output: :file("{folder}/log", :append),
     error: :same_as_output,
@@ -56,6 +56,14 @@ pub fn Runner.start(edit self, run: RunId, report: Report, inputs: [Input]) {
       exec.Variable { name: "PERIODS_INPUTS", value: "{absolute}/inputs.csv" },
       exec.Variable { name: "PERIODS_OUTPUT", value: "{absolute}/output" },
     ],
+  }
+
+  if amends is some(number) {
+    // That run's own folder may have been archived, and the command may not need it.
+    parent = io.real_path(@home.job_folder(run.job))
+    options.env.push(exec.Variable { name: "PERIODS_AMENDS", value: "{parent}/{number}/output" })
+  } else {
+    options.settings.push(exec.unset("PERIODS_AMENDS"))  // The daemon may have inherited one.
   }
 
   started = exec.start(exec.any_program(report.command[0], report.command[1..]), options)

@@ -110,7 +110,8 @@ fn consider(edit candidates: Queue, jobs: [Job], config: Config) {
   for job in jobs { candidates.add(job) }
 }
 
-pub data NewRun { id: RunId, inputs: List<Input> }
+// `amends` is the number of the job's last submitted run, if it has one.
+pub data NewRun { id: RunId, inputs: List<Input>, amends: Int? }
 
 // Records the start of the next run, if there's one to start and room for it.
 pub fn Scheduler.start_next(edit self, max_running: Int) -> NewRun? {
@@ -122,6 +123,7 @@ pub fn Scheduler.start_next(edit self, max_running: Int) -> NewRun? {
       and history.runs.size == run.id.number
       and history.last().inputs == run.inputs
       and not history.is_closed()
+      and history.submitted_number() == run.amends
   }
 
   // Only a job that's ready starts, and no older one is passed over.
@@ -150,9 +152,10 @@ pub fn Scheduler.start_next(edit self, max_running: Int) -> NewRun? {
     inputs = @journal.ledger.revisions.inputs_for(needs)
     record(edit @journal, @config, :started(job, inputs))
     @candidates.remove(job)
-    id = RunId { job, number: @journal.ledger.histories[job].runs.size }
+    history = @journal.ledger.histories[job]
+    id = RunId { job, number: history.runs.size }
     @running.push(id)
-    return NewRun { id, inputs }
+    return NewRun { id, inputs, amends: history.submitted_number() }
   }
 
   none
