@@ -12,7 +12,7 @@ import ./control
 import ./home { Home }
 import ./ledger { Outcome, RunId }
 import ./periods { Job }
-import ./protocol { Announce, Reply, Restate, Status, Submit, Withdraw }
+import ./protocol { Announce, Keep, Reply, Restate, Status, Submit, Withdraw }
 import ./revisions { Input, Source, Withdrawal }
 import ./runner { Runner }
 import ./scheduler { Refused, Scheduler }
@@ -139,6 +139,8 @@ fn Daemon.carry_out(edit self, call: control.Call) -> Text {
       @submit(RunId { job: Job { report, period }, number: run }, call.user)
     }
     :restate(Restate { report, period }) => @scheduler.restate(Job { report, period }, call.user)
+    :keep(Keep { report, period, reason }) =>
+      @scheduler.keep(Job { report, period }, reason, call.user)
     :reload => {
       @reload() catch e { fail Refused { reason: e.problem } }
       "reloaded\n"

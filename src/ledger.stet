@@ -2,7 +2,7 @@
 // events rebuilds it.
 import bytes { Bytes }
 import ./periods { Job }
-import ./revisions { Input, Revisions, Source, Withdrawal }
+import ./revisions { Input, Revisions, Snapshot, Source, Withdrawal }
 
 pub type Event =
   | announced(Input)
@@ -12,12 +12,15 @@ pub type Event =
   | submitted(job: Job, user: Int?)
   | withdrawn(Withdrawal)
   | restated(jobs: Set<Job>, user: Int?)
+  // It has what each job then needed, since the reports may have changed by the time of a replay.
+  | kept(needs: Map<Job, List<Source>>, reason: Text, user: Int?)
 
 pub type Outcome =
   | succeeded
   | failed(reason: Text)
   | superseded   // Its inputs changed midway.
   | interrupted  // The daemon stopped midway.
+  | abandoned    // Its amendment was closed midway.
 
 pub Outcome is Shown {
   fn text(self) -> Text {
@@ -26,6 +29,7 @@ pub Outcome is Shown {
       :failed(reason) => "failed: {reason}"
       :superseded => "was discarded: its inputs changed midway"
       :interrupted => "was interrupted"
+      :abandoned => "was discarded: its amendment was closed midway"
     }
   }
 }
@@ -44,6 +48,10 @@ pub data Act { kind: ActKind, run: Int, at: Moment, user: Int? }
 pub type ActKind =
   | submitted
   | restated(earlier_runs: Int)  // This opens an amendment, which none of those runs counts for.
+  | kept(Decision)
+
+// That a submission stands, for as long as its inputs are as they are in the snapshot.
+pub data Decision { reason: Text, snapshot: Snapshot }
 
 // A job's runs are numbered from 1. Only the last one can be running or current. It has no acts
 // until it's submitted, and then the last one says where it stands.
@@ -74,6 +82,12 @@ pub fn History.is_restating(self) -> Bool { @acts.last()?.kind is some(:restated
 // A closed job has been submitted, and gets no more runs until it's restated.
 pub fn History.is_closed(self) -> Bool { not @acts.is_empty() and not @is_restating() }
 
+// Returns the only decision that can count, which is one that nothing has been done since.
+pub fn History.decision(self) -> read Decision? {
+  act = try @acts.last()
+  if act.kind is :kept(decision) { decision } else { none }
+}
+
 // Returns whether the last run is one that could come to be submitted.
 pub fn History.last_run_counts(self) -> Bool {
   act = @acts.last() else return true
@@ -89,20 +103,20 @@ pub fn History.result_number(self) -> Int? {
 pub type Ledger {
   pub readonly revisions: Revisions = Revisions.new(),
   pub readonly histories: Map<Job, History> = Map(),
-  // The running jobs whose inputs have been the latest ever since their runs began.
+  // The running jobs whose inputs have been the latest ever since their runs began, apart from any
+  // whose amendments have been closed.
   pub readonly undisturbed: Set<Job> = Set(),
 }
   claim every job in @undisturbed {
     @histories.get(job) is some(history)
       and history.last().outcome is none
+      and history.last_run_counts()
       and every input in history.last().inputs {
         @revisions.latest.get(input.source) == input.revision
       }
   }
   claim every _, history in @histories {
-    if history.is_closed() {
-      history.last().outcome is not none and not history.wants_rerun
-    }
+    if history.is_closed() { not history.wants_rerun }
   }
   // A run that begins meets the request for it.
   claim every _, history in @histories {
@@ -161,7 +175,8 @@ spec fn keeps_withdrawals(before: Ledger, after: Ledger) -> Bool {
   every input, right in before.revisions.withdrawn { after.revisions.withdrawn.get(input) == right }
 }
 
-// Once a run's input has changed, nothing can make that run succeed.
+// Once a run's input has changed, or its amendment has been closed, nothing can make that run
+// succeed.
 spec fn keeps_disturbances(before: Ledger, after: Ledger) -> Bool {
   every job, history in before.histories {
     if history.last().outcome is none and not before.undisturbed.has(job) {
@@ -187,6 +202,22 @@ pub spec fn Ledger.has_current_result(self, job: Job, needs: [Source]) -> Bool {
     and history.last_run_counts()
 }
 
+// The last thing done about a stale submission was to keep it, and since then nothing has changed
+// that the job needs or that the submission used.
+pub spec fn Ledger.is_kept(self, job: Job, needs: [Source]) -> Bool {
+  @histories.get(job) is some(history)
+    and history.acts.last() is some(act)
+    and act.kind is :kept(decision)
+    and history.runs.get(act.run - 1) is some(run)
+    and not @is_up_to_date(run.inputs, needs)
+    and decision.snapshot.needs == needs
+    and every source: Source {
+      if needs.has(source) or run.inputs.any(input => input.source == source) {
+        decision.snapshot.latest.get(source) == @revisions.latest.get(source)
+      }
+    }
+}
+
 // All that the job needs has arrived, and there's a reason to run it: it has never run, or its last
 // run had other inputs or was cut short, or someone has asked for another or for an amendment.
 pub spec fn Ledger.calls_for_a_run(self, job: Job, needs: [Source]) -> Bool {
@@ -196,7 +227,7 @@ pub spec fn Ledger.calls_for_a_run(self, job: Job, needs: [Source]) -> Bool {
       not history.is_closed()
         and history.last().outcome is some(outcome)
         and (not @is_up_to_date(history.last().inputs, needs)
-          or outcome is :superseded | :interrupted
+          or outcome is :superseded | :interrupted | :abandoned
           or history.wants_rerun
           or not history.last_run_counts())
     }
@@ -252,6 +283,15 @@ pub spec fn has_effect(event: Event, before: Ledger, after: Ledger) -> Bool {
         and history.acts.last()?.kind is some(:restated(earlier_runs))
         and earlier_runs == history.runs.size
     }
+    :kept(needs, reason, user) => every job, needed in needs {
+      after.histories.get(job) is some(history)
+        and before.histories.get(job) is some(earlier)
+        and has_one_more_act(earlier, history, user)
+        and history.decision() is some(decision)
+        and decision.reason == reason
+        and history.submitted_run() is some(run)
+        and after.revisions.are_as_in(decision.snapshot, run.inputs, needed)
+    }
   }
 }
 
@@ -278,6 +318,11 @@ pub spec fn changes_only_its_subject(event: Event, before: Ledger, after: Ledger
     :restated(jobs, _) => {
       identical(after.revisions, before.revisions) and every other: Job {
         jobs.has(other) or identical(after.histories.get(other), before.histories.get(other))
+      }
+    }
+    :kept(needs, _, _) => {
+      identical(after.revisions, before.revisions) and every other: Job {
+        needs.has(other) or identical(after.histories.get(other), before.histories.get(other))
       }
     }
   }
@@ -312,6 +357,7 @@ pub fn Ledger.allows(self, event: Event) -> Bool {
         and @revisions.are_latest(history.last().inputs)
     }
     :restated(jobs, _) => jobs.all(job => @is_closed(job))
+    :kept(needs, _, _) => needs.all((job, _) => @has_submission(job))
   }
 }
 
@@ -319,9 +365,10 @@ pub fn Ledger.apply(edit self, take event: Event, at: Moment) {
   require @allows(event)
   claim has_effect(old event, old self, self)
 
-  // Nothing but a change to its inputs disturbs a run.
+  // Nothing but a change to its inputs disturbs a run, unless its amendment is closed.
   claim every job, history in @histories {
     if history.last().outcome is none
+        and not history.is_closed()
         and ((old @undisturbed).has(job) or not (old self).is_running(job)) {
       @undisturbed.has(job) == @revisions.are_latest(history.last().inputs)
     }
@@ -357,6 +404,10 @@ pub fn Ledger.apply(edit self, take event: Event, at: Moment) {
       history.acts.push(Act { kind: :submitted, run: history.runs.size, at, user })
     }
     :restated(jobs, user) => for job in jobs { @histories[job].restate(at, user) }
+    :kept(needs, reason, user) => for job, needed in needs {
+      _ = @undisturbed.swap_remove(job)
+      @histories[job].keep(reason, needed, @revisions, at, user)
+    }
   }
 }
 
@@ -365,12 +416,30 @@ fn History.restate(edit self, at: Moment, user: Int?) {
   @acts.push(Act { kind: :restated(@runs.size), run, at, user })
 }
 
+fn History.keep(
+  edit self,
+  reason: Str,
+  needs: [Source],
+  revisions: Revisions,
+  at: Moment,
+  user: Int?,
+) {
+  run = @submitted_number() else panic("only a submitted job is kept")
+  decision = Decision { reason, snapshot: revisions.snapshot(@runs[run - 1].inputs, needs) }
+  @acts.push(Act { kind: :kept(decision), run, at, user })
+  @wants_rerun = false
+}
+
 fn Ledger.disturb_runs_using(edit self, source: Source) {
   @undisturbed.retain(job => not @histories[job].last().has_used(source))
 }
 
 pub fn Ledger.is_running(self, job: Job) -> Bool {
   @histories.get(job) is some(history) and history.last().outcome is none
+}
+
+pub fn Ledger.has_submission(self, job: Job) -> Bool {
+  @histories.get(job)?.submitted_number() is not none
 }
 
 pub fn Ledger.is_closed(self, job: Job) -> Bool {
@@ -447,7 +516,9 @@ pub table Standing | text: Str              | is_finished: Bool {
   // Its last run had the latest inputs, and succeeded.
   current          | "current"              | true
   submitted        | "submitted"            | true
-  // It won't run again, so someone has to decide whether to restate it.
+  // It's stale in just the ways that someone has decided don't matter.
+  submitted_kept   | "submitted, and kept"  | true
+  // Someone has to decide whether to restate it or keep it.
   submitted_stale  | "submitted, but stale" | false
 }
 
@@ -481,19 +552,21 @@ pub fn Ledger.standing(self, job: Job, needs: [Source]) -> Standing {
   }
 
   // A submitted period is stale just if its run's inputs aren't those that it would have now.
-  claim (result is :submitted | :submitted_stale) == @is_closed(job)
+  claim (result is :submitted | :submitted_kept | :submitted_stale) == @is_closed(job)
   claim if @is_closed(job) {
     @histories.get(job)?.submitted_run() is some(run)
       and (result is :submitted) == @is_up_to_date(run.inputs, needs)
   }
+
+  claim (result is :submitted_kept) == @is_kept(job, needs)
 
   // A period that can still run is waiting just if it lacks something.
   claim if not @is_closed(job) and not @is_running(job) {
     (result is :waiting) == any source in needs { not @revisions.latest.has(source) }
   }
 
-  // Status only leaves out a period that has a good result from the latest inputs.
-  claim if needs.size > 0 and result.is_finished {
+  // Status only leaves out a period that has a good result from the latest inputs, or that's kept.
+  claim if needs.size > 0 and result.is_finished and not @is_kept(job, needs) {
     @histories.get(job) is some(history)
       and (if history.is_closed() { history.submitted_run() } else { history.last() }) is some(run)
       and run.outcome is some(:succeeded)
@@ -502,7 +575,10 @@ pub fn Ledger.standing(self, job: Job, needs: [Source]) -> Standing {
 
   if @is_closed(job) {
     run = @histories[job].submitted_run() else panic("a closed job has been submitted")
-    return if @revisions.are_latest_of(run.inputs, needs) { :submitted } else { :submitted_stale }
+    if @revisions.are_latest_of(run.inputs, needs) { return :submitted }
+    is_kept = @histories[job].decision() is some(decision)
+      and @revisions.are_as_in(decision.snapshot, run.inputs, needs)
+    return if is_kept { :submitted_kept } else { :submitted_stale }
   }
 
   if @is_running(job) { return :running }
@@ -515,7 +591,7 @@ pub fn Ledger.standing(self, job: Job, needs: [Source]) -> Standing {
   match history.last().outcome else panic("it isn't running") {
     :succeeded => :current
     :failed(_) => :failed
-    :superseded | :interrupted => :ready
+    :superseded | :interrupted | :abandoned => :ready
   }
 }
 

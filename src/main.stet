@@ -12,7 +12,7 @@ import ./daemon
 import ./home { Home }
 import ./journal { Journal }
 import ./periods { Job, Period }
-import ./protocol { Announce, Request, Restate, Status, Submit, Withdraw }
+import ./protocol { Announce, Keep, Request, Restate, Status, Submit, Withdraw }
 import ./revisions { Revision }
 import ./scheduler { Scheduler }
 import ./traces
@@ -36,6 +36,7 @@ type Command =
   | rerun(report: Text, period: Period)  // run a failed or current report again
   | submit(report: Text, period: Period, run: Int)  // mark a current result as submitted
   | restate(report: Text, period: Period)  // open an amendment to a submitted period
+  | keep(report: Text, period: Period, reason: Text)  // record that the last submission stands
   | reload  // read reports.json and holidays.txt again
 
 data ServeOptions {
@@ -93,6 +94,7 @@ fn main() -> u8 {
     :rerun(report, period) => ask(home, :rerun(Job { report, period }))
     :submit(report, period, run) => ask(home, :submit(Submit { report, period, run }))
     :restate(report, period) => ask(home, :restate(Restate { report, period }))
+    :keep(report, period, reason) => ask(home, :keep(Keep { report, period, reason }))
     :reload => ask(home, :reload)
   }
 }

@@ -1589,3 +1589,155 @@ test "the daemon doesn't start on a journal that lacks an amendment's submission
     expect read_file(mark) == ""
   })
 }
+
+const keep_first_day = "keep liquidity 2027-01-04 'Under the threshold'"
+
+test "a stale submission is kept just while its inputs are as they were" {
+  after_submission(() => {
+    _ = output("announce cash 2027-01-04 2")
+    expect output(keep_first_day)
+      == "kept liquidity 2027-01-04 run 1\n  cash 2027-01-04 went from revision 1 to 2"
+    restart()
+    kept = """
+      liquidity 2027-01-04: submitted, and kept
+        run 1 is stale: cash 2027-01-04 went from revision 1 to 2
+      run 1, started at 2027-01-07, succeeded
+        used cash 2027-01-04 revision 1
+        used fx 2027-01-04 revision 1
+      run 1 was submitted at 2027-01-07 by user 0
+      run 1 was kept at 2027-01-07 by user 0: Under the threshold
+        cash 2027-01-04 went from revision 1 to 2
+      """
+    expect show_first_day() == kept and first_day_status() == ""
+    expect output(keep_first_day) == "liquidity 2027-01-04 has nothing new to keep"
+    expect show_first_day() == kept
+
+    expect output("announce cash 2027-01-04 9").contains("stale: liquidity 2027-01-04 run 1")
+    expect first_day_status().starts_with("liquidity 2027-01-04: submitted, but stale\n")
+    expect show_first_day().ends_with("threshold\n  cash 2027-01-04 went from revision 1 to 2")
+    expect not output("withdraw cash 2027-01-04 9 2").contains("stale")
+    expect show_first_day() == kept
+    expect not output("withdraw cash 2027-01-04 2 1").contains("stale")
+    expect show_first_day().starts_with("liquidity 2027-01-04: submitted\n")
+    wait(11s)
+    expect Exec.calls.size == 1
+  })
+}
+
+test "a withdrawal that ends a decision is reported, even if it's back to the submitted revision" {
+  after_submission(() => {
+    for feed in ["cash", "fx"] { _ = output("announce {feed} 2027-01-04 2") }
+    _ = output(keep_first_day)
+    expect output("withdraw fx 2027-01-04 2 1").contains("stale: liquidity 2027-01-04 run 1")
+    expect first_day_status().starts_with("liquidity 2027-01-04: submitted, but stale\n")
+  })
+}
+
+// It carries on when it's asked to stop, and exits with 0.
+const heedless = Script { steps: [:sleep(3s)], ignores_signals: true }
+
+test "keeping stops an amendment's run for good, and no decision outlasts its submission" {
+  after_submission(() => {
+    _ = output("announce cash 2027-01-04 2")
+    _ = output(keep_first_day)
+    _ = output("announce cash 2027-01-04 3")
+    Exec.register_once("liquidity", heedless)
+    _ = output(restate_first_day)
+    expect output(keep_first_day).ends_with("went from revision 1 to 3")
+    expect first_day_status() == "" and Exec.signals == [:term, :cont]
+
+    // The next amendment may be opened before that run has ended.
+    if each(true, false) {
+      wait(4s)
+      expect refusal("submit liquidity 2027-01-04 2")
+        == "the submitted, and kept result of liquidity 2027-01-04 is run 1, not run 2"
+    }
+
+    _ = output(restate_first_day)
+    wait(15s)
+    expect show_first_day()
+      .contains("run 2, started at 2027-01-07, was discarded: its amendment was closed midway\n")
+    expect refusal("submit liquidity 2027-01-04 2").ends_with("is run 3, not run 2")
+    _ = output("submit liquidity 2027-01-04 3")
+    expect output("withdraw cash 2027-01-04 3 2").contains("stale: liquidity 2027-01-04 run 3")
+    expect first_day_status() == """
+      liquidity 2027-01-04: submitted, but stale
+        run 3 is stale: cash 2027-01-04 went from revision 3 to 2
+      """
+  })
+}
+
+test "a result of an amendment that was closed doesn't count for the next one" {
+  after_submission(() => {
+    _ = output(restate_first_day)
+    wait(11s)
+    expect output(keep_first_day) == "kept liquidity 2027-01-04 run 1"
+    expect refusal("submit liquidity 2027-01-04 2")
+      == "the submitted result of liquidity 2027-01-04 is run 1, not run 2"
+    _ = output(restate_first_day)
+    expect first_day_status() == "liquidity 2027-01-04: restating, running"
+    expect amended_outputs() == [none, first_output, first_output]
+  })
+}
+
+const with_rates = liquidity_alone.replace(`"fx"`, `"fx", "rates"`)
+
+test "an amendment is listed until it's closed, even if its period ceases to exist" {
+  after_submission(() => {
+    reload_with("reports.json", with_rates)
+    _ = output(restate_first_day)
+    expect first_day_status() == """
+      liquidity 2027-01-04: restating, waiting
+        lacks rates: 2027-01-04
+        run 1 is stale: rates 2027-01-04 is now needed too
+      """
+    reload_with("holidays.txt", "2027-01-04\n")
+    expect first_day_status().starts_with("liquidity 2027-01-04: restating, not scheduled\n")
+
+    expect output(keep_first_day).contains("\n  cash 2027-01-04 is no longer needed\n")
+    expect first_day_status() == ""
+    expect refusal(restate_first_day) == "liquidity 2027-01-04 is no longer scheduled"
+    expect output("announce cash 2027-01-04 2").contains("stale: liquidity 2027-01-04 run 1")
+    expect first_day_status().starts_with("liquidity 2027-01-04: submitted, but stale\n")
+  })
+}
+
+test "a decision that was made while figures were missing ends when they arrive" {
+  after_submission(() => {
+    reload_with("reports.json", with_rates)
+    expect output(keep_first_day).ends_with("\n  rates 2027-01-04 is now needed too")
+    expect first_day_status() == ""
+    expect output("announce rates 2027-01-04 1").contains("stale: liquidity 2027-01-04 run 1")
+    expect first_day_status().starts_with("liquidity 2027-01-04: submitted, but stale\n")
+  })
+}
+
+test "a request to restate, keep or rerun that's refused changes nothing" {
+  after_submission(() => {
+    _ = output("announce cash 2027-01-04 2")
+    before = back_up("journal")
+    expect refusal("restate liquidity 2027-01-05")
+      == "liquidity 2027-01-05 has never been submitted"
+    expect refusal("keep liquidity 2027-01-05 Why")
+      == "liquidity 2027-01-05 has never been submitted"
+    for blank in ["", " ", "\t\u{a0}"] {
+      expect refusal("keep liquidity 2027-01-04 '{blank}'") == "the reason can't be blank"
+    }
+
+    for lines in ["a\nb", "a\rb", "a\u{2028}b", "a\n"] {
+      expect refusal("keep liquidity 2027-01-04 '{lines}'") == "the reason has to be one line"
+    }
+
+    expect refusal("rerun liquidity 2027-01-04")
+      == "liquidity 2027-01-04 can't be rerun: it's submitted, but stale"
+    expect back_up("journal") == before
+  })
+}
+
+test "a reason can't rewrite the screen of whoever reads it" {
+  after_submission(() => {
+    _ = output("announce cash 2027-01-04 2")
+    _ = output("keep liquidity 2027-01-04 '-5 €\u{1b}[1A'")
+    expect show_first_day().contains("by user 0: -5 €\u{fffd}[1A\n")
+  })
+}

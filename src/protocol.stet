@@ -13,6 +13,7 @@ pub type Request =
   | rerun(Job)
   | submit(Submit)
   | restate(Restate)
+  | keep(Keep)
   | reload
 
 pub data Announce { feed: Text, date: Date, revision: Revision }
@@ -20,6 +21,7 @@ pub data Withdraw { feed: Text, date: Date, wrong: Revision, right: Revision }
 pub data Status { report: Text?, since: Date? }
 pub data Submit { report: Text, period: Period, run: Int }
 pub data Restate { report: Text, period: Period }
+pub data Keep { report: Text, period: Period, reason: Text }
 pub Request is Json { tag = :member("command") }
 
 // Both hold text for a person to read.

@@ -99,3 +99,25 @@ pub fn Revisions.are_latest_of(self, inputs: [Input], needs: [Source]) -> Bool {
     and (every i in 0..needs.size { inputs[i].source == needs[i] })
     and @are_latest(inputs)
 }
+
+// What a period needed at one moment, with the revisions that were then the latest of those sources
+// and of the ones that a run had used. A source that hadn't arrived has no revision.
+pub data Snapshot { needs: List<Source>, latest: Map<Source, Revision> }
+
+pub fn Revisions.snapshot(self, used: [Input], needs: [Source]) -> Snapshot {
+  claim @are_as_in(result, used, needs)
+
+  var latest = Map<Source, Revision>()
+  for source in needs + used.map(input => input.source) {
+    if @latest.get(source) is some(revision) { latest[source] = revision }
+  }
+
+  Snapshot { needs, latest }
+}
+
+// Returns whether a snapshot that was taken now would be the same.
+pub fn Revisions.are_as_in(self, snapshot: Snapshot, used: [Input], needs: [Source]) -> Bool {
+  snapshot.needs == needs
+    and needs.all(source => snapshot.latest.get(source) == @latest.get(source))
+    and used.all(input => snapshot.latest.get(input.source) == @latest.get(input.source))
+}

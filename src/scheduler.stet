@@ -50,6 +50,7 @@ spec fn suits(event: Event, config: Config, ledger: Ledger) -> Bool {
         and ledger.is_up_to_date(history.last().inputs, config.needs(job))
     }
     :submitted(job, _) => is_current(job, config, ledger)
+    :kept(needs, _, _) => every job, needed in needs { needed == config.needs(job) }
     :announced(_) | :withdrawn(_) | :ended(_, _) | :rerun_requested(_) | :restated(_, _) => true
   }
 }
@@ -165,15 +166,23 @@ pub fn Scheduler.start_next(edit self, max_running: Int) -> NewRun? {
 pub fn Scheduler.finish(edit self, job: Job, reported: Outcome) -> Outcome {
   // The job is then current just if its command succeeded, and its inputs are the right ones and
   // haven't changed since it began.
-  claim if succeeds and (old @journal.ledger).histories.get(job) is some(history) {
+  claim if succeeds and (old @journal.ledger).histories.get(job) is some(earlier) {
     is_current(job, @config, @journal.ledger)
       == (reported is :succeeded
         and (old @journal.ledger).undisturbed.has(job)
-        and history.last().inputs.size > 0
-        and (old @journal.ledger).is_up_to_date(history.last().inputs, @config.needs(job)))
+        and earlier.last().inputs.size > 0
+        and (old @journal.ledger).is_up_to_date(earlier.last().inputs, @config.needs(job)))
   }
 
-  outcome: Outcome = if @is_superseded(job) { :superseded } else { reported }
+  history = @journal.ledger.histories.get(job) else panic("the job has been started")
+  outcome: Outcome = if not history.last_run_counts() {
+    :abandoned
+  } else if @is_superseded(job) {
+    :superseded
+  } else {
+    reported
+  }
+
   record(edit @journal, @config, :ended(job, outcome))
   @running.retain(run => run.job != job)
 
@@ -195,7 +204,8 @@ pub fn Scheduler.superseded_runs(self) -> List<RunId> {
   @running.filter(run => @is_superseded(run.job))
 }
 
-// Returns whether a running job's inputs have changed midway, or its period now needs others.
+// Returns whether a running job's inputs have changed midway, its amendment has been closed, or its
+// period now needs other inputs.
 fn Scheduler.is_superseded(self, job: Job) -> Bool {
   claim @journal.ledger.histories.get(job) is some(history)
     and result
@@ -323,6 +333,7 @@ fn Scheduler.revise(edit self, event: Event, input: Input) -> Text {
   // A submitted result may have used these figures, though its period no longer needs them.
   is_correction = @journal.ledger.revisions.latest.has(input.source)
   submitted = if is_correction { @journal.ledger.submissions_using(input.source) } else { [] }
+  were_kept = Set.of(submitted.filter(job => status.is_kept(job, @config, @journal.ledger)))
 
   spec before = @journal.ledger
   record(edit @journal, @config, event)
@@ -339,7 +350,7 @@ fn Scheduler.revise(edit self, event: Event, input: Input) -> Text {
   last_date = @journal.ledger.revisions.last_date else panic("these figures have arrived")
   affected = @config.jobs_needing(input.source, last_date)
   consider(edit @candidates, affected, @config)
-  status.made_stale(input, union(affected, submitted), @journal.ledger)
+  status.made_stale(input, union(affected, submitted), were_kept, @config, @journal.ledger)
 }
 
 // Only figures that have never arrived are checked. A result may have used any others, so their
@@ -415,7 +426,7 @@ pub fn Scheduler.submit(edit self, run: RunId, user: Int?) -> Text {
   if @journal.ledger.has_submitted(run) { return "{run} was already submitted\n" }
   job = run.job
   standing = @standing(job)
-  if standing is not :current | :submitted | :submitted_stale {
+  if standing is not :current | :submitted | :submitted_kept | :submitted_stale {
     label = status.label(job, standing, @journal.ledger)
     fail Refused { reason: "{job} has no current result: it's {label}" }
   }
@@ -442,9 +453,37 @@ pub fn Scheduler.restate(edit self, job: Job, user: Int?) -> Text {
   "restating {job}\n"
 }
 
+// Records that a job's last submission stands as things are now, and closes any amendment.
+pub fn Scheduler.keep(edit self, job: Job, reason: Str, user: Int?) -> Text {
+  check_reason(reason)
+  @check_submitted(job)
+  if not @awaits_decision(job) { return "{job} has nothing new to keep\n" }
+
+  needs = Map.of_pairs([(job, @config.needs(job))])
+  record(edit @journal, @config, :kept(needs, reason, user))
+  status.decision(job, @journal.ledger)
+}
+
+fn Scheduler.awaits_decision(self, job: Job) -> Bool {
+  @journal.ledger.is_restating(job) or @is_stale(job)
+}
+
+fn Scheduler.is_stale(self, job: Job) -> Bool {
+  @journal.ledger.standing(job, @config.needs(job)) is :submitted_stale
+}
+
+fn check_reason(reason: Str) {
+  if reason.is_blank() { fail Refused { reason: "the reason can't be blank" } }
+  if reason.chars.any(is_line_break) { fail Refused { reason: "the reason has to be one line" } }
+}
+
+fn is_line_break(character: Char) -> Bool {
+  character is '\n'..='\r' | '\u{85}' | '\u{2028}' | '\u{2029}'
+}
+
 fn Scheduler.check_submitted(self, job: Job) {
   _ = @standing(job)
-  if @journal.ledger.histories.get(job)?.submitted_number() is none {
+  if not @journal.ledger.has_submission(job) {
     fail Refused { reason: "{job} has never been submitted" }
   }
 }
@@ -506,6 +545,7 @@ proof fn other_jobs_stay_as_they_are(
         | :rerun_requested(subject)
         | :submitted(subject, _) => subject == job
       :restated(jobs, _) => jobs.has(job)
+      :kept(needs, _, _) => needs.has(job)
     }
   }
 }

@@ -1,9 +1,10 @@
 // Words the state of the reports for people.
+import printf
 import time { Date }
 import ./config { Config }
-import ./ledger { Act, Ledger, Run, Standing }
+import ./ledger { Act, Decision, Ledger, Run, Standing }
 import ./periods { Job }
-import ./revisions { Input, Revisions, Source }
+import ./revisions { Input, Revision, Revisions, Source }
 
 // Lists the unfinished ones among these jobs.
 pub fn unfinished(jobs: [Job], config: Config, ledger: Ledger) -> Text {
@@ -18,20 +19,52 @@ pub fn unfinished(jobs: [Job], config: Config, ledger: Ledger) -> Text {
   if text.is_empty() { "nothing is unfinished\n" } else { text }
 }
 
-// Lists the runs that a new revision has made stale, given the jobs that it affects.
-pub fn made_stale(latest: Input, affected: [Job], ledger: Ledger) -> Text {
+// Lists the runs that a new revision has made stale, given the jobs that it affects, and those
+// of them that were kept until it came.
+pub fn made_stale(
+  latest: Input,
+  affected: [Job],
+  were_kept: Set<Job>,
+  config: Config,
+  ledger: Ledger,
+) -> Text {
   var text = ""
   for job in affected {
     history = ledger.histories.get(job) else continue
     number = history.result_number() else continue
+    if is_kept(job, config, ledger) { continue }
 
-    // After a withdrawal, a revision that a run used can be the latest again.
-    if history.runs[number - 1].inputs.has(latest) { continue }
+    // After a withdrawal, a revision that a run used can be the latest again. That still ends a
+    // decision, which may have covered other differences too.
+    inputs = history.runs[number - 1].inputs
+    is_stale_again = were_kept.has(job) and is_outdated(inputs, config.needs(job), ledger.revisions)
+    if inputs.has(latest) and not is_stale_again { continue }
+
     remark = if history.is_closed() { " (submitted, so restate or keep it)" } else { "" }
     text += "  stale: {job} run {number}{remark}\n"
   }
 
   text
+}
+
+pub fn is_kept(job: Job, config: Config, ledger: Ledger) -> Bool {
+  // Most jobs have no decision, and a long window's needs are slow to list.
+  ledger.histories.get(job)?.decision() is not none
+    and ledger.standing(job, config.needs(job)) is :submitted_kept
+}
+
+// Once a period no longer exists, only a correction brings its submission to anyone's notice.
+fn is_outdated(inputs: [Input], needs: [Source], revisions: Revisions) -> Bool {
+  if needs.is_empty() { return not revisions.are_latest(inputs) }
+  not revisions.are_latest_of(inputs, needs)
+}
+
+// Lists the differences that the decision which has just been made covers.
+pub fn decision(job: Job, ledger: Ledger) -> Text {
+  history = ledger.histories.get(job) else panic("the job has been kept")
+  number = history.submitted_number() else panic("the job has been submitted")
+  made = history.decision() else panic("nothing has been done since")
+  "kept {job} run {number}\n" + describe_differences(history.runs[number - 1], made)
 }
 
 // Says where a job stands, and lists each of its runs with the inputs that it used.
@@ -44,16 +77,27 @@ pub fn history(job: Job, standing: Standing, config: Config, ledger: Ledger) -> 
     for input in run.inputs { text += "  used {input}\n" }
   }
 
-  for act in recorded.acts { text += describe_act(act) }
+  for act in recorded.acts { text += describe_act(act, recorded.runs[act.run - 1]) }
   text
 }
 
-fn describe_act(act: Act) -> Text {
+fn describe_act(act: Act, submitted: Run) -> Text {
   who = if act.user is some(id) { "user {id}" } else { "an unknown user" }
   match act.kind {
     :submitted => "run {act.run} was submitted at {act.at} by {who}\n"
     :restated(_) => "a restatement of run {act.run} was opened at {act.at} by {who}\n"
+    :kept(made) => {
+      reason = printf.replace_control_chars(made.reason)
+      "run {act.run} was kept at {act.at} by {who}: {reason}\n"
+        + describe_differences(submitted, made)
+    }
   }
+}
+
+fn describe_differences(submitted: Run, made: Decision) -> Text {
+  changes(submitted.inputs, made.snapshot.needs, made.snapshot.latest)
+    .map(change => "  {change}\n")
+    .join("")
 }
 
 pub fn label(job: Job, standing: Standing, ledger: Ledger) -> Text {
@@ -81,20 +125,20 @@ fn describe_run(run: Run, number: Int, needs: [Source], revisions: Revisions) ->
     text += "  run {number} {outcome}\n"
   }
 
-  for change in changes(run.inputs, needs, revisions) {
+  for change in changes(run.inputs, needs, revisions.latest) {
     text += "  run {number} is stale: {change}\n"
   }
 
   text
 }
 
-// Lists the ways in which a run's inputs differ from those that it would have now.
-fn changes(inputs: [Input], needs: [Source], revisions: Revisions) -> List<Text> {
+// Lists the ways in which a run's inputs differ from these revisions of what's needed.
+fn changes(inputs: [Input], needs: [Source], revisions: Map<Source, Revision>) -> List<Text> {
   needed = Set.of(needs)
   used = Set.of(inputs.map(input => input.source))
   var found = List<Text>()
   for input in inputs {
-    latest = revisions.latest.get(input.source) else panic("a run only uses what has arrived")
+    latest = revisions.get(input.source) else panic("a run only uses what has arrived")
     if not needed.has(input.source) { found.push("{input.source} is no longer needed") }
     if latest != input.revision {
       found.push("{input.source} went from revision {input.revision} to {latest}")
