@@ -11,7 +11,7 @@ import ./config { Config }
 import ./control
 import ./home { Home }
 import ./ledger { Outcome, RunId }
-import ./periods { Job }
+import ./periods { Job, Span }
 import ./protocol { Announce, Keep, Reply, Restate, Status, Submit, Withdraw }
 import ./revisions { Input, Source, Withdrawal }
 import ./runner { Runner }
@@ -138,9 +138,14 @@ fn Daemon.carry_out(edit self, call: control.Call) -> Text {
     :submit(Submit { report, period, run }) => {
       @submit(RunId { job: Job { report, period }, number: run }, call.user)
     }
-    :restate(Restate { report, period }) => @scheduler.restate(Job { report, period }, call.user)
-    :keep(Keep { report, period, reason }) =>
-      @scheduler.keep(Job { report, period }, reason, call.user)
+    :restate(Restate { report, period, through }) => {
+      last = through else return @scheduler.restate(Job { report, period }, call.user)
+      @scheduler.restate_span(Span { report, first: period, last }, call.user)
+    }
+    :keep(Keep { report, period, reason, through }) => {
+      last = through else return @scheduler.keep(Job { report, period }, reason, call.user)
+      @scheduler.keep_span(Span { report, first: period, last }, reason, call.user)
+    }
     :reload => {
       @reload() catch e { fail Refused { reason: e.problem } }
       "reloaded\n"

@@ -35,8 +35,8 @@ type Command =
   | show(report: Text, period: Period)  // list a period's runs, and the revisions that each used
   | rerun(report: Text, period: Period)  // run a failed or current report again
   | submit(report: Text, period: Period, run: Int)  // mark a current result as submitted
-  | restate(report: Text, period: Period)  // open an amendment to a submitted period
-  | keep(report: Text, period: Period, reason: Text)  // record that the last submission stands
+  | restate(report: Text, period: Period, SpanOptions)  // open an amendment to a submitted period
+  | keep(report: Text, period: Period, reason: Text, SpanOptions)  // let a submission stand
   | reload  // read reports.json and holidays.txt again
 
 data ServeOptions {
@@ -49,9 +49,14 @@ data StatusOptions {
   since: Date?,  // leave out the periods that ended before this date
 }
 
+data SpanOptions {
+  through: Period?,  // act on each stale period from PERIOD to this one
+}
+
 Options is cli.Cli { folder as "FOLDER", command as "COMMAND" }
 ServeOptions is cli.Cli { jobs as "-j --jobs" }
 StatusOptions is cli.Cli { since as "--since DATE" }
+SpanOptions is cli.Cli { through as "--through LAST" }
 
 // A wrong command line exits with 2.
 const exit_failed: u8 = 1
@@ -93,8 +98,10 @@ fn main() -> u8 {
     :show(report, period) => ask(home, :show(Job { report, period }))
     :rerun(report, period) => ask(home, :rerun(Job { report, period }))
     :submit(report, period, run) => ask(home, :submit(Submit { report, period, run }))
-    :restate(report, period) => ask(home, :restate(Restate { report, period }))
-    :keep(report, period, reason) => ask(home, :keep(Keep { report, period, reason }))
+    :restate(report, period, SpanOptions { through }) =>
+      ask(home, :restate(Restate { report, period, through }))
+    :keep(report, period, reason, SpanOptions { through }) =>
+      ask(home, :keep(Keep { report, period, reason, through }))
     :reload => ask(home, :reload)
   }
 }

@@ -1728,6 +1728,16 @@ test "a request to restate, keep or rerun that's refused changes nothing" {
       expect refusal("keep liquidity 2027-01-04 '{lines}'") == "the reason has to be one line"
     }
 
+    for command in [restate_first_day, keep_first_day] {
+      expect refusal("{command} --through 2027-01-01") == "2027-01-01 is before 2027-01-04"
+      expect refusal("{command} --through 2027-01")
+        == "2027-01-04 and 2027-01 have to be both dates or both months"
+      expect refusal(command.replace("liquidity", "liquid") + " --through 2027-01-05")
+        == "there's no report named liquid"
+    }
+
+    expect refusal("keep liquidity 2027-01-04 ' ' --through 2027-01-04")
+      == "the reason can't be blank"
     expect refusal("rerun liquidity 2027-01-04")
       == "liquidity 2027-01-04 can't be rerun: it's submitted, but stale"
     expect back_up("journal") == before
@@ -1739,5 +1749,106 @@ test "a reason can't rewrite the screen of whoever reads it" {
     _ = output("announce cash 2027-01-04 2")
     _ = output("keep liquidity 2027-01-04 '-5 €\u{1b}[1A'")
     expect show_first_day().contains("by user 0: -5 €\u{fffd}[1A\n")
+  })
+}
+
+const risk_alone = """
+  \{"reports": [\{"name": "risk", "cadence": \{"rolling": 3}, "feeds": ["fx"],
+                "first_date": "2026-12-07", "command": ["risk"]}]}
+  """
+
+// Risk has run for 2026-12-07 to 2026-12-11, and all but 2026-12-10 were submitted. Then fx was
+// corrected for 2026-12-08, which is in three of those windows.
+fn after_corrected_windows(scene: fn()) {
+  Exec.register("risk", Script {})
+  files: [(Str, [u8])] = [("bank/reports.json", risk_alone), ("bank/holidays.txt", "")]
+  scenarios.run(main, autostart: false, files: files, () => {
+    _ = start_daemon()
+    for day in ["11", "10", "09", "08", "07", "04", "03"] {
+      _ = output("announce fx 2026-12-{day} 1")
+    }
+
+    wait(1s)
+    for day in ["07", "08", "09", "11"] { _ = output("submit risk 2026-12-{day} 1") }
+    _ = output("announce fx 2026-12-08 2")
+    wait(1s)
+    scene()
+  })
+}
+
+const restate_week = "restate risk 2026-12-07 --through 2026-12-11"
+const keep_week = "keep risk 2026-12-07 Immaterial --through 2026-12-11"
+
+test "--through acts on the periods in its range that are stale, or for keep being restated" {
+  after_corrected_windows(() => {
+    expect Exec.calls.size == 6 and output("show risk 2026-12-10").contains("run 2, started")
+    expect output(restate_week) == "restating risk 2026-12-08\nrestating risk 2026-12-09"
+    wait(1s)
+    _ = output("submit risk 2026-12-08 2")
+    expect output(keep_week)
+      == "kept risk 2026-12-09 run 1\n  fx 2026-12-08 went from revision 1 to 2"
+
+    before = back_up("journal")
+    expect output(restate_week) == "there was no period to restate"
+    expect output(keep_week) == "there was no period to keep"
+    expect back_up("journal") == before and Exec.calls.size == 8
+  })
+}
+
+test "keep --through works on a retired report, whose periods restate passes over" {
+  after_corrected_windows(() => {
+    reload_with("reports.json", `{"reports": []}`)
+    expect output(restate_week) == "there was no period to restate"
+    expect output("keep risk 2026-12 Retired --through 2026-12") == "there was no period to keep"
+    expect output(keep_week).count("kept risk") == 4
+    expect output("status") == "nothing is unfinished"
+  })
+}
+
+test "restate and keep can be sent on the socket, and record the user that the system names" {
+  after_corrected_windows(() => {
+    for request in [
+      `{"command":"restate","report":"risk","period":"2026-12-08"}`,
+      `{"command":"keep","report":"risk","period":"2026-12-08","reason":"No","through":"2026-12-08"}`,
+    ] {
+      peer = sockets.Credentials { user: 1234, group: 1, process: 1 }
+      Sockets.peer_credentials.answer_next(:known(peer))
+      reply = send_raw("{request}\n")
+      expect reply.starts_with(`{"done":`) and reply.count("risk 2026-12-") == 1
+    }
+
+    expect output("show risk 2026-12-08").count("by user 1234") == 2
+  })
+}
+
+test "whatever fails, --through takes effect for all of its periods or none" {
+  set_time_limit(120s)
+  after_corrected_windows(() => {
+    (command, effect) = each((restate_week, ": restating, "), (keep_week, ": submitted, and kept"))
+    code = simulate(() => run_command("bank {command}").exit_code)
+    power_loss()
+    _ = start_daemon()
+    changed = ["08", "09"].count(day => output("show risk 2026-12-{day}").contains(effect))
+    expect changed == 2 or (changed == 0 and code != 0)
+  })
+}
+
+test "when keep races an amendment's submission and a correction, the correction isn't hidden" {
+  after_submission(() => {
+    _ = output(restate_first_day)
+    wait(11s)
+    (submission, decision, _) = simulate(
+      only: [],
+      () => tasks.all(
+        () => run_command("bank submit liquidity 2027-01-04 2"),
+        () => output(keep_first_day),
+        () => output("announce cash 2027-01-04 2"),
+      ),
+    )
+
+    standing = if decision.contains("from revision 1 to 2") { "and kept" } else { "but stale" }
+    run = if submission.exit_code == 0 { 2 } else { 1 }
+    expect show_first_day()
+      .starts_with("liquidity 2027-01-04: submitted, {standing}\n  run {run} is")
   })
 }

@@ -35,6 +35,18 @@ pub Job is Shown {
   fn text(self) -> Text { "{@report} {@period}" }
 }
 
+// A report's periods from `first` to `last`, including both.
+pub data Span { report: Text, first: Period, last: Period }
+
+// A report whose cadence has changed has had both days and months, which a span doesn't mix.
+pub fn Span.has(self, job: Job) -> Bool {
+  job.report == @report
+    and job.period.is_month() == @first.is_month()
+    and @first.first_day() <= job.period.first_day() <= @last.first_day()
+}
+
+pub fn Period.is_month(self) -> Bool { self is :month(_) }
+
 pub fn Period.first_day(self) -> Date {
   match self {
     :day(date) => date

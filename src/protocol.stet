@@ -20,8 +20,8 @@ pub data Announce { feed: Text, date: Date, revision: Revision }
 pub data Withdraw { feed: Text, date: Date, wrong: Revision, right: Revision }
 pub data Status { report: Text?, since: Date? }
 pub data Submit { report: Text, period: Period, run: Int }
-pub data Restate { report: Text, period: Period }
-pub data Keep { report: Text, period: Period, reason: Text }
+pub data Restate { report: Text, period: Period, through: Period? }
+pub data Keep { report: Text, period: Period, reason: Text, through: Period? }
 pub Request is Json { tag = :member("command") }
 
 // Both hold text for a person to read.

@@ -6,7 +6,7 @@ import ./journal { Journal }
 import ./ledger {
   Event, Ledger, Outcome, RunId, Standing, changes_only_its_subject, has_effect, revises_only,
 }
-import ./periods { Job }
+import ./periods { Job, Span }
 import ./queue { Queue }
 import ./revisions { Input, Source, Withdrawal }
 import ./status
@@ -447,10 +447,21 @@ pub fn Scheduler.restate(edit self, job: Job, user: Int?) -> Text {
   @check_submitted(job)
   if @config.needs(job).is_empty() { fail Refused { reason: "{job} is no longer scheduled" } }
   if @journal.ledger.is_restating(job) { return "{job} is already being restated\n" }
+  @restate_all([job], user)
+}
 
-  record(edit @journal, @config, :restated(Set.of([job]), user))
-  consider(edit @candidates, [job], @config)
-  "restating {job}\n"
+// Restates the stale jobs in a span, apart from any that no longer exist.
+pub fn Scheduler.restate_span(edit self, span: Span, user: Int?) -> Text {
+  jobs = @jobs_in(span).filter(job => @is_stale(job) and not @config.needs(job).is_empty())
+  if jobs.is_empty() { return "there was no period to restate\n" }
+  @restate_all(jobs, user)
+}
+
+// It's one event, so a crash can't leave it half done.
+fn Scheduler.restate_all(edit self, jobs: [Job], user: Int?) -> Text {
+  record(edit @journal, @config, :restated(Set.of(jobs), user))
+  consider(edit @candidates, jobs, @config)
+  jobs.map(job => "restating {job}\n").join("")
 }
 
 // Records that a job's last submission stands as things are now, and closes any amendment.
@@ -458,10 +469,36 @@ pub fn Scheduler.keep(edit self, job: Job, reason: Str, user: Int?) -> Text {
   check_reason(reason)
   @check_submitted(job)
   if not @awaits_decision(job) { return "{job} has nothing new to keep\n" }
+  @keep_all([job], reason, user)
+}
 
-  needs = Map.of_pairs([(job, @config.needs(job))])
+// Keeps the jobs in a span that are stale or being restated.
+pub fn Scheduler.keep_span(edit self, span: Span, reason: Str, user: Int?) -> Text {
+  check_reason(reason)
+  jobs = @jobs_in(span).filter(job => @awaits_decision(job))
+  if jobs.is_empty() { return "there was no period to keep\n" }
+  @keep_all(jobs, reason, user)
+}
+
+// It's one event, so a crash can't leave it half done.
+fn Scheduler.keep_all(edit self, jobs: [Job], reason: Str, user: Int?) -> Text {
+  needs = Map.of(jobs, job => (job, @config.needs(job)))
   record(edit @journal, @config, :kept(needs, reason, user))
-  status.decision(job, @journal.ledger)
+  jobs.map(job => status.decision(job, @journal.ledger)).join("")
+}
+
+// Lists the jobs in a span that have had a run, in order.
+fn Scheduler.jobs_in(self, span: Span) -> List<Job> {
+  (first, last) = (span.first, span.last)
+  if not @journal.ledger.has_runs_of(span.report) { @check_report(span.report) }
+  if first.is_month() != last.is_month() {
+    fail Refused { reason: "{first} and {last} have to be both dates or both months" }
+  }
+
+  if last.first_day() < first.first_day() { fail Refused { reason: "{last} is before {first}" } }
+  @journal.ledger.histories.keys()
+    .filter(job => span.has(job))
+    .sorted_by(job => job.period.first_day())
 }
 
 fn Scheduler.awaits_decision(self, job: Job) -> Bool {
