@@ -45,7 +45,10 @@ type Step =
   | mistype(Feed, DayIndex, right: SmallRevision)
   | finish(u8, succeeds: Bool)
   | submit(u8)
+  | submit_earlier(u8, run: SmallRevision)
   | rerun(u8)
+  | restate(u8, through: DayIndex?)
+  | keep(u8, through: DayIndex?)
   | toggle_holiday(DayIndex)  // The day becomes a holiday, or stops being one.
   | change_report(ReportName, ModelReport)
   | remove_report(ReportName)
@@ -55,11 +58,23 @@ type ModelJob {
   used: List<Text> = [],  // The inputs of its last run.
   runs: Int = 0,
   state: ModelState = :due,
-  has_changed: Bool = false,  // Whether an input changed while its last run was going.
-  mishap: Text? = none,       // How its last run ended, if it has ended and didn't succeed.
+  has_changed: Bool = false,   // Whether an input changed while its last run was going.
+  mishap: Text? = none,        // How its last run ended, if it has ended and didn't succeed.
+  is_set_aside: Bool = false,  // Whether there's been a submission or a decision since it began.
+  submissions: List<ModelRun> = [],
+  is_closed: Bool = false,
+  kept_at: List<Text>? = none,  // The circumstances of the latest decision on the last submission.
 }
 
-type ModelState = due | running | failed | done | submitted
+type ModelState = due | running | failed | done
+type ModelRun { number: Int, used: List<Text> }
+
+fn ModelJob.is_restating(self) -> Bool { not @submissions.is_empty() and not @is_closed }
+fn ModelJob.last_run(self) -> ModelRun { ModelRun { number: @runs, used: @used } }
+
+fn ModelJob.submitted(self) -> ModelRun { @submissions.last() else panic("it's been submitted") }
+
+fn source_of(input: Text) -> Text { input.cut_text(" revision ").0 }
 
 const first_reports = Map.of_pairs([
   (ReportName.capital, ModelReport { cadence: :monthly, feeds: :just_a, first: 2 }),
@@ -123,22 +138,56 @@ fn Model.has_latest(self, name: Str) -> Bool {
   all.get(name) is some(needs)
     and @inputs(needs) == @jobs[name].used
     and not @jobs[name].has_changed
+    and not @jobs[name].is_set_aside
 }
 
-fn Model.has_been_corrected(self, job: ModelJob) -> Bool {
-  @inputs(job.used.map(input => copy input.cut_text(" revision ").0)) != job.used
+fn Model.has_been_corrected(self, run: ModelRun) -> Bool {
+  @inputs(run.used.map(source_of)) != run.used
+}
+
+// Lists what a job needs, and the latest revision or absence of that and of what was submitted.
+fn Model.circumstances(self, job: ModelJob, needs: [Text]) -> List<Text> {
+  sources = needs + job.submitted().used.map(source_of)
+  needs + sources.map(source => "{source} is at {@revisions.get(source) else -1}")
+}
+
+fn Model.is_kept(self, job: ModelJob, needs: [Text]) -> Bool {
+  job.is_closed
+    and @inputs(needs) != job.submitted().used
+    and job.kept_at == @circumstances(job, needs)
+}
+
+fn Model.is_stale(self, job: ModelJob, needs: [Text]) -> Bool {
+  job.is_closed and @inputs(needs) != job.submitted().used and not @is_kept(job, needs)
+}
+
+// Whatever has become of its report, a submitted result is listed once it's known to be wrong.
+fn Model.is_listed_as_stale(self, job: ModelJob, needs: [Text]) -> Bool {
+  @is_stale(job, needs) and (not needs.is_empty() or @has_been_corrected(job.submitted()))
 }
 
 // Returns what status should say of a job, or none if it's finished.
-fn Model.standing(self, name: Str, needs: [Text]) -> Str? {
+fn Model.standing(self, name: Str, needs: [Text]) -> Text? {
   job = @jobs.get(name) else ModelJob {}
+  if job.is_closed {
+    return if @is_listed_as_stale(job, needs) { "submitted, but stale" } else { none }
+  }
+
+  progress = @progress(job, needs)
+  if job.is_restating() { return "restating, {progress}" }
+  if progress == "current" or needs.is_empty() { none } else { progress }
+}
+
+// Says how far a job that isn't closed has got.
+fn Model.progress(self, job: ModelJob, needs: [Text]) -> Text {
   inputs = @inputs(needs)
   match job.state {
-    :submitted => if inputs == job.used { none } else { "submitted, but stale" }
     :running => "running"
+    _ if needs.is_empty() => "not scheduled"
     _ if inputs is none => "waiting"
+    _ if job.is_set_aside => "ready"
     :failed if inputs == job.used => "failed"
-    :done if inputs == job.used => none
+    :done if inputs == job.used => "current"
     :due | :failed | :done => "ready"
   }
 }
@@ -161,11 +210,14 @@ fn Model.start_all(edit self, max_running: Int) -> List<Text> {
   var started = List<Text>()
   all = @needs()
   for name in all.keys().sorted_by(turn_of) {
-    if @standing(name, all[name]) != "ready" or @running().size == max_running { continue }
+    job = @jobs.get(name) else ModelJob {}
+    if job.is_closed or @progress(job, all[name]) != "ready" { continue }
+    if @running().size == max_running { continue }
     inputs = @inputs(all[name]) else panic("it's ready")
-    runs = (@jobs.get(name)?.runs else 0) + 1
-    @jobs[name] = ModelJob { used: inputs, runs, state: :running }
-    started.push("{name} run {runs}: {inputs.join(", ")}")
+    runs = job.runs + 1
+    amends = job.submissions.last()?.number else 0
+    @jobs[name] = ModelJob { used: inputs, runs, state: :running, submissions: job.submissions }
+    started.push("{name} run {runs} amends {amends}: {inputs.join(", ")}")
   }
 
   started
@@ -204,7 +256,9 @@ fn job_named(name: Str) -> Job {
 fn start_all(edit scheduler: Scheduler, max_running: Int) -> List<Text> {
   var started = List<Text>()
   while scheduler.start_next(max_running) is some(run) {
-    started.push("{run.id}: {run.inputs.map(input => "{input}").join(", ")}")
+    started.push(
+      "{run.id} amends {run.amends else 0}: {run.inputs.map(input => "{input}").join(", ")}"
+    )
   }
 
   started
@@ -232,7 +286,9 @@ fn take_step(step: Step, edit scheduler: Scheduler, edit model: Model) {
       if running.is_empty() { return }
       name = running[Int(pick) % running.size]
       _ = scheduler.finish(job_named(name), if succeeds { :succeeded } else { :failed("no") })
-      if not model.has_latest(name) {
+      if model.jobs[name].is_set_aside {
+        model.end(name, :due, "was discarded: its amendment was closed midway")
+      } else if not model.has_latest(name) {
         model.end(name, :due, "was discarded: its inputs changed midway")
       } else if succeeds {
         model.end(name, :done, none)
@@ -242,12 +298,13 @@ fn take_step(step: Step, edit scheduler: Scheduler, edit model: Model) {
     }
     :submit(pick) => {
       name = model.pick(pick) else return
-      is_current = model.jobs[name].state is :done and model.has_latest(name)
-      if is_current { model.jobs[name].state = :submitted }
-      run = RunId { job: job_named(name), number: model.jobs[name].runs }
-      expect is_accepted(() => scheduler.submit(run, none))
-        == (model.jobs[name].state is :submitted)
+      submit(name, model.jobs[name].runs, edit scheduler, edit model)
     }
+    :submit_earlier(pick, run) =>
+      submit(model.pick(pick) else return, run, edit scheduler, edit model)
+    :restate(pick, through) =>
+      restate(model.pick(pick) else return, through, edit scheduler, edit model)
+    :keep(pick, through) => keep(model.pick(pick) else return, through, edit scheduler, edit model)
     :rerun(pick) => {
       name = model.pick(pick) else return
       is_allowed = model.jobs[name].state is :done | :failed and model.has_latest(name)
@@ -267,6 +324,100 @@ fn take_step(step: Step, edit scheduler: Scheduler, edit model: Model) {
       scheduler.reconfigure(config_for(model))
     }
     :restart => for name in model.running() { model.end(name, :due, "was interrupted") }
+  }
+}
+
+fn submit(name: Str, number: Int, edit scheduler: Scheduler, edit model: Model) {
+  has_latest = model.has_latest(name)
+  edit job = model.jobs[name]
+  if job.state is :done and has_latest and number == job.runs {
+    job.submissions.push(job.last_run())
+    job = ModelJob { ..job, is_closed: true, is_set_aside: true, kept_at: none }
+  }
+
+  expect is_accepted(() => scheduler.submit(RunId { job: job_named(name), number }, none))
+    == job.submissions.any(run => run.number == number)
+}
+
+// Returns the job of the same report for that day, or for its month if this one is a month's.
+fn job_at(name: Str, day: DayIndex) -> Text {
+  (report, some(period)) = name.cut(' ') else panic("a name has two words")
+  "{report} {days[day][..period.size]}"
+}
+
+fn span_of(name: Str, last: Str) -> Span {
+  first = job_named(name)
+  Span { report: first.report, first: first.period, last: job_named(last).period }
+}
+
+fn restate(name: Str, through: DayIndex?, edit scheduler: Scheduler, edit model: Model) {
+  last = through.map(day => job_at(name, day))
+  reply: Text? = (if last is some(end) {
+    scheduler.restate_span(span_of(name, end), none)
+  } else {
+    scheduler.restate(job_named(name), none)
+  }) catch Refused(_) {
+    none
+  }
+
+  expect_same_reply(reply, model.restate(name, last))
+}
+
+fn keep(name: Str, through: DayIndex?, edit scheduler: Scheduler, edit model: Model) {
+  last = through.map(day => job_at(name, day))
+  reply: Text? = (if last is some(end) {
+    scheduler.keep_span(span_of(name, end), "Immaterial", none)
+  } else {
+    scheduler.keep(job_named(name), "Immaterial", none)
+  }) catch Refused(_) {
+    none
+  }
+
+  expect_same_reply(reply, model.keep(name, last))
+}
+
+// Returns none if the range is backwards.
+fn Model.between(self, first: Str, last: Str) -> List<Text>? {
+  if last < first { return none }
+  @jobs.keys().filter(name => name.size == first.size and first <= name <= last)
+}
+
+// Returns the lines of the reply, or none if it's refused.
+fn Model.restate(edit self, first: Text, through: Text?) -> List<Text>? {
+  all = @needs()
+  var names: List<Text> = [first]
+  if through is some(last) {
+    names = try @between(first, last)
+    names.retain(name => all.has(name) and @is_stale(@jobs[name], all[name]))
+    if names.is_empty() { return ["there was no period to restate"] }
+  } else {
+    if @jobs[first].submissions.is_empty() or not all.has(first) { return none }
+    if @jobs[first].is_restating() { return ["{first} is already being restated"] }
+  }
+
+  for name in names { @jobs[name].is_closed = false }
+  names.map(name => "restating {name}")
+}
+
+// Returns the lines of the reply, or none if it's refused.
+fn Model.keep(edit self, first: Text, through: Text?) -> List<Text>? {
+  if through is none and @jobs[first].submissions.is_empty() { return none }
+  all = @needs()
+  var lines = List<Text>()
+  for name in try @between(first, through else first) {
+    (job, needs) = (@jobs[name], all.get(name) else [])
+    if not job.is_restating() and not @is_stale(job, needs) { continue }
+    lines.push("kept {name} run {job.submitted().number}")
+    lines.append(@differences(job.submitted(), needs).map(difference => "  {difference}"))
+    kept_at = @circumstances(job, needs)
+    @jobs[name] = ModelJob { ..job, is_closed: true, is_set_aside: true, kept_at }
+  }
+
+  if not lines.is_empty() { return lines }
+  if through is none {
+    ["{first} has nothing new to keep"]
+  } else {
+    ["there was no period to keep"]
   }
 }
 
@@ -323,18 +474,26 @@ fn Model.withdraw(edit self, source: Text, wrong: Int, right: Int) -> List<Text>
 }
 
 fn Model.revise(edit self, source: Str, revision: Int, heading: Str) -> List<Text> {
-  @revisions[source] = revision
-  var lines: List<Text> = [heading]
   all = @needs()
-  for name, edit job in @jobs {
-    was_used = job.used.any(input => input.starts_with(source))
-    if was_used and job.state is :running { job.has_changed = true }
-    if job.used.has("{source} revision {revision}") { continue }
+  were_kept = @jobs.keys().filter(name => @is_kept(@jobs[name], all.get(name) else []))
+  @revisions[source] = revision
+  for _, edit job in @jobs {
+    if job.state is :running and job.used.map(source_of).has(source) { job.has_changed = true }
+  }
 
-    remark = if job.state is :submitted { " (submitted, so restate or keep it)" } else { "" }
-    is_needed = all.get(name) is some(needs) and needs.has(source)
-    if is_needed or (was_used and job.state is :submitted) {
-      lines.push("  stale: {name} run {job.runs}{remark}")
+  var lines: List<Text> = [heading]
+  input = "{source} revision {revision}"
+  for name, job in @jobs {
+    needs = all.get(name) else []
+    if job.is_closed {
+      run = job.submitted()
+      is_about_it = needs.has(source) or run.used.map(source_of).has(source)
+      is_news = (is_about_it and not run.used.has(input)) or were_kept.has(name)
+      if is_news and @is_listed_as_stale(job, needs) {
+        lines.push("  stale: {name} run {run.number} (submitted, so restate or keep it)")
+      }
+    } else if needs.has(source) and not job.is_set_aside and not job.used.has(input) {
+      lines.push("  stale: {name} run {job.runs}")
     }
   }
 
@@ -358,20 +517,29 @@ fn Model.facts(self, name: Str, needs: [Text]) -> List<Text> {
   }
 
   job = @jobs.get(name) else return facts
-  if job.mishap is some(mishap) { facts.push("{name} run {job.runs} {mishap}") }
+  var runs = copy job.submissions.last_items(1)
+  if not job.is_set_aside {
+    runs.push(job.last_run())
+    if job.mishap is some(mishap) { facts.push("{name} run {job.runs} {mishap}") }
+  }
 
-  stale = "{name} run {job.runs} is stale:"
-  var unused = Set.of(needs)
-  for input in job.used {
+  facts + runs.flat_map(run => {
+    @differences(run, needs).map(difference => "{name} run {run.number} is stale: {difference}")
+  })
+}
+
+fn Model.differences(self, run: ModelRun, needs: [Text]) -> List<Text> {
+  var found = List<Text>(), unused = Set.of(needs)
+  for input in run.used {
     (source, some(revision)) = input.cut_text(" revision ") else panic("an input has a revision")
     latest = "{@revisions[source]}"
-    if not unused.swap_remove(source) { facts.push("{stale} {source} is no longer needed") }
+    if not unused.swap_remove(source) { found.push("{source} is no longer needed") }
     if revision != latest {
-      facts.push("{stale} {source} went from revision {revision} to {latest}")
+      found.push("{source} went from revision {revision} to {latest}")
     }
   }
 
-  facts + unused.map(source => "{stale} {source} is now needed too")
+  found + unused.map(source => "{source} is now needed too")
 }
 
 // Reads the same facts from what status printed, as a person with the calendar would.
@@ -412,11 +580,8 @@ fn expect_same_status(scheduler: Scheduler, model: Model) {
       == needs.filter(source => not model.revisions.has(source))
   }
 
-  // Whatever has become of its report, a submitted result is listed once it's known to be wrong.
-  for name, job in model.jobs {
-    if job.state is :submitted and not all.has(name) and model.has_been_corrected(job) {
-      expected.append(model.facts(name, []))
-    }
+  for name, _ in model.jobs {
+    if not all.has(name) { expected.append(model.facts(name, [])) }
   }
 
   expect read_facts(scheduler.status(none, none, today), model.business_days()).sorted()
@@ -461,12 +626,18 @@ fn expect_same_runs(edit scheduler: Scheduler, edit model: Model, room: Room) {
   expect_same_status(scheduler, model)
 }
 
-fn every_input() -> List<Step> {
+fn every_input(revision: SmallRevision = 1) -> List<Step> {
   var steps = List<Step>()
   for feed in Feed.all {
-    for index in 0..5 { steps.push(:announce(feed, index, 1)) }
+    for index in 0..5 { steps.push(:announce(feed, index, revision)) }
   }
 
+  steps
+}
+
+fn every_submission() -> List<Step> {
+  var steps = every_input()
+  for pick in 0..10 { steps += [:finish(0, true), :submit(u8(pick))] }
   steps
 }
 
@@ -483,13 +654,44 @@ test "the scheduler starts the same runs as the model" (
 test "no change to the reports or the calendar hides a correction to a submitted result" (
   changes: List<Step>,
 ) {
-  var opening = every_input(), corrections = List<Step>()
-  for pick in 0..10 { opening += [:finish(0, true), :submit(u8(pick))] }
-  for feed in Feed.all {
-    for index in 0..5 { corrections.push(:announce(feed, index, 3)) }
-  }
+  compare_with_model(:plenty, every_submission() + changes + every_input(3))
+}
 
-  compare_with_model(:plenty, opening + changes + corrections)
+// Random steps seldom restate, finish and submit the same period.
+type FewJobs = u8 where it < 3
+
+type AmendingStep =
+  | correct(Feed, FirstDays, SmallRevision)
+  | take_back(Feed, FirstDays, wrong: SmallRevision, right: SmallRevision)
+  | act(FewJobs, Action)
+  | other(Step)
+
+type FirstDays = Int where 0 <= it < 3
+type Action = restate | keep | finish | fail_run | submit | rerun | restate_all | keep_all
+
+fn step_of(step: AmendingStep) -> Step {
+  match step {
+    :correct(feed, day, revision) => :announce(feed, day, revision)
+    :take_back(feed, day, wrong, right) => :withdraw(feed, day, wrong, right)
+    :act(job, :restate) => :restate(job, none)
+    :act(job, :keep) => :keep(job, none)
+    :act(job, :finish) => :finish(job, true)
+    :act(job, :fail_run) => :finish(job, false)
+    :act(job, :submit) => :submit(job)
+    :act(job, :rerun) => :rerun(job)
+    :act(job, :restate_all) => :restate(job, 4)
+    :act(job, :keep_all) => :keep(job, 4)
+    :other(other) => other
+  }
+}
+
+test "amendments and decisions go as the model's do" (
+  room: Room,
+  opening: Action,
+  steps: List<AmendingStep>,
+) {
+  first_steps = every_submission() + every_input(2) + [step_of(:act(0, opening))]
+  compare_with_model(room, first_steps + steps.map(step_of) + [:restart])
 }
 
 test "a run of a report's old cadence doesn't take the place of a period of its new one" {
