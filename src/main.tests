@@ -1106,6 +1106,7 @@ type TwoDays = Int where 4 <= it <= 5
 type Mishap =
   | correct(TwoDays)
   | submit(TwoDays)
+  | restate(TwoDays)
   | let_runs_end
   | crash(loses_power: Bool)
   | back_up
@@ -1114,21 +1115,23 @@ type Mishap =
 type Mishaps = List<Mishap> where it.size <= 12
 
 // How far a period has got.
-data Progress { runs: Int, is_submitted: Bool }
+data Progress { runs: Int, submissions: Int }
 
 fn progress(day: Int) -> Progress {
   shown = output("show liquidity 2027-01-0{day}")
-  Progress { runs: shown.count("started at"), is_submitted: shown.contains("was submitted at") }
+  Progress { runs: shown.count("started at"), submissions: shown.count("was submitted at") }
 }
 
-test "a submitted period never runs again, whichever journal the daemon is given" (steps: Mishaps) {
+test "only restate lets a submitted period run again, whichever journal the daemon is given" (
+  steps: Mishaps,
+) {
   set_time_limit(120s)
   after_first_run(() => {
     _ = output("announce fx 2027-01-05 1")
     var submitted = Map<Int, Progress>()
 
     // Each is kept with the progress that it knows of. The first is no journal at all.
-    nothing = Progress { runs: 0, is_submitted: false }
+    nothing = Progress { runs: 0, submissions: 0 }
     var backups: List<(Backup, [Progress; 2])> = [(Backup(), [nothing, nothing])]
     for index, step in steps + [:restore(1)] {
       now = [progress(4), progress(5)]
@@ -1137,8 +1140,14 @@ test "a submitted period never runs again, whichever journal the daemon is given
         :submit(day) => {
           runs = now[day - 4].runs
           if run_command("bank submit liquidity 2027-01-0{day} {runs}").exit_code == 0 {
-            submitted[day] = Progress { runs, is_submitted: true }
+            if not submitted.has(day) {
+              submitted[day] = Progress { runs, submissions: now[day - 4].submissions + 1 }
+            }
           }
+        }
+        :restate(day) => {
+          expect is_done("restate liquidity 2027-01-0{day}") == (now[day - 4].submissions > 0)
+          _ = submitted.swap_remove(day)
         }
         :let_runs_end => wait(11s)
         :crash(loses_power) => {

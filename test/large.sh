@@ -50,6 +50,23 @@ expect_equal "$(grep -c stale reply)" $((1 + 1 + 250))
 wait_for has_succeeded $((2 * (1 + 1 + 250) - 1))
 expect_equal "$(grep -c started daemon.log)" $((2 * (1 + 1 + 250) - 1))
 
+# Once a year's windows are submitted, one request restates or keeps all that a correction makes stale.
+for day in $(grep ^2025 days); do
+  # The window that ends on 2025-01-01, and the ten latest, don't have the corrected day.
+  periods submit yearly "$day" 3 > /dev/null 2>&1 || periods submit yearly "$day" 1 > /dev/null
+done
+periods announce b 2025-01-02 2 > reply
+expect_equal "$(grep -c 'yearly.*restate or keep it' reply)" 250
+periods restate yearly 2025-01-01 --through 2025-12-31 > reply
+expect_equal "$(grep -c '^restating' reply)" 250
+periods keep yearly 2025-01-01 Immaterial --through 2025-12-31 > reply
+expect_equal "$(grep -c '^  b 2025-01-02 went from revision 1 to 2$' reply)" 250
+kill -KILL "$daemon"
+start_daemon --jobs 4
+expect_equal "$(periods status yearly | grep -c '^yearly 2025')" 0
+periods announce b 2025-01-02 3 > reply
+expect_equal "$(grep -c 'yearly.*restate or keep it' reply)" 250
+
 # Without its journal, the daemon names every period, however many there are.
 kill -KILL "$daemon"
 mv bank/journal journal
