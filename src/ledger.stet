@@ -2,7 +2,7 @@
 // events rebuilds it.
 import bytes { Bytes }
 import ./periods { Job }
-import ./revisions { Input, Revisions, Snapshot, Source, Withdrawal }
+import ./revisions { Difference, Input, Revisions, Source, Withdrawal }
 
 pub type Event =
   | announced(Input)
@@ -12,8 +12,7 @@ pub type Event =
   | submitted(job: Job, user: Int?)
   | withdrawn(Withdrawal)
   | restated(jobs: Set<Job>, user: Int?)
-  // It has what each job then needed, since the reports may have changed by the time of a replay.
-  | kept(needs: Map<Job, List<Source>>, reason: Text, user: Int?)
+  | kept(covered: Map<Job, Set<Difference>>, reason: Text, user: Int?)
 
 pub type Outcome =
   | succeeded
@@ -50,8 +49,8 @@ pub type ActKind =
   | restated(earlier_runs: Int)  // This opens an amendment, which none of those runs counts for.
   | kept(Decision)
 
-// That a submission stands, for as long as its inputs are as they are in the snapshot.
-pub data Decision { reason: Text, snapshot: Snapshot }
+// That a submission stands, for as long as it's stale in just these ways.
+pub data Decision { reason: Text, differences: Set<Difference> }
 
 // A job's runs are numbered from 1. Only the last one can be running or current. It has no acts
 // until it's submitted, and then the last one says where it stands.
@@ -202,20 +201,25 @@ pub spec fn Ledger.has_current_result(self, job: Job, needs: [Source]) -> Bool {
     and history.last_run_counts()
 }
 
-// The last thing done about a stale submission was to keep it, and since then nothing has changed
-// that the job needs or that the submission used.
+// These are just the ways in which a job's last submission is stale.
+pub spec fn Ledger.are_its_differences(
+  self,
+  differences: Set<Difference>,
+  job: Job,
+  needs: [Source],
+) -> Bool {
+  @histories.get(job)?.submitted_run() is some(run) and every difference: Difference {
+    differences.has(difference) == @revisions.has_difference(difference, run.inputs, needs)
+  }
+}
+
+// The last thing done about a stale submission was to keep it, and it's stale just as it was then.
 pub spec fn Ledger.is_kept(self, job: Job, needs: [Source]) -> Bool {
   @histories.get(job) is some(history)
-    and history.acts.last() is some(act)
-    and act.kind is :kept(decision)
-    and history.runs.get(act.run - 1) is some(run)
+    and history.acts.last()?.kind is some(:kept(decision))
+    and history.submitted_run() is some(run)
     and not @is_up_to_date(run.inputs, needs)
-    and decision.snapshot.needs == needs
-    and every source: Source {
-      if needs.has(source) or run.inputs.any(input => input.source == source) {
-        decision.snapshot.latest.get(source) == @revisions.latest.get(source)
-      }
-    }
+    and @are_its_differences(decision.differences, job, needs)
 }
 
 // All that the job needs has arrived, and there's a reason to run it: it has never run, or its last
@@ -283,14 +287,13 @@ pub spec fn has_effect(event: Event, before: Ledger, after: Ledger) -> Bool {
         and history.acts.last()?.kind is some(:restated(earlier_runs))
         and earlier_runs == history.runs.size
     }
-    :kept(needs, reason, user) => every job, needed in needs {
+    :kept(covered, reason, user) => every job, differences in covered {
       after.histories.get(job) is some(history)
         and before.histories.get(job) is some(earlier)
         and has_one_more_act(earlier, history, user)
         and history.decision() is some(decision)
         and decision.reason == reason
-        and history.submitted_run() is some(run)
-        and after.revisions.are_as_in(decision.snapshot, run.inputs, needed)
+        and identical(decision.differences, differences)
     }
   }
 }
@@ -320,9 +323,9 @@ pub spec fn changes_only_its_subject(event: Event, before: Ledger, after: Ledger
         jobs.has(other) or identical(after.histories.get(other), before.histories.get(other))
       }
     }
-    :kept(needs, _, _) => {
+    :kept(covered, _, _) => {
       identical(after.revisions, before.revisions) and every other: Job {
-        needs.has(other) or identical(after.histories.get(other), before.histories.get(other))
+        covered.has(other) or identical(after.histories.get(other), before.histories.get(other))
       }
     }
   }
@@ -357,7 +360,7 @@ pub fn Ledger.allows(self, event: Event) -> Bool {
         and @revisions.are_latest(history.last().inputs)
     }
     :restated(jobs, _) => jobs.all(job => @is_closed(job))
-    :kept(needs, _, _) => needs.all((job, _) => @has_submission(job))
+    :kept(covered, _, _) => covered.all((job, _) => @has_submission(job))
   }
 }
 
@@ -404,9 +407,9 @@ pub fn Ledger.apply(edit self, take event: Event, at: Moment) {
       history.acts.push(Act { kind: :submitted, run: history.runs.size, at, user })
     }
     :restated(jobs, user) => for job in jobs { @histories[job].restate(at, user) }
-    :kept(needs, reason, user) => for job, needed in needs {
+    :kept(covered, reason, user) => for job, differences in covered {
       _ = @undisturbed.swap_remove(job)
-      @histories[job].keep(reason, needed, @revisions, at, user)
+      @histories[job].keep(Decision { reason, differences }, at, user)
     }
   }
 }
@@ -416,16 +419,8 @@ fn History.restate(edit self, at: Moment, user: Int?) {
   @acts.push(Act { kind: :restated(@runs.size), run, at, user })
 }
 
-fn History.keep(
-  edit self,
-  reason: Str,
-  needs: [Source],
-  revisions: Revisions,
-  at: Moment,
-  user: Int?,
-) {
+fn History.keep(edit self, take decision: Decision, at: Moment, user: Int?) {
   run = @submitted_number() else panic("only a submitted job is kept")
-  decision = Decision { reason, snapshot: revisions.snapshot(@runs[run - 1].inputs, needs) }
   @acts.push(Act { kind: :kept(decision), run, at, user })
   @wants_rerun = false
 }
@@ -577,7 +572,7 @@ pub fn Ledger.standing(self, job: Job, needs: [Source]) -> Standing {
     run = @histories[job].submitted_run() else panic("a closed job has been submitted")
     if @revisions.are_latest_of(run.inputs, needs) { return :submitted }
     is_kept = @histories[job].decision() is some(decision)
-      and @revisions.are_as_in(decision.snapshot, run.inputs, needs)
+      and decision.differences == @revisions.differences(run.inputs, needs)
     return if is_kept { :submitted_kept } else { :submitted_stale }
   }
 

@@ -1704,7 +1704,9 @@ test "an amendment is listed until it's closed, even if its period ceases to exi
     expect first_day_status().starts_with("liquidity 2027-01-04: restating, not scheduled\n")
 
     expect output(keep_first_day).contains("\n  cash 2027-01-04 is no longer needed\n")
-    expect first_day_status() == ""
+    before = show_first_day()
+    restart()
+    expect show_first_day() == before and first_day_status() == ""
     expect refusal(restate_first_day) == "liquidity 2027-01-04 is no longer scheduled"
     expect output("announce cash 2027-01-04 2").contains("stale: liquidity 2027-01-04 run 1")
     expect first_day_status().starts_with("liquidity 2027-01-04: submitted, but stale\n")

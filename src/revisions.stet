@@ -100,24 +100,60 @@ pub fn Revisions.are_latest_of(self, inputs: [Input], needs: [Source]) -> Bool {
     and @are_latest(inputs)
 }
 
-// What a period needed at one moment, with the revisions that were then the latest of those sources
-// and of the ones that a run had used. A source that hadn't arrived has no revision.
-pub data Snapshot { needs: List<Source>, latest: Map<Source, Revision> }
+// A way in which a run's inputs aren't those that it would have now. Together they say just what
+// its period needs, and the latest revision or absence of all that it needs or that the run used.
+pub type Difference =
+  | unneeded(Source)
+  | revised(used: Input, latest: Revision)
+  | needed(source: Source, latest: Revision?)
 
-pub fn Revisions.snapshot(self, used: [Input], needs: [Source]) -> Snapshot {
-  claim @are_as_in(result, used, needs)
+pub Difference is Bytes
 
-  var latest = Map<Source, Revision>()
-  for source in needs + used.map(input => input.source) {
-    if @latest.get(source) is some(revision) { latest[source] = revision }
+pub Difference is Shown {
+  fn text(self) -> Text {
+    match self {
+      :unneeded(source) => "{source} is no longer needed"
+      :revised(used, latest) => "{used.source} went from revision {used.revision} to {latest}"
+      :needed(source, _) => "{source} is now needed too"
+    }
   }
-
-  Snapshot { needs, latest }
 }
 
-// Returns whether a snapshot that was taken now would be the same.
-pub fn Revisions.are_as_in(self, snapshot: Snapshot, used: [Input], needs: [Source]) -> Bool {
-  snapshot.needs == needs
-    and needs.all(source => snapshot.latest.get(source) == @latest.get(source))
-    and used.all(input => snapshot.latest.get(input.source) == @latest.get(input.source))
+pub spec fn Revisions.has_difference(
+  self,
+  difference: Difference,
+  inputs: [Input],
+  needs: [Source],
+) -> Bool {
+  match difference {
+    :unneeded(source) => inputs.any(input => input.source == source) and not needs.has(source)
+    :revised(used, latest) =>
+      inputs.has(used) and @latest.get(used.source) == latest and latest != used.revision
+    :needed(source, latest) => {
+      needs.has(source)
+        and not inputs.any(input => input.source == source)
+        and @latest.get(source) == latest
+    }
+  }
+}
+
+pub fn Revisions.differences(self, inputs: [Input], needs: [Source]) -> Set<Difference> {
+  claim every difference: Difference {
+    result.has(difference) == @has_difference(difference, inputs, needs)
+  }
+
+  needed = Set.of(needs)
+  used = Set.of(inputs.map(input => input.source))
+  var found = Set<Difference>()
+  for input in inputs {
+    latest = @latest.get(input.source) else panic("a run only uses what has arrived")
+    if not needed.has(input.source) { found.add(:unneeded(input.source)) }
+    if latest != input.revision { found.add(:revised(input, latest)) }
+  }
+
+  for source in needs {
+    if not used.has(source) { found.add(:needed(source, @latest.get(source))) }
+  }
+
+  found
 }

@@ -8,7 +8,7 @@ import ./ledger {
 }
 import ./periods { Job, Span }
 import ./queue { Queue }
-import ./revisions { Input, Source, Withdrawal }
+import ./revisions { Difference, Input, Source, Withdrawal }
 import ./status
 
 // A request that wasn't carried out, and changed nothing.
@@ -50,7 +50,9 @@ spec fn suits(event: Event, config: Config, ledger: Ledger) -> Bool {
         and ledger.is_up_to_date(history.last().inputs, config.needs(job))
     }
     :submitted(job, _) => is_current(job, config, ledger)
-    :kept(needs, _, _) => every job, needed in needs { needed == config.needs(job) }
+    :kept(covered, _, _) => every job, differences in covered {
+      ledger.are_its_differences(differences, job, config.needs(job))
+    }
     :announced(_) | :withdrawn(_) | :ended(_, _) | :rerun_requested(_) | :restated(_, _) => true
   }
 }
@@ -482,9 +484,14 @@ pub fn Scheduler.keep_span(edit self, span: Span, reason: Str, user: Int?) -> Te
 
 // It's one event, so a crash can't leave it half done.
 fn Scheduler.keep_all(edit self, jobs: [Job], reason: Str, user: Int?) -> Text {
-  needs = Map.of(jobs, job => (job, @config.needs(job)))
-  record(edit @journal, @config, :kept(needs, reason, user))
+  covered = Map.of(jobs, job => (job, @differences(job)))
+  record(edit @journal, @config, :kept(covered, reason, user))
   jobs.map(job => status.decision(job, @journal.ledger)).join("")
+}
+
+fn Scheduler.differences(self, job: Job) -> Set<Difference> {
+  run = @journal.ledger.histories.get(job)?.submitted_run() else panic("it has been submitted")
+  @journal.ledger.revisions.differences(run.inputs, @config.needs(job))
 }
 
 // Lists the jobs in a span that have had a run, in order.
@@ -582,7 +589,7 @@ proof fn other_jobs_stay_as_they_are(
         | :rerun_requested(subject)
         | :submitted(subject, _) => subject == job
       :restated(jobs, _) => jobs.has(job)
-      :kept(needs, _, _) => needs.has(job)
+      :kept(covered, _, _) => covered.has(job)
     }
   }
 }

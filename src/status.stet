@@ -4,7 +4,7 @@ import time { Date }
 import ./config { Config }
 import ./ledger { Act, Decision, Ledger, Run, Standing }
 import ./periods { Job }
-import ./revisions { Input, Revision, Revisions, Source }
+import ./revisions { Input, Revisions, Source }
 
 // Lists the unfinished ones among these jobs.
 pub fn unfinished(jobs: [Job], config: Config, ledger: Ledger) -> Text {
@@ -64,7 +64,7 @@ pub fn decision(job: Job, ledger: Ledger) -> Text {
   history = ledger.histories.get(job) else panic("the job has been kept")
   number = history.submitted_number() else panic("the job has been submitted")
   made = history.decision() else panic("nothing has been done since")
-  "kept {job} run {number}\n" + describe_differences(history.runs[number - 1], made)
+  "kept {job} run {number}\n" + describe_differences(made)
 }
 
 // Says where a job stands, and lists each of its runs with the inputs that it used.
@@ -77,27 +77,24 @@ pub fn history(job: Job, standing: Standing, config: Config, ledger: Ledger) -> 
     for input in run.inputs { text += "  used {input}\n" }
   }
 
-  for act in recorded.acts { text += describe_act(act, recorded.runs[act.run - 1]) }
+  for act in recorded.acts { text += describe_act(act) }
   text
 }
 
-fn describe_act(act: Act, submitted: Run) -> Text {
+fn describe_act(act: Act) -> Text {
   who = if act.user is some(id) { "user {id}" } else { "an unknown user" }
   match act.kind {
     :submitted => "run {act.run} was submitted at {act.at} by {who}\n"
     :restated(_) => "a restatement of run {act.run} was opened at {act.at} by {who}\n"
     :kept(made) => {
       reason = printf.replace_control_chars(made.reason)
-      "run {act.run} was kept at {act.at} by {who}: {reason}\n"
-        + describe_differences(submitted, made)
+      "run {act.run} was kept at {act.at} by {who}: {reason}\n" + describe_differences(made)
     }
   }
 }
 
-fn describe_differences(submitted: Run, made: Decision) -> Text {
-  changes(submitted.inputs, made.snapshot.needs, made.snapshot.latest)
-    .map(change => "  {change}\n")
-    .join("")
+fn describe_differences(made: Decision) -> Text {
+  made.differences.map(difference => "  {difference}\n").join("")
 }
 
 pub fn label(job: Job, standing: Standing, ledger: Ledger) -> Text {
@@ -125,31 +122,11 @@ fn describe_run(run: Run, number: Int, needs: [Source], revisions: Revisions) ->
     text += "  run {number} {outcome}\n"
   }
 
-  for change in changes(run.inputs, needs, revisions.latest) {
-    text += "  run {number} is stale: {change}\n"
+  for difference in revisions.differences(run.inputs, needs) {
+    text += "  run {number} is stale: {difference}\n"
   }
 
   text
-}
-
-// Lists the ways in which a run's inputs differ from these revisions of what's needed.
-fn changes(inputs: [Input], needs: [Source], revisions: Map<Source, Revision>) -> List<Text> {
-  needed = Set.of(needs)
-  used = Set.of(inputs.map(input => input.source))
-  var found = List<Text>()
-  for input in inputs {
-    latest = revisions.get(input.source) else panic("a run only uses what has arrived")
-    if not needed.has(input.source) { found.push("{input.source} is no longer needed") }
-    if latest != input.revision {
-      found.push("{input.source} went from revision {input.revision} to {latest}")
-    }
-  }
-
-  for source in needs {
-    if not used.has(source) { found.push("{source} is now needed too") }
-  }
-
-  found
 }
 
 fn describe_missing(missing: [Source], config: Config) -> Text {
