@@ -33,7 +33,7 @@ pub fn Journal.commit(edit self, take event: Event) {
   claim before Ledger.apply(_, _, _) { wal.BlockingLog.append returned _ }
   claim if succeeds {
     any wal.BlockingLog.append(_, saved) returned _ {
-      bytes.try_decode<Entry>(saved)?.event == old event
+      any at: Moment { bytes.spells(saved, Entry { at, event: old event }) }
     }
   }
 

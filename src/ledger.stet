@@ -62,6 +62,19 @@ pub type History {
   claim every act in @acts {
     1 <= act.run <= @runs.size and @runs[act.run - 1].outcome is some(:succeeded)
   }
+  claim every act in @acts {
+    if act.kind is :restated(earlier_runs) { earlier_runs <= @runs.size }
+  }
+  // A job is only submitted again from an open amendment, by a run that began after it was opened.
+  claim every i in 1..@acts.size {
+    if @acts[i].kind is :submitted {
+      @acts[i - 1].kind is :restated(earlier_runs) and @acts[i].run > earlier_runs
+    }
+  }
+  // Nothing but a submission changes which run was submitted last.
+  claim every i, act in @acts {
+    act.kind is :submitted or (i > 0 and act.run == @acts[i - 1].run)
+  }
 
 pub data RunId { job: Job, number: Int }
 
@@ -116,6 +129,12 @@ pub type Ledger {
   }
   claim every _, history in @histories {
     if history.is_closed() { not history.wants_rerun }
+  }
+  // A run only uses what has arrived.
+  claim every _, history in @histories {
+    every run in history.runs {
+      every input in run.inputs { @revisions.latest.has(input.source) }
+    }
   }
   // A run that begins meets the request for it.
   claim every _, history in @histories {
@@ -301,7 +320,9 @@ pub spec fn has_effect(event: Event, before: Ledger, after: Ledger) -> Bool {
 // This user has done one more thing about the same submission, and no run has changed.
 pub spec fn has_one_more_act(before: History, after: History, user: Int?) -> Bool {
   after.runs == before.runs
+    and not after.wants_rerun
     and after.acts.size == before.acts.size + 1
+    and (every i, earlier in before.acts { identical(after.acts[i], earlier) })
     and after.acts.last() is some(act)
     and act.run == before.submitted_number()
     and act.user == user
@@ -368,6 +389,13 @@ pub fn Ledger.apply(edit self, take event: Event, at: Moment) {
   require @allows(event)
   claim has_effect(old event, old self, self)
 
+  // Only restating a closed job lets it run again.
+  claim every job: Job {
+    if (old self).is_closed(job) and not @is_closed(job) {
+      old event is :restated(jobs, _) and jobs.has(job)
+    }
+  }
+
   // Nothing but a change to its inputs disturbs a run, unless its amendment is closed.
   claim every job, history in @histories {
     if history.last().outcome is none
@@ -406,22 +434,73 @@ pub fn Ledger.apply(edit self, take event: Event, at: Moment) {
       edit history = @histories[job]
       history.acts.push(Act { kind: :submitted, run: history.runs.size, at, user })
     }
-    :restated(jobs, user) => for job in jobs { @histories[job].restate(at, user) }
-    :kept(covered, reason, user) => for job, differences in covered {
-      _ = @undisturbed.swap_remove(job)
-      @histories[job].keep(Decision { reason, differences }, at, user)
-    }
+    :restated(jobs, user) => @restate(jobs, at, user)
+    :kept(covered, reason, user) => @keep(covered, reason, at, user)
   }
 }
 
-fn History.restate(edit self, at: Moment, user: Int?) {
-  run = @submitted_number() else panic("only a submitted job is restated")
-  @acts.push(Act { kind: :restated(@runs.size), run, at, user })
+fn Ledger.restate(edit self, jobs: Set<Job>, at: Moment, user: Int?) {
+  proved require every job in jobs { @is_closed(job) }
+  claim has_effect(:restated(jobs, user), old self, self)
+  claim identical(@undisturbed, old @undisturbed)
+
+  for job in jobs {
+    invariant every other: Job {
+      if jobs.has(other) and not _rest.has(other) {
+        @histories.get(other) is some(later)
+          and (old @histories).get(other) is some(earlier)
+          and has_one_more_act(earlier, later, user)
+          and later.acts.last()?.kind is some(:restated(earlier_runs))
+          and earlier_runs == later.runs.size
+      } else {
+        identical(@histories.get(other), (old @histories).get(other))
+      }
+    }
+
+    edit history = @histories[job]
+    history.add_act(:restated(history.runs.size), at, user)
+  }
 }
 
-fn History.keep(edit self, take decision: Decision, at: Moment, user: Int?) {
-  run = @submitted_number() else panic("only a submitted job is kept")
-  @acts.push(Act { kind: :kept(decision), run, at, user })
+fn Ledger.keep(
+  edit self,
+  covered: Map<Job, Set<Difference>>,
+  reason: Text,
+  at: Moment,
+  user: Int?,
+) {
+  proved require every job, _ in covered { @has_submission(job) }
+  claim has_effect(:kept(covered, reason, user), old self, self)
+  claim every job: Job {
+    @undisturbed.has(job) == ((old @undisturbed).has(job) and not covered.has(job))
+  }
+
+  @undisturbed.retain(job => not covered.has(job))
+  for job, differences in covered {
+    invariant every other: Job {
+      if covered.get(other) is some(its_differences) and not _rest.has(other) {
+        @histories.get(other) is some(later)
+          and (old @histories).get(other) is some(earlier)
+          and has_one_more_act(earlier, later, user)
+          and later.decision() is some(decision)
+          and decision.reason == reason
+          and identical(decision.differences, its_differences)
+      } else {
+        identical(@histories.get(other), (old @histories).get(other))
+      }
+    }
+
+    @histories[job].add_act(:kept(Decision { reason, differences }), at, user)
+  }
+}
+
+// Adds an act that's about the last submission. It takes the place of any request for a rerun.
+fn History.add_act(edit self, take kind: ActKind, at: Moment, user: Int?) {
+  proved require kind is :kept(_) or kind == :restated(@runs.size)
+  claim has_one_more_act(old self, self, user) and identical(@acts.last()?.kind, some(old kind))
+
+  run = @submitted_number() else panic("the job has been submitted")
+  @acts.push(Act { kind, run, at, user })
   @wants_rerun = false
 }
 
@@ -597,7 +676,8 @@ fn Ledger.after(self, input: Input, at: Moment) -> Ledger {
   next
 }
 
-// An announcement only affects a job if it's a higher revision of something that the job needs.
+// An announcement only affects a job if it's a higher revision of something that the job needs. One
+// of something that only its submission used can also change whether that's kept.
 pub proof fn other_jobs_are_unaffected(
   ledger: Ledger,
   input: Input,
@@ -610,11 +690,17 @@ pub proof fn other_jobs_are_unaffected(
 
   claim if ledger.after(input, at) returns after {
     after.standing(job, needs) == ledger.standing(job, needs)
+      or (ledger.revisions.is_new(input)
+        and ledger.histories.get(job)?.submitted_run() is some(run)
+        and run.has_used(input.source)
+        and ledger.standing(job, needs) is :submitted_kept | :submitted_stale
+        and after.standing(job, needs) is :submitted_kept | :submitted_stale)
   }
 }
 
 // A correction to something that a current or failed run used makes its job ready to run again, and
-// one to a submitted result flags it as stale.
+// one to a submitted result flags it as stale, unless the last decision was about that very
+// revision.
 pub proof fn a_correction_calls_for_a_rerun(
   ledger: Ledger,
   input: Input,
@@ -633,5 +719,52 @@ pub proof fn a_correction_calls_for_a_rerun(
 
   claim if ledger.standing(job, needs) is :submitted and ledger.after(input, at) returns after {
     after.standing(job, needs) is :submitted_stale
+      or (after.standing(job, needs) is :submitted_kept
+        and ledger.histories.get(job)?.decision() is some(decision)
+        and any used in ledger.histories.get(job)?.submitted_run()?.inputs else [] {
+          used.source == input.source and decision.differences.has(:revised(used, input.revision))
+        })
+  }
+}
+
+// No decision hides a later change to anything that the job needs or that its submission used,
+// whether that's a correction, a withdrawal or a first arrival. Nor does it hide a change of needs.
+pub proof fn a_decision_hides_nothing_new(
+  before: Ledger,
+  after: Ledger,
+  job: Job,
+  needs: [Source],
+  later_needs: [Source],
+  source: Source,
+) {
+  require before.is_kept(job, needs) and after.is_kept(job, later_needs)
+  require identical(after.histories.get(job), before.histories.get(job))
+
+  spec used = before.histories.get(job)?.submitted_run()?.inputs else []
+  claim later_needs.has(source) == needs.has(source)
+  claim if needs.has(source) or used.any(input => input.source == source) {
+    after.revisions.latest.get(source) == before.revisions.latest.get(source)
+  }
+
+  (earlier, later) = (before.revisions, after.revisions)
+  prove every difference: Difference {
+    earlier.has_difference(difference, used, needs)
+      == later.has_difference(difference, used, later_needs)
+  }
+
+  if used.first_where(input => input.source == source) is some(input) {
+    prove earlier.has_difference(:unneeded(source), used, needs)
+      == later.has_difference(:unneeded(source), used, later_needs)
+    prove earlier.latest.get(source) is some(revision)
+      and earlier.has_difference(:revised(input, revision), used, needs)
+        == later.has_difference(:revised(input, revision), used, later_needs)
+    prove later.latest.get(source) is some(revision)
+      and earlier.has_difference(:revised(input, revision), used, needs)
+        == later.has_difference(:revised(input, revision), used, later_needs)
+  } else {
+    prove earlier.has_difference(:needed(source, earlier.latest.get(source)), used, needs)
+      == later.has_difference(:needed(source, earlier.latest.get(source)), used, later_needs)
+    prove earlier.has_difference(:needed(source, later.latest.get(source)), used, needs)
+      == later.has_difference(:needed(source, later.latest.get(source)), used, later_needs)
   }
 }

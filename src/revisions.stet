@@ -145,13 +145,26 @@ pub fn Revisions.differences(self, inputs: [Input], needs: [Source]) -> Set<Diff
   needed = Set.of(needs)
   used = Set.of(inputs.map(input => input.source))
   var found = Set<Difference>()
-  for input in inputs {
+  for index, input in inputs {
+    invariant every difference: Difference {
+      found.has(difference)
+        == (difference is not :needed(_, _) and @has_difference(difference, inputs[..index], needs))
+    }
+
     latest = @latest.get(input.source) else panic("a run only uses what has arrived")
     if not needed.has(input.source) { found.add(:unneeded(input.source)) }
     if latest != input.revision { found.add(:revised(input, latest)) }
   }
 
-  for source in needs {
+  for index, source in needs {
+    invariant every difference: Difference {
+      found.has(difference) == @has_difference(
+        difference,
+        inputs,
+        if difference is :needed(_, _) { needs[..index] } else { needs },
+      )
+    }
+
     if not used.has(source) { found.add(:needed(source, @latest.get(source))) }
   }
 

@@ -39,6 +39,15 @@ spec fn is_current(job: Job, config: Config, ledger: Ledger) -> Bool {
   config.needs(job) returns _ and ledger.has_current_result(job, config.needs(job))
 }
 
+// The job is "submitted, but stale".
+spec fn is_stale(job: Job, config: Config, ledger: Ledger) -> Bool {
+  config.needs(job) returns _
+    and ledger.is_closed(job)
+    and ledger.histories.get(job)?.submitted_run() is some(run)
+    and not ledger.is_up_to_date(run.inputs, config.needs(job))
+    and not ledger.is_kept(job, config.needs(job))
+}
+
 // The rules for an event that depend on the reports and the calendar. `Ledger.allows` can't have
 // these, since it also judges old events as they're replayed, and those files may have changed.
 spec fn suits(event: Event, config: Config, ledger: Ledger) -> Bool {
@@ -55,6 +64,10 @@ spec fn suits(event: Event, config: Config, ledger: Ledger) -> Bool {
     }
     :announced(_) | :withdrawn(_) | :ended(_, _) | :rerun_requested(_) | :restated(_, _) => true
   }
+}
+
+spec fn is_unchanged(job: Job, before: Ledger, after: Ledger) -> Bool {
+  identical(after.histories.get(job), before.histories.get(job))
 }
 
 // Every event is saved through here, as main.stet claims.
@@ -446,6 +459,12 @@ pub fn Scheduler.submit(edit self, run: RunId, user: Int?) -> Text {
 
 // Opens an amendment to a submitted job, which then runs as if it had never run.
 pub fn Scheduler.restate(edit self, job: Job, user: Int?) -> Text {
+  spec before = old @journal.ledger
+  claim (fails Refused) == (not before.has_submission(job) or @config.needs(job).is_empty())
+  claim if succeeds { @journal.ledger.is_restating(job) }
+  claim if fails or before.is_restating(job) { identical(@journal.ledger, before) }
+  claim every other: Job { other == job or is_unchanged(other, before, @journal.ledger) }
+
   @check_submitted(job)
   if @config.needs(job).is_empty() { fail Refused { reason: "{job} is no longer scheduled" } }
   if @journal.ledger.is_restating(job) { return "{job} is already being restated\n" }
@@ -454,13 +473,38 @@ pub fn Scheduler.restate(edit self, job: Job, user: Int?) -> Text {
 
 // Restates the stale jobs in a span, apart from any that no longer exist.
 pub fn Scheduler.restate_span(edit self, span: Span, user: Int?) -> Text {
+  spec before = old @journal.ledger
+  claim if fails { identical(@journal.ledger, before) }
+  claim if succeeds {
+    every job: Job {
+      if span.has(job) and is_stale(job, @config, before) and @config.needs(job).size > 0 {
+        @journal.ledger.is_restating(job)
+      } else {
+        is_unchanged(job, before, @journal.ledger)
+      }
+    }
+  }
+
   jobs = @jobs_in(span).filter(job => @is_stale(job) and not @config.needs(job).is_empty())
   if jobs.is_empty() { return "there was no period to restate\n" }
+  prove every job in jobs { @config.has_job(job) } by { jobs_with_needs_exist(job, @config) }
   @restate_all(jobs, user)
 }
 
 // It's one event, so a crash can't leave it half done.
 fn Scheduler.restate_all(edit self, jobs: [Job], user: Int?) -> Text {
+  proved require every job in jobs { @config.has_job(job) }
+  claim if fails { identical(@journal.ledger, old @journal.ledger) }
+  claim if succeeds {
+    every job: Job {
+      if jobs.has(job) {
+        @journal.ledger.is_restating(job)
+      } else {
+        is_unchanged(job, old @journal.ledger, @journal.ledger)
+      }
+    }
+  }
+
   record(edit @journal, @config, :restated(Set.of(jobs), user))
   consider(edit @candidates, jobs, @config)
   jobs.map(job => "restating {job}\n").join("")
@@ -468,6 +512,17 @@ fn Scheduler.restate_all(edit self, jobs: [Job], user: Int?) -> Text {
 
 // Records that a job's last submission stands as things are now, and closes any amendment.
 pub fn Scheduler.keep(edit self, job: Job, reason: Str, user: Int?) -> Text {
+  spec before = old @journal.ledger
+  claim if succeeds {
+    @journal.ledger.is_closed(job) and not is_stale(job, @config, @journal.ledger)
+  }
+
+  claim if fails or not (before.is_restating(job) or is_stale(job, @config, before)) {
+    identical(@journal.ledger, before)
+  }
+
+  claim every other: Job { other == job or is_unchanged(other, before, @journal.ledger) }
+
   check_reason(reason)
   @check_submitted(job)
   if not @awaits_decision(job) { return "{job} has nothing new to keep\n" }
@@ -476,6 +531,18 @@ pub fn Scheduler.keep(edit self, job: Job, reason: Str, user: Int?) -> Text {
 
 // Keeps the jobs in a span that are stale or being restated.
 pub fn Scheduler.keep_span(edit self, span: Span, reason: Str, user: Int?) -> Text {
+  spec before = old @journal.ledger
+  claim if fails { identical(@journal.ledger, before) }
+  claim if succeeds {
+    every job: Job {
+      if span.has(job) and (before.is_restating(job) or is_stale(job, @config, before)) {
+        @journal.ledger.is_closed(job) and not is_stale(job, @config, @journal.ledger)
+      } else {
+        is_unchanged(job, before, @journal.ledger)
+      }
+    }
+  }
+
   check_reason(reason)
   jobs = @jobs_in(span).filter(job => @awaits_decision(job))
   if jobs.is_empty() { return "there was no period to keep\n" }
@@ -484,6 +551,17 @@ pub fn Scheduler.keep_span(edit self, span: Span, reason: Str, user: Int?) -> Te
 
 // It's one event, so a crash can't leave it half done.
 fn Scheduler.keep_all(edit self, jobs: [Job], reason: Str, user: Int?) -> Text {
+  claim if fails { identical(@journal.ledger, old @journal.ledger) }
+  claim if succeeds {
+    every job: Job {
+      if jobs.has(job) {
+        @journal.ledger.is_closed(job) and not is_stale(job, @config, @journal.ledger)
+      } else {
+        is_unchanged(job, old @journal.ledger, @journal.ledger)
+      }
+    }
+  }
+
   covered = Map.of(jobs, job => (job, @differences(job)))
   record(edit @journal, @config, :kept(covered, reason, user))
   jobs.map(job => status.decision(job, @journal.ledger)).join("")
@@ -496,6 +574,12 @@ fn Scheduler.differences(self, job: Job) -> Set<Difference> {
 
 // Lists the jobs in a span that have had a run, in order.
 fn Scheduler.jobs_in(self, span: Span) -> List<Job> {
+  claim if succeeds {
+    every job: Job {
+      result.has(job) == (span.has(job) and @journal.ledger.histories.has(job))
+    }
+  }
+
   (first, last) = (span.first, span.last)
   if not @journal.ledger.has_runs_of(span.report) { @check_report(span.report) }
   if first.is_month() != last.is_month() {
@@ -513,6 +597,8 @@ fn Scheduler.awaits_decision(self, job: Job) -> Bool {
 }
 
 fn Scheduler.is_stale(self, job: Job) -> Bool {
+  claim result == is_stale(job, @config, @journal.ledger)
+
   @journal.ledger.standing(job, @config.needs(job)) is :submitted_stale
 }
 
@@ -568,6 +654,20 @@ proof fn ready_jobs_have_begun(job: Job, config: Config, ledger: Ledger) {
   }
 
   prove needs.has(own)
+}
+
+// A job that needs anything exists.
+proof fn jobs_with_needs_exist(job: Job, config: Config) {
+  claim if config.needs(job) returns needs and needs.size > 0 { config.has_job(job) }
+
+  if not (config.needs(job) returns _) { return }
+  source = config.needs(job).first() else return
+  own = match job.period {
+    :day(date) => Source { ..source, date }
+    :month(_) => source
+  }
+
+  prove config.needs(job).has(own)
 }
 
 // An event can only make a job ready if it's about that job, or something that the job needs.
