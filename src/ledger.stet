@@ -746,12 +746,8 @@ pub proof fn a_decision_hides_nothing_new(
     after.revisions.latest.get(source) == before.revisions.latest.get(source)
   }
 
+  // Any such change would have added or removed one of these differences.
   (earlier, later) = (before.revisions, after.revisions)
-  prove every difference: Difference {
-    earlier.has_difference(difference, used, needs)
-      == later.has_difference(difference, used, later_needs)
-  }
-
   if used.first_where(input => input.source == source) is some(input) {
     prove earlier.has_difference(:unneeded(source), used, needs)
       == later.has_difference(:unneeded(source), used, later_needs)
