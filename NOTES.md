@@ -71,7 +71,8 @@
   needs other inputs, however old it is. Changing its command reruns nothing.
 - A period that no longer exists leaves `status`, and `show` still lists its runs. But it's listed,
   after the others, while it's being restated, or if its last submission used figures that have been
-  corrected and it isn't kept. A loader's reply only lists such a period's run if it was submitted.
+  corrected and it isn't kept. A loader's reply only lists such a period's run if it was submitted,
+  and has no amendment open.
 - A reload that finds a mistake changes nothing. SIGHUP reloads under nohup too, and before any
   request that's sent after it.
 - If the journal can't be written, or a submission can't be marked in runs/, the daemon exits with 1,

@@ -32,7 +32,7 @@ type Command =
   | announce(feed: Text, date: Date, revision: Revision)  // say that a feed's figures have arrived
   | withdraw(feed: Text, date: Date, wrong: Revision, right: Revision)  // take back a revision
   | status(report: Text?, StatusOptions)  // list what each unfinished report lacks
-  | show(report: Text, period: Period)  // list a period's runs, and the revisions that each used
+  | show(report: Text, period: Period)  // list a period's runs, submissions and decisions
   | rerun(report: Text, period: Period)  // run a failed or current report again
   | submit(report: Text, period: Period, run: Int)  // mark a current result as submitted
   | restate(report: Text, period: Period, SpanOptions)  // open an amendment to a submitted period
