@@ -1,12 +1,11 @@
 # Notes
 
 ## Open questions
-1. Should `restate` exit with 0 or 1 if an amendment is open but its period no longer exists? Both
-   rules apply. It's refused for now, since nothing will run.
-2. Should a loader's reply list the submitted run of a period that's being restated? For now it treats
-   the period as an unsubmitted one, and lists only the amendment's own last run. `status` shows both.
-3. Should `keep --through` act on a submitted period that no longer exists, if none of its figures has
-   been corrected? `show` calls it "submitted, but stale", though `status` leaves it out. For now it does.
+1. Should `prune` delete a run that was submitted, once its period has been restated and run again? The
+   ticket says every run before the last, but rule 4 says that a submitted run's files never change. The
+   rule wins for now, so that folder stays, and the reply doesn't mention it.
+2. Should `prune` follow a link that's in place of a report's or a period's folder? It could lead to
+   another period's results. For now it doesn't, and names those runs as ones that it couldn't delete.
 
 ## Rules that must always hold
 1. No report starts until every feed that it needs has arrived for every business day of its period.
@@ -27,6 +26,8 @@
 12. An amendment is only submitted from a run that began after it was opened, and that used the latest
     revisions.
 13. A request with `--through` takes effect for all of its periods or none, even in a crash.
+14. Pruning changes where no period stands, and starts no run.
+15. Pruning touches nothing of another report, or of a period that ends on or after its DATE.
 
 ## Other rules
 - A day's pieces are its feeds. A loader that gets one feed in several files announces it after the
@@ -39,6 +40,8 @@
   already ended, and used RIGHT, the period is current, failed or submitted again without another run.
 - A loader's reply doesn't list a run that used the revision which is now the latest, unless that takes
   its period from "submitted, and kept" back into `status`.
+- For a period that's being restated, a loader's reply lists only the amendment's own last run. `status`
+  shows the submitted run too.
 - A report's first period is the day or the month of its `first_date`. That month, or a rolling
   window, may need days before that date. A month with no business days has no period.
 - `status` lists a period once its day has come (for a month, its first business day), or once any
@@ -58,6 +61,7 @@
   asked for.
 - Mark a result as submitted before sending it, since `submit` refuses one that has gone stale. A
   submission can't be undone, only restated.
+- `restate` is refused for a period that no longer exists, even if its amendment is open.
 - Only a period's latest decision to keep counts, and only until it's restated. If its inputs change and
   then change back, it's kept again. `keep` records a decision whenever it closes an amendment, even if
   nothing is stale.
@@ -67,6 +71,11 @@
   it's "restating, running", and its own run starts afterwards.
 - With `--through`, PERIOD and LAST needn't be periods that exist, and the report may be a retired one
   that has runs. A range of dates has no monthly periods in it, and a range of months has no others.
+- `keep --through` acts on a submitted period that no longer exists, even if none of its figures has been
+  corrected, since `show` calls it "submitted, but stale".
+- `prune` leaves alone a file or a link that's in place of a run's folder. A period's last run is the last
+  to have started, even if it's still going, has failed or has no folder.
+- If `prune` can't sync its deletions to the disk, it says so and exits with 1.
 - Changing the calendar, or a report's feeds or window, makes stale every result whose period now
   needs other inputs, however old it is. Changing its command reruns nothing.
 - A period that no longer exists leaves `status`, and `show` still lists its runs. But it's listed,
