@@ -12,7 +12,8 @@ import ./control
 import ./home { Home }
 import ./ledger { Outcome, RunId }
 import ./periods { Job, Span }
-import ./protocol { Announce, Keep, Reply, Restate, Status, Submit, Withdraw }
+import ./protocol { Announce, Keep, Prune, Reply, Restate, Status, Submit, Withdraw }
+import ./pruning
 import ./revisions { Input, Source, Withdrawal }
 import ./runner { Runner }
 import ./scheduler { Refused, Scheduler }
@@ -121,7 +122,11 @@ fn Daemon.finish(edit self, run: RunId, reported: Outcome) {
 }
 
 fn Daemon.answer(edit self, call: control.Call) -> Reply {
-  :done(@carry_out(call) catch Refused { reason } { return :refused(reason) })
+  {
+    :done(@carry_out(call) catch Refused { reason } { return :refused(reason) })
+  } catch pruning.Incomplete { reply } {
+    :refused(reply)
+  }
 }
 
 fn Daemon.carry_out(edit self, call: control.Call) -> Text {
@@ -146,6 +151,7 @@ fn Daemon.carry_out(edit self, call: control.Call) -> Text {
       last = through else return @scheduler.keep(Job { report, period }, reason, call.user)
       @scheduler.keep_span(Span { report, first: period, last }, reason, call.user)
     }
+    :prune(Prune { report, before }) => @prune(report, before)
     :reload => {
       @reload() catch e { fail Refused { reason: e.problem } }
       "reloaded\n"
@@ -162,6 +168,10 @@ fn Daemon.submit(edit self, run: RunId, user: Int?) -> Text {
   reply = @scheduler.submit(run, user)
   traces.mark_submitted(@home, [run], @scheduler.journal.ledger)
   reply
+}
+
+fn Daemon.prune(self, report: Str, date: Date) -> Text {
+  pruning.delete_folders(@home, @scheduler.prunable_runs(report, date))
 }
 
 // If the files have a mistake, the daemon carries on with what it had.

@@ -21,6 +21,9 @@ pub fn Home.job_folder(self, job: Job) -> Path {
 
 pub fn Home.run_folder(self, run: RunId) -> Path { "{@job_folder(run.job)}/{run.number}" }
 
+// Where a run's folder is, within runs/.
+pub fn run_path(run: RunId) -> Text { "{run.job.report}/{run.job.period}/{run.number}" }
+
 pub const submission_prefix = "submitted-"
 
 pub fn Home.submission_mark(self, run: RunId) -> Path {

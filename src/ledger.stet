@@ -539,6 +539,13 @@ pub fn Ledger.submitted_runs(self) -> List<RunId> {
   })
 }
 
+// Lists the runs that came before a job's last, apart from any that were submitted.
+pub fn Ledger.obsolete_runs(self, job: Job) -> List<RunId> {
+  List
+    .filled_by(@histories[job].runs.size - 1, index => RunId { job, number: index + 1 })
+    .filter(run => not @has_submitted(run))
+}
+
 pub fn Ledger.has_runs_of(self, report: Str) -> Bool {
   @histories.any((job, _) => job.report == report)
 }

@@ -12,7 +12,7 @@ import ./daemon
 import ./home { Home }
 import ./journal { Journal }
 import ./periods { Job, Period }
-import ./protocol { Announce, Keep, Request, Restate, Status, Submit, Withdraw }
+import ./protocol { Announce, Keep, Prune, Request, Restate, Status, Submit, Withdraw }
 import ./revisions { Revision }
 import ./scheduler { Scheduler }
 import ./traces
@@ -37,6 +37,7 @@ type Command =
   | submit(report: Text, period: Period, run: Int)  // mark a current result as submitted
   | restate(report: Text, period: Period, SpanOptions)  // open an amendment to a submitted period
   | keep(report: Text, period: Period, reason: Text, SpanOptions)  // let a submission stand
+  | prune(report: Text, date: Date)  // delete old runs' folders, for periods that end before DATE
   | reload  // read reports.json and holidays.txt again
 
 data ServeOptions {
@@ -78,6 +79,11 @@ fn ask(home: Home, request: Request) -> u8 {
   }
 
   match reply {
+    // This one has a line for each folder.
+    :refused(text) if request is :prune(_) => {
+      for line in text.lines() { Log.line("periods: {system.unquoted_line(line)}") }
+      exit_failed
+    }
     :refused(reason) => io.report(exit_failed, "periods: {system.unquoted_line(reason)}")
     :done(text) => {
       for line in text.lines() { Console.print(line) }
@@ -102,6 +108,7 @@ fn main() -> u8 {
       ask(home, :restate(Restate { report, period, through }))
     :keep(report, period, reason, SpanOptions { through }) =>
       ask(home, :keep(Keep { report, period, reason, through }))
+    :prune(report, before) => ask(home, :prune(Prune { report, before }))
     :reload => ask(home, :reload)
   }
 }

@@ -1863,3 +1863,135 @@ test "when keep races an amendment's submission and a correction, the correction
       .starts_with("liquidity 2027-01-04: submitted, {standing}\n  run {run} is")
   })
 }
+
+const liquidity_and_capital = """
+  \{"reports": [
+    \{"name": "liquidity", "cadence": "daily", "feeds": ["cash"],
+     "first_date": "2027-01-04", "command": ["liquidity"]},
+    \{"name": "capital", "cadence": "monthly", "feeds": ["ledger"],
+     "first_date": "2026-12-01", "command": ["capital"]}
+  ]}
+  """
+
+// Runs 1 to 3 of liquidity have succeeded for 2027-01-05, and then for 2027-01-04, each on that
+// revision of cash. Nothing has arrived for capital.
+fn after_three_runs(scene: fn()) {
+  for program in ["liquidity", "capital"] { Exec.register(program, Script {}) }
+  files: [(Str, [u8])] = [("bank/reports.json", liquidity_and_capital), ("bank/holidays.txt", "")]
+  scenarios.run(main, autostart: false, files: files, () => {
+    _ = start_daemon()
+    for day in [5, 4] {
+      for revision in 1..=3 { let_run("announce cash 2027-01-0{day} {revision}") }
+    }
+
+    scene()
+  })
+}
+
+// Gives a command, and waits for the run that it starts.
+fn let_run(command: Str) {
+  _ = output(command)
+  wait(1s)
+}
+
+fn names_in(folder: Str) -> List<Text> {
+  scenarios.main_host().run_function(() => io.Folder.open_to_read("bank/runs").list_names(folder))
+}
+
+// What prune says of these runs of liquidity, for a day in January.
+fn pruned(day: Int, runs: [Int]) -> Text {
+  runs.map(run => "pruned liquidity 2027-01-0{day} run {run}").join("\n")
+}
+
+const prune_first_day = "prune liquidity 2027-01-05"
+const prune_both_days = "prune liquidity 2027-01-09"
+const nothing_pruned = "there was nothing to prune"
+
+test "prune deletes the earlier runs of the periods before its date, and changes nothing else" {
+  after_three_runs(() => {
+    (status, shown, journal) = (output("status"), show_first_day(), back_up("journal"))
+    var others = back_up("runs/liquidity")
+    others.retain((path, _) => not ["1", "2"].any(run => path.starts_with("2027-01-04/{run}/")))
+
+    expect output("prune liquidity 2027-01-04") == nothing_pruned
+    expect output(prune_first_day)
+      == "pruned liquidity 2027-01-04 run 1\npruned liquidity 2027-01-04 run 2"
+    expect names_in("liquidity/2027-01-04") == ["3"] and back_up("runs/liquidity") == others
+    expect output("status") == status and show_first_day() == shown
+    expect shown.starts_with("liquidity 2027-01-04: current\n") and shown.count("used cash") == 3
+    expect output(prune_first_day) == nothing_pruned
+    expect back_up("journal") == journal and Exec.calls.size == 6
+  })
+}
+
+test "after pruning, a restart runs nothing, and run numbers go on from where they were" {
+  after_three_runs(() => {
+    expect output(prune_both_days) == "{pruned(4, [1, 2])}\n{pruned(5, [1, 2])}"
+    restart()
+    wait(1s)
+    expect Exec.calls.size == 6
+    let_run("announce cash 2027-01-04 4")
+    expect names_in("liquidity/2027-01-04") == ["3", "4"]
+    expect output(prune_both_days) == pruned(4, [3])
+  })
+}
+
+test "prune deletes earlier runs however they ended, and leaves a submitted period submitted" {
+  after_three_runs(() => {
+    Exec.register_once("liquidity", Script { code: 1 })
+    for _ in 4..=5 { let_run("rerun liquidity 2027-01-04") }
+    _ = output("submit liquidity 2027-01-04 5")
+    expect output(prune_first_day) == pruned(4, [1, 2, 3, 4])
+    expect show_first_day().starts_with("liquidity 2027-01-04: submitted\n")
+  })
+}
+
+test "prune never deletes a run that was submitted, whatever became of its amendment" {
+  after_three_runs(() => {
+    _ = output("submit liquidity 2027-01-04 3")
+    submitted = back_up("runs/liquidity/2027-01-04/3")
+    let_run(restate_first_day)
+    let_run("announce cash 2027-01-04 4")
+    _ = output(each("status", "submit liquidity 2027-01-04 5", keep_first_day))
+
+    expect output(prune_first_day) == pruned(4, [1, 2, 4])
+    expect names_in("liquidity/2027-01-04")[..3] == ["3", "5", "submitted-3"]
+    expect back_up("runs/liquidity/2027-01-04/3") == submitted
+  })
+}
+
+test "a month is only pruned by a date after its last day" {
+  after_three_runs(() => {
+    // The weekends are refused.
+    for day in 1..=31 { _ = is_done("announce ledger 2026-12-{day.zero_pad(2)} 1") }
+    wait(1s)
+    let_run("announce ledger 2026-12-08 2")
+    liquidity = back_up("runs/liquidity")
+
+    expect output("prune capital 2026-12-31") == nothing_pruned
+    expect output("prune capital 2027-01-01") == "pruned capital 2026-12 run 1"
+    expect output("prune capital 2027-01-09") == nothing_pruned
+    expect back_up("runs/liquidity") == liquidity
+  })
+}
+
+test "prune accepts a retired report just if it has runs" {
+  after_three_runs(() => {
+    expect output("prune capital 2027-01-09") == nothing_pruned
+    reload_with("reports.json", risk_alone)
+    expect output(prune_first_day) == pruned(4, [1, 2])
+
+    before = back_up("runs")
+    expect refusal("prune nonesuch 2027-01-09") == "there's no report named nonesuch"
+    expect refusal("prune capital 2027-01-09") == "there's no report named capital"
+    expect run_command("bank prune liquidity 2027-02").exit_code == 2
+    expect back_up("runs") == before
+  })
+}
+
+test "prune can be sent on the socket" {
+  after_three_runs(() => {
+    reply = send_raw(`{"command":"prune","report":"liquidity","before":"2027-01-05"}` + "\n")
+    expect json.decode<Reply>(reply) == :done("{pruned(4, [1, 2])}\n")
+  })
+}

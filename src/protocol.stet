@@ -14,6 +14,7 @@ pub type Request =
   | submit(Submit)
   | restate(Restate)
   | keep(Keep)
+  | prune(Prune)
   | reload
 
 pub data Announce { feed: Text, date: Date, revision: Revision }
@@ -22,6 +23,7 @@ pub data Status { report: Text?, since: Date? }
 pub data Submit { report: Text, period: Period, run: Int }
 pub data Restate { report: Text, period: Period, through: Period? }
 pub data Keep { report: Text, period: Period, reason: Text, through: Period? }
+pub data Prune { report: Text, before: Date }
 pub Request is Json { tag = :member("command") }
 
 // Both hold text for a person to read.

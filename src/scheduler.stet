@@ -611,6 +611,16 @@ fn is_line_break(character: Char) -> Bool {
   character is '\n'..='\r' | '\u{85}' | '\u{2028}' | '\u{2029}'
 }
 
+// Lists a report's obsolete runs for the periods that end before a date, in order.
+pub fn Scheduler.prunable_runs(self, report: Str, date: Date) -> List<RunId> {
+  ledger = @journal.ledger
+  if not ledger.has_runs_of(report) { @check_report(report) }
+  ledger.histories.keys()
+    .filter(job => job.report == report and job.period.last_day() < date)
+    .flat_map(job => ledger.obsolete_runs(job))
+    .sorted_by(run => (run.job.period.last_day(), run.number))
+}
+
 fn Scheduler.check_submitted(self, job: Job) {
   _ = @standing(job)
   if not @journal.ledger.has_submission(job) {
