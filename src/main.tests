@@ -1107,6 +1107,7 @@ type Mishap =
   | correct(TwoDays)
   | submit(TwoDays)
   | restate(TwoDays)
+  | prune
   | let_runs_end
   | crash(loses_power: Bool)
   | back_up
@@ -1128,7 +1129,7 @@ test "only restate lets a submitted period run again, whichever journal the daem
   set_time_limit(120s)
   after_first_run(() => {
     _ = output("announce fx 2027-01-05 1")
-    var submitted = Map<Int, Progress>()
+    var submitted = Map<Int, Progress>(), submitted_files = Map<Text, Backup>()
 
     // Each is kept with the progress that it knows of. The first is no journal at all.
     nothing = Progress { runs: 0, submissions: 0 }
@@ -1140,6 +1141,8 @@ test "only restate lets a submitted period run again, whichever journal the daem
         :submit(day) => {
           runs = now[day - 4].runs
           if run_command("bank submit liquidity 2027-01-0{day} {runs}").exit_code == 0 {
+            folder = "runs/liquidity/2027-01-0{day}/{runs}"
+            submitted_files[folder] = back_up(folder)
             if not submitted.has(day) {
               submitted[day] = Progress { runs, submissions: now[day - 4].submissions + 1 }
             }
@@ -1149,6 +1152,7 @@ test "only restate lets a submitted period run again, whichever journal the daem
           expect is_done("restate liquidity 2027-01-0{day}") == (now[day - 4].submissions > 0)
           _ = submitted.swap_remove(day)
         }
+        :prune => _ = output(prune_both_days)
         :let_runs_end => wait(11s)
         :crash(loses_power) => {
           if loses_power { power_loss() } else { kill() }
@@ -1177,6 +1181,7 @@ test "only restate lets a submitted period run again, whichever journal the daem
 
       wait(100ms)
       for day, at_submission in submitted { expect progress(day) == at_submission }
+      for folder, files in submitted_files { expect back_up(folder) == files }
     }
   })
 }
@@ -1993,5 +1998,156 @@ test "prune can be sent on the socket" {
   after_three_runs(() => {
     reply = send_raw(`{"command":"prune","report":"liquidity","before":"2027-01-05"}` + "\n")
     expect json.decode<Reply>(reply) == :done("{pruned(4, [1, 2])}\n")
+  })
+}
+
+test "prune leaves a run that's going, and deletes one that was discarded or interrupted" {
+  during_first_run(Script { steps: [:sleep(10s)] }, _ => {
+    let_run("announce cash 2027-01-04 2")
+    restart()
+    expect output(prune_first_day) == pruned(4, [1, 2])
+    expect first_day_status().starts_with("liquidity 2027-01-04: running")
+    wait(11s)
+    expect show_first_day().starts_with("liquidity 2027-01-04: current\n") and Exec.calls.size == 3
+  })
+}
+
+test "prune passes over a folder that has gone, other names, and what a link leads to" {
+  after_three_runs(() => {
+    write_file("outside/figures", "kept")
+    for name in ["notes.txt", "02/log", "2.old/log"] {
+      write_file("bank/runs/liquidity/2027-01-04/{name}", "kept")
+    }
+
+    scenarios.main_host().run_function(() => {
+      io.remove_tree("bank/runs/liquidity/2027-01-04/1")
+      file_details.make_symlink("/here/outside", "bank/runs/liquidity/2027-01-04/2/output/link")
+    })
+
+    expect output(prune_first_day) == pruned(4, [2])
+    expect names_in("liquidity/2027-01-04") == ["02", "2.old", "3", "notes.txt"]
+    expect read_file("bank/runs/liquidity/2027-01-04/notes.txt") == "kept"
+    expect read_file("outside/figures") == "kept"
+  })
+}
+
+test "prune leaves a file or a link that's in place of a run's folder" {
+  after_three_runs(() => {
+    scenarios.main_host().run_function(() => {
+      for run in 1..=2 { io.remove_tree("bank/runs/liquidity/2027-01-04/{run}") }
+      io.save("bank/runs/liquidity/2027-01-04/1", "archived")
+      file_details.make_symlink("3", "bank/runs/liquidity/2027-01-04/2")
+    })
+
+    before = back_up("runs")
+    expect output(prune_first_day) == nothing_pruned
+    expect names_in("liquidity/2027-01-04") == ["1", "2", "3"] and back_up("runs") == before
+  })
+}
+
+test "there's nothing to prune once the folders above the runs have been cleared away" {
+  after_three_runs(() => {
+    folder: Path = each("bank/runs", "bank/runs/liquidity", "bank/runs/liquidity/2027-01-04")
+    scenarios.main_host().run_function(() => io.remove_tree(folder))
+    expect output(prune_first_day) == nothing_pruned
+    expect not scenarios.main_host().run_function(() => io.exists(folder))
+  })
+}
+
+test "prune doesn't follow a link to a later period's folder" {
+  after_three_runs(() => {
+    scenarios.main_host().run_function(() => {
+      io.remove_tree("bank/runs/liquidity/2027-01-04")
+      file_details.make_symlink("2027-01-05", "bank/runs/liquidity/2027-01-04")
+    })
+
+    expect refusal(prune_first_day).count("couldn't delete liquidity 2027-01-04") == 2
+    expect names_in("liquidity/2027-01-05") == ["1", "2", "3"]
+  })
+}
+
+fn set_first_run_mode(mode: Int) {
+  scenarios.main_host().run_function(() => {
+    file_details.set_metadata(
+      io.Folder.open_to_edit("bank/runs/liquidity/2027-01-04/1"),
+      mode: mode,
+    )
+  })
+}
+
+test "prune names a folder that it can't delete, and deletes the others" {
+  after_three_runs(() => {
+    set_first_run_mode(0o555)
+    expect refusal(prune_both_days).split_text("\nperiods: ").list() == [
+      "pruned liquidity 2027-01-04 run 2",
+      "pruned liquidity 2027-01-05 run 1",
+      "pruned liquidity 2027-01-05 run 2",
+      "couldn't delete liquidity 2027-01-04 run 1: bank/runs/liquidity/2027-01-04/1: access is denied",
+    ]
+    expect names_in("liquidity/2027-01-04") == ["1", "3"]
+    expect names_in("liquidity/2027-01-05") == ["3"]
+
+    set_first_run_mode(0o755)
+    expect output(prune_both_days) == pruned(4, [1])
+  })
+}
+
+test "prune isn't acknowledged until it's on the disk, even if an earlier one did the deleting" {
+  after_three_runs(() => {
+    scenarios.main_host().edit_disk((edit disk) => disk.failing_syncs = 1)
+    expect refusal(prune_both_days).contains("couldn't sync the deletions")
+    expect output(prune_both_days) == nothing_pruned
+    power_loss()
+    for day in 4..=5 { expect names_in("liquidity/2027-01-0{day}") == ["3"] }
+  })
+}
+
+test "whatever fails during prune, the daemon starts again, and a repeat finishes the job" {
+  set_time_limit(120s)
+  after_three_runs(() => {
+    var last_runs = back_up("runs")
+    last_runs.retain((path, _) => path.contains("/3/"))
+    code = simulate(() => run_command("bank {prune_both_days}").exit_code)
+    power_loss()
+    _ = start_daemon()
+
+    reply = output(prune_both_days)
+    if code == 0 { expect reply == nothing_pruned }
+    for day in 4..=5 { expect names_in("liquidity/2027-01-0{day}") == ["3"] }
+    expect back_up("runs") == last_runs and Exec.calls.size == 6
+  })
+}
+
+test "when prunes race a submission and a correction, each folder goes once, and no submitted one" {
+  after_three_runs(() => {
+    (replies, is_submitted, _) = simulate(
+      only: [],
+      () => tasks.all(
+        () => tasks.map_index(2, _ => output(prune_first_day)),
+        () => is_done("submit liquidity 2027-01-04 3") and is_done(restate_first_day),
+        () => output("announce cash 2027-01-04 4"),
+      ),
+    )
+
+    wait(1s)
+    said = replies.join("\n") + output(prune_first_day)
+    for run in 1..=2 { expect said.count(pruned(4, [run])) == 1 }
+    expect names_in("liquidity/2027-01-04").has("3") == is_submitted
+  })
+}
+
+test "a slow prune is answered, and so is a loader that waited, and no run times out for it" {
+  with_daemon(_ => {
+    finish_february()
+    _ = output("rerun liquidity 2027-02-25")
+    set_disk_fault(:slow(90s))
+    pruner = start_command("bank prune liquidity 2027-02-26")
+    wait(1s)
+    loader = start_command("bank announce cash 2027-03-01 1")
+    set_disk_fault(:ok)
+    wait(70s)
+    expect pruner.stdout() == ""
+    expect pruner.wait_for_exit(1m) == 0 and loader.wait_for_exit(1s) == 0
+    expect output("show liquidity 2027-02-25").starts_with("liquidity 2027-02-25: current\n")
   })
 }
