@@ -75,6 +75,12 @@ expect_equal "$(grep -c '^the journal lacks [a-z]* 2025[-0-9]* run 1$' refusal)"
 mv journal bank/journal
 start_daemon
 
+# One request prunes the two runs before each corrected window's submission, oldest first.
+periods prune yearly 2026-01-01 > reply
+expect_equal "$(grep -c '^pruned yearly 2025[-0-9]* run [12]$' reply)" $((2 * 250))
+sort -c reply
+expect_equal "$(ls -d bank/runs/yearly/*/[123] | wc -l)" 261
+
 # A status of over a megabyte arrives whole. There are 26,089 weekdays from 1926 to 2025.
 cat > bank/reports.json <<'END'
 {"reports": [{"name": "old", "cadence": "daily", "feeds": ["z"],
