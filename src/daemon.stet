@@ -10,6 +10,7 @@ import zone
 import ./config { Config }
 import ./control
 import ./home { Home }
+import ./journal { Journal }
 import ./ledger { Outcome, RunId }
 import ./periods { Job, Span }
 import ./protocol { Announce, Keep, Prune, Reply, Restate, Status, Submit, Withdraw }
@@ -171,6 +172,23 @@ fn Daemon.submit(edit self, run: RunId, user: Int?) -> Text {
 }
 
 fn Daemon.prune(self, report: Str, date: Date) -> Text {
+  // No other report or later period loses a folder.
+  claim before pruning.delete_folder(_, run) {
+    run.job.report == report and run.job.period.last_day() < date
+  }
+
+  // Nor does a run that's going, that its period is judged by, or that was ever submitted.
+  claim before pruning.delete_folder(_, run) {
+    @scheduler.journal.ledger.histories.get(run.job) is some(history)
+      and history.runs.get(run.number - 1)?.outcome is not none
+      and history.result_number() != run.number
+      and every act in history.acts { act.run != run.number }
+  }
+
+  // It records nothing, and starts nothing.
+  claim never uses Journal.commit
+  claim never uses programs
+
   pruning.delete_folders(@home, @scheduler.prunable_runs(report, date))
 }
 

@@ -75,6 +75,10 @@ pub type History {
   claim every i, act in @acts {
     act.kind is :submitted or (i > 0 and act.run == @acts[i - 1].run)
   }
+  // So every act is about a run that was submitted.
+  claim every act in @acts {
+    any submission in @acts { submission.kind is :submitted and submission.run == act.run }
+  }
 
 pub data RunId { job: Job, number: Int }
 
@@ -135,6 +139,10 @@ pub type Ledger {
     every run in history.runs {
       every input in run.inputs { @revisions.latest.has(input.source) }
     }
+  }
+  // Only a job's last run can still be going.
+  claim every _, history in @histories {
+    every i in 0..history.runs.size - 1 { history.runs[i].outcome is not none }
   }
   // A run that begins meets the request for it.
   claim every _, history in @histories {
@@ -541,9 +549,25 @@ pub fn Ledger.submitted_runs(self) -> List<RunId> {
 
 // Lists the runs that came before a job's last, apart from any that were submitted.
 pub fn Ledger.obsolete_runs(self, job: Job) -> List<RunId> {
-  List
-    .filled_by(@histories[job].runs.size - 1, index => RunId { job, number: index + 1 })
-    .filter(run => not @has_submitted(run))
+  claim every run: RunId {
+    result.has(run)
+      == (run.job == job
+        and 1 <= run.number < (@histories.get(job)?.runs.size else 0)
+        and not @has_submitted(run))
+  }
+
+  history = @histories.get(job) else return []
+  var runs = List<RunId>()
+  for number in 1..history.runs.size {
+    invariant every run: RunId {
+      runs.has(run) == (run.job == job and 1 <= run.number < number and not @has_submitted(run))
+    }
+
+    id = RunId { job, number }
+    if not @has_submitted(id) { runs.push(id) }
+  }
+
+  runs
 }
 
 pub fn Ledger.has_runs_of(self, report: Str) -> Bool {

@@ -13,6 +13,7 @@ import ./home { Home }
 import ./journal { Journal }
 import ./periods { Job, Period }
 import ./protocol { Announce, Keep, Prune, Request, Restate, Status, Submit, Withdraw }
+import ./pruning
 import ./revisions { Revision }
 import ./scheduler { Scheduler }
 import ./traces
@@ -23,6 +24,11 @@ claim never uses Journal.commit except [scheduler.record]
 // No journal is used without being compared with runs/, and no submission goes unmarked there.
 claim never uses Journal.open except [traces.open_journal]
 claim never uses Scheduler.submit except [daemon.Daemon.submit]
+
+// Folders are only deleted by prune, and only as the folders of the runs that it chose.
+claim never uses io.remove_tree
+claim never uses io.Folder.remove_tree except [pruning.delete_folder]
+claim never uses pruning.delete_folder except [daemon.Daemon.prune]
 
 // Runs reports for business periods once their inputs are complete.
 data Options { folder: cli.File, command: Command }

@@ -30,6 +30,8 @@ pub fn delete_folders(home: Home, runs: [RunId]) -> Text {
 // Returns false if the run has no folder. An io.Folder follows no link on the way there, which
 // could lead to another period's runs.
 fn delete_folder(home: Home, run: RunId) -> Bool {
+  claim before io.Folder.remove_tree(_, removed, _) { removed == run_path(run) }
+
   runs = io.Folder.open_to_edit(home.runs()) catch io.Error { reason: :missing, .. } {
     return false
   }

@@ -48,6 +48,13 @@ spec fn is_stale(job: Job, config: Config, ledger: Ledger) -> Bool {
     and not ledger.is_kept(job, config.needs(job))
 }
 
+spec fn is_prunable(run: RunId, report: Str, date: Date, ledger: Ledger) -> Bool {
+  run.job.report == report
+    and run.job.period.last_day() < date
+    and 1 <= run.number < (ledger.histories.get(run.job)?.runs.size else 0)
+    and not ledger.has_submitted(run)
+}
+
 // The rules for an event that depend on the reports and the calendar. `Ledger.allows` can't have
 // these, since it also judges old events as they're replayed, and those files may have changed.
 spec fn suits(event: Event, config: Config, ledger: Ledger) -> Bool {
@@ -613,12 +620,25 @@ fn is_line_break(character: Char) -> Bool {
 
 // Lists a report's obsolete runs for the periods that end before a date, in order.
 pub fn Scheduler.prunable_runs(self, report: Str, date: Date) -> List<RunId> {
+  claim fails == not (@config.reports.has(report) or @journal.ledger.has_runs_of(report))
+  claim if succeeds {
+    every run: RunId {
+      result.has(run) == is_prunable(run, report, date, @journal.ledger)
+    }
+  }
+
   ledger = @journal.ledger
   if not ledger.has_runs_of(report) { @check_report(report) }
-  ledger.histories.keys()
-    .filter(job => job.report == report and job.period.last_day() < date)
-    .flat_map(job => ledger.obsolete_runs(job))
-    .sorted_by(run => (run.job.period.last_day(), run.number))
+  var runs = List<RunId>()
+  for job, _ in ledger.histories {
+    invariant every run: RunId {
+      runs.has(run) == (is_prunable(run, report, date, ledger) and not _rest.has(run.job))
+    }
+
+    if job.report == report and job.period.last_day() < date { runs += ledger.obsolete_runs(job) }
+  }
+
+  runs.sorted_by(run => (run.job.period.last_day(), run.number))
 }
 
 fn Scheduler.check_submitted(self, job: Job) {
