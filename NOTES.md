@@ -1,11 +1,7 @@
 # Notes
 
 ## Open questions
-1. Should `prune` delete a run that was submitted, once its period has been restated and run again? The
-   ticket says every run before the last, but rule 4 says that a submitted run's files never change. The
-   rule wins for now, so that folder stays, and the reply doesn't mention it.
-2. Should `prune` follow a link that's in place of a report's or a period's folder? It could lead to
-   another period's results. For now it doesn't, and names those runs as ones that it couldn't delete.
+None.
 
 ## Rules that must always hold
 1. No report starts until every feed that it needs has arrived for every business day of its period.
@@ -36,6 +32,8 @@
   isn't a business day, or if it's after tomorrow in the daemon's time zone. Later ones aren't.
 - Only `withdraw` lowers a revision. The withdrawn one is refused for that feed and date for good, even
   once a higher one has arrived. Repeating a withdrawal changes nothing, whatever has happened since.
+- A first announcement can't be taken back, only given another revision. One that was ignored is
+  forgotten, so after a withdrawal the loader has to repeat any that's higher than RIGHT.
 - A withdrawal doesn't save a run that was going when its input changed. But if a period's last run had
   already ended, and used RIGHT, the period is current, failed or submitted again without another run.
 - A loader's reply doesn't list a run that used the revision which is now the latest, unless that takes
@@ -56,7 +54,8 @@
 - A run whose folder can't be made, or whose result can't be synced to the disk, has failed.
 - A failed run is only repeated by `rerun`, or when its inputs change.
 - A run lasts until every process that its command started has ended. If one is still going five
-  seconds after the command's exit, it's killed and the run has failed.
+  seconds after the command's exit, it's killed and the run has failed. Only the command's own exit code
+  counts.
 - Only a period's last run can be current, so an earlier result stops counting as soon as `rerun` is
   asked for.
 - Mark a result as submitted before sending it, since `submit` refuses one that has gone stale. A
@@ -65,6 +64,7 @@
 - Only a period's latest decision to keep counts, and only until it's restated. If its inputs change and
   then change back, it's kept again. `keep` records a decision whenever it closes an amendment, even if
   nothing is stale.
+- `keep` covers every difference that there is when it arrives, even one that its caller hasn't seen.
 - A REASON with any kind of line break is refused, even one at its end. `show` replaces its other
   control characters.
 - A run that `keep` stops is recorded as discarded. If the period is restated before that run has ended,
@@ -75,6 +75,11 @@
   corrected, since `show` calls it "submitted, but stale".
 - `prune` leaves alone a file or a link that's in place of a run's folder. A period's last run is the last
   to have started, even if it's still going, has failed or has no folder.
+- `prune` doesn't mention the submitted runs that it leaves. It follows no link that's in place of a
+  report's or a period's folder, and names those runs as ones that it couldn't delete. Nor does it change
+  a mode, so it can't delete a result that's read-only.
+- No timeout is enforced while `prune` is deleting. A run that passes its timeout and ends meanwhile
+  counts as if it had been in time.
 - If `prune` can't sync its deletions to the disk, it says so and exits with 1.
 - Changing the calendar, or a report's feeds or window, makes stale every result whose period now
   needs other inputs, however old it is. Changing its command reruns nothing.
@@ -84,6 +89,7 @@
   and has no amendment open.
 - A reload that finds a mistake changes nothing. SIGHUP reloads under nohup too, and before any
   request that's sent after it.
+- `serve` waits three seconds for another daemon to exit, and then gives up.
 - If the journal can't be written, or a submission can't be marked in runs/, the daemon exits with 1,
   and doesn't acknowledge that request.
 - Each start marks any submission that runs/ doesn't show, and makes its period's folder again if
