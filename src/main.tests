@@ -2151,3 +2151,48 @@ test "a slow prune is answered, and so is a loader that waited, and no run times
     expect output("show liquidity 2027-02-25").starts_with("liquidity 2027-02-25: current\n")
   })
 }
+
+const liq_alone = """
+  \{"reports": [\{"name": "liq", "cadence": "daily", "feeds": ["cash"],
+                "first_date": "2027-01-04", "command": ["report"]}]}
+  """
+
+// It's 2027-01-07, and a daemon has started in a new folder. A run succeeds at once.
+fn with_reports(reports_json: Str, scene: fn()) {
+  Exec.register("report", Script {})
+  files: [(Str, [u8])] = [("bank/reports.json", reports_json), ("bank/holidays.txt", "")]
+  scenarios.run(main, autostart: false, files: files, () => {
+    move_clock(-53 * 24h)
+    _ = start_daemon()
+    scene()
+  })
+}
+
+// Run 1 of liq has succeeded for 2027-01-04, on revision 1 of cash.
+fn after_liq_has_run(scene: fn()) {
+  with_reports(liq_alone, () => {
+    let_run("announce cash 2027-01-04 1")
+    scene()
+  })
+}
+
+fn show_liq() -> Text { without_times(output("show liq 2027-01-04")) }
+
+fn link_in_runs(name: Str, target: Path) {
+  scenarios.main_host().run_function(() => file_details.make_symlink(target, "bank/runs/{name}"))
+}
+
+test "a stray link in runs/ doesn't keep the daemon from starting" {
+  after_liq_has_run(() => {
+    kill()
+    write_file("notes.txt", "")
+    if each(true, false) {
+      link_in_runs("notes.txt", "../../notes.txt")
+    } else {
+      link_in_runs("latest", "liq")
+    }
+
+    _ = start_daemon()
+    expect show_liq().starts_with("liq 2027-01-04: current\n") and Exec.calls.size == 1
+  })
+}

@@ -25,6 +25,21 @@ start_daemon() {
   wait_for was_logged listening
 }
 
+stop_daemon() {
+  kill -TERM "$daemon"
+  wait "$daemon"
+}
+
+# expect_refusal TEXT COMMAND...: the command has to exit with 1, and say this among other things.
+expect_refusal() {
+  text=$1
+  shift
+  code=0
+  timeout 30 "$PROGRAM" bank "$@" 2> refusal || code=$?
+  expect_equal "$code" 1
+  grep -qF -- "$text" refusal || expect_equal "$(cat refusal)" "$text"
+}
+
 was_logged() { grep -qF -- "$1" daemon.log; }
 
 is_gone() { ! kill -0 "$1" 2> /dev/null; }
