@@ -2196,3 +2196,50 @@ test "a stray link in runs/ doesn't keep the daemon from starting" {
     expect show_liq().starts_with("liq 2027-01-04: current\n") and Exec.calls.size == 1
   })
 }
+
+// `is_harmless` is whether following the link finds nothing wrong.
+table LinkTarget  | path: Path         | is_harmless: Bool {
+  file_outside    | "../holidays.txt"  | false
+  folder_outside  | "/here"            | false
+  nothing_outside | "../../nowhere"    | false
+  another_report  | "other"            | false
+  a_loop          | ".loop"            | false
+  a_period        | "other/2027-01-04" | true
+  runs_itself     | "."                | true
+  nothing_inside  | "nowhere"          | true
+}
+
+table LinkName | text: Str    | is_a_report: Bool {
+  notes        | "notes.txt"  | false
+  like_a_run   | "1"          | false
+  like_a_day   | "2027-01-04" | false
+  never_ran    | "idle"       | false
+  retired      | "liq"        | true
+  in_force     | "new"        | true
+}
+
+test "a link in runs/ is only followed if it's named for a report that's in force or has runs" {
+  set_time_limit(120s)
+  after_liq_has_run(() => {
+    reload_with("reports.json", liq_alone.replace("liq", "other"))
+    wait(1s)
+    for name in ["idle", "new"] {
+      reload_with("reports.json", liq_alone.replace("liq", name).replace("cash", "fx"))
+    }
+
+    kill()
+    scenarios.main_host().run_function(() => io.remove_tree("bank/runs/liq"))
+    link_in_runs(".loop", ".loop")
+    (name, target) = (each(LinkName.all), each(LinkTarget.all))
+    link_in_runs(name.text, target.path)
+
+    if name.is_a_report and not target.is_harmless {
+      expect refusal_to_start().contains(name.text)
+    } else {
+      _ = start_daemon()
+    }
+
+    wait(1s)
+    expect names_in("").has(name.text) and Exec.calls.size == 2
+  })
+}
