@@ -97,6 +97,8 @@ None.
   when a report's or a period's folder is a link that leads out of it.
 - The journal and runs/ are compared by each run's report, period and number, and not by what its
   folder holds. Other names in runs/ are ignored, and so is a run that only the journal has.
+- A link directly in runs/ is ignored, wherever it leads, unless it has the name of a report that's in
+  force or has runs in the journal. A real folder is compared even if no such report is known.
 - The daemon doesn't start if the journal holds an event that it can't read or that breaks a rule, or
   if the disk has no room to recover the journal after a crash. An incomplete last event is dropped
   and logged, since that's what a crash leaves.

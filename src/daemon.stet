@@ -43,9 +43,10 @@ pub fn serve(home: Home, max_running: Int, signals: sockets.SignalQueue) {
     fail error.other("another daemon is using {home.folder.display()}")
   }
 
+  journal = traces.open_journal(home, config)
   var daemon = Daemon {
     home,
-    scheduler: Scheduler.resume(config, traces.open_journal(home)),
+    scheduler: Scheduler.resume(config, journal),
     server: control.Server.listen(home.socket()),
     runner: Runner.new(home),
     max_running,

@@ -2223,6 +2223,7 @@ test "a link in runs/ is only followed if it's named for a report that's in forc
   after_liq_has_run(() => {
     reload_with("reports.json", liq_alone.replace("liq", "other"))
     wait(1s)
+    let_run("rerun other 2027-01-04")  // So its runs can't pass for liq's.
     for name in ["idle", "new"] {
       reload_with("reports.json", liq_alone.replace("liq", name).replace("cash", "fx"))
     }
@@ -2240,6 +2241,6 @@ test "a link in runs/ is only followed if it's named for a report that's in forc
     }
 
     wait(1s)
-    expect names_in("").has(name.text) and Exec.calls.size == 2
+    expect names_in("").has(name.text) and Exec.calls.size == 3
   })
 }

@@ -3,7 +3,7 @@
 import error
 import io
 import system
-import ./config { Name }
+import ./config { Config, Name }
 import ./home { Home, submission_prefix }
 import ./journal { Journal }
 import ./ledger { Ledger, RunId }
@@ -30,9 +30,9 @@ fn is_recorded(trace: Trace, ledger: Ledger) -> Bool {
 
 // Fails, leaving runs/ as it was, if that shows anything which the journal lacks. Otherwise it
 // marks the submissions that a crash or an earlier version left unmarked.
-pub fn open_journal(home: Home) -> Journal {
+pub fn open_journal(home: Home, config: Config) -> Journal {
   claim if succeeds {
-    any find_traces(_) returned found {
+    any find_traces(_, _, _) returned found {
       every trace in found {
         match trace {
           :run(run) => (result.ledger.histories.get(run.job)?.runs.size else 0) >= run.number
@@ -47,12 +47,10 @@ pub fn open_journal(home: Home) -> Journal {
 
   claim before mark_submitted(_, _, _) { check never failed }
 
-  traces = find_traces(home)
-
   // Opening would make an empty journal, which would be in the way of putting the real one back.
-  if not io.exists(home.journal()) { check(traces, Ledger.new()) }
+  if not io.exists(home.journal()) { check(find_traces(home, config, Ledger.new()), Ledger.new()) }
   journal = Journal.open(home.journal())
-  check(traces, journal.ledger)
+  check(find_traces(home, config, journal.ledger), journal.ledger)
   mark_submitted(home, journal.ledger.submitted_runs(), journal.ledger)
   journal
 }
@@ -81,10 +79,17 @@ pub fn mark_submitted(home: Home, runs: [RunId], ledger: Ledger) {
 }
 
 // Passes over whatever the daemon couldn't have made, such as lost+found or someone's notes.
-fn find_traces(home: Home) -> Set<Trace> {
+fn find_traces(home: Home, config: Config, ledger: Ledger) -> Set<Trace> {
   var traces = Set<Trace>()
   for report in entries_of(home.runs()) {
     if Name.of(report.name) is none { continue }
+
+    // A real folder may be all that's left of a report, but the daemon makes no links.
+    if report.stat.kind is :link
+        and not (config.reports.has(report.name) or ledger.has_runs_of(report.name)) {
+      continue
+    }
+
     for period in entries_of(home.report_folder(report.name)) {
       job = Job { report: report.name, period: Period.read(period.name) else continue }
       for entry in entries_of(home.job_folder(job)) {
