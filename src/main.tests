@@ -2244,3 +2244,133 @@ test "a link in runs/ is only followed if it's named for a report that's in forc
     expect names_in("").has(name.text) and Exec.calls.size == 3
   })
 }
+
+// Moves a name in runs/ to the same place in aside/, if it's there.
+fn move_aside(name: Str) {
+  scenarios.main_host().run_function(() => {
+    here = io.Folder.open_to_edit(".")
+    if not here.exists("bank/runs/{name}") { return }
+    here.make_folders("aside/{name.cut_last('/').0}")
+    here.rename_new("bank/runs/{name}", "aside/{name}")
+  })
+}
+
+// Follows README.md's steps for an older journal, up to where the loaders repeat themselves.
+fn follow_the_steps() {
+  process = start_command("bank serve")
+  if process.wait_for_exit(1s) is none { return }
+  var submissions = List<Text>()
+  for line in process.stderr().lines() {
+    trace = line.strip_prefix("the journal lacks ") else continue
+    [report, period, _, run] = trace.trim_prefix("the submission of ").words().list() else continue
+    if trace.starts_with("the submission") {
+      move_aside("{report}/{period}/submitted-{run}")
+      submissions.push("submit {report} {period} {run}")
+    } else {
+      move_aside("{report}/{period}/{run}")
+    }
+  }
+
+  _ = start_daemon()
+  for submission in submissions { _ = is_done(submission) }
+}
+
+// Backs the journal up, and puts that back once `scene` has ended.
+fn forgetting(scene: fn()) {
+  older = stop_and_back_up()
+  _ = start_daemon()
+  scene()
+  kill()
+  restore_journal(older)
+}
+
+const two_day_risk = """
+  \{"reports": [\{"name": "risk", "cadence": \{"rolling": 2}, "feeds": ["cash"],
+                "first_date": "2027-01-06", "command": ["report"]}]}
+  """
+
+fn with_fx(reports_json: Str) -> Text { reports_json.replace(`"cash"`, `"cash", "fx"`) }
+
+fn show_risk() -> Text { without_times(output("show risk 2027-01-06")) }
+
+test "a lost submission is restored, though one of its days has become a holiday" {
+  with_reports(two_day_risk, () => {
+    for day in 4..=6 { let_run("announce cash 2027-01-0{day} 1") }
+    forgetting(() => {
+      _ = output("submit risk 2027-01-06 1")
+      reload_with("holidays.txt", "2027-01-05\n")
+    })
+
+    files = back_up("runs")
+    expect refusal_to_start().contains("the submission of risk 2027-01-06 run 1")
+    follow_the_steps()
+    for _ in 1..=2 {
+      wait(1s)
+      expect show_risk().starts_with("""
+        risk 2027-01-06: submitted, but stale
+          run 1 is stale: cash 2027-01-05 is no longer needed
+          run 1 is stale: cash 2027-01-04 is now needed too
+        """)
+      expect show_risk().count("started at") == 1
+      expect output("prune risk 2027-01-07") == nothing_pruned and back_up("runs") == files
+      restart()
+    }
+
+    let_run("restate risk 2027-01-06")
+    expect show_risk().contains("run 2, started at")
+  })
+}
+
+test "a lost submission is restored, though a feed has been added or its result archived" {
+  after_liq_has_run(() => {
+    forgetting(() => {
+      _ = output("submit liq 2027-01-04 1")
+      if each(false, true) { move_aside("liq/2027-01-04/1") }
+      reload_with("reports.json", with_fx(liq_alone))
+      _ = output("announce fx 2027-01-04 1")
+    })
+
+    follow_the_steps()
+    let_run("announce fx 2027-01-04 1")
+    expect show_liq().starts_with("""
+      liq 2027-01-04: submitted, but stale
+        run 1 is stale: fx 2027-01-04 is now needed too
+      """)
+    expect Exec.calls.size == 1
+  })
+}
+
+test "an amendment's lost submission is restored, though a feed has been added" {
+  after_liq_has_run(() => {
+    _ = output("submit liq 2027-01-04 1")
+    _ = output("announce cash 2027-01-04 2")
+    let_run("restate liq 2027-01-04")
+    forgetting(() => {
+      _ = output("submit liq 2027-01-04 2")
+      reload_with("reports.json", with_fx(liq_alone))
+    })
+
+    follow_the_steps()
+    let_run("announce fx 2027-01-04 1")
+    expect show_liq().starts_with("liq 2027-01-04: submitted, but stale\n") and Exec.calls.size == 2
+    for run in 1..=2 { expect show_liq().contains("run {run} was submitted at") }
+  })
+}
+
+test "a lost submission is restored, though the journal has lost a withdrawal that came before it" {
+  after_liq_has_run(() => {
+    withdrawal = "withdraw cash 2027-01-04 9 1"
+    reload_with("holidays.txt", "2027-01-04\n")  // So the slip starts no run.
+    _ = output("announce cash 2027-01-04 9")
+    forgetting(() => {
+      _ = output(withdrawal)
+      reload_with("holidays.txt", "")
+      _ = output("submit liq 2027-01-04 1")
+    })
+
+    follow_the_steps()
+    expect show_liq().starts_with("liq 2027-01-04: submitted, but stale\n")
+    let_run(withdrawal)
+    expect show_liq().starts_with("liq 2027-01-04: submitted\n") and Exec.calls.size == 1
+  })
+}
