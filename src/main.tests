@@ -2248,10 +2248,10 @@ test "a link in runs/ is only followed if it's named for a report that's in forc
 // Moves a name in runs/ to the same place in aside/, if it's there.
 fn move_aside(name: Str) {
   scenarios.main_host().run_function(() => {
-    here = io.Folder.open_to_edit(".")
-    if not here.exists("bank/runs/{name}") { return }
-    here.make_folders("aside/{name.cut_last('/').0}")
-    here.rename_new("bank/runs/{name}", "aside/{name}")
+    bank = io.Folder.open_to_edit("bank")
+    if not bank.exists("runs/{name}") { return }
+    bank.make_folders("aside/{name.cut_last('/').0}")
+    bank.rename_new("runs/{name}", "aside/{name}")
   })
 }
 
@@ -2372,5 +2372,90 @@ test "a lost submission is restored, though the journal has lost a withdrawal th
     expect show_liq().starts_with("liq 2027-01-04: submitted, but stale\n")
     let_run(withdrawal)
     expect show_liq().starts_with("liq 2027-01-04: submitted\n") and Exec.calls.size == 1
+  })
+}
+
+type RiskDay = Int where 5 <= it <= 6
+
+type TeamStep =
+  | correct
+  | submit
+  | restate
+  | keep
+  | rerun
+  | prune
+  | set_holiday(RiskDay?)
+  | set_report(RiskReport)
+
+type TeamSteps = List<TeamStep> where it.size <= 4
+type RiskReport = as_it_was | with_a_new_feed | with_a_longer_window | monthly | retired
+
+// Waits for any run of risk 2027-01-06, and then takes a step, which may be refused. `sent` gets
+// the files of each run that's submitted.
+fn take_team_step(step: TeamStep, edit sent: Map<Int, Backup>) {
+  wait(11s)
+  runs = show_risk().count("started at")
+  match step {
+    :correct => _ = output("announce cash 2027-01-06 {runs + 1}")
+    :submit => if is_done("submit risk 2027-01-06 {runs}") and not sent.has(runs) {
+      write_file("bank/runs/risk/2027-01-06/{runs}/output/sent", "")  // No later run has this.
+      sent[runs] = back_up("runs/risk/2027-01-06/{runs}")
+    }
+    :restate => _ = is_done("restate risk 2027-01-06")
+    :keep => _ = is_done("keep risk 2027-01-06 Small")
+    :rerun => _ = is_done("rerun risk 2027-01-06")
+    :prune => _ = output("prune risk 2027-01-07")
+    :set_holiday(day) =>
+      reload_with("holidays.txt", if day is some(number) { "2027-01-0{number}" } else { "" })
+    :set_report(report) => {
+      reload_with("reports.json", match report {
+        :as_it_was => copy two_day_risk
+        :with_a_new_feed => with_fx(two_day_risk)
+        :with_a_longer_window => two_day_risk.replace(": 2}", ": 3}")
+        :monthly => two_day_risk.replace(`{"rolling": 2}`, `"monthly"`)
+        :retired => copy `{"reports": []}`
+      })
+
+      for day in 4..=6 { _ = is_done("announce fx 2027-01-0{day} 1") }
+    }
+  }
+}
+
+test "whatever came before and after a backup, README's steps and prune lose no submitted result" (
+  before: TeamSteps,
+  is_backed_up_midway: Bool,
+  submits_at_once: Bool,
+  after: TeamSteps,
+) {
+  set_time_limit(120s)
+  with_reports(two_day_risk, () => {
+    Exec.register("report", Script { steps: [:sleep(10s)] })
+    for day in 4..=6 { _ = output("announce cash 2027-01-0{day} 1") }
+    var sent = Map<Int, Backup>()
+    for step in before { take_team_step(step, edit sent) }
+    if not is_backed_up_midway { wait(11s) }
+    (known, older) = (show_risk(), back_up("journal"))
+    if submits_at_once { take_team_step(:submit, edit sent) }
+    for step in after { take_team_step(step, edit sent) }
+    kill()
+    restore_journal(older)
+    follow_the_steps()
+
+    wait(11s)
+    last = known.count("started at")
+    if sent.has(last) and known.contains("run {last}, started at 2027-01-07, succeeded") {
+      expect show_risk().starts_with("risk 2027-01-06: submitted")
+      expect show_risk().contains("run {last} was submitted")
+      expect show_risk().count("started at") == last
+    }
+
+    // These give the period a later run, which puts the earlier ones in prune's way.
+    for step in [TeamStep.set_holiday(none), :set_report(:as_it_was), :restate, :rerun, :prune] {
+      take_team_step(step, edit sent)
+    }
+
+    for run, files in sent {
+      expect ["runs", "aside"].any(place => back_up("{place}/risk/2027-01-06/{run}") == files)
+    }
   })
 }
