@@ -24,6 +24,7 @@ None.
 13. A request with `--through` takes effect for all of its periods or none, even in a crash.
 14. Pruning changes where no period stands, and starts no run.
 15. Pruning touches nothing of another report, or of a period that ends on or after its DATE.
+16. Following README.md's steps for an older journal, and then pruning, never loses a submitted result.
 
 ## Other rules
 - A day's pieces are its feeds. A loader that gets one feed in several files announces it after the
@@ -97,6 +98,9 @@ None.
   when a report's or a period's folder is a link that leads out of it.
 - The journal and runs/ are compared by each run's report, period and number, and not by what its
   folder holds. Other names in runs/ are ignored, and so is a run that only the journal has.
+- `recover` trusts the marks in runs/, and keeps what it has restored even if it then exits with 1. It
+  doesn't restore a run whose amendment the journal has as closed by `keep`. `show` says when a submission
+  was recovered, and that who made it, and when, is unknown.
 - A link directly in runs/ is ignored, wherever it leads, unless it has the name of a report that's in
   force or has runs in the journal. A real folder is compared even if no such report is known.
 - The daemon doesn't start if the journal holds an event that it can't read or that breaks a rule, or

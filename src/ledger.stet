@@ -13,6 +13,7 @@ pub type Event =
   | withdrawn(Withdrawal)
   | restated(jobs: Set<Job>, user: Int?)
   | kept(covered: Map<Job, Set<Difference>>, reason: Text, user: Int?)
+  | recovered(job: Job)  // Its last run was submitted, and the record of that was lost.
 
 pub type Outcome =
   | succeeded
@@ -41,8 +42,9 @@ pub data Run { inputs: List<Input>, started: Moment, outcome: Outcome? = none }
 fn Run.has_used(self, source: Source) -> Bool { @inputs.any(input => input.source == source) }
 
 // Something that a person did about a job's submission. `run` is the number of the last run that
-// had then been submitted, and `user` is the id that the system gave for whoever asked.
-pub data Act { kind: ActKind, run: Int, at: Moment, user: Int? }
+// had then been submitted, and `user` is the id that the system gave for whoever asked. If a
+// submission was recovered, `at` is when that was done.
+pub data Act { kind: ActKind, run: Int, at: Moment, user: Int?, is_recovered: Bool = false }
 
 pub type ActKind =
   | submitted
@@ -307,6 +309,16 @@ pub spec fn has_effect(event: Event, before: Ledger, after: Ledger) -> Bool {
         and act.user == user
         and history.runs == before.histories.get(job)?.runs
     }
+    :recovered(job) => {
+      after.histories.get(job) is some(history)
+        and before.histories.get(job) is some(earlier)
+        and history.runs == earlier.runs
+        and history.acts.size == earlier.acts.size + 1
+        and (every i, done in earlier.acts { identical(history.acts[i], done) })
+        and history.acts.last() is some(act)
+        and act.kind is :submitted
+        and act.run == history.runs.size
+    }
     :restated(jobs, user) => every job in jobs {
       after.histories.get(job) is some(history)
         and before.histories.get(job) is some(earlier)
@@ -342,7 +354,11 @@ pub spec fn changes_only_its_subject(event: Event, before: Ledger, after: Ledger
   match event {
     :announced(input) => revises_only(input.source, before, after)
     :withdrawn(withdrawal) => revises_only(withdrawal.source, before, after)
-    :started(job, _) | :ended(job, _) | :rerun_requested(job) | :submitted(job, _) => {
+    :started(job, _)
+        | :ended(job, _)
+        | :rerun_requested(job)
+        | :submitted(job, _)
+        | :recovered(job) => {
       identical(after.revisions, before.revisions) and every other: Job {
         other == job or identical(after.histories.get(other), before.histories.get(other))
       }
@@ -387,6 +403,11 @@ pub fn Ledger.allows(self, event: Event) -> Bool {
         and not history.wants_rerun
         and history.last().outcome is some(:succeeded)
         and @revisions.are_latest(history.last().inputs)
+    }
+    // Its inputs were the latest when it was submitted, but what made them so may be lost too.
+    :recovered(job) => {
+      history = @histories.get(job) else return false
+      history.last_run_counts() and history.last().outcome is some(:succeeded)
     }
     :restated(jobs, _) => jobs.all(job => @is_closed(job))
     :kept(covered, _, _) => covered.all((job, _) => @has_submission(job))
@@ -441,6 +462,12 @@ pub fn Ledger.apply(edit self, take event: Event, at: Moment) {
     :submitted(job, user) => {
       edit history = @histories[job]
       history.acts.push(Act { kind: :submitted, run: history.runs.size, at, user })
+    }
+    :recovered(job) => {
+      edit history = @histories[job]
+      run = history.runs.size
+      history.acts.push(Act { kind: :submitted, run, at, user: none, is_recovered: true })
+      history.wants_rerun = false
     }
     :restated(jobs, user) => @restate(jobs, at, user)
     :kept(covered, reason, user) => @keep(covered, reason, at, user)

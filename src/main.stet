@@ -1,4 +1,5 @@
-// periods FOLDER serve runs the daemon, and every other command asks it something.
+// periods FOLDER serve runs the daemon, and recover mends its journal while it's stopped. Every
+// other command asks it something.
 must only panic explicitly
 
 import cli
@@ -22,8 +23,9 @@ import ./traces
 claim never uses Journal.commit except [scheduler.record]
 
 // No journal is used without being compared with runs/, and no submission goes unmarked there.
-claim never uses Journal.open except [traces.open_journal]
+claim never uses Journal.open except [traces.open_journal, traces.recover]
 claim never uses Scheduler.submit except [daemon.Daemon.submit]
+claim never uses scheduler.recover_submission except [traces.recover]
 
 // Folders are only deleted by prune, and only as the folders of the runs that it chose.
 claim never uses io.remove_tree
@@ -35,6 +37,7 @@ data Options { folder: cli.File, command: Command }
 
 type Command =
   | serve(ServeOptions)  // run the daemon
+  | recover  // give an older journal the submissions that are marked in runs/
   | announce(feed: Text, date: Date, revision: Revision)  // say that a feed's figures have arrived
   | withdraw(feed: Text, date: Date, wrong: Revision, right: Revision)  // take back a revision
   | status(report: Text?, StatusOptions)  // list what each unfinished report lacks
@@ -79,6 +82,11 @@ fn serve(home: Home, jobs: Int) -> u8 {
   0
 }
 
+fn recover(home: Home) -> u8 {
+  daemon.recover(home) catch e { return io.report(exit_failed, "periods: {e}") }
+  0
+}
+
 fn ask(home: Home, request: Request) -> u8 {
   reply = tasks.limit_waits(answer_timeout, () => control.ask(home.socket(), request)) catch e {
     return io.report(exit_no_answer, "periods: no answer from the daemon: {e}")
@@ -103,6 +111,7 @@ fn main() -> u8 {
   home = Home.new(options.folder.path())
   match options.command {
     :serve(ServeOptions { jobs }) => serve(home, jobs)
+    :recover => recover(home)
     :announce(feed, date, revision) => ask(home, :announce(Announce { feed, date, revision }))
     :withdraw(feed, date, wrong, right) =>
       ask(home, :withdraw(Withdraw { feed, date, wrong, right }))

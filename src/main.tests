@@ -2257,22 +2257,15 @@ fn move_aside(name: Str) {
 
 // Follows README.md's steps for an older journal, up to where the loaders repeat themselves.
 fn follow_the_steps() {
-  process = start_command("bank serve")
-  if process.wait_for_exit(1s) is none { return }
-  var submissions = List<Text>()
-  for line in process.stderr().lines() {
+  for line in run_command("bank recover").stderr.lines() {
     trace = line.strip_prefix("the journal lacks ") else continue
     [report, period, _, run] = trace.trim_prefix("the submission of ").words().list() else continue
-    if trace.starts_with("the submission") {
-      move_aside("{report}/{period}/submitted-{run}")
-      submissions.push("submit {report} {period} {run}")
-    } else {
-      move_aside("{report}/{period}/{run}")
-    }
+    move_aside("{report}/{period}/{run}")
+    move_aside("{report}/{period}/submitted-{run}")
   }
 
+  expect output("recover") == "the journal has all that runs/ shows"
   _ = start_daemon()
-  for submission in submissions { _ = is_done(submission) }
 }
 
 // Backs the journal up, and puts that back once `scene` has ended.
@@ -2456,6 +2449,58 @@ test "whatever came before and after a backup, README's steps and prune lose no 
 
     for run, files in sent {
       expect ["runs", "aside"].any(place => back_up("{place}/risk/2027-01-06/{run}") == files)
+    }
+  })
+}
+
+test "recover restores the submissions that it can, names what's left, and leaves runs/ alone" {
+  after_liq_has_run(() => {
+    let_run("announce cash 2027-01-05 1")
+    forgetting(() => {
+      _ = output("submit liq 2027-01-04 1")
+      let_run("restate liq 2027-01-04")
+      _ = output("submit liq 2027-01-04 2")
+      expect refusal("recover") == "another daemon is using bank"
+    })
+
+    before = back_up("runs")
+    outcome = run_command("bank recover")
+    expect outcome.exit_code == 1 and back_up("runs") == before
+    expect outcome.stdout == "recovered the submission of liq 2027-01-04 run 1\n"
+    expect outcome.stderr.lines().filter_map(line => line.strip_prefix("the journal lacks "))
+      == ["liq 2027-01-04 run 2", "the submission of liq 2027-01-04 run 2"]
+
+    follow_the_steps()
+    expect show_liq() == """
+      liq 2027-01-04: submitted
+      run 1, started at 2027-01-07, succeeded
+        used cash 2027-01-04 revision 1
+      run 1 was submitted at an unknown time by an unknown user, and recovered at 2027-01-07
+      """
+    expect output("show liq 2027-01-05").starts_with("liq 2027-01-05: current\n")
+  })
+}
+
+test "recover doesn't put an empty journal in place of one that's missing" {
+  after_submission(() => {
+    kill()
+    restore_journal(Backup())
+    expect refusal("recover").contains("the journal lacks the submission of liquidity 2027-01-04")
+    expect back_up("journal").is_empty()
+  })
+}
+
+test "whatever fails during recover, a repeat finishes the job, and records nothing twice" {
+  set_time_limit(120s)
+  after_liq_has_run(() => {
+    let_run("announce cash 2027-01-05 1")
+    forgetting(() => for day in 4..=5 { _ = output("submit liq 2027-01-0{day} 1") })
+    code = simulate(() => run_command("bank recover").exit_code)
+    power_loss()
+    if code != 0 { _ = output("recover") }
+    _ = start_daemon()
+    for day in 4..=5 {
+      expect output("show liq 2027-01-0{day}").count("was submitted") == 1
     }
   })
 }

@@ -66,6 +66,8 @@ spec fn suits(event: Event, config: Config, ledger: Ledger) -> Bool {
         and ledger.is_up_to_date(history.last().inputs, config.needs(job))
     }
     :submitted(job, _) => is_current(job, config, ledger)
+    // It was judged by the reports and the calendar of its day.
+    :recovered(_) => true
     :kept(covered, _, _) => every job, differences in covered {
       ledger.are_its_differences(differences, job, config.needs(job))
     }
@@ -84,6 +86,33 @@ fn record(edit journal: Journal, config: Config, take event: Event) {
   claim if fails { identical(journal.ledger, old journal.ledger) }
 
   journal.commit(event)
+}
+
+// Records a submission that the journal has lost, however stale it now is. Returns false if it
+// isn't lost, or can't be recovered.
+pub fn recover_submission(edit journal: Journal, config: Config, run: RunId) -> Bool {
+  spec before = old journal.ledger
+  claim if succeeds {
+    result
+      == (before.histories.get(run.job) is some(history)
+        and history.runs.size == run.number
+        and history.last().outcome is some(:succeeded)
+        and history.last_run_counts())
+  }
+
+  // The job then has no more runs, whatever the reports and the calendar say, and prune spares it.
+  claim if succeeds and result {
+    journal.ledger.has_submitted(run)
+      and journal.ledger.is_closed(run.job)
+      and has_effect(:recovered(run.job), before, journal.ledger)
+  } else {
+    identical(journal.ledger, before)
+  }
+
+  is_last = journal.ledger.histories.get(run.job)?.runs.size == run.number
+  if not (is_last and journal.ledger.allows(:recovered(run.job))) { return false }
+  record(edit journal, config, :recovered(run.job))
+  true
 }
 
 // Takes up where the last daemon left off.
@@ -717,7 +746,8 @@ proof fn other_jobs_stay_as_they_are(
       :started(subject, _)
         | :ended(subject, _)
         | :rerun_requested(subject)
-        | :submitted(subject, _) => subject == job
+        | :submitted(subject, _)
+        | :recovered(subject) => subject == job
       :restated(jobs, _) => jobs.has(job)
       :kept(covered, _, _) => covered.has(job)
     }

@@ -8,6 +8,7 @@ import ./home { Home, submission_prefix }
 import ./journal { Journal }
 import ./ledger { Ledger, RunId }
 import ./periods { Job, Period }
+import ./scheduler
 
 // A run's folder, or the empty file beside it that marks it as submitted.
 type Trace = run(RunId) | submission(RunId)
@@ -47,12 +48,40 @@ pub fn open_journal(home: Home, config: Config) -> Journal {
 
   claim before mark_submitted(_, _, _) { check never failed }
 
-  // Opening would make an empty journal, which would be in the way of putting the real one back.
-  if not io.exists(home.journal()) { check(find_traces(home, config, Ledger.new()), Ledger.new()) }
-  journal = Journal.open(home.journal())
+  journal = replay_journal(home, config)
   check(find_traces(home, config, journal.ledger), journal.ledger)
   mark_submitted(home, journal.ledger.submitted_runs(), journal.ledger)
   journal
+}
+
+// Gives an older journal the submissions that are marked in runs/, where it can, and prints those.
+// Then it fails if the journal still lacks anything.
+pub fn recover(home: Home, config: Config) {
+  // Only a run that's marked as submitted becomes so.
+  claim before scheduler.recover_submission(_, _, run) {
+    any find_traces(_, _, _) returned found { found.has(:submission(run)) }
+  }
+
+  claim never uses Journal.commit except [scheduler.recover_submission]
+  claim never uses programs
+
+  var journal = replay_journal(home, config)
+  traces = find_traces(home, config, journal.ledger)
+  for trace in traces {
+    :submission(run) = trace else continue
+    if scheduler.recover_submission(edit journal, config, run) {
+      Console.print("recovered {trace}")
+    }
+  }
+
+  check(traces, journal.ledger)
+  Console.print("the journal has all that runs/ shows")
+}
+
+fn replay_journal(home: Home, config: Config) -> Journal {
+  // Opening would make an empty journal, which would be in the way of putting the real one back.
+  if not io.exists(home.journal()) { check(find_traces(home, config, Ledger.new()), Ledger.new()) }
+  Journal.open(home.journal())
 }
 
 fn check(traces: Set<Trace>, ledger: Ledger) {

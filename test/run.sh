@@ -115,6 +115,7 @@ wait_for was_logged 'daily 2026-12-08 run 2 succeeded'
 is_gone "$(cat $runs/2026-12-08/1/output/pid)"
 
 echo "A submitted result is left alone by a correction"
+cp -a bank/journal older-journal
 periods submit daily 2026-12-01 1
 periods show daily 2026-12-01 | grep -q "was submitted at .* by user $(id -u)$"
 cp -a $runs/2026-12-01 submitted
@@ -135,6 +136,17 @@ diff -r runs-before bank/runs
 mv journal bank/journal
 start_daemon
 periods status | grep -qx 'daily 2026-12-01: submitted, but stale'
+
+echo "An older journal gets its submission back from recover"
+stop_daemon
+rm -r bank/journal
+mv older-journal bank/journal
+expect_refusal 'the journal lacks the submission of daily 2026-12-01 run 1' serve
+periods recover
+start_daemon
+periods announce cash 2026-12-01 2
+periods status | grep -qx 'daily 2026-12-01: submitted, but stale'
+diff -r runs-before bank/runs
 
 echo "A result that's put into runs/ while the daemon is going isn't overwritten"
 cp -a submitted/1 $runs/2026-12-14/2
