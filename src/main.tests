@@ -2504,3 +2504,28 @@ test "whatever fails during recover, a repeat finishes the job, and records noth
     }
   })
 }
+
+const submit_liq = "submit liq 2027-01-04 1"
+
+fn delete(path: Path) {
+  scenarios.main_host().run_function(() => io.remove_tree(path))
+}
+
+test "a result that's gone can't be submitted, though an empty one can" {
+  after_liq_has_run(() => {
+    delete(each("bank/runs/liq/2027-01-04/1", "bank/runs/liq/2027-01-04/1/output", "bank/runs"))
+    expect refusal(submit_liq)
+      == "liq 2027-01-04 run 1 can't be submitted: "
+        + "bank/runs/liq/2027-01-04/1/output is gone, so `rerun` the period"
+    expect refusal("submit liq 2027-01-04 2").ends_with("is run 1, not run 2")
+    restart()
+    expect read_file("bank/runs/liq/2027-01-04/submitted-1") is none
+    expect not show_liq().contains("submitted")
+
+    let_run("rerun liq 2027-01-04")
+    expect names_in("liq/2027-01-04/2/output").is_empty()
+    expect output("submit liq 2027-01-04 2") == "submitted liq 2027-01-04 run 2"
+    move_aside(each("liq/2027-01-04/2", "liq/2027-01-04"))
+    expect output("submit liq 2027-01-04 2") == "liq 2027-01-04 run 2 was already submitted"
+  })
+}
