@@ -178,6 +178,14 @@ fn Daemon.submit(edit self, run: RunId, user: Int?) -> Text {
     any traces.mark_submitted(_, marked, _) returned _ { marked.has(run) }
   }
 
+  // Whatever becomes submitted has just been seen to have a result to send.
+  claim if @scheduler.journal.ledger.has_submitted(run)
+      and not (old @scheduler).journal.ledger.has_submitted(run) {
+    any io.stat(path) returned some(found) {
+      path.display() == @home.output_folder(run).display() and found.kind is :folder
+    }
+  }
+
   reply = @scheduler.submit(run, user)
   traces.mark_submitted(@home, [run], @scheduler.journal.ledger)
   reply

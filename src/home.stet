@@ -20,6 +20,7 @@ pub fn Home.job_folder(self, job: Job) -> Path {
 }
 
 pub fn Home.run_folder(self, run: RunId) -> Path { "{@job_folder(run.job)}/{run.number}" }
+pub fn Home.output_folder(self, run: RunId) -> Path { "{@run_folder(run)}/output" }
 
 // Where a run's folder is, within runs/.
 pub fn run_path(run: RunId) -> Text { "{run.job.report}/{run.job.period}/{run.number}" }
