@@ -25,6 +25,7 @@ None.
 14. Pruning changes where no period stands, and starts no run.
 15. Pruning touches nothing of another report, or of a period that ends on or after its DATE.
 16. Following README.md's steps for an older journal, and then pruning, never loses a submitted result.
+17. A refused `submit` records nothing and leaves no mark, and the daemon goes on serving.
 
 ## Other rules
 - A day's pieces are its feeds. A loader that gets one feed in several files announces it after the
@@ -61,6 +62,8 @@ None.
   asked for.
 - Mark a result as submitted before sending it, since `submit` refuses one that has gone stale. A
   submission can't be undone, only restated.
+- A run whose output/ is gone is still current, but `submit` refuses it. It does too if output/ is a file,
+  or the daemon can't look at it, as when a link on the way leads out of runs/.
 - `restate` is refused for a period that no longer exists, even if its amendment is open.
 - Only a period's latest decision to keep counts, and only until it's restated. If its inputs change and
   then change back, it's kept again. `keep` records a decision whenever it closes an amendment, even if

@@ -186,9 +186,23 @@ fn Daemon.submit(edit self, run: RunId, user: Int?) -> Text {
     }
   }
 
+  if @scheduler.is_current_run(run) { check_files(@home, run) }
   reply = @scheduler.submit(run, user)
   traces.mark_submitted(@home, [run], @scheduler.journal.ledger)
   reply
+}
+
+// Refuses a new submission for the state of runs/.
+fn check_files(home: Home, run: RunId) {
+  problem = output_problem(home, run) else return
+  fail Refused { reason: "{run} can't be submitted: {problem}" }
+}
+
+fn output_problem(home: Home, run: RunId) -> Text? {
+  output = home.output_folder(run)
+  found = io.stat(output) catch e { return e.unquoted() }
+  if found?.kind is some(:folder) { return none }
+  "{output.display()} is gone, so `rerun` the period"
 }
 
 fn Daemon.prune(self, report: Str, date: Date) -> Text {

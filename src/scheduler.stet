@@ -457,6 +457,11 @@ pub fn Scheduler.rerun(edit self, job: Job) -> Text {
   "{job} will run again\n"
 }
 
+pub fn Scheduler.is_current_run(self, run: RunId) -> Bool {
+  @journal.ledger.standing(run.job, @config.needs(run.job)) is :current
+    and @journal.ledger.histories[run.job].runs.size == run.number
+}
+
 // Marks a job's current result as submitted. The caller names the run that they looked at, so that
 // a rerun that has finished since isn't submitted in its place.
 pub fn Scheduler.submit(edit self, run: RunId, user: Int?) -> Text {
