@@ -2529,3 +2529,27 @@ test "a result that's gone can't be submitted, though an empty one can" {
     expect output("submit liq 2027-01-04 2") == "liq 2027-01-04 run 2 was already submitted"
   })
 }
+
+fn set_mode(path: Path, mode: Int) {
+  scenarios.main_host().run_function(() => file_details.chmod(path, mode))
+}
+
+test "a read-only period can't be submitted, and holds no other period up" {
+  after_liq_has_run(() => {
+    folder: Path = "bank/runs/liq/2027-01-04"
+    set_mode(folder, 0o555)
+    expect refusal(submit_liq)
+      == "liq 2027-01-04 run 1 can't be submitted: "
+        + "the daemon may not write to bank/runs/liq/2027-01-04"
+    let_run("announce cash 2027-01-05 1")
+    expect output("show liq 2027-01-05").starts_with("liq 2027-01-05: current\n")
+    restart()
+    expect show_liq().starts_with("liq 2027-01-04: current\n")
+
+    set_mode(folder, 0o755)
+    expect output(submit_liq) == "submitted liq 2027-01-04 run 1"
+    set_mode(folder, 0o555)
+    expect output(submit_liq) == "liq 2027-01-04 run 1 was already submitted"
+    restart()
+  })
+}
