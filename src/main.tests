@@ -2553,3 +2553,45 @@ test "a read-only period can't be submitted, and holds no other period up" {
     restart()
   })
 }
+
+type Tampering = owner_rights(Int) | deleted | now_a_file | moved_and_linked
+
+fn tamper(name: Str, tampering: Tampering) {
+  bank: Path = "bank"
+  path = bank.inside(name) else panic("it's below bank/")
+  scenarios.main_host().run_function(() => {
+    if tampering is not :owner_rights(_) { io.rename(path, "moved") }
+    match tampering {
+      :owner_rights(rights) => file_details.chmod(path, rights << 6)
+      :deleted => {}
+      :now_a_file => io.save(path, "")
+      :moved_and_linked => file_details.make_symlink("/here/moved", path)
+    }
+  })
+}
+
+test "whatever was done to runs/, submit marks a result or changes nothing, and the daemon goes on" {
+  set_time_limit(120s)
+  after_liq_has_run(() => {
+    period = "runs/liq/2027-01-04"
+    name = each("runs", "runs/liq", period, "{period}/1", "{period}/1/output")
+    tampering: Tampering = if each(true, false) {
+      :owner_rights(each(0..8))
+    } else {
+      each(:deleted, :now_a_file, :moved_and_linked)
+    }
+
+    tamper(name, tampering)
+    (journal, runs) = (back_up("journal"), back_up("runs"))
+    if is_done(submit_liq) {
+      expect tampering is not :deleted | :now_a_file
+      expect scenarios.main_host().run_function(() => io.list_names("bank/runs/liq/2027-01-04"))
+        == ["1", "submitted-1"]
+      expect show_liq().starts_with("liq 2027-01-04: submitted\n")
+    } else {
+      expect tampering != :owner_rights(7)
+      expect back_up("journal") == journal and back_up("runs") == runs
+      expect show_liq().starts_with("liq 2027-01-04: current\n")
+    }
+  })
+}
