@@ -172,7 +172,7 @@ fn Daemon.carry_out(edit self, call: control.Call) -> Text {
   }
 }
 
-// If the submission can't be marked the daemon stops, and the next one marks it before it serves.
+// If the disk fails before the mark is made, the daemon stops, and the next one makes it.
 fn Daemon.submit(edit self, run: RunId, user: Int?) -> Text {
   claim if succeeds {
     any traces.mark_submitted(_, marked, _) returned _ { marked.has(run) }
@@ -186,6 +186,13 @@ fn Daemon.submit(edit self, run: RunId, user: Int?) -> Text {
     }
   }
 
+  // A refusal records nothing, and marks nothing.
+  claim if (fails Refused) {
+    identical(@scheduler.journal.ledger, (old @scheduler).journal.ledger)
+      and Journal.commit never called
+      and traces.mark_submitted never called
+  }
+
   if @scheduler.is_current_run(run) { check_files(@home, run) }
   reply = @scheduler.submit(run, user)
   traces.mark_submitted(@home, [run], @scheduler.journal.ledger)
@@ -194,8 +201,14 @@ fn Daemon.submit(edit self, run: RunId, user: Int?) -> Text {
 
 // Refuses a new submission for the state of runs/.
 fn check_files(home: Home, run: RunId) {
-  problem = output_problem(home, run) else return
-  fail Refused { reason: "{run} can't be submitted: {problem}" }
+  var problems = List<Text>()
+  if traces.is_forbidden_to_mark(home, run) {
+    problems.push("the daemon may not write to {home.job_folder(run.job).display()}")
+  }
+
+  if output_problem(home, run) is some(problem) { problems.push(problem) }
+  if problems.is_empty() { return }
+  fail Refused { reason: "{run} can't be submitted: {problems.join(", and ")}" }
 }
 
 fn output_problem(home: Home, run: RunId) -> Text? {

@@ -1251,15 +1251,17 @@ test "a submission is marked again if its folder was cleared away, even for a re
 test "a daemon that can't mark a submission doesn't acknowledge it, or serve until it can" {
   during_first_run(Script {}, process => {
     wait(1s)
-    folder: Path = "bank/runs/liquidity/2027-01-04"
-    scenarios.main_host()
-      .run_function(() => file_details.set_metadata(io.Folder.open_to_edit(folder), mode: 0o555))
+
+    // The disk fails once the journal has been synced.
+    scenarios.main_host().edit_disk((edit disk) => disk.syncs_before_failure = 1)
     expect run_command("bank submit liquidity 2027-01-04 1").exit_code == 3
     expect process.wait_for_exit(10s) == 1
-    expect refusal_to_start().contains("denied")
+    scenarios.main_host().edit_disk((edit disk) => disk.syncs_before_failure = none)
 
-    scenarios.main_host()
-      .run_function(() => file_details.set_metadata(io.Folder.open_to_edit(folder), mode: 0o755))
+    folder: Path = "bank/runs/liquidity/2027-01-04"
+    set_mode(folder, 0o555)
+    expect refusal_to_start().contains("denied")
+    set_mode(folder, 0o755)
     _ = start_daemon()
     expect read_file(mark) == ""
   })
