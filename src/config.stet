@@ -6,7 +6,7 @@ import time { Date }
 import ./calendar { BadHoliday, Calendar, Weekday, parse_holidays }
 import ./home { Home }
 import ./periods { Cadence, Job, Period }
-import ./revisions { Source }
+import ./revisions { Revisions, Source }
 
 // A name has to be safe as a folder's name, as a word on a command line and as a cell of a CSV.
 pub type Name = Text
@@ -50,6 +50,13 @@ pub spec fn Config.depends_on(self, job: Job, source: Source) -> Bool {
     and job.period.last_day() >= report.first_date
     and report.feeds.any(feed => feed == source.feed)
     and report.cadence.covers(job.period, source.date, @calendar)
+}
+
+// Whether all that a job depends on has arrived.
+pub spec fn Config.is_complete(self, job: Job, revisions: Revisions) -> Bool {
+  every source: Source {
+    if @depends_on(job, source) { revisions.latest.has(source) }
+  }
 }
 
 // Whether there's such a job, and its day has come.

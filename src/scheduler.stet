@@ -293,6 +293,14 @@ pub fn Scheduler.announce(edit self, input: Input, today: Date) -> Text {
     identical(self, old self)
   }
 
+  // It takes as long to look at a candidate as to list its inputs. So in whatever order figures
+  // arrive, they only make a candidate of a job that has them all.
+  claim every job: Job {
+    if @candidates.has(job) and not (old @candidates).has(job) {
+      @config.is_complete(job, @journal.ledger.revisions)
+    }
+  }
+
   // What's acknowledged has been recorded, unless a later revision has.
   claim if succeeds {
     @journal.ledger.revisions.latest.get(input.source) is some(latest) and latest >= input.revision
