@@ -28,6 +28,7 @@
 15. Pruning touches nothing of another report, or of a period that ends on or after its DATE.
 16. Following README.md's steps for an older journal, and then pruning, never loses a submitted result.
 17. A refused `submit` records nothing and leaves no mark, and the daemon goes on serving.
+18. In whatever order its figures arrive, a period runs once the last of them has come, and not before.
 
 ## Other rules
 - A day's pieces are its feeds. A loader that gets one feed in several files announces it after the
@@ -48,6 +49,7 @@
   window, may need days before that date. A month with no business days has no period.
 - `status` lists a period once its day has come (for a month, its first business day), or once any
   feed has arrived for that day or a later one. Starting a report never depends on the clock.
+- Loading history in any order takes no more than three times as long as date by date.
 - Ready periods start in the order of their last days, and then of their reports' names. A period has
   one run at a time.
 - A run that's superseded, past its timeout or still going when the daemon stops gets SIGTERM, and

@@ -45,6 +45,33 @@ pub fn Calendar.business_days(self, first: Date, last: Date) -> List<Date> {
   first.through(last).filter(date => @is_business_day(date))
 }
 
+// Lists no more than the first `count` of those, without looking at the rest.
+pub fn Calendar.first_business_days(self, first: Date, last: Date, count: Int) -> List<Date> {
+  claim every date: Date {
+    result.has(date)
+      == (first <= date <= last
+        and @is_business_day(date)
+        and @position(date) < @position(first) + count)
+  }
+
+  claim every i, date in result { @position(date) == @position(first) + i }
+
+  var days = List<Date>(), day = first
+  while day <= last and days.size < count {
+    invariant first <= day and @position(day) == @position(first) + days.size
+    invariant days.size == 0 or days.size <= count
+    invariant every i, date in days { @position(date) == @position(first) + i }
+    invariant every date: Date {
+      days.has(date) == (first <= date < day and date <= last and @is_business_day(date))
+    }
+
+    if @is_business_day(day) { days.push(day) }
+    day = day.plus_days(1) else break
+  }
+
+  days
+}
+
 // Returns the date that's `count` business days before this one, or none if that's before year 0.
 pub fn Calendar.business_days_before(self, date: Date, count: Int) -> Date? {
   claim if count >= 0 { (result is none) == (@position(date) < count) }
@@ -63,6 +90,38 @@ pub fn Calendar.business_days_before(self, date: Date, count: Int) -> Date? {
   }
 
   day
+}
+
+// Counts the business days before this date, going back until one fails the test, up to a limit.
+pub fn Calendar.count_back_while(self, date: Date, limit: Int, passes: fn(Date) -> Bool) -> Int {
+  proved require limit >= 0
+  claim 0 <= result <= limit and result <= @position(date)
+  claim every other: Date {
+    if @is_business_day(other) and 0 < @position(date) - @position(other) <= result {
+      passes(other)
+    }
+  }
+
+  claim result == limit or result == @position(date) or any other: Date {
+    @is_business_day(other)
+      and @position(other) == @position(date) - result - 1
+      and not passes(other)
+  }
+
+  var day = date, count = 0
+  while count < limit and @business_days_before(day, 1) is some(previous) and passes(previous) {
+    invariant 0 <= count <= limit and @position(day) == @position(date) - count
+    invariant every other: Date {
+      if @is_business_day(other) and 0 < @position(date) - @position(other) <= count {
+        passes(other)
+      }
+    }
+
+    day = previous
+    count += 1
+  }
+
+  count
 }
 
 // Splits business days that are in order into stretches that skip no business day.

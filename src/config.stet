@@ -174,6 +174,47 @@ pub fn Config.jobs_needing(self, source: Source, horizon: Date) -> List<Job> {
   jobs
 }
 
+// Lists those of the same jobs that have all that they need.
+pub fn Config.complete_jobs_needing(
+  self,
+  source: Source,
+  horizon: Date,
+  revisions: Revisions,
+) -> List<Job> {
+  claim if source.date <= horizon {
+    every job: Job {
+      result.has(job)
+        == (@depends_on(job, source)
+          and job.period.first_day() <= horizon
+          and @is_complete(job, revisions))
+    }
+  }
+
+  if not @calendar.is_business_day(source.date) { return [] }
+
+  var jobs = List<Job>()
+  for name, report in @reports {
+    invariant if source.date <= horizon {
+      every job: Job {
+        jobs.has(job)
+          == (@depends_on(job, source)
+            and job.period.first_day() <= horizon
+            and @is_complete(job, revisions)
+            and not _rest.has(job.report))
+      }
+    }
+
+    if not report.has_feed(source.feed) { continue }
+    periods = report.cadence.complete_periods_covering(source.date, horizon, @calendar, date => {
+      report.feeds.all(feed => revisions.latest.has(Source { feed, date }))
+    })
+
+    jobs.append(jobs_of(name, periods.filter(period => period.last_day() >= report.first_date)))
+  }
+
+  jobs
+}
+
 fn jobs_of(report: Str, periods: [Period]) -> List<Job> {
   claim every job: Job {
     result.has(job) == (job.report == report and periods.has(job.period))

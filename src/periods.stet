@@ -146,7 +146,43 @@ pub fn Cadence.periods_covering(
   }
 
   :rolling(size) = self else return [@period_of(date)]
-  calendar.business_days(date, horizon).first_items(size).map(last => :day(last))
+  calendar.first_business_days(date, horizon, size).map(last => :day(last))
+}
+
+// Lists those of the same periods whose days have all arrived. Windows overlap, so this looks at
+// each day once, and not once for each window.
+pub fn Cadence.complete_periods_covering(
+  self,
+  date: Date,
+  horizon: Date,
+  calendar: Calendar,
+  has_arrived: fn(Date) -> Bool,
+) -> List<Period> {
+  claim if calendar.is_business_day(date) and date <= horizon {
+    every period: Period {
+      if @has_room(period.last_day(), calendar) {
+        result.has(period)
+          == (@covers(period, date, calendar)
+            and period.first_day() <= horizon
+            and every day: Date {
+              if @covers(period, day, calendar) { has_arrived(day) }
+            })
+      }
+    }
+  }
+
+  if not has_arrived(date) { return [] }
+  :rolling(size) = self else {
+    period = @period_of(date)
+    return if @dates(period, calendar).all(has_arrived) { [period] } else { [] }
+  }
+
+  // The windows have to fit between the gaps on either side of the date.
+  earlier = calendar.count_back_while(date, size - 1, has_arrived)
+  later = calendar.first_business_days(date, horizon, size)
+  start = size - 1 - earlier
+  end = later.find_where(day => not has_arrived(day)) else later.size
+  if start < end { later[start..end].map(last => :day(last)) } else { [] }
 }
 
 pub fn Cadence.period_of(self, date: Date) -> Period {

@@ -61,3 +61,27 @@ test "the periods that cover a date are those whose dates include it" (
       == all.filter(candidate => cadence.dates(candidate, calendar).has(day))
   }
 }
+
+test "a late day completes just the periods that have it and no gap" (
+  size: SmallWindow,
+  holidays: List<Offset>,
+  gaps: List<Offset>,
+  offset: Offset,
+) {
+  calendar = Calendar { holidays: Set.of(holidays.map(day_at)) }
+  (day, missing, horizon) = (day_at(offset), gaps.map(day_at), day_at(70))
+  if not calendar.is_business_day(day) { return }
+  for cadence in [Cadence.daily, Cadence.monthly, Cadence.rolling(size)] {
+    expected = cadence.periods(day_at(0), horizon, calendar).filter(candidate => {
+      dates = cadence.dates(candidate, calendar)
+      dates.has(day) and not missing.any(gap => dates.has(gap))
+    })
+
+    expect cadence.complete_periods_covering(
+      day,
+      horizon,
+      calendar,
+      other => not missing.has(other),
+    ) == expected
+  }
+}

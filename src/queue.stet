@@ -21,6 +21,10 @@ pub fn Queue.new() -> Queue {
 pub fn Queue.add(edit self, job: Job) {
   claim @has(job)
   claim every other: Job {
+    if @has(other) { other == job or (old self).has(other) }
+  }
+
+  claim every other: Job {
     if (old self).has(other) {
       @has(other)
         or (other != job

@@ -156,6 +156,10 @@ fn consider(edit candidates: Queue, jobs: [Job], config: Config) {
   proved require every job in jobs { config.has_job(job) }
   claim every job in jobs { candidates.has(job) }
   claim every job: Job {
+    if candidates.has(job) { jobs.has(job) or (old candidates).has(job) }
+  }
+
+  claim every job: Job {
     if config.has_job(job) and (old candidates).has(job) { candidates.has(job) }
   }
 
@@ -407,8 +411,9 @@ fn Scheduler.revise(edit self, event: Event, input: Input) -> Text {
   }
 
   last_date = @journal.ledger.revisions.last_date else panic("these figures have arrived")
+  complete = @config.complete_jobs_needing(input.source, last_date, @journal.ledger.revisions)
+  consider(edit @candidates, complete, @config)
   affected = @config.jobs_needing(input.source, last_date)
-  consider(edit @candidates, affected, @config)
   status.made_stale(input, union(affected, submitted), were_kept, @config, @journal.ledger)
 }
 
