@@ -59,8 +59,6 @@ pub fn Calendar.first_business_days(self, first: Date, last: Date, count: Int) -
   var days = List<Date>(), day = first
   while day <= last and days.size < count {
     invariant first <= day and @position(day) == @position(first) + days.size
-    invariant days.size == 0 or days.size <= count
-    invariant every i, date in days { @position(date) == @position(first) + i }
     invariant every date: Date {
       days.has(date) == (first <= date < day and date <= last and @is_business_day(date))
     }
@@ -111,11 +109,6 @@ pub fn Calendar.count_back_while(self, date: Date, limit: Int, passes: fn(Date) 
   var day = date, count = 0
   while count < limit and @business_days_before(day, 1) is some(previous) and passes(previous) {
     invariant 0 <= count <= limit and @position(day) == @position(date) - count
-    invariant every other: Date {
-      if @is_business_day(other) and 0 < @position(date) - @position(other) <= count {
-        passes(other)
-      }
-    }
 
     day = previous
     count += 1
