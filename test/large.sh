@@ -50,11 +50,20 @@ expect_equal "$(grep -c stale reply)" $((1 + 1 + 250))
 wait_for has_succeeded $((2 * (1 + 1 + 250) - 1))
 expect_equal "$(grep -c started daemon.log)" $((2 * (1 + 1 + 250) - 1))
 
-# Once a year's windows are submitted, one request restates or keeps all that a correction makes stale.
+# A year's windows are submitted, and an older journal gets them all back.
+cp -a bank/journal older-journal
 for day in $(grep ^2025 days); do
   # The window that ends on 2025-01-01, and the ten latest, don't have the corrected day.
   periods submit yearly "$day" 3 > /dev/null 2>&1 || periods submit yearly "$day" 1 > /dev/null
 done
+stop_daemon
+rm -r bank/journal
+mv older-journal bank/journal
+periods recover > reply
+expect_equal "$(grep -c '^recovered the submission of yearly' reply)" 261
+start_daemon --jobs 4
+
+# One request restates or keeps all of them that a correction makes stale.
 periods announce b 2025-01-02 2 > reply
 expect_equal "$(grep -c 'yearly.*restate or keep it' reply)" 250
 periods restate yearly 2025-01-01 --through 2025-12-31 > reply
