@@ -1,4 +1,7 @@
 # Reviews
+Every finding below is closed. The first review's bugs 1 and 2 and its gap 1, and the second's bug and its
+gap 6, have been mended. A new `submit` of a period whose folder links out of runs/ is now refused too. The
+owner settled the rest as the program behaves.
 
 ## 2027-01-07, at 1d2f7a8
 I read all of the program's code, and tried the built program on:
