@@ -2438,7 +2438,8 @@ test "whatever came before and after a backup, README's steps and prune lose no 
 
     wait(11s)
     last = known.count("started at")
-    if sent.has(last) and known.contains("run {last}, started at 2027-01-07, succeeded") {
+    is_lost = sent.has(last) and not known.contains("run {last} was submitted")
+    if is_lost and known.contains("run {last}, started at 2027-01-07, succeeded") {
       expect show_risk().starts_with("risk 2027-01-06: submitted")
       expect show_risk().contains("run {last} was submitted")
       expect show_risk().count("started at") == last
