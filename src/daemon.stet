@@ -187,7 +187,7 @@ fn Daemon.submit(edit self, run: RunId, user: Int?) -> Text {
   }
 
   // A refusal records nothing, and marks nothing.
-  claim if (fails Refused) {
+  claim if fails Refused(_) {
     identical(@scheduler.journal.ledger, (old @scheduler).journal.ledger)
       and Journal.commit never called
       and traces.mark_submitted never called
