@@ -1,10 +1,5 @@
 # Notes
 
-## Open questions
-1. Should the daemon serve if it may not make the mark of a submission that's already recorded? That happens
-   if the mark is removed and its folder made read-only. The ticket only has a new submission refused. So
-   for now, repeating that `submit` still ends the daemon, which doesn't start until it can make the mark.
-
 ## Rules that must always hold
 1. No report starts until every feed that it needs has arrived for every business day of its period.
 2. Every result records the exact input revisions that it used, and that record never changes.
@@ -100,7 +95,8 @@
 - `serve` waits three seconds for another daemon to exit, and then gives up.
 - A new submission is refused unless the daemon may both read and write its period's folder.
 - If the journal can't be written, or a submission that it holds can't be marked in runs/, the daemon
-  exits with 1, and doesn't acknowledge that request.
+  exits with 1, and doesn't acknowledge that request. It doesn't serve while a recorded submission can't
+  be marked, as when the mark was removed and its folder made read-only.
 - Each start marks any submission that runs/ doesn't show, and makes its period's folder again if
   that has been cleared away. The daemon doesn't start if it can't do that, or can't list runs/, as
   when a report's or a period's folder is a link that leads out of it.
