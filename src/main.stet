@@ -106,7 +106,7 @@ fn ask(home: Home, request: Request) -> u8 {
   }
 }
 
-fn main() -> u8 {
+pub fn main() -> u8 {
   options = cli.read<Options>("periods") catch e { return cli.report(e) }
   home = Home.new(options.folder.path())
   match options.command {

@@ -11,6 +11,7 @@ import server/scenarios {
   run_command, set_disk_fault, start_command, wait, write_file,
 }
 import ./protocol { Reply }
+import ./scenes/machine { Bank, start_daemon, with_bank }
 
 with scenarios
 
@@ -25,20 +26,9 @@ const reports = """
   ]}
   """
 
-fn start_daemon(command: Str = "bank serve") -> HostProcess {
-  process = start_command(command)
-  expect becomes_true(10s, () => process.stderr().contains("listening"))
-  process
-}
-
 // Each report's command takes ten seconds.
 fn with_daemon(scene: fn(HostProcess)) {
-  for program in ["liquidity", "capital", "risk"] {
-    Exec.register(program, Script { steps: [:sleep(10s)] })
-  }
-
-  files: [(Str, [u8])] = [("bank/reports.json", reports), ("bank/holidays.txt", "2027-02-15\n")]
-  scenarios.run(main, autostart: false, files: files, () => scene(start_daemon()))
+  with_bank(Bank { reports, holidays: "2027-02-15\n", today: "2027-03-01" }, scene)
 }
 
 // Runs a command that has to succeed, and returns what it printed.
@@ -640,21 +630,11 @@ const month_end = """
                 "first_date": "2027-02-01", "command": ["copy-inputs"]}]}
   """
 
-// A report that copies its list of inputs to its result. Like most programs, it syncs nothing.
-fn copy_inputs(_name: Str) -> u8 {
-  inputs = Env.get("PERIODS_INPUTS") else return 2
-  folder = Env.get("PERIODS_OUTPUT") else return 2
-  io.make_folders("{folder}/tables", durable: false) catch _ { return 1 }
-  io.save("{folder}/tables/used.csv", io.read("{inputs}"), durable: false) catch _ { return 1 }
-  0
-}
-
 fn with_month_end(scene: fn()) {
-  files: [(Str, [u8])] = [("bank/reports.json", month_end), ("bank/holidays.txt", "2027-02-15\n")]
-  scenarios.run(main, autostart: false, files: files, other_programs: copy_inputs, () => {
-    _ = start_daemon()
-    scene()
-  })
+  with_bank(
+    Bank { reports: month_end, holidays: "2027-02-15\n", today: "2027-03-01" },
+    _ => scene(),
+  )
 }
 
 // Gives each feed's figures for each day of February a revision of their own, and returns what
@@ -947,12 +927,8 @@ const liquidity_alone = """
 // It's 2027-01-07, and run 1 of liquidity has just begun for 2027-01-04. A run takes ten seconds,
 // unless `first_run` says otherwise.
 fn during_first_run(first_run: Script, scene: fn(HostProcess)) {
-  Exec.register("liquidity", Script { steps: [:sleep(10s)] })
-  Exec.register_once("liquidity", first_run)
-  files: [(Str, [u8])] = [("bank/reports.json", liquidity_alone), ("bank/holidays.txt", "")]
-  scenarios.run(main, autostart: false, files: files, () => {
-    move_clock(-53 * 24h)
-    process = start_daemon()
+  with_bank(Bank { reports: liquidity_alone }, process => {
+    Exec.register_once("liquidity", first_run)
     for feed in ["cash", "fx"] { _ = output("announce {feed} 2027-01-04 1") }
     scene(process)
   })
@@ -1778,10 +1754,7 @@ const risk_alone = """
 // Risk has run for 2026-12-07 to 2026-12-11, and all but 2026-12-10 were submitted. Then fx was
 // corrected for 2026-12-08, which is in three of those windows.
 fn after_corrected_windows(scene: fn()) {
-  Exec.register("risk", Script {})
-  files: [(Str, [u8])] = [("bank/reports.json", risk_alone), ("bank/holidays.txt", "")]
-  scenarios.run(main, autostart: false, files: files, () => {
-    _ = start_daemon()
+  with_bank(Bank { reports: risk_alone, command: Script {} }, _ => {
     for day in ["11", "10", "09", "08", "07", "04", "03"] {
       _ = output("announce fx 2026-12-{day} 1")
     }
@@ -1883,10 +1856,7 @@ const liquidity_and_capital = """
 // Runs 1 to 3 of liquidity have succeeded for 2027-01-05, and then for 2027-01-04, each on that
 // revision of cash. Nothing has arrived for capital.
 fn after_three_runs(scene: fn()) {
-  for program in ["liquidity", "capital"] { Exec.register(program, Script {}) }
-  files: [(Str, [u8])] = [("bank/reports.json", liquidity_and_capital), ("bank/holidays.txt", "")]
-  scenarios.run(main, autostart: false, files: files, () => {
-    _ = start_daemon()
+  with_bank(Bank { reports: liquidity_and_capital, command: Script {} }, _ => {
     for day in [5, 4] {
       for revision in 1..=3 { let_run("announce cash 2027-01-0{day} {revision}") }
     }
@@ -2156,23 +2126,12 @@ test "a slow prune is answered, and so is a loader that waited, and no run times
 
 const liq_alone = """
   \{"reports": [\{"name": "liq", "cadence": "daily", "feeds": ["cash"],
-                "first_date": "2027-01-04", "command": ["report"]}]}
+                "first_date": "2027-01-04", "command": ["capital"]}]}
   """
-
-// It's 2027-01-07, and a daemon has started in a new folder. A run succeeds at once.
-fn with_reports(reports_json: Str, scene: fn()) {
-  Exec.register("report", Script {})
-  files: [(Str, [u8])] = [("bank/reports.json", reports_json), ("bank/holidays.txt", "")]
-  scenarios.run(main, autostart: false, files: files, () => {
-    move_clock(-53 * 24h)
-    _ = start_daemon()
-    scene()
-  })
-}
 
 // Run 1 of liq has succeeded for 2027-01-04, on revision 1 of cash.
 fn after_liq_has_run(scene: fn()) {
-  with_reports(liq_alone, () => {
+  with_bank(Bank { reports: liq_alone, command: Script {} }, _ => {
     let_run("announce cash 2027-01-04 1")
     scene()
   })
@@ -2281,7 +2240,7 @@ fn forgetting(scene: fn()) {
 
 const two_day_risk = """
   \{"reports": [\{"name": "risk", "cadence": \{"rolling": 2}, "feeds": ["cash"],
-                "first_date": "2027-01-06", "command": ["report"]}]}
+                "first_date": "2027-01-06", "command": ["risk"]}]}
   """
 
 fn with_fx(reports_json: Str) -> Text { reports_json.replace(`"cash"`, `"cash", "fx"`) }
@@ -2289,7 +2248,7 @@ fn with_fx(reports_json: Str) -> Text { reports_json.replace(`"cash"`, `"cash", 
 fn show_risk() -> Text { without_times(output("show risk 2027-01-06")) }
 
 test "a lost submission is restored, though one of its days has become a holiday" {
-  with_reports(two_day_risk, () => {
+  with_bank(Bank { reports: two_day_risk, command: Script {} }, _ => {
     for day in 4..=6 { let_run("announce cash 2027-01-0{day} 1") }
     forgetting(() => {
       _ = output("submit risk 2027-01-06 1")
@@ -2423,8 +2382,7 @@ test "whatever came before and after a backup, README's steps and prune lose no 
   after: TeamSteps,
 ) {
   set_time_limit(120s)
-  with_reports(two_day_risk, () => {
-    Exec.register("report", Script { steps: [:sleep(10s)] })
+  with_bank(Bank { reports: two_day_risk }, _ => {
     for day in 4..=6 { _ = output("announce cash 2027-01-0{day} 1") }
     var sent = Map<Int, Backup>()
     for step in before { take_team_step(step, edit sent) }
