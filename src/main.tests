@@ -751,7 +751,7 @@ test "a run that was asked to stop doesn't count, even if the calendar is change
     }
 
     wait(1m)
-    shown = without_times(output("show risk 2027-02-26"))
+    shown = show("risk 2027-02-26")
     expect shown.starts_with("risk 2027-02-26: current\n")
     expect shown.contains("run 1, started at 2027-03-01, was interrupted\n")
     expect shown.contains("run 2, started at 2027-03-01, succeeded\n")
@@ -946,7 +946,20 @@ fn reload_with(file: Str, contents: Str) {
   _ = output("reload")
 }
 
-fn show_first_day() -> Text { without_times(output("show liquidity 2027-01-04")) }
+fn show(job: Str) -> Text { without_times(output("show {job}")) }
+
+fn show_first_day() -> Text { show("liquidity 2027-01-04") }
+
+// Lets run 1 of liquidity succeed for 2027-01-05 too.
+fn run_second_day() {
+  _ = output("announce fx 2027-01-05 1")
+  let_run("announce cash 2027-01-05 1")
+}
+
+// Returns reports.json with liquidity under another name.
+fn with_name(name: Str) -> Text {
+  liquidity_alone.replace(`"name": "liquidity"`, "\"name\": \"{name}\"")
+}
 
 test "a correction is kept while its day is wrongly a holiday" {
   after_first_run(() => {
@@ -972,8 +985,7 @@ test "a correction is kept while its day is wrongly a holiday" {
 test "a correction to a retired report's feed is kept, and flags its submitted result" {
   after_first_run(() => {
     _ = output("submit liquidity 2027-01-04 1")
-    on_cash = liquidity_alone.replace(`, "fx"`, "")
-    reload_with("reports.json", on_cash.replace(`"name": "liquidity"`, `"name": "balances"`))
+    reload_with("reports.json", with_name("balances").replace(`, "fx"`, ""))
     expect output("announce fx 2027-01-04 2") == """
       recorded fx 2027-01-04 revision 2
         stale: liquidity 2027-01-04 run 1 (submitted, so restate or keep it)
@@ -1868,7 +1880,7 @@ fn after_three_runs(scene: fn()) {
 // Gives a command, and waits for the run that it starts.
 fn let_run(command: Str) {
   _ = output(command)
-  wait(1s)
+  wait(11s)
 }
 
 fn names_in(folder: Str) -> List<Text> {
@@ -1975,7 +1987,8 @@ test "prune can be sent on the socket" {
 
 test "prune leaves a run that's going, and deletes one that was discarded or interrupted" {
   during_first_run(Script { steps: [:sleep(10s)] }, _ => {
-    let_run("announce cash 2027-01-04 2")
+    _ = output("announce cash 2027-01-04 2")
+    wait(1s)
     restart()
     expect output(prune_first_day) == pruned(4, [1, 2])
     expect first_day_status().starts_with("liquidity 2027-01-04: running")
@@ -2038,18 +2051,10 @@ test "prune doesn't follow a link to a later period's folder" {
   })
 }
 
-fn set_first_run_mode(mode: Int) {
-  scenarios.main_host().run_function(() => {
-    file_details.set_metadata(
-      io.Folder.open_to_edit("bank/runs/liquidity/2027-01-04/1"),
-      mode: mode,
-    )
-  })
-}
-
 test "prune names a folder that it can't delete, and deletes the others" {
   after_three_runs(() => {
-    set_first_run_mode(0o555)
+    folder: Path = "bank/runs/liquidity/2027-01-04/1"
+    set_mode(folder, 0o555)
     expect refusal(prune_both_days).split_text("\nperiods: ").list() == [
       "pruned liquidity 2027-01-04 run 2",
       "pruned liquidity 2027-01-05 run 1",
@@ -2059,7 +2064,7 @@ test "prune names a folder that it can't delete, and deletes the others" {
     expect names_in("liquidity/2027-01-04") == ["1", "3"]
     expect names_in("liquidity/2027-01-05") == ["3"]
 
-    set_first_run_mode(0o755)
+    set_mode(folder, 0o755)
     expect output(prune_both_days) == pruned(4, [1])
   })
 }
@@ -2124,37 +2129,22 @@ test "a slow prune is answered, and so is a loader that waited, and no run times
   })
 }
 
-const liq_alone = """
-  \{"reports": [\{"name": "liq", "cadence": "daily", "feeds": ["cash"],
-                "first_date": "2027-01-04", "command": ["capital"]}]}
-  """
-
-// Run 1 of liq has succeeded for 2027-01-04, on revision 1 of cash.
-fn after_liq_has_run(scene: fn()) {
-  with_bank(Bank { reports: liq_alone, command: Script {} }, _ => {
-    let_run("announce cash 2027-01-04 1")
-    scene()
-  })
-}
-
-fn show_liq() -> Text { without_times(output("show liq 2027-01-04")) }
-
 fn link_in_runs(name: Str, target: Path) {
   scenarios.main_host().run_function(() => file_details.make_symlink(target, "bank/runs/{name}"))
 }
 
 test "a stray link in runs/ doesn't keep the daemon from starting" {
-  after_liq_has_run(() => {
+  after_first_run(() => {
     kill()
     write_file("notes.txt", "")
     if each(true, false) {
       link_in_runs("notes.txt", "../../notes.txt")
     } else {
-      link_in_runs("latest", "liq")
+      link_in_runs("latest", "liquidity")
     }
 
     _ = start_daemon()
-    expect show_liq().starts_with("liq 2027-01-04: current\n") and Exec.calls.size == 1
+    expect show_first_day().starts_with("liquidity 2027-01-04: current\n") and Exec.calls.size == 1
   })
 }
 
@@ -2175,22 +2165,22 @@ table LinkName | text: Str    | is_a_report: Bool {
   like_a_run   | "1"          | false
   like_a_day   | "2027-01-04" | false
   never_ran    | "idle"       | false
-  retired      | "liq"        | true
+  retired      | "liquidity"  | true
   in_force     | "new"        | true
 }
 
 test "a link in runs/ is only followed if it's named for a report that's in force or has runs" {
   set_time_limit(120s)
-  after_liq_has_run(() => {
-    reload_with("reports.json", liq_alone.replace("liq", "other"))
-    wait(1s)
-    let_run("rerun other 2027-01-04")  // So its runs can't pass for liq's.
+  after_first_run(() => {
+    reload_with("reports.json", with_name("other"))
+    wait(11s)
+    let_run("rerun other 2027-01-04")  // So its runs can't pass for liquidity's.
     for name in ["idle", "new"] {
-      reload_with("reports.json", liq_alone.replace("liq", name).replace("cash", "fx"))
+      reload_with("reports.json", with_name(name).replace("cash", "rates"))
     }
 
     kill()
-    scenarios.main_host().run_function(() => io.remove_tree("bank/runs/liq"))
+    scenarios.main_host().run_function(() => io.remove_tree("bank/runs/liquidity"))
     link_in_runs(".loop", ".loop")
     (name, target) = (each(LinkName.all), each(LinkTarget.all))
     link_in_runs(name.text, target.path)
@@ -2243,9 +2233,7 @@ const two_day_risk = """
                 "first_date": "2027-01-06", "command": ["risk"]}]}
   """
 
-fn with_fx(reports_json: Str) -> Text { reports_json.replace(`"cash"`, `"cash", "fx"`) }
-
-fn show_risk() -> Text { without_times(output("show risk 2027-01-06")) }
+const risk_window = "risk 2027-01-06"
 
 test "a lost submission is restored, though one of its days has become a holiday" {
   with_bank(Bank { reports: two_day_risk, command: Script {} }, _ => {
@@ -2260,72 +2248,76 @@ test "a lost submission is restored, though one of its days has become a holiday
     follow_the_steps()
     for _ in 1..=2 {
       wait(1s)
-      expect show_risk().starts_with("""
+      expect show(risk_window).starts_with("""
         risk 2027-01-06: submitted, but stale
           run 1 is stale: cash 2027-01-05 is no longer needed
           run 1 is stale: cash 2027-01-04 is now needed too
         """)
-      expect show_risk().count("started at") == 1
+      expect show(risk_window).count("started at") == 1
       expect output("prune risk 2027-01-07") == nothing_pruned and back_up("runs") == files
       restart()
     }
 
     let_run("restate risk 2027-01-06")
-    expect show_risk().contains("run 2, started at")
+    expect show(risk_window).contains("run 2, started at")
   })
 }
 
 test "a lost submission is restored, though a feed has been added or its result archived" {
-  after_liq_has_run(() => {
+  after_first_run(() => {
     forgetting(() => {
-      _ = output("submit liq 2027-01-04 1")
-      if each(false, true) { move_aside("liq/2027-01-04/1") }
-      reload_with("reports.json", with_fx(liq_alone))
-      _ = output("announce fx 2027-01-04 1")
+      _ = output("submit liquidity 2027-01-04 1")
+      if each(false, true) { move_aside("liquidity/2027-01-04/1") }
+      reload_with("reports.json", with_rates)
+      _ = output("announce rates 2027-01-04 1")
     })
 
     follow_the_steps()
-    let_run("announce fx 2027-01-04 1")
-    expect show_liq().starts_with("""
-      liq 2027-01-04: submitted, but stale
-        run 1 is stale: fx 2027-01-04 is now needed too
+    let_run("announce rates 2027-01-04 1")
+    expect show_first_day().starts_with("""
+      liquidity 2027-01-04: submitted, but stale
+        run 1 is stale: rates 2027-01-04 is now needed too
       """)
     expect Exec.calls.size == 1
   })
 }
 
 test "an amendment's lost submission is restored, though a feed has been added" {
-  after_liq_has_run(() => {
-    _ = output("submit liq 2027-01-04 1")
+  after_first_run(() => {
+    _ = output("submit liquidity 2027-01-04 1")
     _ = output("announce cash 2027-01-04 2")
-    let_run("restate liq 2027-01-04")
+    let_run("restate liquidity 2027-01-04")
     forgetting(() => {
-      _ = output("submit liq 2027-01-04 2")
-      reload_with("reports.json", with_fx(liq_alone))
+      _ = output("submit liquidity 2027-01-04 2")
+      reload_with("reports.json", with_rates)
     })
 
     follow_the_steps()
-    let_run("announce fx 2027-01-04 1")
-    expect show_liq().starts_with("liq 2027-01-04: submitted, but stale\n") and Exec.calls.size == 2
-    for run in 1..=2 { expect show_liq().contains("run {run} was submitted at") }
+    let_run("announce rates 2027-01-04 1")
+    expect show_first_day().starts_with("liquidity 2027-01-04: submitted, but stale\n")
+      and Exec.calls.size == 2
+    for run in 1..=2 {
+      expect show_first_day().contains("run {run} was submitted at")
+    }
   })
 }
 
 test "a lost submission is restored, though the journal has lost a withdrawal that came before it" {
-  after_liq_has_run(() => {
+  after_first_run(() => {
     withdrawal = "withdraw cash 2027-01-04 9 1"
     reload_with("holidays.txt", "2027-01-04\n")  // So the slip starts no run.
     _ = output("announce cash 2027-01-04 9")
     forgetting(() => {
       _ = output(withdrawal)
       reload_with("holidays.txt", "")
-      _ = output("submit liq 2027-01-04 1")
+      _ = output("submit liquidity 2027-01-04 1")
     })
 
     follow_the_steps()
-    expect show_liq().starts_with("liq 2027-01-04: submitted, but stale\n")
+    expect show_first_day().starts_with("liquidity 2027-01-04: submitted, but stale\n")
     let_run(withdrawal)
-    expect show_liq().starts_with("liq 2027-01-04: submitted\n") and Exec.calls.size == 1
+    expect show_first_day().starts_with("liquidity 2027-01-04: submitted\n")
+      and Exec.calls.size == 1
   })
 }
 
@@ -2348,7 +2340,7 @@ type RiskReport = as_it_was | with_a_new_feed | with_a_longer_window | monthly |
 // the files of each run that's submitted.
 fn take_team_step(step: TeamStep, edit sent: Map<Int, Backup>) {
   wait(11s)
-  runs = show_risk().count("started at")
+  runs = show(risk_window).count("started at")
   match step {
     :correct => _ = output("announce cash 2027-01-06 {runs + 1}")
     :submit => if is_done("submit risk 2027-01-06 {runs}") and not sent.has(runs) {
@@ -2364,7 +2356,7 @@ fn take_team_step(step: TeamStep, edit sent: Map<Int, Backup>) {
     :set_report(report) => {
       reload_with("reports.json", match report {
         :as_it_was => copy two_day_risk
-        :with_a_new_feed => with_fx(two_day_risk)
+        :with_a_new_feed => two_day_risk.replace(`"cash"`, `"cash", "fx"`)
         :with_a_longer_window => two_day_risk.replace(": 2}", ": 3}")
         :monthly => two_day_risk.replace(`{"rolling": 2}`, `"monthly"`)
         :retired => copy `{"reports": []}`
@@ -2387,7 +2379,7 @@ test "whatever came before and after a backup, README's steps and prune lose no 
     var sent = Map<Int, Backup>()
     for step in before { take_team_step(step, edit sent) }
     if not is_backed_up_midway { wait(11s) }
-    (known, older) = (show_risk(), back_up("journal"))
+    (known, older) = (show(risk_window), back_up("journal"))
     if submits_at_once { take_team_step(:submit, edit sent) }
     for step in after { take_team_step(step, edit sent) }
     kill()
@@ -2398,9 +2390,9 @@ test "whatever came before and after a backup, README's steps and prune lose no 
     last = known.count("started at")
     is_lost = sent.has(last) and not known.contains("run {last} was submitted")
     if is_lost and known.contains("run {last}, started at 2027-01-07, succeeded") {
-      expect show_risk().starts_with("risk 2027-01-06: submitted")
-      expect show_risk().contains("run {last} was submitted")
-      expect show_risk().count("started at") == last
+      expect show(risk_window).starts_with("risk 2027-01-06: submitted")
+      expect show(risk_window).contains("run {last} was submitted")
+      expect show(risk_window).count("started at") == last
     }
 
     // These give the period a later run, which puts the earlier ones in prune's way.
@@ -2415,30 +2407,31 @@ test "whatever came before and after a backup, README's steps and prune lose no 
 }
 
 test "recover restores the submissions that it can, names what's left, and leaves runs/ alone" {
-  after_liq_has_run(() => {
-    let_run("announce cash 2027-01-05 1")
+  after_first_run(() => {
+    run_second_day()
     forgetting(() => {
-      _ = output("submit liq 2027-01-04 1")
-      let_run("restate liq 2027-01-04")
-      _ = output("submit liq 2027-01-04 2")
+      _ = output("submit liquidity 2027-01-04 1")
+      let_run("restate liquidity 2027-01-04")
+      _ = output("submit liquidity 2027-01-04 2")
       expect refusal("recover") == "another daemon is using bank"
     })
 
     before = back_up("runs")
     outcome = run_command("bank recover")
     expect outcome.exit_code == 1 and back_up("runs") == before
-    expect outcome.stdout == "recovered the submission of liq 2027-01-04 run 1\n"
+    expect outcome.stdout == "recovered the submission of liquidity 2027-01-04 run 1\n"
     expect outcome.stderr.lines().filter_map(line => line.strip_prefix("the journal lacks "))
-      == ["liq 2027-01-04 run 2", "the submission of liq 2027-01-04 run 2"]
+      == ["liquidity 2027-01-04 run 2", "the submission of liquidity 2027-01-04 run 2"]
 
     follow_the_steps()
-    expect show_liq() == """
-      liq 2027-01-04: submitted
+    expect show_first_day() == """
+      liquidity 2027-01-04: submitted
       run 1, started at 2027-01-07, succeeded
         used cash 2027-01-04 revision 1
+        used fx 2027-01-04 revision 1
       run 1 was submitted at an unknown time by an unknown user, and recovered at 2027-01-07
       """
-    expect output("show liq 2027-01-05").starts_with("liq 2027-01-05: current\n")
+    expect output("show liquidity 2027-01-05").starts_with("liquidity 2027-01-05: current\n")
   })
 }
 
@@ -2453,41 +2446,48 @@ test "recover doesn't put an empty journal in place of one that's missing" {
 
 test "whatever fails during recover, a repeat finishes the job, and records nothing twice" {
   set_time_limit(120s)
-  after_liq_has_run(() => {
-    let_run("announce cash 2027-01-05 1")
-    forgetting(() => for day in 4..=5 { _ = output("submit liq 2027-01-0{day} 1") })
+  after_first_run(() => {
+    run_second_day()
+    forgetting(() => for day in 4..=5 { _ = output("submit liquidity 2027-01-0{day} 1") })
     code = simulate(() => run_command("bank recover").exit_code)
     power_loss()
     if code != 0 { _ = output("recover") }
     _ = start_daemon()
     for day in 4..=5 {
-      expect output("show liq 2027-01-0{day}").count("was submitted") == 1
+      expect output("show liquidity 2027-01-0{day}").count("was submitted") == 1
     }
   })
 }
 
-const submit_liq = "submit liq 2027-01-04 1"
+const submit_first_run = "submit liquidity 2027-01-04 1"
 
 fn delete(path: Path) {
   scenarios.main_host().run_function(() => io.remove_tree(path))
 }
 
 test "a result that's gone can't be submitted, though an empty one can" {
-  after_liq_has_run(() => {
-    delete(each("bank/runs/liq/2027-01-04/1", "bank/runs/liq/2027-01-04/1/output", "bank/runs"))
-    expect refusal(submit_liq)
-      == "liq 2027-01-04 run 1 can't be submitted: "
-        + "bank/runs/liq/2027-01-04/1/output is gone, so `rerun` the period"
-    expect refusal("submit liq 2027-01-04 2").ends_with("is run 1, not run 2")
+  after_first_run(() => {
+    delete(
+      each(
+        "bank/runs/liquidity/2027-01-04/1",
+        "bank/runs/liquidity/2027-01-04/1/output",
+        "bank/runs",
+      )
+    )
+    expect refusal(submit_first_run)
+      == "liquidity 2027-01-04 run 1 can't be submitted: "
+        + "bank/runs/liquidity/2027-01-04/1/output is gone, so `rerun` the period"
+    expect refusal("submit liquidity 2027-01-04 2").ends_with("is run 1, not run 2")
     restart()
-    expect read_file("bank/runs/liq/2027-01-04/submitted-1") is none
-    expect not show_liq().contains("submitted")
+    expect read_file("bank/runs/liquidity/2027-01-04/submitted-1") is none
+    expect not show_first_day().contains("submitted")
 
-    let_run("rerun liq 2027-01-04")
-    expect names_in("liq/2027-01-04/2/output").is_empty()
-    expect output("submit liq 2027-01-04 2") == "submitted liq 2027-01-04 run 2"
-    move_aside(each("liq/2027-01-04/2", "liq/2027-01-04"))
-    expect output("submit liq 2027-01-04 2") == "liq 2027-01-04 run 2 was already submitted"
+    let_run("rerun liquidity 2027-01-04")
+    expect names_in("liquidity/2027-01-04/2/output").is_empty()
+    expect output("submit liquidity 2027-01-04 2") == "submitted liquidity 2027-01-04 run 2"
+    move_aside(each("liquidity/2027-01-04/2", "liquidity/2027-01-04"))
+    expect output("submit liquidity 2027-01-04 2")
+      == "liquidity 2027-01-04 run 2 was already submitted"
   })
 }
 
@@ -2496,21 +2496,21 @@ fn set_mode(path: Path, mode: Int) {
 }
 
 test "a read-only period can't be submitted, and holds no other period up" {
-  after_liq_has_run(() => {
-    folder: Path = "bank/runs/liq/2027-01-04"
+  after_first_run(() => {
+    folder: Path = "bank/runs/liquidity/2027-01-04"
     set_mode(folder, 0o555)
-    expect refusal(submit_liq)
-      == "liq 2027-01-04 run 1 can't be submitted: "
-        + "the daemon may not write to bank/runs/liq/2027-01-04"
-    let_run("announce cash 2027-01-05 1")
-    expect output("show liq 2027-01-05").starts_with("liq 2027-01-05: current\n")
+    expect refusal(submit_first_run)
+      == "liquidity 2027-01-04 run 1 can't be submitted: "
+        + "the daemon may not write to bank/runs/liquidity/2027-01-04"
+    run_second_day()
+    expect output("show liquidity 2027-01-05").starts_with("liquidity 2027-01-05: current\n")
     restart()
-    expect show_liq().starts_with("liq 2027-01-04: current\n")
+    expect show_first_day().starts_with("liquidity 2027-01-04: current\n")
 
     set_mode(folder, 0o755)
-    expect output(submit_liq) == "submitted liq 2027-01-04 run 1"
+    expect output(submit_first_run) == "submitted liquidity 2027-01-04 run 1"
     set_mode(folder, 0o555)
-    expect output(submit_liq) == "liq 2027-01-04 run 1 was already submitted"
+    expect output(submit_first_run) == "liquidity 2027-01-04 run 1 was already submitted"
     restart()
   })
 }
@@ -2533,9 +2533,9 @@ fn tamper(name: Str, tampering: Tampering) {
 
 test "whatever was done to runs/, submit marks a result or changes nothing, and the daemon goes on" {
   set_time_limit(120s)
-  after_liq_has_run(() => {
-    period = "runs/liq/2027-01-04"
-    name = each("runs", "runs/liq", period, "{period}/1", "{period}/1/output")
+  after_first_run(() => {
+    period = "runs/liquidity/2027-01-04"
+    name = each("runs", "runs/liquidity", period, "{period}/1", "{period}/1/output")
     tampering: Tampering = if each(true, false) {
       :owner_rights(each(0..8))
     } else {
@@ -2544,15 +2544,16 @@ test "whatever was done to runs/, submit marks a result or changes nothing, and 
 
     tamper(name, tampering)
     (journal, runs) = (back_up("journal"), back_up("runs"))
-    if is_done(submit_liq) {
+    if is_done(submit_first_run) {
       expect tampering is not :deleted | :now_a_file
-      expect scenarios.main_host().run_function(() => io.list_names("bank/runs/liq/2027-01-04"))
+      expect scenarios.main_host()
+          .run_function(() => io.list_names("bank/runs/liquidity/2027-01-04"))
         == ["1", "submitted-1"]
-      expect show_liq().starts_with("liq 2027-01-04: submitted\n")
+      expect show_first_day().starts_with("liquidity 2027-01-04: submitted\n")
     } else {
       expect tampering != :owner_rights(7)
       expect back_up("journal") == journal and back_up("runs") == runs
-      expect show_liq().starts_with("liq 2027-01-04: current\n")
+      expect show_first_day().starts_with("liquidity 2027-01-04: current\n")
     }
   })
 }
