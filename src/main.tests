@@ -112,8 +112,7 @@ test "after SIGTERM the daemon exits, and its clients get no answer" {
 test "an announcement that was acknowledged outlasts a power cut" {
   with_daemon(_ => {
     expect output("announce cash 2027-02-01 2").starts_with("recorded")
-    power_loss()
-    _ = start_daemon()
+    restart_after_power_cut()
     expect output("announce cash 2027-02-01 1").ends_with("already have revision 2")
   })
 }
@@ -325,8 +324,7 @@ test "a repeat, an older revision or a date outside every period reruns nothing"
 
 test "a run whose input changes midway is stopped, and run again once it has ended" {
   with_daemon(_ => {
-    // It carries on when it's asked to stop, and exits with 0.
-    Exec.register_once("liquidity", Script { steps: [:sleep(3s)], ignores_signals: true })
+    Exec.register_once("liquidity", heedless)
     deliver("cash", [25])
     deliver("fx", [25])
     _ = output("announce fx 2027-02-25 2")
@@ -363,8 +361,7 @@ test "a submitted report isn't rerun by a correction, even after a restart" {
     expect output("announce cash 2027-02-25 2")
       .ends_with("stale: capital 2027-02 run 1 (submitted, so restate or keep it)")
     wait(1m)
-    power_loss()
-    _ = start_daemon()
+    restart_after_power_cut()
     wait(1m)
 
     expect programs_run()[4..] == ["liquidity"]
@@ -444,8 +441,7 @@ test "show lists every run with the revisions that it used, after a power cut to
       run 2 was submitted at 2027-03-01 by user 0
       """
 
-    power_loss()
-    _ = start_daemon()
+    restart_after_power_cut()
     expect output("show risk 2027-02-26") == before
   })
 }
@@ -503,8 +499,7 @@ test "each SIGHUP reloads once, even one that comes while the daemon is starting
 test "a new calendar makes stale the results whose days it changes" {
   with_daemon(_ => {
     finish_february()
-    write_file("bank/holidays.txt", "2027-02-25\n2027-02-15\n")
-    _ = output("reload")
+    reload_with("holidays.txt", "2027-02-25\n2027-02-15\n")
     wait(1m)
     expect programs_run()[4..] == ["capital"]
     expect output("status risk").starts_with("""
@@ -520,8 +515,7 @@ test "a new calendar makes stale the results whose days it changes" {
 test "removing a report stops its run" {
   with_daemon(_ => {
     deliver("fx", [24, 25, 26])
-    write_file("bank/reports.json", `{"reports": []}`)
-    _ = output("reload")
+    reload_with("reports.json", `{"reports": []}`)
     wait(1s)
     expect output("show risk 2027-02-26").contains("run 1 was discarded") and Exec.calls.size == 1
   })
@@ -557,8 +551,7 @@ test "whatever fails, nothing that was acknowledged is lost, and the rest can be
       codes
     })
 
-    power_loss()
-    _ = start_daemon()
+    restart_after_power_cut()
     for index, request in requests {
       reply = output(request)
       if exit_codes[index] == 0 { expect reply.contains("already") }
@@ -671,8 +664,7 @@ test "the files of a current or submitted result outlast a power cut" {
     wait(1s)
     standing = each("current", "submitted")
     if standing == "submitted" { _ = output("submit books 2027-02 1") }
-    power_loss()
-    _ = start_daemon()
+    restart_after_power_cut()
 
     expect output("show books 2027-02").starts_with("books 2027-02: {standing}\n")
     expect read_file("bank/runs/books/2027-02/1/inputs.csv") == csv
@@ -743,11 +735,10 @@ test "a command that ignores SIGTERM delays the daemon's exit by five seconds" {
 // It may have cut its work short, though its inputs are the right ones again when it exits with 0.
 test "a run that was asked to stop doesn't count, even if the calendar is changed back" {
   with_daemon(_ => {
-    Exec.register_once("risk", Script { steps: [:sleep(3s)], ignores_signals: true })
+    Exec.register_once("risk", heedless)
     deliver("fx", [24, 25, 26])
     for holidays in ["2027-02-15\n2027-02-25\n", "2027-02-15\n"] {
-      write_file("bank/holidays.txt", holidays)
-      _ = output("reload")
+      reload_with("holidays.txt", holidays)
     }
 
     wait(1m)
@@ -831,8 +822,7 @@ test "a restart fills all of its room at once" {
   with_daemon(_ => {
     deliver("cash", [25, 26])
     deliver("fx", [25, 26])
-    kill()
-    _ = start_daemon()
+    restart()
     wait(1s)
     expect Exec.calls.size == 4
   })
@@ -906,8 +896,7 @@ test "a correction to a submitted result is reported, even once its period isn't
   with_daemon(_ => {
     finish_february()
     _ = output("submit liquidity 2027-02-25 1")
-    write_file("bank/reports.json", reports.replace("2027-02-25", "2027-03-01"))
-    _ = output("reload")
+    reload_with("reports.json", reports.replace("2027-02-25", "2027-03-01"))
     expect standings().is_empty()
 
     expect output("announce cash 2027-02-25 2")
@@ -939,11 +928,6 @@ fn after_first_run(scene: fn()) {
     wait(1s)
     scene()
   })
-}
-
-fn reload_with(file: Str, contents: Str) {
-  write_file("bank/{file}", contents)
-  _ = output("reload")
 }
 
 fn show(job: Str) -> Text { without_times(output("show {job}")) }
@@ -1077,8 +1061,7 @@ test "the daemon doesn't start on a journal that lacks a run, until its folder i
   after_first_run(() => {
     older = stop_and_back_up()
     _ = start_daemon()
-    _ = output("announce cash 2027-01-04 2")
-    wait(11s)
+    let_run("announce cash 2027-01-04 2")
     kill()
 
     restore_journal(older)
@@ -1143,8 +1126,7 @@ test "only restate lets a submitted period run again, whichever journal the daem
         :prune => _ = output(prune_both_days)
         :let_runs_end => wait(11s)
         :crash(loses_power) => {
-          if loses_power { power_loss() } else { kill() }
-          _ = start_daemon()
+          if loses_power { restart_after_power_cut() } else { restart() }
         }
         :back_up => {
           backups.push((stop_and_back_up(), now))
@@ -1215,8 +1197,7 @@ test "a submission that isn't marked in runs/ is marked at the next start, whate
       wait(1s)
     })
 
-    kill()
-    _ = start_daemon()
+    restart()
     power_loss()
     expect back_up("runs/liquidity/2027-01-04/1") == result
     restore_journal(older)
@@ -1230,7 +1211,7 @@ test "a submission is marked again if its folder was cleared away, even for a re
     _ = output("submit liquidity 2027-01-04 1")
     reload_with("reports.json", `{"reports": []}`)
     kill()
-    scenarios.main_host().run_function(() => io.remove_tree("bank/runs"))
+    delete("bank/runs")
     _ = start_daemon()
     expect read_file(mark) == ""
   })
@@ -1257,8 +1238,7 @@ test "a daemon that can't mark a submission doesn't acknowledge it, or serve unt
 
 test "the daemon doesn't start on a journal in which another run was submitted" {
   after_first_run(() => {
-    _ = output("rerun liquidity 2027-01-04")
-    wait(11s)
+    let_run("rerun liquidity 2027-01-04")
     _ = output("submit liquidity 2027-01-04 2")
     kill()
     write_file(mark, "")
@@ -1283,8 +1263,7 @@ test "other files in runs/ don't keep the daemon from starting" {
 
 test "a mistyped revision can be withdrawn, and is then barred for good" {
   after_first_run(() => {
-    _ = output("announce cash 2027-01-04 20270104")
-    wait(11s)
+    let_run("announce cash 2027-01-04 20270104")
     withdrawal = "withdraw cash 2027-01-04 20270104 2"
     expect output(withdrawal) == """
       withdrew cash 2027-01-04 revision 20270104: the latest is now revision 2
@@ -1304,8 +1283,7 @@ test "a mistyped revision can be withdrawn, and is then barred for good" {
         used fx 2027-01-04 revision 1
       """
 
-    kill()
-    _ = start_daemon()
+    restart()
     expect output(withdrawal) == "cash 2027-01-04 revision 20270104 was already withdrawn"
     expect refusal("announce cash 2027-01-04 20270104")
       == "cash 2027-01-04 revision 20270104 was withdrawn"
@@ -1353,7 +1331,7 @@ test "only the latest revision can be withdrawn, for a lower one that hasn't bee
 }
 
 test "a run whose input changed midway is discarded, even if that change is withdrawn" {
-  during_first_run(Script { steps: [:sleep(3s)], ignores_signals: true }, _ => {
+  during_first_run(heedless, _ => {
     _ = output("announce cash 2027-01-04 7")
     _ = output("withdraw cash 2027-01-04 7 1")
     wait(1m)
@@ -1411,10 +1389,7 @@ test "after any slips, the current result is from the revision that the loader s
           if is_valid { barred.add(replace(edit meant, right)) }
         }
         :let_runs_end => wait(11s)
-        :lose_power => {
-          power_loss()
-          _ = start_daemon()
-        }
+        :lose_power => restart_after_power_cut()
       }
 
       shown = show_first_day()
@@ -1473,16 +1448,10 @@ fn amended_outputs() -> List<Text?> {
 
 const first_output = "liquidity/2027-01-04/1/output"
 
-fn restart() {
-  kill()
-  _ = start_daemon()
-}
-
 test "a submitted period can be restated, and so can its amendment" {
   after_submission(() => {
     first_result = back_up("runs/liquidity/2027-01-04/1")
-    _ = output("announce cash 2027-01-04 2")
-    wait(11s)
+    let_run("announce cash 2027-01-04 2")
     expect Exec.calls.size == 1
 
     expect output(restate_first_day) == "restating liquidity 2027-01-04"
@@ -1575,8 +1544,7 @@ test "only a period that has been submitted, and still exists, can be restated" 
 test "the daemon doesn't start on a journal that lacks an amendment's submission" {
   after_submission(() => {
     _ = output("announce cash 2027-01-04 2")
-    _ = output(restate_first_day)
-    wait(11s)
+    let_run(restate_first_day)
     older = stop_and_back_up()
     _ = start_daemon()
     _ = output("submit liquidity 2027-01-04 2")
@@ -1637,9 +1605,6 @@ test "a withdrawal that ends a decision is reported, even if it's back to the su
   })
 }
 
-// It carries on when it's asked to stop, and exits with 0.
-const heedless = Script { steps: [:sleep(3s)], ignores_signals: true }
-
 test "keeping stops an amendment's run for good, and no decision outlasts its submission" {
   after_submission(() => {
     _ = output("announce cash 2027-01-04 2")
@@ -1673,8 +1638,7 @@ test "keeping stops an amendment's run for good, and no decision outlasts its su
 
 test "a result of an amendment that was closed doesn't count for the next one" {
   after_submission(() => {
-    _ = output(restate_first_day)
-    wait(11s)
+    let_run(restate_first_day)
     expect output(keep_first_day) == "kept liquidity 2027-01-04 run 1"
     expect refusal("submit liquidity 2027-01-04 2")
       == "the submitted result of liquidity 2027-01-04 is run 1, not run 2"
@@ -1829,8 +1793,7 @@ test "whatever fails, --through takes effect for all of its periods or none" {
   after_corrected_windows(() => {
     (command, effect) = each((restate_week, ": restating, "), (keep_week, ": submitted, and kept"))
     code = simulate(() => run_command("bank {command}").exit_code)
-    power_loss()
-    _ = start_daemon()
+    restart_after_power_cut()
     changed = ["08", "09"].count(day => output("show risk 2026-12-{day}").contains(effect))
     expect changed == 2 or (changed == 0 and code != 0)
   })
@@ -1838,8 +1801,7 @@ test "whatever fails, --through takes effect for all of its periods or none" {
 
 test "when keep races an amendment's submission and a correction, the correction isn't hidden" {
   after_submission(() => {
-    _ = output(restate_first_day)
-    wait(11s)
+    let_run(restate_first_day)
     (submission, decision, _) = simulate(
       only: [],
       () => tasks.all(
@@ -1875,12 +1837,6 @@ fn after_three_runs(scene: fn()) {
 
     scene()
   })
-}
-
-// Gives a command, and waits for the run that it starts.
-fn let_run(command: Str) {
-  _ = output(command)
-  wait(11s)
 }
 
 fn names_in(folder: Str) -> List<Text> {
@@ -2004,10 +1960,8 @@ test "prune passes over a folder that has gone, other names, and what a link lea
       write_file("bank/runs/liquidity/2027-01-04/{name}", "kept")
     }
 
-    scenarios.main_host().run_function(() => {
-      io.remove_tree("bank/runs/liquidity/2027-01-04/1")
-      file_details.make_symlink("/here/outside", "bank/runs/liquidity/2027-01-04/2/output/link")
-    })
+    delete("bank/runs/liquidity/2027-01-04/1")
+    make_link("bank/runs/liquidity/2027-01-04/2/output/link", "/here/outside")
 
     expect output(prune_first_day) == pruned(4, [2])
     expect names_in("liquidity/2027-01-04") == ["02", "2.old", "3", "notes.txt"]
@@ -2018,11 +1972,9 @@ test "prune passes over a folder that has gone, other names, and what a link lea
 
 test "prune leaves a file or a link that's in place of a run's folder" {
   after_three_runs(() => {
-    scenarios.main_host().run_function(() => {
-      for run in 1..=2 { io.remove_tree("bank/runs/liquidity/2027-01-04/{run}") }
-      io.save("bank/runs/liquidity/2027-01-04/1", "archived")
-      file_details.make_symlink("3", "bank/runs/liquidity/2027-01-04/2")
-    })
+    for run in 1..=2 { delete("bank/runs/liquidity/2027-01-04/{run}") }
+    write_file("bank/runs/liquidity/2027-01-04/1", "archived")
+    make_link("bank/runs/liquidity/2027-01-04/2", "3")
 
     before = back_up("runs")
     expect output(prune_first_day) == nothing_pruned
@@ -2033,7 +1985,7 @@ test "prune leaves a file or a link that's in place of a run's folder" {
 test "there's nothing to prune once the folders above the runs have been cleared away" {
   after_three_runs(() => {
     folder: Path = each("bank/runs", "bank/runs/liquidity", "bank/runs/liquidity/2027-01-04")
-    scenarios.main_host().run_function(() => io.remove_tree(folder))
+    delete(folder)
     expect output(prune_first_day) == nothing_pruned
     expect not scenarios.main_host().run_function(() => io.exists(folder))
   })
@@ -2041,10 +1993,8 @@ test "there's nothing to prune once the folders above the runs have been cleared
 
 test "prune doesn't follow a link to a later period's folder" {
   after_three_runs(() => {
-    scenarios.main_host().run_function(() => {
-      io.remove_tree("bank/runs/liquidity/2027-01-04")
-      file_details.make_symlink("2027-01-05", "bank/runs/liquidity/2027-01-04")
-    })
+    delete("bank/runs/liquidity/2027-01-04")
+    make_link("bank/runs/liquidity/2027-01-04", "2027-01-05")
 
     expect refusal(prune_first_day).count("couldn't delete liquidity 2027-01-04") == 2
     expect names_in("liquidity/2027-01-05") == ["1", "2", "3"]
@@ -2085,8 +2035,7 @@ test "whatever fails during prune, the daemon starts again, and a repeat finishe
     var last_runs = back_up("runs")
     last_runs.retain((path, _) => path.contains("/3/"))
     code = simulate(() => run_command("bank {prune_both_days}").exit_code)
-    power_loss()
-    _ = start_daemon()
+    restart_after_power_cut()
 
     reply = output(prune_both_days)
     if code == 0 { expect reply == nothing_pruned }
@@ -2129,18 +2078,14 @@ test "a slow prune is answered, and so is a loader that waited, and no run times
   })
 }
 
-fn link_in_runs(name: Str, target: Path) {
-  scenarios.main_host().run_function(() => file_details.make_symlink(target, "bank/runs/{name}"))
-}
-
 test "a stray link in runs/ doesn't keep the daemon from starting" {
   after_first_run(() => {
     kill()
     write_file("notes.txt", "")
     if each(true, false) {
-      link_in_runs("notes.txt", "../../notes.txt")
+      make_link("bank/runs/notes.txt", "../../notes.txt")
     } else {
-      link_in_runs("latest", "liquidity")
+      make_link("bank/runs/latest", "liquidity")
     }
 
     _ = start_daemon()
@@ -2180,10 +2125,10 @@ test "a link in runs/ is only followed if it's named for a report that's in forc
     }
 
     kill()
-    scenarios.main_host().run_function(() => io.remove_tree("bank/runs/liquidity"))
-    link_in_runs(".loop", ".loop")
+    delete("bank/runs/liquidity")
+    make_link("bank/runs/.loop", ".loop")
     (name, target) = (each(LinkName.all), each(LinkTarget.all))
-    link_in_runs(name.text, target.path)
+    make_link("bank/runs/{name.text}", target.path)
 
     if name.is_a_report and not target.is_harmless {
       expect refusal_to_start().contains(name.text)
@@ -2461,10 +2406,6 @@ test "whatever fails during recover, a repeat finishes the job, and records noth
 
 const submit_first_run = "submit liquidity 2027-01-04 1"
 
-fn delete(path: Path) {
-  scenarios.main_host().run_function(() => io.remove_tree(path))
-}
-
 test "a result that's gone can't be submitted, though an empty one can" {
   after_first_run(() => {
     delete(
@@ -2489,10 +2430,6 @@ test "a result that's gone can't be submitted, though an empty one can" {
     expect output("submit liquidity 2027-01-04 2")
       == "liquidity 2027-01-04 run 2 was already submitted"
   })
-}
-
-fn set_mode(path: Path, mode: Int) {
-  scenarios.main_host().run_function(() => file_details.chmod(path, mode))
 }
 
 test "a read-only period can't be submitted, and holds no other period up" {
@@ -2556,4 +2493,40 @@ test "whatever was done to runs/, submit marks a result or changes nothing, and 
       expect show_first_day().starts_with("liquidity 2027-01-04: current\n")
     }
   })
+}
+
+fn restart() {
+  kill()
+  _ = start_daemon()
+}
+
+fn reload_with(file: Str, contents: Str) {
+  write_file("bank/{file}", contents)
+  _ = output("reload")
+}
+
+fn delete(path: Path) {
+  scenarios.main_host().run_function(() => io.remove_tree(path))
+}
+
+// It carries on when it's asked to stop, and exits with 0.
+const heedless = Script { steps: [:sleep(3s)], ignores_signals: true }
+
+fn set_mode(path: Path, mode: Int) {
+  scenarios.main_host().run_function(() => file_details.chmod(path, mode))
+}
+
+// Gives a command, and waits for the run that it starts.
+fn let_run(command: Str) {
+  _ = output(command)
+  wait(11s)
+}
+
+fn restart_after_power_cut() {
+  power_loss()
+  _ = start_daemon()
+}
+
+fn make_link(path: Path, target: Path) {
+  scenarios.main_host().run_function(() => file_details.make_symlink(target, path))
 }

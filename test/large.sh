@@ -79,7 +79,7 @@ expect_equal "$(grep -c 'yearly.*restate or keep it' reply)" 250
 # Without its journal, the daemon names every period, however many there are.
 kill -KILL "$daemon"
 mv bank/journal journal
-timeout 30 "$PROGRAM" bank serve 2> refusal || true
+expect_refusal 'the journal is behind runs/' serve
 expect_equal "$(grep -c '^the journal lacks [a-z]* 2025[-0-9]* run 1$' refusal)" $((261 + 12 + 261))
 mv journal bank/journal
 start_daemon

@@ -71,8 +71,7 @@ start_daemon
 wait_for test -s $runs/2026-12-04/2/output/pid
 
 echo "A run that exits with 0 because the daemon is stopping isn't a result"
-kill -TERM "$daemon"
-wait "$daemon"
+stop_daemon
 is_gone "$(cat $runs/2026-12-04/2/output/pid)"
 echo quick > bank/mode
 start_daemon
@@ -124,14 +123,12 @@ periods status | grep -qx 'daily 2026-12-01: submitted, but stale'
 diff -r submitted $runs/2026-12-01
 
 echo "A daemon that has lost its journal doesn't start, and changes nothing"
-kill -TERM "$daemon"
-wait "$daemon"
+stop_daemon
 mv bank/journal journal
 cp -a bank/runs runs-before
-code=0
-timeout 30 "$PROGRAM" bank serve 2> refusal || code=$?
-expect_equal "$code" 1
-grep -qx 'the journal lacks the submission of daily 2026-12-01 run 1' refusal
+lacking='the journal lacks the submission of daily 2026-12-01 run 1'
+expect_refusal "$lacking" serve
+grep -qx "$lacking" refusal  # It has a line to itself.
 diff -r runs-before bank/runs
 mv journal bank/journal
 start_daemon
@@ -141,7 +138,7 @@ echo "An older journal gets its submission back from recover"
 stop_daemon
 rm -r bank/journal
 mv older-journal bank/journal
-expect_refusal 'the journal lacks the submission of daily 2026-12-01 run 1' serve
+expect_refusal "$lacking" serve
 periods recover
 start_daemon
 periods announce cash 2026-12-01 2
@@ -155,8 +152,7 @@ wait_for was_logged "daily 2026-12-14 run 2 failed: its folder couldn't be made"
 diff -r submitted/1 $runs/2026-12-14/2
 
 echo "SIGHUP reloads a daemon that was started by nohup, before it answers the next request"
-kill -TERM "$daemon"
-wait "$daemon"
+stop_daemon
 : > daemon.log
 nohup "$PROGRAM" bank serve > /dev/null 2>> daemon.log &
 daemon=$!
