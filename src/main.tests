@@ -5,13 +5,21 @@ import file_details
 import io
 import json
 import net
+import sockets
 import tasks
 import server/scenarios {
   CommandResult, HostProcess, becomes_true, kill, move_clock, power_loss, read_file, remove_file,
   run_command, set_disk_fault, start_command, wait, write_file,
 }
 import ./protocol { Reply }
-import ./scenes/machine { Bank, start_daemon, with_bank }
+import ./scenes/disk {
+  Backup, back_up, delete, make_link, move_aside, names_in, refusal_to_start, restore_journal,
+  set_mode, stop_and_back_up,
+}
+import ./scenes/machine {
+  Bank, heedless, is_done, let_run, output, programs_run, refusal, reload_with, restart,
+  restart_after_power_cut, send_raw, show, start_daemon, stubborn, with_bank,
+}
 
 with scenarios
 
@@ -29,30 +37,6 @@ const reports = """
 // Each report's command takes ten seconds.
 fn with_daemon(scene: fn(HostProcess)) {
   with_bank(Bank { reports, holidays: "2027-02-15\n", today: "2027-03-01" }, scene)
-}
-
-// Runs a command that has to succeed, and returns what it printed.
-fn output(command: Str) -> Text {
-  outcome = run_command("bank {command}")
-  expect outcome.stderr == "" and outcome.exit_code == 0
-  outcome.stdout.trim_end()
-}
-
-// Runs a command that has to be refused, and returns the reason.
-fn refusal(command: Str) -> Text {
-  outcome = run_command("bank {command}")
-  expect outcome.stdout == "" and outcome.exit_code == 1
-  outcome.stderr.trim_prefix("periods: ").trim_end()
-}
-
-// Sends these bytes as a client of someone else's might, and returns the reply.
-fn send_raw(request: Str) -> Text {
-  scenarios.main_host().run_function(() => {
-    connection = net.connect_at("bank/socket")
-    connection.add(request)
-    _ = Net.shutdown(connection)
-    (connection.next() else []).utf8_lossy()
-  })
 }
 
 test "only a higher revision is news" {
@@ -203,8 +187,6 @@ fn standings() -> List<Text> {
     .filter(line => not line.starts_with(" ") and line.contains(" 2027-02"))
     .map(line => copy line)
 }
-
-fn programs_run() -> List<Text> { Exec.calls.map(words => words[0]) }
 
 const february = [1, 2, 3, 4, 5, 8, 9, 10, 11, 12, 16, 17, 18, 19, 22, 23, 24, 25, 26]
 
@@ -411,16 +393,6 @@ test "when a submission races a correction, the report is either submitted or re
   })
 }
 
-// Leaves out the times of day, which depend on how long each simulated command takes.
-fn without_times(text: Str) -> Text {
-  text.lines()
-    .map(line => {
-      (before, some(after)) = line.cut_text("T09:") else return copy line
-      before + (after.cut('Z').1 else "")
-    })
-    .join("\n")
-}
-
 test "show lists every run with the revisions that it used, after a power cut too" {
   with_daemon(_ => {
     deliver("fx", [24, 25, 26])
@@ -428,7 +400,7 @@ test "show lists every run with the revisions that it used, after a power cut to
     wait(1m)
     _ = output("submit risk 2027-02-26 2")
     before = output("show risk 2027-02-26")
-    expect without_times(before) == """
+    expect show("risk 2027-02-26") == """
       risk 2027-02-26: submitted
       run 1, started at 2027-03-01, was discarded: its inputs changed midway
         used fx 2027-02-24 revision 1
@@ -684,8 +656,6 @@ test "a result that can't be put on the disk isn't current" {
   })
 }
 
-const stubborn = Script { steps: [:sleep(1000h)], ignores_signals: true }
-
 test "a superseded command that ignores SIGTERM is killed after five seconds, and then rerun" {
   with_daemon(_ => {
     Exec.register_once("liquidity", stubborn)
@@ -930,8 +900,6 @@ fn after_first_run(scene: fn()) {
   })
 }
 
-fn show(job: Str) -> Text { without_times(output("show {job}")) }
-
 fn show_first_day() -> Text { show("liquidity 2027-01-04") }
 
 // Lets run 1 of liquidity succeed for 2027-01-05 too.
@@ -998,45 +966,6 @@ test "status accepts a retired report just if it has runs" {
     expect output("status risk") == "nothing is unfinished"
     expect refusal("status capital") == "there's no report named capital"
   })
-}
-
-// The files below a folder, by their paths within it.
-type Backup = Map<Text, List<u8>>
-
-fn back_up(folder: Str) -> Backup {
-  scenarios.main_host().edit_disk((edit disk) => {
-    var files = Backup()
-    for path, contents in disk.files {
-      if path.strip_prefix("bank/{folder}/") is some(name) { files[name] = contents }
-    }
-
-    files
-  })
-}
-
-// An empty backup leaves no journal/ at all.
-fn restore_journal(backup: Backup) {
-  scenarios.main_host().run_function(() => {
-    io.remove_tree("bank/journal")
-    for name, contents in backup {
-      io.make_folders("bank/journal")
-      io.save("bank/journal/{name}", contents)
-    }
-  })
-}
-
-fn stop_and_back_up() -> Backup {
-  kill()
-  back_up("journal")
-}
-
-// Starts a daemon that has to exit with 1 and leave runs/ alone, and returns what it said.
-fn refusal_to_start() -> Text {
-  before = back_up("runs")
-  process = start_command("bank serve")
-  expect process.wait_for_exit(10s) == 1
-  expect back_up("runs") == before and not before.is_empty()
-  process.stderr()
 }
 
 test "the daemon doesn't start on a journal that lacks a submission" {
@@ -1364,12 +1293,6 @@ type LoaderStep =
   | lose_power
 
 type LoaderSteps = List<LoaderStep> where it.size <= 10
-
-fn is_done(command: Str) -> Bool {
-  code = run_command("bank {command}").exit_code
-  expect code is 0 | 1
-  code == 0
-}
 
 test "after any slips, the current result is from the revision that the loader stands by" (
   steps: LoaderSteps,
@@ -1839,10 +1762,6 @@ fn after_three_runs(scene: fn()) {
   })
 }
 
-fn names_in(folder: Str) -> List<Text> {
-  scenarios.main_host().run_function(() => io.Folder.open_to_read("bank/runs").list_names(folder))
-}
-
 // What prune says of these runs of liquidity, for a day in January.
 fn pruned(day: Int, runs: [Int]) -> Text {
   runs.map(run => "pruned liquidity 2027-01-0{day} run {run}").join("\n")
@@ -2138,16 +2057,6 @@ test "a link in runs/ is only followed if it's named for a report that's in forc
 
     wait(1s)
     expect names_in("").has(name.text) and Exec.calls.size == 3
-  })
-}
-
-// Moves a name in runs/ to the same place in aside/, if it's there.
-fn move_aside(name: Str) {
-  scenarios.main_host().run_function(() => {
-    bank = io.Folder.open_to_edit("bank")
-    if not bank.exists("runs/{name}") { return }
-    bank.make_folders("aside/{name.cut_last('/').0}")
-    bank.rename_new("runs/{name}", "aside/{name}")
   })
 }
 
@@ -2493,40 +2402,4 @@ test "whatever was done to runs/, submit marks a result or changes nothing, and 
       expect show_first_day().starts_with("liquidity 2027-01-04: current\n")
     }
   })
-}
-
-fn restart() {
-  kill()
-  _ = start_daemon()
-}
-
-fn reload_with(file: Str, contents: Str) {
-  write_file("bank/{file}", contents)
-  _ = output("reload")
-}
-
-fn delete(path: Path) {
-  scenarios.main_host().run_function(() => io.remove_tree(path))
-}
-
-// It carries on when it's asked to stop, and exits with 0.
-const heedless = Script { steps: [:sleep(3s)], ignores_signals: true }
-
-fn set_mode(path: Path, mode: Int) {
-  scenarios.main_host().run_function(() => file_details.chmod(path, mode))
-}
-
-// Gives a command, and waits for the run that it starts.
-fn let_run(command: Str) {
-  _ = output(command)
-  wait(11s)
-}
-
-fn restart_after_power_cut() {
-  power_loss()
-  _ = start_daemon()
-}
-
-fn make_link(path: Path, target: Path) {
-  scenarios.main_host().run_function(() => file_details.make_symlink(target, path))
 }
