@@ -8,13 +8,22 @@ import net
 import sockets
 import tasks
 import server/scenarios {
-  CommandResult, HostProcess, becomes_true, kill, move_clock, power_loss, read_file, remove_file,
-  run_command, set_disk_fault, start_command, wait, write_file,
+  CommandResult, becomes_true, kill, move_clock, power_loss, read_file, remove_file, run_command,
+  set_disk_fault, start_command, wait, write_file,
 }
 import ./protocol { Reply }
 import ./scenes/disk {
   Backup, back_up, delete, make_link, move_aside, names_in, refusal_to_start, restore_journal,
   set_mode, stop_and_back_up,
+}
+import ./scenes/february {
+  deliver, deliver_month_end, february, finish_february, standings, three_reports, with_month_end,
+  with_three_reports,
+}
+import ./scenes/january {
+  Progress, after_first_run, after_submission, during_first_run, first_day_status, first_mark,
+  keep_first_day, nothing_pruned, progress, prune_both_days, prune_first_day, restate_first_day,
+  run_second_day, show_first_day, submit_first_run, with_name, with_rates,
 }
 import ./scenes/machine {
   Bank, heedless, is_done, let_run, output, programs_run, refusal, reload_with, restart,
@@ -23,24 +32,8 @@ import ./scenes/machine {
 
 with scenarios
 
-const reports = """
-  \{"reports": [
-    \{"name": "liquidity", "cadence": "daily", "feeds": ["cash", "fx"],
-     "first_date": "2027-02-25", "command": ["liquidity", "--quiet"], "timeout": "1m"},
-    \{"name": "capital", "cadence": "monthly", "feeds": ["cash"],
-     "first_date": "2027-02-01", "command": ["capital"]},
-    \{"name": "risk", "cadence": \{"rolling": 3}, "feeds": ["fx"],
-     "first_date": "2027-02-26", "command": ["risk"]}
-  ]}
-  """
-
-// Each report's command takes ten seconds.
-fn with_daemon(scene: fn(HostProcess)) {
-  with_bank(Bank { reports, holidays: "2027-02-15\n", today: "2027-03-01" }, scene)
-}
-
 test "only a higher revision is news" {
-  with_daemon(_ => {
+  with_three_reports(_ => {
     expect output("announce cash 2027-02-01 2") == "recorded cash 2027-02-01 revision 2"
     expect output("announce cash 2027-02-01 2")
       == "ignored cash 2027-02-01 revision 2: already have revision 2"
@@ -52,7 +45,7 @@ test "only a higher revision is news" {
 }
 
 test "of several loaders that announce the same revision at once, one is recorded" {
-  with_daemon(_ => {
+  with_three_reports(_ => {
     replies =
       simulate(only: [], () => tasks.map_index(3, _ => output("announce cash 2027-02-01 1")))
     expect replies.count(reply => reply.starts_with("recorded")) == 1
@@ -60,14 +53,14 @@ test "of several loaders that announce the same revision at once, one is recorde
 }
 
 test "a wrong command line exits with 2" {
-  with_daemon(_ => {
+  with_three_reports(_ => {
     arguments = each("cash 2027-02-30 1", "cash 2027-02-01 -1", "cash 2027-02-01")
     expect run_command("bank announce {arguments}").exit_code == 2
   })
 }
 
 test "a bad request is refused, and changes nothing" {
-  with_daemon(_ => {
+  with_three_reports(_ => {
     request = `{"command":"announce","feed":"cash","date":"2027-02-01","revision":1}`
     expect send_raw(request).contains("has to end with a newline")
     expect send_raw("hello\n").contains("isn't valid")
@@ -78,7 +71,7 @@ test "a bad request is refused, and changes nothing" {
 }
 
 test "a second daemon refuses to start, and leaves the first one serving" {
-  with_daemon(_ => {
+  with_three_reports(_ => {
     expect run_command("bank serve")
       == CommandResult { exit_code: 1, stderr: "periods: another daemon is using bank\n" }
     expect output("announce cash 2027-02-01 1").starts_with("recorded")
@@ -86,7 +79,7 @@ test "a second daemon refuses to start, and leaves the first one serving" {
 }
 
 test "after SIGTERM the daemon exits, and its clients get no answer" {
-  with_daemon(process => {
+  with_three_reports(process => {
     process.signal(:term)
     expect process.wait_for_exit(1s) == 0
     expect run_command("bank announce cash 2027-02-01 1").exit_code == 3
@@ -94,7 +87,7 @@ test "after SIGTERM the daemon exits, and its clients get no answer" {
 }
 
 test "an announcement that was acknowledged outlasts a power cut" {
-  with_daemon(_ => {
+  with_three_reports(_ => {
     expect output("announce cash 2027-02-01 2").starts_with("recorded")
     restart_after_power_cut()
     expect output("announce cash 2027-02-01 1").ends_with("already have revision 2")
@@ -102,7 +95,7 @@ test "an announcement that was acknowledged outlasts a power cut" {
 }
 
 test "a daemon that can't save an announcement stops, and doesn't acknowledge it" {
-  with_daemon(process => {
+  with_three_reports(process => {
     set_disk_fault(:full)
     expect run_command("bank announce cash 2027-02-01 1").exit_code == 3
     expect process.wait_for_exit(10s) == 1
@@ -114,7 +107,7 @@ test "a daemon that can't save an announcement stops, and doesn't acknowledge it
 }
 
 test "an announcement has to be of a known feed, and a business day that isn't in the future" {
-  with_daemon(_ => {
+  with_three_reports(_ => {
     expect refusal("announce csah 2027-02-01 1") == "no report uses the feed csah"
     expect refusal("announce cash 2027-02-13 1") == "2027-02-13 isn't a business day"
     expect refusal("announce cash 2027-02-15 1") == "2027-02-15 isn't a business day"
@@ -124,20 +117,15 @@ test "an announcement has to be of a known feed, and a business day that isn't i
 }
 
 test "the daemon doesn't start without its calendar" {
-  with_daemon(_ => {
+  with_three_reports(_ => {
     kill()
     remove_file("bank/holidays.txt")
     expect refusal("serve") == "bank/holidays.txt: no such file or folder"
   })
 }
 
-// Announces revision 1 of a feed for these days of February.
-fn deliver(feed: Str, days: [Int]) {
-  for day in days { _ = output("announce {feed} 2027-02-{day.zero_pad(2)} 1") }
-}
-
 test "status shows exactly what each period that has begun lacks" {
-  with_daemon(_ => {
+  with_three_reports(_ => {
     deliver("cash", [1, 2, 3, 5, 8, 9, 19, 22, 25])
     deliver("fx", [24, 26])
     expect output("status") == """
@@ -161,7 +149,7 @@ test "status shows exactly what each period that has begun lacks" {
 }
 
 test "status can be narrowed to one report, and to recent periods" {
-  with_daemon(_ => {
+  with_three_reports(_ => {
     expect output("status capital --since 2027-03-01") == """
       capital 2027-03: waiting
         lacks cash: 2027-03-01 to 2027-03-31 (23 business days)
@@ -173,25 +161,15 @@ test "status can be narrowed to one report, and to recent periods" {
 }
 
 test "a period is listed once its day comes, or once any figures for that day do" {
-  with_daemon(_ => {
+  with_three_reports(_ => {
     expect not output("status liquidity").contains("2027-03-02")
     if each(true, false) { move_clock(24h) } else { _ = output("announce cash 2027-03-02 1") }
     expect output("status liquidity").contains("lacks fx: 2027-03-02")
   })
 }
 
-// Returns the first line of each entry in the status of February's periods.
-fn standings() -> List<Text> {
-  output("status")
-    .lines()
-    .filter(line => not line.starts_with(" ") and line.contains(" 2027-02"))
-    .map(line => copy line)
-}
-
-const february = [1, 2, 3, 4, 5, 8, 9, 10, 11, 12, 16, 17, 18, 19, 22, 23, 24, 25, 26]
-
 test "a daily report starts when its last feed arrives, and is told its inputs" {
-  with_daemon(_ => {
+  with_three_reports(_ => {
     _ = output("announce fx 2027-02-25 7")
     expect Exec.calls.is_empty()
     _ = output("announce cash 2027-02-25 1")
@@ -206,7 +184,7 @@ test "a daily report starts when its last feed arrives, and is told its inputs" 
 }
 
 test "a monthly report waits for a late day, but not for a holiday" {
-  with_daemon(_ => {
+  with_three_reports(_ => {
     deliver("cash", february.filter(day => day != 9))
     expect Exec.calls.is_empty()
     deliver("cash", [9])
@@ -215,7 +193,7 @@ test "a monthly report waits for a late day, but not for a holiday" {
 }
 
 test "a late day releases each window that it's in, oldest first and two at a time" {
-  with_daemon(_ => {
+  with_three_reports(_ => {
     deliver("fx", [24, 26])
     deliver("cash", [25])
     _ = output("announce fx 2027-03-01 1")
@@ -228,7 +206,7 @@ test "a late day releases each window that it's in, oldest first and two at a ti
 }
 
 test "a run that fails says why, and isn't repeated" {
-  with_daemon(_ => {
+  with_three_reports(_ => {
     (script, reason) = each(
       (Script { code: 3 }, "it exited with 3"),
       (Script { steps: [:sleep(1h)] }, "it ran past its timeout"),
@@ -243,7 +221,7 @@ test "a run that fails says why, and isn't repeated" {
 }
 
 test "a restart repeats the run that it interrupted, in a new folder, and no finished one" {
-  with_daemon(process => {
+  with_three_reports(process => {
     deliver("cash", [25, 26])
     deliver("fx", [25])
     wait(11s)
@@ -264,16 +242,8 @@ test "a restart repeats the run that it interrupted, in a new folder, and no fin
   })
 }
 
-// Delivers all of February, and lets its reports finish.
-fn finish_february() {
-  deliver("cash", february)
-  deliver("fx", [24, 25, 26])
-  wait(1m)
-  expect standings().is_empty() and Exec.calls.size == 4
-}
-
 test "a correction reruns the daily and monthly results that it makes stale, and no others" {
-  with_daemon(_ => {
+  with_three_reports(_ => {
     finish_february()
     expect output("announce cash 2027-02-25 2") == """
       recorded cash 2027-02-25 revision 2
@@ -291,7 +261,7 @@ test "a correction reruns the daily and monthly results that it makes stale, and
 }
 
 test "a repeat, an older revision or a date outside every period reruns nothing" {
-  with_daemon(_ => {
+  with_three_reports(_ => {
     finish_february()
     for source in [
       "cash 2027-02-25 1", "cash 2027-02-25 0", "fx 2027-02-23 2", "cash 2027-01-29 2",
@@ -305,7 +275,7 @@ test "a repeat, an older revision or a date outside every period reruns nothing"
 }
 
 test "a run whose input changes midway is stopped, and run again once it has ended" {
-  with_daemon(_ => {
+  with_three_reports(_ => {
     Exec.register_once("liquidity", heedless)
     deliver("cash", [25])
     deliver("fx", [25])
@@ -325,7 +295,7 @@ test "a run whose input changes midway is stopped, and run again once it has end
 }
 
 test "a correction gives a failed report another run" {
-  with_daemon(_ => {
+  with_three_reports(_ => {
     Exec.register_once("liquidity", Script { code: 1 })
     deliver("cash", [25])
     deliver("fx", [25])
@@ -336,7 +306,7 @@ test "a correction gives a failed report another run" {
 }
 
 test "a submitted report isn't rerun by a correction, even after a restart" {
-  with_daemon(_ => {
+  with_three_reports(_ => {
     finish_february()
     expect output("submit capital 2027-02 1") == "submitted capital 2027-02 run 1"
     expect standings().is_empty()
@@ -356,7 +326,7 @@ test "a submitted report isn't rerun by a correction, even after a restart" {
 }
 
 test "only the current run can be submitted" {
-  with_daemon(_ => {
+  with_three_reports(_ => {
     finish_february()
     _ = output("announce cash 2027-02-01 2")
     expect refusal("submit capital 2027-02 1")
@@ -376,7 +346,7 @@ test "only the current run can be submitted" {
 }
 
 test "when a submission races a correction, the report is either submitted or rerun" {
-  with_daemon(_ => {
+  with_three_reports(_ => {
     deliver("cash", [25])
     deliver("fx", [25])
     wait(11s)
@@ -394,7 +364,7 @@ test "when a submission races a correction, the report is either submitted or re
 }
 
 test "show lists every run with the revisions that it used, after a power cut too" {
-  with_daemon(_ => {
+  with_three_reports(_ => {
     deliver("fx", [24, 25, 26])
     _ = output("announce fx 2027-02-24 5")
     wait(1m)
@@ -419,7 +389,7 @@ test "show lists every run with the revisions that it used, after a power cut to
 }
 
 test "show says what a period that has never run lacks" {
-  with_daemon(_ => {
+  with_three_reports(_ => {
     expect output("show risk 2027-02-26")
       == "risk 2027-02-26: waiting\n  lacks fx: 2027-02-24 to 2027-02-26 (3 business days)"
     expect refusal("show risk 2027-02-27") == "risk has no period 2027-02-27"
@@ -427,7 +397,7 @@ test "show says what a period that has never run lacks" {
 }
 
 test "a failed or current report can be rerun by hand, but no other" {
-  with_daemon(_ => {
+  with_three_reports(_ => {
     rerun = "rerun liquidity 2027-02-25"
     Exec.register_once("liquidity", Script { code: each(0, 1) })
     expect refusal(rerun) == "liquidity 2027-02-25 can't be rerun: it's waiting"
@@ -445,7 +415,7 @@ test "a failed or current report can be rerun by hand, but no other" {
 }
 
 test "a holiday that's added late releases the reports that were waiting for it" {
-  with_daemon(process => {
+  with_three_reports(process => {
     deliver("cash", february.filter(day => day != 9))
     write_file("bank/holidays.txt", "2027-02-09\n2027-02-15\n")
     if each(true, false) { process.signal(:hup) } else { expect output("reload") == "reloaded" }
@@ -455,7 +425,7 @@ test "a holiday that's added late releases the reports that were waiting for it"
 }
 
 test "each SIGHUP reloads once, even one that comes while the daemon is starting" {
-  with_daemon(first => {
+  with_three_reports(first => {
     second = start_command("bank serve")
     wait(1s)
     second.signal(:hup)
@@ -469,7 +439,7 @@ test "each SIGHUP reloads once, even one that comes while the daemon is starting
 }
 
 test "a new calendar makes stale the results whose days it changes" {
-  with_daemon(_ => {
+  with_three_reports(_ => {
     finish_february()
     reload_with("holidays.txt", "2027-02-25\n2027-02-15\n")
     wait(1m)
@@ -485,7 +455,7 @@ test "a new calendar makes stale the results whose days it changes" {
 }
 
 test "removing a report stops its run" {
-  with_daemon(_ => {
+  with_three_reports(_ => {
     deliver("fx", [24, 25, 26])
     reload_with("reports.json", `{"reports": []}`)
     wait(1s)
@@ -494,7 +464,7 @@ test "removing a report stops its run" {
 }
 
 test "a reload with a mistake changes nothing" {
-  with_daemon(process => {
+  with_three_reports(process => {
     before = output("status")
     write_file("bank/holidays.txt", "2027-02-09\n9 Feb\n")
     expect refusal("reload") == "holidays.txt: line 2 doesn't begin with a date"
@@ -506,7 +476,7 @@ test "a reload with a mistake changes nothing" {
 
 test "whatever fails, nothing that was acknowledged is lost, and the rest can be repeated" {
   set_time_limit(120s)
-  with_daemon(_ => {
+  with_three_reports(_ => {
     deliver("cash", [25, 26])
     deliver("fx", [25])
     wait(11s)
@@ -550,7 +520,7 @@ test "whatever fails, nothing that was acknowledged is lost, and the rest can be
 }
 
 test "a client that says nothing holds nobody up, and is dropped in the end" {
-  with_daemon(_ => {
+  with_three_reports(_ => {
     (ending, _) = tasks.all(
       () => scenarios.main_host().run_function(() => {
         connection = net.connect_at("bank/socket") catch _ { return "no connection" }
@@ -568,53 +538,26 @@ test "a client that says nothing holds nobody up, and is dropped in the end" {
 }
 
 test "a name that no feed or report could have is refused" {
-  with_daemon(_ => {
+  with_three_reports(_ => {
     expect refusal("announce 'a b' 2027-02-01 1") == "no report uses the feed a b"
     expect refusal("show ../x 2027-02") == "there's no report named ../x"
   })
 }
 
 test "any request gets a reply, and leaves the daemon serving" (request: Request) {
-  with_daemon(_ => {
+  with_three_reports(_ => {
     expect json.try_decode<Reply>(send_raw("{json.encode(request)}\n")) is not none
     expect output("status --since 2027-04-01") == "nothing is unfinished"
   })
 }
 
 test "a new daemon waits for one that's on its way out" {
-  with_daemon(first => {
+  with_three_reports(first => {
     second = start_command("bank serve")
     wait(1s)
     first.signal(:term)
     expect becomes_true(5s, () => second.stderr().contains("listening"))
   })
-}
-
-const month_end = """
-  \{"reports": [\{"name": "books", "cadence": "monthly", "feeds": ["cash", "fx"],
-                "first_date": "2027-02-01", "command": ["copy-inputs"]}]}
-  """
-
-fn with_month_end(scene: fn()) {
-  with_bank(
-    Bank { reports: month_end, holidays: "2027-02-15\n", today: "2027-03-01" },
-    _ => scene(),
-  )
-}
-
-// Gives each feed's figures for each day of February a revision of their own, and returns what
-// inputs.csv should then hold.
-fn deliver_month_end() -> Text {
-  var csv = "feed,date,revision\n", revision = 0
-  for feed in ["cash", "fx"] {
-    for day in february {
-      revision += 1
-      _ = output("announce {feed} 2027-02-{day.zero_pad(2)} {revision}")
-      csv += "{feed},2027-02-{day.zero_pad(2)},{revision}\n"
-    }
-  }
-
-  csv
 }
 
 test "a command is told every input that the journal records" {
@@ -645,7 +588,7 @@ test "the files of a current or submitted result outlast a power cut" {
 }
 
 test "a result that can't be put on the disk isn't current" {
-  with_daemon(_ => {
+  with_three_reports(_ => {
     deliver("cash", [25])
     deliver("fx", [25])
     wait(1s)
@@ -657,7 +600,7 @@ test "a result that can't be put on the disk isn't current" {
 }
 
 test "a superseded command that ignores SIGTERM is killed after five seconds, and then rerun" {
-  with_daemon(_ => {
+  with_three_reports(_ => {
     Exec.register_once("liquidity", stubborn)
     deliver("cash", [25])
     deliver("fx", [25])
@@ -675,7 +618,7 @@ test "a superseded command that ignores SIGTERM is killed after five seconds, an
 }
 
 test "a command that ignores SIGTERM is killed five seconds after its timeout" {
-  with_daemon(_ => {
+  with_three_reports(_ => {
     Exec.register_once("liquidity", stubborn)
     deliver("cash", [25])
     deliver("fx", [25])
@@ -691,7 +634,7 @@ test "a command that ignores SIGTERM is killed five seconds after its timeout" {
 }
 
 test "a command that ignores SIGTERM delays the daemon's exit by five seconds" {
-  with_daemon(process => {
+  with_three_reports(process => {
     Exec.register_once("liquidity", stubborn)
     deliver("cash", [25])
     deliver("fx", [25])
@@ -704,7 +647,7 @@ test "a command that ignores SIGTERM delays the daemon's exit by five seconds" {
 
 // It may have cut its work short, though its inputs are the right ones again when it exits with 0.
 test "a run that was asked to stop doesn't count, even if the calendar is changed back" {
-  with_daemon(_ => {
+  with_three_reports(_ => {
     Exec.register_once("risk", heedless)
     deliver("fx", [24, 25, 26])
     for holidays in ["2027-02-15\n2027-02-25\n", "2027-02-15\n"] {
@@ -720,7 +663,7 @@ test "a run that was asked to stop doesn't count, even if the calendar is change
 }
 
 test "--jobs says how many reports run at once" {
-  with_daemon(_ => {
+  with_three_reports(_ => {
     jobs = each(1, 3)
     kill()
     _ = start_daemon("bank serve --jobs {jobs}")
@@ -733,7 +676,7 @@ test "--jobs says how many reports run at once" {
 }
 
 test "the day changes at midnight in the daemon's time zone" {
-  with_daemon(_ => {
+  with_three_reports(_ => {
     // How long it is from 09:00 UTC to the next midnight there.
     (zone, until_midnight) = each(("UTC", 15h), ("JST-9", 6h), ("EST5", 20h))
     kill()
@@ -753,7 +696,7 @@ test "the day changes at midnight in the daemon's time zone" {
 }
 
 test "status lists every gap, however many there are" {
-  with_daemon(_ => {
+  with_three_reports(_ => {
     deliver("cash", [2, 4, 8, 10, 12, 17, 19, 23, 25])
     gaps = [1, 3, 5, 9, 11, 16, 18, 22, 24, 26].map(day => "2027-02-{day.zero_pad(2)}")
     expect output("status capital").lines()[1] == "  lacks cash: {gaps.join(", ")}"
@@ -775,7 +718,7 @@ test "status lists every correction to a submitted month" {
 
 // No client calls meanwhile, since that would wake the daemon.
 test "one correction starts all the reruns that fit, and the next stops them all" {
-  with_daemon(_ => {
+  with_three_reports(_ => {
     finish_february()
     for program in ["liquidity", "capital"] { Exec.register_once(program, stubborn) }
     for revision in [2, 3] {
@@ -789,7 +732,7 @@ test "one correction starts all the reruns that fit, and the next stops them all
 }
 
 test "a restart fills all of its room at once" {
-  with_daemon(_ => {
+  with_three_reports(_ => {
     deliver("cash", [25, 26])
     deliver("fx", [25, 26])
     restart()
@@ -799,7 +742,7 @@ test "a restart fills all of its room at once" {
 }
 
 test "a daemon that stops for its journal lets its commands clean up" {
-  with_daemon(process => {
+  with_three_reports(process => {
     deliver("cash", [25])
     deliver("fx", [25])
     set_disk_fault(:full)
@@ -810,7 +753,7 @@ test "a daemon that stops for its journal lets its commands clean up" {
 
 // The kill comes between an event's write and its sync, so the event may not be on the disk.
 test "after a crash, the daemon doesn't serve from a journal that it has no room to recover" {
-  with_daemon(_ => {
+  with_three_reports(_ => {
     deliver("cash", [25])
     set_disk_fault(:slow(5s))
     _ = start_command("bank announce cash 2027-02-26 1")
@@ -828,7 +771,7 @@ test "after a crash, the daemon doesn't serve from a journal that it has no room
 }
 
 test "a submission records the user that the system names" {
-  with_daemon(_ => {
+  with_three_reports(_ => {
     finish_february()
     Sockets.peer_credentials.answer_next(:known(sockets.Credentials {
       user: 1234,
@@ -844,7 +787,7 @@ test "a submission records the user that the system names" {
 // A service manager signals the commands along with the daemon, and may send SIGHUP too. A command
 // that then exits with 0 has only cleaned up.
 test "a run that ends after the daemon was told to stop doesn't count, even if the daemon was busy" {
-  with_daemon(process => {
+  with_three_reports(process => {
     Exec.register_once("liquidity", Script { steps: [:sleep(2s)] })
     deliver("cash", [25])
     deliver("fx", [25])
@@ -863,10 +806,10 @@ test "a run that ends after the daemon was told to stop doesn't count, even if t
 
 // Moving `first_date` on is how the team changes a report without rerunning all of its past.
 test "a correction to a submitted result is reported, even once its period isn't scheduled" {
-  with_daemon(_ => {
+  with_three_reports(_ => {
     finish_february()
     _ = output("submit liquidity 2027-02-25 1")
-    reload_with("reports.json", reports.replace("2027-02-25", "2027-03-01"))
+    reload_with("reports.json", three_reports.replace("2027-02-25", "2027-03-01"))
     expect standings().is_empty()
 
     expect output("announce cash 2027-02-25 2")
@@ -876,41 +819,6 @@ test "a correction to a submitted result is reported, even once its period isn't
     expect not output("status --since 2027-02-26").contains("submitted")
     expect not output("status risk").contains("submitted")
   })
-}
-
-const liquidity_alone = """
-  \{"reports": [\{"name": "liquidity", "cadence": "daily", "feeds": ["cash", "fx"],
-                "first_date": "2027-01-04", "command": ["liquidity"]}]}
-  """
-
-// It's 2027-01-07, and run 1 of liquidity has just begun for 2027-01-04. A run takes ten seconds,
-// unless `first_run` says otherwise.
-fn during_first_run(first_run: Script, scene: fn(HostProcess)) {
-  with_bank(Bank { reports: liquidity_alone }, process => {
-    Exec.register_once("liquidity", first_run)
-    for feed in ["cash", "fx"] { _ = output("announce {feed} 2027-01-04 1") }
-    scene(process)
-  })
-}
-
-fn after_first_run(scene: fn()) {
-  during_first_run(Script {}, _ => {
-    wait(1s)
-    scene()
-  })
-}
-
-fn show_first_day() -> Text { show("liquidity 2027-01-04") }
-
-// Lets run 1 of liquidity succeed for 2027-01-05 too.
-fn run_second_day() {
-  _ = output("announce fx 2027-01-05 1")
-  let_run("announce cash 2027-01-05 1")
-}
-
-// Returns reports.json with liquidity under another name.
-fn with_name(name: Str) -> Text {
-  liquidity_alone.replace(`"name": "liquidity"`, "\"name\": \"{name}\"")
 }
 
 test "a correction is kept while its day is wrongly a holiday" {
@@ -929,14 +837,14 @@ test "a correction is kept while its day is wrongly a holiday" {
       "run 2, started at 2027-01-07, succeeded\n"
         + "  used cash 2027-01-04 revision 2\n  used fx 2027-01-04 revision 1"
     )
-    expect refusal("submit liquidity 2027-01-04 1")
+    expect refusal(submit_first_run)
       == "the current result of liquidity 2027-01-04 is run 2, not run 1"
   })
 }
 
 test "a correction to a retired report's feed is kept, and flags its submitted result" {
   after_first_run(() => {
-    _ = output("submit liquidity 2027-01-04 1")
+    _ = output(submit_first_run)
     reload_with("reports.json", with_name("balances").replace(`, "fx"`, ""))
     expect output("announce fx 2027-01-04 2") == """
       recorded fx 2027-01-04 revision 2
@@ -959,7 +867,7 @@ test "a correction is kept even if the clock has been put back to before its day
 }
 
 test "status accepts a retired report just if it has runs" {
-  with_daemon(_ => {
+  with_three_reports(_ => {
     deliver("fx", [24, 25, 26])
     wait(11s)
     reload_with("reports.json", `{"reports": []}`)
@@ -973,7 +881,7 @@ test "the daemon doesn't start on a journal that lacks a submission" {
     older = stop_and_back_up()
     _ = start_daemon()
     result = back_up("runs/liquidity/2027-01-04/1")
-    _ = output("submit liquidity 2027-01-04 1")
+    _ = output(submit_first_run)
     newer = stop_and_back_up()
 
     restore_journal(each(older, Backup()))
@@ -1014,14 +922,6 @@ type Mishap =
   | restore(u8)  // This picks one of the backups so far.
 
 type Mishaps = List<Mishap> where it.size <= 12
-
-// How far a period has got.
-data Progress { runs: Int, submissions: Int }
-
-fn progress(day: Int) -> Progress {
-  shown = output("show liquidity 2027-01-0{day}")
-  Progress { runs: shown.count("started at"), submissions: shown.count("was submitted at") }
-}
 
 test "only restate lets a submitted period run again, whichever journal the daemon is given" (
   steps: Mishaps,
@@ -1108,17 +1008,15 @@ test "whatever fails, the daemon starts again, and not without a submission that
   })
 }
 
-const mark = "bank/runs/liquidity/2027-01-04/submitted-1"
-
 // That's how an earlier version left runs/.
 test "a submission that isn't marked in runs/ is marked at the next start, whatever fails" {
   set_time_limit(120s)
   after_first_run(() => {
     older = stop_and_back_up()
     _ = start_daemon()
-    _ = output("submit liquidity 2027-01-04 1")
+    _ = output(submit_first_run)
     kill()
-    remove_file(mark)
+    remove_file(first_mark)
     result = back_up("runs/liquidity/2027-01-04/1")
 
     simulate(() => {
@@ -1137,12 +1035,12 @@ test "a submission that isn't marked in runs/ is marked at the next start, whate
 
 test "a submission is marked again if its folder was cleared away, even for a retired report" {
   after_first_run(() => {
-    _ = output("submit liquidity 2027-01-04 1")
+    _ = output(submit_first_run)
     reload_with("reports.json", `{"reports": []}`)
     kill()
     delete("bank/runs")
     _ = start_daemon()
-    expect read_file(mark) == ""
+    expect read_file(first_mark) == ""
   })
 }
 
@@ -1161,7 +1059,7 @@ test "a daemon that can't mark a submission doesn't acknowledge it, or serve unt
     expect refusal_to_start().contains("denied")
     set_mode(folder, 0o755)
     _ = start_daemon()
-    expect read_file(mark) == ""
+    expect read_file(first_mark) == ""
   })
 }
 
@@ -1170,7 +1068,7 @@ test "the daemon doesn't start on a journal in which another run was submitted" 
     let_run("rerun liquidity 2027-01-04")
     _ = output("submit liquidity 2027-01-04 2")
     kill()
-    write_file(mark, "")
+    write_file(first_mark, "")
     expect refusal_to_start().contains("the submission of liquidity 2027-01-04 run 1")
   })
 }
@@ -1226,7 +1124,7 @@ test "a mistyped revision can be withdrawn, and is then barred for good" {
 
 test "a submitted result is no longer stale once its revision is the latest again" {
   after_first_run(() => {
-    _ = output("submit liquidity 2027-01-04 1")
+    _ = output(submit_first_run)
     _ = output("announce cash 2027-01-04 20270104")
     expect show_first_day().starts_with("liquidity 2027-01-04: submitted, but stale\n")
 
@@ -1340,27 +1238,6 @@ test "when withdrawals race a submission, one takes effect, and the result is su
   })
 }
 
-// Run 1 of liquidity has been submitted for 2027-01-04, on revision 1 of cash and fx.
-fn after_submission(scene: fn()) {
-  after_first_run(() => {
-    _ = output("submit liquidity 2027-01-04 1")
-    scene()
-  })
-}
-
-const restate_first_day = "restate liquidity 2027-01-04"
-
-// Returns all that status says of 2027-01-04.
-fn first_day_status() -> Text {
-  var lines = List<Text>(), is_wanted = false
-  for line in output("status").lines() {
-    if not line.starts_with(" ") { is_wanted = line.starts_with("liquidity 2027-01-04") }
-    if is_wanted { lines.push(line) }
-  }
-
-  lines.join("\n")
-}
-
 // Returns the PERIODS_AMENDS that each command so far was given, from runs/ on.
 fn amended_outputs() -> List<Text?> {
   Exec.start_settings.map(start => {
@@ -1384,8 +1261,7 @@ test "a submitted period can be restated, and so can its amendment" {
         run 1 is stale: cash 2027-01-04 went from revision 1 to 2
       """
     expect first_day_status() == restating
-    expect output("submit liquidity 2027-01-04 1")
-      == "liquidity 2027-01-04 run 1 was already submitted"
+    expect output(submit_first_run) == "liquidity 2027-01-04 run 1 was already submitted"
     expect first_day_status() == restating
 
     expect output("submit liquidity 2027-01-04 2") == "submitted liquidity 2027-01-04 run 2"
@@ -1402,7 +1278,8 @@ test "a submitted period can be restated, and so can its amendment" {
       a restatement of run 1 was opened at 2027-01-07 by user 0
       run 2 was submitted at 2027-01-07 by user 0
       """
-    expect read_file(mark) == "" and read_file("bank/runs/liquidity/2027-01-04/submitted-2") == ""
+    expect read_file(first_mark) == ""
+      and read_file("bank/runs/liquidity/2027-01-04/submitted-2") == ""
     expect back_up("runs/liquidity/2027-01-04/1") == first_result
 
     expect output("announce cash 2027-01-04 3")
@@ -1457,7 +1334,7 @@ test "only a period that has been submitted, and still exists, can be restated" 
     expect refusal(restate_first_day) == "liquidity 2027-01-04 has never been submitted"
     expect refusal("restate liquidity 2027-01") == "liquidity has no period 2027-01"
     expect refusal("restate liquidty 2027-01-04") == "there's no report named liquidty"
-    _ = output("submit liquidity 2027-01-04 1")
+    _ = output(submit_first_run)
     if each(true, false) { _ = output(restate_first_day) }
     reload_with("holidays.txt", "2027-01-04\n")
     expect refusal(restate_first_day) == "liquidity 2027-01-04 is no longer scheduled"
@@ -1479,13 +1356,11 @@ test "the daemon doesn't start on a journal that lacks an amendment's submission
 
     // Every submission is marked again, and not just the last.
     restore_journal(newer)
-    remove_file(mark)
+    remove_file(first_mark)
     _ = start_daemon()
-    expect read_file(mark) == ""
+    expect read_file(first_mark) == ""
   })
 }
-
-const keep_first_day = "keep liquidity 2027-01-04 'Under the threshold'"
 
 test "a stale submission is kept just while its inputs are as they were" {
   after_submission(() => {
@@ -1570,8 +1445,6 @@ test "a result of an amendment that was closed doesn't count for the next one" {
     expect amended_outputs() == [none, first_output, first_output]
   })
 }
-
-const with_rates = liquidity_alone.replace(`"fx"`, `"fx", "rates"`)
 
 test "an amendment is listed until it's closed, even if its period ceases to exist" {
   after_submission(() => {
@@ -1766,10 +1639,6 @@ fn after_three_runs(scene: fn()) {
 fn pruned(day: Int, runs: [Int]) -> Text {
   runs.map(run => "pruned liquidity 2027-01-0{day} run {run}").join("\n")
 }
-
-const prune_first_day = "prune liquidity 2027-01-05"
-const prune_both_days = "prune liquidity 2027-01-09"
-const nothing_pruned = "there was nothing to prune"
 
 test "prune deletes the earlier runs of the periods before its date, and changes nothing else" {
   after_three_runs(() => {
@@ -1982,7 +1851,7 @@ test "when prunes race a submission and a correction, each folder goes once, and
 }
 
 test "a slow prune is answered, and so is a loader that waited, and no run times out for it" {
-  with_daemon(_ => {
+  with_three_reports(_ => {
     finish_february()
     _ = output("rerun liquidity 2027-02-25")
     set_disk_fault(:slow(90s))
@@ -2120,7 +1989,7 @@ test "a lost submission is restored, though one of its days has become a holiday
 test "a lost submission is restored, though a feed has been added or its result archived" {
   after_first_run(() => {
     forgetting(() => {
-      _ = output("submit liquidity 2027-01-04 1")
+      _ = output(submit_first_run)
       if each(false, true) { move_aside("liquidity/2027-01-04/1") }
       reload_with("reports.json", with_rates)
       _ = output("announce rates 2027-01-04 1")
@@ -2138,7 +2007,7 @@ test "a lost submission is restored, though a feed has been added or its result 
 
 test "an amendment's lost submission is restored, though a feed has been added" {
   after_first_run(() => {
-    _ = output("submit liquidity 2027-01-04 1")
+    _ = output(submit_first_run)
     _ = output("announce cash 2027-01-04 2")
     let_run("restate liquidity 2027-01-04")
     forgetting(() => {
@@ -2164,7 +2033,7 @@ test "a lost submission is restored, though the journal has lost a withdrawal th
     forgetting(() => {
       _ = output(withdrawal)
       reload_with("holidays.txt", "")
-      _ = output("submit liquidity 2027-01-04 1")
+      _ = output(submit_first_run)
     })
 
     follow_the_steps()
@@ -2264,7 +2133,7 @@ test "recover restores the submissions that it can, names what's left, and leave
   after_first_run(() => {
     run_second_day()
     forgetting(() => {
-      _ = output("submit liquidity 2027-01-04 1")
+      _ = output(submit_first_run)
       let_run("restate liquidity 2027-01-04")
       _ = output("submit liquidity 2027-01-04 2")
       expect refusal("recover") == "another daemon is using bank"
@@ -2313,8 +2182,6 @@ test "whatever fails during recover, a repeat finishes the job, and records noth
   })
 }
 
-const submit_first_run = "submit liquidity 2027-01-04 1"
-
 test "a result that's gone can't be submitted, though an empty one can" {
   after_first_run(() => {
     delete(
@@ -2329,7 +2196,7 @@ test "a result that's gone can't be submitted, though an empty one can" {
         + "bank/runs/liquidity/2027-01-04/1/output is gone, so `rerun` the period"
     expect refusal("submit liquidity 2027-01-04 2").ends_with("is run 1, not run 2")
     restart()
-    expect read_file("bank/runs/liquidity/2027-01-04/submitted-1") is none
+    expect read_file(first_mark) is none
     expect not show_first_day().contains("submitted")
 
     let_run("rerun liquidity 2027-01-04")
