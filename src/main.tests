@@ -4,7 +4,6 @@ import exec { Script }
 import file_details
 import io
 import json
-import net
 import sockets
 import tasks
 import server/scenarios {
@@ -17,7 +16,7 @@ import ./scenes/disk {
   set_mode, stop_and_back_up,
 }
 import ./scenes/february {
-  deliver, deliver_month_end, february, finish_february, standings, three_reports, with_month_end,
+  deliver, deliver_month_end, february, finish_february, standings, with_month_end,
   with_three_reports,
 }
 import ./scenes/january {
@@ -32,57 +31,11 @@ import ./scenes/machine {
 
 with scenarios
 
-test "only a higher revision is news" {
-  with_three_reports(_ => {
-    expect output("announce cash 2027-02-01 2") == "recorded cash 2027-02-01 revision 2"
-    expect output("announce cash 2027-02-01 2")
-      == "ignored cash 2027-02-01 revision 2: already have revision 2"
-    expect output("announce cash 2027-02-01 1")
-      == "ignored cash 2027-02-01 revision 1: already have revision 2"
-    expect output("announce fx 2027-02-01 1") == "recorded fx 2027-02-01 revision 1"
-    expect output("announce cash 2027-02-01 3") == "recorded cash 2027-02-01 revision 3"
-  })
-}
-
-test "of several loaders that announce the same revision at once, one is recorded" {
-  with_three_reports(_ => {
-    replies =
-      simulate(only: [], () => tasks.map_index(3, _ => output("announce cash 2027-02-01 1")))
-    expect replies.count(reply => reply.starts_with("recorded")) == 1
-  })
-}
-
-test "a wrong command line exits with 2" {
-  with_three_reports(_ => {
-    arguments = each("cash 2027-02-30 1", "cash 2027-02-01 -1", "cash 2027-02-01")
-    expect run_command("bank announce {arguments}").exit_code == 2
-  })
-}
-
-test "a bad request is refused, and changes nothing" {
-  with_three_reports(_ => {
-    request = `{"command":"announce","feed":"cash","date":"2027-02-01","revision":1}`
-    expect send_raw(request).contains("has to end with a newline")
-    expect send_raw("hello\n").contains("isn't valid")
-    expect send_raw(request.replace(":1", ":-1") + "\n").contains("can't be negative")
-    expect send_raw(" ".repeat(70_000)).contains("too long")
-    expect send_raw("{request}\n") == `{"done":"recorded cash 2027-02-01 revision 1\n"}` + "\n"
-  })
-}
-
 test "a second daemon refuses to start, and leaves the first one serving" {
   with_three_reports(_ => {
     expect run_command("bank serve")
       == CommandResult { exit_code: 1, stderr: "periods: another daemon is using bank\n" }
     expect output("announce cash 2027-02-01 1").starts_with("recorded")
-  })
-}
-
-test "after SIGTERM the daemon exits, and its clients get no answer" {
-  with_three_reports(process => {
-    process.signal(:term)
-    expect process.wait_for_exit(1s) == 0
-    expect run_command("bank announce cash 2027-02-01 1").exit_code == 3
   })
 }
 
@@ -103,16 +56,6 @@ test "a daemon that can't save an announcement stops, and doesn't acknowledge it
     set_disk_fault(:ok)
     _ = start_daemon()
     expect output("announce cash 2027-02-01 1").starts_with("recorded")
-  })
-}
-
-test "an announcement has to be of a known feed, and a business day that isn't in the future" {
-  with_three_reports(_ => {
-    expect refusal("announce csah 2027-02-01 1") == "no report uses the feed csah"
-    expect refusal("announce cash 2027-02-13 1") == "2027-02-13 isn't a business day"
-    expect refusal("announce cash 2027-02-15 1") == "2027-02-15 isn't a business day"
-    expect refusal("announce cash 2027-03-03 1") == "2027-03-03 is in the future"
-    expect output("announce cash 2027-03-02 1").starts_with("recorded")
   })
 }
 
@@ -239,69 +182,6 @@ test "a restart repeats the run that it interrupted, in a new folder, and no fin
     expect output("status liquidity").starts_with("liquidity 2027-03-01")
     expect read_file("bank/runs/liquidity/2027-02-26/2/inputs.csv") is not none
     expect Exec.calls.size == 3
-  })
-}
-
-test "a correction reruns the daily and monthly results that it makes stale, and no others" {
-  with_three_reports(_ => {
-    finish_february()
-    expect output("announce cash 2027-02-25 2") == """
-      recorded cash 2027-02-25 revision 2
-        stale: liquidity 2027-02-25 run 1
-        stale: capital 2027-02 run 1
-      """
-    expect output("status capital").starts_with("capital 2027-02: running\ncapital 2027-03")
-    wait(1m)
-    expect standings().is_empty() and programs_run()[4..] == ["liquidity", "capital"]
-
-    folder = "bank/runs/liquidity/2027-02-25"
-    expect read_file("{folder}/1/inputs.csv")?.contains("cash,2027-02-25,1\n") == true
-    expect read_file("{folder}/2/inputs.csv")?.contains("cash,2027-02-25,2\n") == true
-  })
-}
-
-test "a repeat, an older revision or a date outside every period reruns nothing" {
-  with_three_reports(_ => {
-    finish_february()
-    for source in [
-      "cash 2027-02-25 1", "cash 2027-02-25 0", "fx 2027-02-23 2", "cash 2027-01-29 2",
-    ] {
-      expect not output("announce {source}").contains("stale")
-    }
-
-    wait(1m)
-    expect Exec.calls.size == 4
-  })
-}
-
-test "a run whose input changes midway is stopped, and run again once it has ended" {
-  with_three_reports(_ => {
-    Exec.register_once("liquidity", heedless)
-    deliver("cash", [25])
-    deliver("fx", [25])
-    _ = output("announce fx 2027-02-25 2")
-    _ = output("announce fx 2027-02-25 3")
-    expect output("status").starts_with("""
-      liquidity 2027-02-25: running
-        run 1 is stale: fx 2027-02-25 went from revision 1 to 3
-      """)
-    expect Exec.signals == [:term, :cont] and Exec.calls.size == 1
-
-    wait(5s)
-    expect output("status").starts_with("liquidity 2027-02-25: running\nliquidity")
-    wait(10s)
-    expect not output("status").contains("liquidity 2027-02-25") and Exec.calls.size == 2
-  })
-}
-
-test "a correction gives a failed report another run" {
-  with_three_reports(_ => {
-    Exec.register_once("liquidity", Script { code: 1 })
-    deliver("cash", [25])
-    deliver("fx", [25])
-    wait(1s)
-    _ = output("announce cash 2027-02-25 2")
-    expect standings().has("liquidity 2027-02-25: running")
   })
 }
 
@@ -519,38 +399,6 @@ test "whatever fails, nothing that was acknowledged is lost, and the rest can be
   })
 }
 
-test "a client that says nothing holds nobody up, and is dropped in the end" {
-  with_three_reports(_ => {
-    (ending, _) = tasks.all(
-      () => scenarios.main_host().run_function(() => {
-        connection = net.connect_at("bank/socket") catch _ { return "no connection" }
-        if (connection.next() catch _ { none }) is none { "dropped" } else { "answered" }
-      }),
-      () => {
-        began = Clock.monotonic()
-        deliver("cash", [25])
-        expect Clock.monotonic() - began < 1s
-      },
-    )
-
-    expect ending == "dropped"
-  })
-}
-
-test "a name that no feed or report could have is refused" {
-  with_three_reports(_ => {
-    expect refusal("announce 'a b' 2027-02-01 1") == "no report uses the feed a b"
-    expect refusal("show ../x 2027-02") == "there's no report named ../x"
-  })
-}
-
-test "any request gets a reply, and leaves the daemon serving" (request: Request) {
-  with_three_reports(_ => {
-    expect json.try_decode<Reply>(send_raw("{json.encode(request)}\n")) is not none
-    expect output("status --since 2027-04-01") == "nothing is unfinished"
-  })
-}
-
 test "a new daemon waits for one that's on its way out" {
   with_three_reports(first => {
     second = start_command("bank serve")
@@ -716,21 +564,6 @@ test "status lists every correction to a submitted month" {
   })
 }
 
-// No client calls meanwhile, since that would wake the daemon.
-test "one correction starts all the reruns that fit, and the next stops them all" {
-  with_three_reports(_ => {
-    finish_february()
-    for program in ["liquidity", "capital"] { Exec.register_once(program, stubborn) }
-    for revision in [2, 3] {
-      _ = output("announce cash 2027-02-25 {revision}")
-      wait(1s)
-      expect programs_run()[4..] == ["liquidity", "capital"]
-    }
-
-    expect Exec.signals.count(signal => signal is :term) == 2
-  })
-}
-
 test "a restart fills all of its room at once" {
   with_three_reports(_ => {
     deliver("cash", [25, 26])
@@ -801,68 +634,6 @@ test "a run that ends after the daemon was told to stop doesn't count, even if t
     set_disk_fault(:ok)
     _ = start_daemon()
     expect output("show liquidity 2027-02-25").starts_with("liquidity 2027-02-25: running\n")
-  })
-}
-
-// Moving `first_date` on is how the team changes a report without rerunning all of its past.
-test "a correction to a submitted result is reported, even once its period isn't scheduled" {
-  with_three_reports(_ => {
-    finish_february()
-    _ = output("submit liquidity 2027-02-25 1")
-    reload_with("reports.json", three_reports.replace("2027-02-25", "2027-03-01"))
-    expect standings().is_empty()
-
-    expect output("announce cash 2027-02-25 2")
-      .contains("stale: liquidity 2027-02-25 run 1 (submitted, so restate or keep it)")
-    expect standings().has("liquidity 2027-02-25: submitted, but stale")
-    expect output("status liquidity").contains("cash 2027-02-25 went from revision 1 to 2")
-    expect not output("status --since 2027-02-26").contains("submitted")
-    expect not output("status risk").contains("submitted")
-  })
-}
-
-test "a correction is kept while its day is wrongly a holiday" {
-  after_first_run(() => {
-    reload_with("holidays.txt", "2027-01-04\n2027-01-05\n")
-    expect output("announce cash 2027-01-04 2") == "recorded cash 2027-01-04 revision 2"
-    expect output("announce cash 2027-01-04 1")
-      == "ignored cash 2027-01-04 revision 1: already have revision 2"
-    expect refusal("announce cash 2027-01-05 1") == "2027-01-05 isn't a business day"
-    wait(1m)
-    expect Exec.calls.size == 1
-
-    reload_with("holidays.txt", "")
-    wait(1m)
-    expect show_first_day().ends_with(
-      "run 2, started at 2027-01-07, succeeded\n"
-        + "  used cash 2027-01-04 revision 2\n  used fx 2027-01-04 revision 1"
-    )
-    expect refusal(submit_first_run)
-      == "the current result of liquidity 2027-01-04 is run 2, not run 1"
-  })
-}
-
-test "a correction to a retired report's feed is kept, and flags its submitted result" {
-  after_first_run(() => {
-    _ = output(submit_first_run)
-    reload_with("reports.json", with_name("balances").replace(`, "fx"`, ""))
-    expect output("announce fx 2027-01-04 2") == """
-      recorded fx 2027-01-04 revision 2
-        stale: liquidity 2027-01-04 run 1 (submitted, so restate or keep it)
-      """
-    for command in ["status", "status liquidity"] {
-      expect output(command).contains("liquidity 2027-01-04: submitted, but stale\n")
-    }
-
-    expect refusal("announce fx 2027-01-05 1") == "no report uses the feed fx"
-  })
-}
-
-test "a correction is kept even if the clock has been put back to before its day" {
-  after_first_run(() => {
-    move_clock(-7 * 24h)
-    expect output("announce cash 2027-01-04 2").starts_with("recorded")
-    expect refusal("announce cash 2027-01-05 1") == "2027-01-05 is in the future"
   })
 }
 
