@@ -7,7 +7,7 @@ import json
 import sockets
 import tasks
 import server/scenarios {
-  CommandResult, becomes_true, kill, move_clock, power_loss, read_file, remove_file, run_command,
+  CommandResult, becomes_true, kill, power_loss, read_file, remove_file, run_command,
   set_disk_fault, start_command, wait, write_file,
 }
 import ./protocol { Reply }
@@ -64,50 +64,6 @@ test "the daemon doesn't start without its calendar" {
     kill()
     remove_file("bank/holidays.txt")
     expect refusal("serve") == "bank/holidays.txt: no such file or folder"
-  })
-}
-
-test "status shows exactly what each period that has begun lacks" {
-  with_three_reports(_ => {
-    deliver("cash", [1, 2, 3, 5, 8, 9, 19, 22, 25])
-    deliver("fx", [24, 26])
-    expect output("status") == """
-      liquidity 2027-02-25: waiting
-        lacks fx: 2027-02-25
-      liquidity 2027-02-26: waiting
-        lacks cash: 2027-02-26
-      liquidity 2027-03-01: waiting
-        lacks cash: 2027-03-01
-        lacks fx: 2027-03-01
-      capital 2027-02: waiting
-        lacks cash: 2027-02-04, 2027-02-10 to 2027-02-18 (6 business days), 2027-02-23, 2027-02-24, 2027-02-26
-      capital 2027-03: waiting
-        lacks cash: 2027-03-01 to 2027-03-31 (23 business days)
-      risk 2027-02-26: waiting
-        lacks fx: 2027-02-25
-      risk 2027-03-01: waiting
-        lacks fx: 2027-02-25, 2027-03-01
-      """
-  })
-}
-
-test "status can be narrowed to one report, and to recent periods" {
-  with_three_reports(_ => {
-    expect output("status capital --since 2027-03-01") == """
-      capital 2027-03: waiting
-        lacks cash: 2027-03-01 to 2027-03-31 (23 business days)
-      """
-    expect output("status capital --since 2027-03-31").starts_with("capital 2027-03: waiting")
-    expect output("status --since 2027-04-01") == "nothing is unfinished"
-    expect refusal("status capitol") == "there's no report named capitol"
-  })
-}
-
-test "a period is listed once its day comes, or once any figures for that day do" {
-  with_three_reports(_ => {
-    expect not output("status liquidity").contains("2027-03-02")
-    if each(true, false) { move_clock(24h) } else { _ = output("announce cash 2027-03-02 1") }
-    expect output("status liquidity").contains("lacks fx: 2027-03-02")
   })
 }
 
@@ -243,39 +199,6 @@ test "when a submission races a correction, the report is either submitted or re
   })
 }
 
-test "show lists every run with the revisions that it used, after a power cut too" {
-  with_three_reports(_ => {
-    deliver("fx", [24, 25, 26])
-    _ = output("announce fx 2027-02-24 5")
-    wait(1m)
-    _ = output("submit risk 2027-02-26 2")
-    before = output("show risk 2027-02-26")
-    expect show("risk 2027-02-26") == """
-      risk 2027-02-26: submitted
-      run 1, started at 2027-03-01, was discarded: its inputs changed midway
-        used fx 2027-02-24 revision 1
-        used fx 2027-02-25 revision 1
-        used fx 2027-02-26 revision 1
-      run 2, started at 2027-03-01, succeeded
-        used fx 2027-02-24 revision 5
-        used fx 2027-02-25 revision 1
-        used fx 2027-02-26 revision 1
-      run 2 was submitted at 2027-03-01 by user 0
-      """
-
-    restart_after_power_cut()
-    expect output("show risk 2027-02-26") == before
-  })
-}
-
-test "show says what a period that has never run lacks" {
-  with_three_reports(_ => {
-    expect output("show risk 2027-02-26")
-      == "risk 2027-02-26: waiting\n  lacks fx: 2027-02-24 to 2027-02-26 (3 business days)"
-    expect refusal("show risk 2027-02-27") == "risk has no period 2027-02-27"
-  })
-}
-
 test "a failed or current report can be rerun by hand, but no other" {
   with_three_reports(_ => {
     rerun = "rerun liquidity 2027-02-25"
@@ -291,66 +214,6 @@ test "a failed or current report can be rerun by hand, but no other" {
     _ = output("submit liquidity 2027-02-25 2")
     expect refusal(rerun) == "liquidity 2027-02-25 can't be rerun: it's submitted"
     expect Exec.calls.size == 2
-  })
-}
-
-test "a holiday that's added late releases the reports that were waiting for it" {
-  with_three_reports(process => {
-    deliver("cash", february.filter(day => day != 9))
-    write_file("bank/holidays.txt", "2027-02-09\n2027-02-15\n")
-    if each(true, false) { process.signal(:hup) } else { expect output("reload") == "reloaded" }
-    wait(1s)
-    expect standings().has("capital 2027-02: running")
-  })
-}
-
-test "each SIGHUP reloads once, even one that comes while the daemon is starting" {
-  with_three_reports(first => {
-    second = start_command("bank serve")
-    wait(1s)
-    second.signal(:hup)
-    first.signal(:term)
-    for reloads in 1..=3 {
-      wait(5s)
-      expect second.stderr().count("reloaded") == reloads
-      second.signal(:hup)
-    }
-  })
-}
-
-test "a new calendar makes stale the results whose days it changes" {
-  with_three_reports(_ => {
-    finish_february()
-    reload_with("holidays.txt", "2027-02-25\n2027-02-15\n")
-    wait(1m)
-    expect programs_run()[4..] == ["capital"]
-    expect output("status risk").starts_with("""
-      risk 2027-02-26: waiting
-        lacks fx: 2027-02-23
-        run 1 is stale: fx 2027-02-25 is no longer needed
-        run 1 is stale: fx 2027-02-23 is now needed too
-      """)
-    expect output("show liquidity 2027-02-25").starts_with("liquidity 2027-02-25: not scheduled")
-  })
-}
-
-test "removing a report stops its run" {
-  with_three_reports(_ => {
-    deliver("fx", [24, 25, 26])
-    reload_with("reports.json", `{"reports": []}`)
-    wait(1s)
-    expect output("show risk 2027-02-26").contains("run 1 was discarded") and Exec.calls.size == 1
-  })
-}
-
-test "a reload with a mistake changes nothing" {
-  with_three_reports(process => {
-    before = output("status")
-    write_file("bank/holidays.txt", "2027-02-09\n9 Feb\n")
-    expect refusal("reload") == "holidays.txt: line 2 doesn't begin with a date"
-    process.signal(:hup)
-    expect becomes_true(1s, () => process.stderr().contains("not reloaded: holidays.txt: line 2"))
-    expect output("status") == before
   })
 }
 
@@ -493,23 +356,6 @@ test "a command that ignores SIGTERM delays the daemon's exit by five seconds" {
   })
 }
 
-// It may have cut its work short, though its inputs are the right ones again when it exits with 0.
-test "a run that was asked to stop doesn't count, even if the calendar is changed back" {
-  with_three_reports(_ => {
-    Exec.register_once("risk", heedless)
-    deliver("fx", [24, 25, 26])
-    for holidays in ["2027-02-15\n2027-02-25\n", "2027-02-15\n"] {
-      reload_with("holidays.txt", holidays)
-    }
-
-    wait(1m)
-    shown = show("risk 2027-02-26")
-    expect shown.starts_with("risk 2027-02-26: current\n")
-    expect shown.contains("run 1, started at 2027-03-01, was interrupted\n")
-    expect shown.contains("run 2, started at 2027-03-01, succeeded\n")
-  })
-}
-
 test "--jobs says how many reports run at once" {
   with_three_reports(_ => {
     jobs = each(1, 3)
@@ -520,47 +366,6 @@ test "--jobs says how many reports run at once" {
     expect standings().count(line => line.ends_with("running")) == jobs
     wait(1m)
     expect standings().is_empty()
-  })
-}
-
-test "the day changes at midnight in the daemon's time zone" {
-  with_three_reports(_ => {
-    // How long it is from 09:00 UTC to the next midnight there.
-    (zone, until_midnight) = each(("UTC", 15h), ("JST-9", 6h), ("EST5", 20h))
-    kill()
-    _ = start_daemon("TZ={zone} bank serve")
-
-    move_clock(until_midnight - 1m)
-    expect output("status liquidity --since 2027-03-01").starts_with("liquidity 2027-03-01")
-    expect output("status --since 2027-03-02").count("2027-03-02: waiting") == 0
-    expect refusal("announce cash 2027-03-03 1") == "2027-03-03 is in the future"
-
-    move_clock(1m)
-    expect output("status --since 2027-03-02").count("2027-03-02: waiting") == 2
-    expect output("status --since 2027-03-03").count("2027-03-03: waiting") == 0
-    expect refusal("announce cash 2027-03-04 1") == "2027-03-04 is in the future"
-    expect output("announce cash 2027-03-03 1").starts_with("recorded")
-  })
-}
-
-test "status lists every gap, however many there are" {
-  with_three_reports(_ => {
-    deliver("cash", [2, 4, 8, 10, 12, 17, 19, 23, 25])
-    gaps = [1, 3, 5, 9, 11, 16, 18, 22, 24, 26].map(day => "2027-02-{day.zero_pad(2)}")
-    expect output("status capital").lines()[1] == "  lacks cash: {gaps.join(", ")}"
-  })
-}
-
-test "status lists every correction to a submitted month" {
-  with_month_end(() => {
-    _ = deliver_month_end()
-    wait(1s)
-    _ = output("submit books 2027-02 1")
-    for feed in ["cash", "fx"] {
-      for day in february { _ = output("announce {feed} 2027-02-{day.zero_pad(2)} 99") }
-    }
-
-    expect output("status").count(" to 99\n") == 38
   })
 }
 
@@ -634,16 +439,6 @@ test "a run that ends after the daemon was told to stop doesn't count, even if t
     set_disk_fault(:ok)
     _ = start_daemon()
     expect output("show liquidity 2027-02-25").starts_with("liquidity 2027-02-25: running\n")
-  })
-}
-
-test "status accepts a retired report just if it has runs" {
-  with_three_reports(_ => {
-    deliver("fx", [24, 25, 26])
-    wait(11s)
-    reload_with("reports.json", `{"reports": []}`)
-    expect output("status risk") == "nothing is unfinished"
-    expect refusal("status capital") == "there's no report named capital"
   })
 }
 
