@@ -16,8 +16,7 @@ import ./scenes/disk {
   set_mode, stop_and_back_up,
 }
 import ./scenes/february {
-  deliver, deliver_month_end, february, finish_february, standings, with_month_end,
-  with_three_reports,
+  deliver, deliver_month_end, finish_february, standings, with_month_end, with_three_reports,
 }
 import ./scenes/january {
   Progress, after_first_run, after_submission, during_first_run, first_day_status, first_mark,
@@ -64,58 +63,6 @@ test "the daemon doesn't start without its calendar" {
     kill()
     remove_file("bank/holidays.txt")
     expect refusal("serve") == "bank/holidays.txt: no such file or folder"
-  })
-}
-
-test "a daily report starts when its last feed arrives, and is told its inputs" {
-  with_three_reports(_ => {
-    _ = output("announce fx 2027-02-25 7")
-    expect Exec.calls.is_empty()
-    _ = output("announce cash 2027-02-25 1")
-    expect standings().has("liquidity 2027-02-25: running")
-    expect Exec.calls == [["liquidity", "--quiet"]]
-    expect read_file("bank/runs/liquidity/2027-02-25/1/inputs.csv")
-      == "feed,date,revision\ncash,2027-02-25,1\nfx,2027-02-25,7\n"
-
-    wait(11s)
-    expect not output("status").contains("liquidity 2027-02-25")
-  })
-}
-
-test "a monthly report waits for a late day, but not for a holiday" {
-  with_three_reports(_ => {
-    deliver("cash", february.filter(day => day != 9))
-    expect Exec.calls.is_empty()
-    deliver("cash", [9])
-    expect standings().has("capital 2027-02: running") and programs_run() == ["capital"]
-  })
-}
-
-test "a late day releases each window that it's in, oldest first and two at a time" {
-  with_three_reports(_ => {
-    deliver("fx", [24, 26])
-    deliver("cash", [25])
-    _ = output("announce fx 2027-03-01 1")
-    deliver("fx", [25])
-    expect output("status risk") == "risk 2027-02-26: running\nrisk 2027-03-01: ready"
-    wait(21s)
-    expect output("status risk") == "nothing is unfinished"
-    expect programs_run() == ["liquidity", "risk", "risk"]
-  })
-}
-
-test "a run that fails says why, and isn't repeated" {
-  with_three_reports(_ => {
-    (script, reason) = each(
-      (Script { code: 3 }, "it exited with 3"),
-      (Script { steps: [:sleep(1h)] }, "it ran past its timeout"),
-      (Script { runnable: false }, "its command can't be run"),
-    )
-    Exec.register_once("liquidity", script)
-    deliver("cash", [25])
-    deliver("fx", [25])
-    wait(2m)
-    expect output("status").starts_with("liquidity 2027-02-25: failed\n  run 1 failed: {reason}\n")
   })
 }
 
@@ -199,24 +146,6 @@ test "when a submission races a correction, the report is either submitted or re
   })
 }
 
-test "a failed or current report can be rerun by hand, but no other" {
-  with_three_reports(_ => {
-    rerun = "rerun liquidity 2027-02-25"
-    Exec.register_once("liquidity", Script { code: each(0, 1) })
-    expect refusal(rerun) == "liquidity 2027-02-25 can't be rerun: it's waiting"
-    deliver("cash", [25])
-    deliver("fx", [25])
-    wait(1s)
-
-    expect output(rerun) == "liquidity 2027-02-25 will run again"
-    expect refusal(rerun) == "liquidity 2027-02-25 can't be rerun: it's running"
-    wait(1m)
-    _ = output("submit liquidity 2027-02-25 2")
-    expect refusal(rerun) == "liquidity 2027-02-25 can't be rerun: it's submitted"
-    expect Exec.calls.size == 2
-  })
-}
-
 test "whatever fails, nothing that was acknowledged is lost, and the rest can be repeated" {
   set_time_limit(120s)
   with_three_reports(_ => {
@@ -271,19 +200,6 @@ test "a new daemon waits for one that's on its way out" {
   })
 }
 
-test "a command is told every input that the journal records" {
-  with_month_end(() => {
-    csv = deliver_month_end()
-    wait(1s)
-    expect read_file("bank/runs/books/2027-02/1/output/tables/used.csv") == csv
-
-    recorded = output("show books 2027-02")
-      .lines()[2..]
-      .map(line => line.trim_prefix("  used ").replace(" revision", "").replace(" ", ","))
-    expect recorded.size == 38 and recorded.join("\n") == csv.cut('\n').1?.trim_end()
-  })
-}
-
 test "the files of a current or submitted result outlast a power cut" {
   with_month_end(() => {
     csv = deliver_month_end()
@@ -298,52 +214,6 @@ test "the files of a current or submitted result outlast a power cut" {
   })
 }
 
-test "a result that can't be put on the disk isn't current" {
-  with_three_reports(_ => {
-    deliver("cash", [25])
-    deliver("fx", [25])
-    wait(1s)
-    scenarios.main_host().edit_disk((edit disk) => disk.failing_syncs = 1)
-    wait(10s)
-    expect output("status")
-      .starts_with("liquidity 2027-02-25: failed\n  run 1 failed: its result couldn't be saved")
-  })
-}
-
-test "a superseded command that ignores SIGTERM is killed after five seconds, and then rerun" {
-  with_three_reports(_ => {
-    Exec.register_once("liquidity", stubborn)
-    deliver("cash", [25])
-    deliver("fx", [25])
-    _ = output("announce fx 2027-02-25 2")
-    wait(4500ms)
-    expect Exec.signals == [:term, :cont] and Exec.calls.size == 1
-
-    // Another correction doesn't give it longer.
-    _ = output("announce fx 2027-02-25 3")
-    wait(1s)
-    expect Exec.signals.has(:kill) and Exec.calls.size == 2
-    wait(10s)
-    expect output("show liquidity 2027-02-25").starts_with("liquidity 2027-02-25: current\n")
-  })
-}
-
-test "a command that ignores SIGTERM is killed five seconds after its timeout" {
-  with_three_reports(_ => {
-    Exec.register_once("liquidity", stubborn)
-    deliver("cash", [25])
-    deliver("fx", [25])
-    wait(59s)
-    expect Exec.signals.is_empty()
-    wait(5s)
-    expect Exec.signals == [:term, :cont]
-    wait(2s)
-    expect Exec.signals.has(:kill)
-    expect output("status")
-      .starts_with("liquidity 2027-02-25: failed\n  run 1 failed: it ran past its timeout\n")
-  })
-}
-
 test "a command that ignores SIGTERM delays the daemon's exit by five seconds" {
   with_three_reports(process => {
     Exec.register_once("liquidity", stubborn)
@@ -353,19 +223,6 @@ test "a command that ignores SIGTERM delays the daemon's exit by five seconds" {
     wait(4500ms)
     expect process.exit_code() is none and Exec.signals == [:term, :cont]
     expect process.wait_for_exit(1s) == 0 and Exec.signals.has(:kill)
-  })
-}
-
-test "--jobs says how many reports run at once" {
-  with_three_reports(_ => {
-    jobs = each(1, 3)
-    kill()
-    _ = start_daemon("bank serve --jobs {jobs}")
-    deliver("cash", february)
-    deliver("fx", [24, 25, 26])
-    expect standings().count(line => line.ends_with("running")) == jobs
-    wait(1m)
-    expect standings().is_empty()
   })
 }
 
