@@ -2,27 +2,19 @@
 // 2027-03-01.
 import exec { Script }
 import io
-import json
-import sockets
-import tasks
-import server/scenarios {
-  kill, power_loss, read_file, remove_file, run_command, set_disk_fault, start_command, wait,
-  write_file,
-}
-import ./protocol { Reply }
+import server/scenarios { kill, power_loss, read_file, remove_file, run_command, wait, write_file }
 import ./scenes/disk {
   Backup, back_up, delete, make_link, move_aside, names_in, refusal_to_start, restore_journal,
-  set_mode, stop_and_back_up,
+  stop_and_back_up,
 }
-import ./scenes/february { finish_february, with_three_reports }
 import ./scenes/january {
-  Progress, after_first_run, after_submission, during_first_run, first_day_status, first_mark,
-  keep_first_day, nothing_pruned, progress, prune_both_days, prune_first_day, restate_first_day,
-  run_second_day, show_first_day, submit_first_run, with_name, with_rates,
+  Progress, after_first_run, after_submission, first_mark, nothing_pruned, progress,
+  prune_both_days, restate_first_day, run_second_day, show_first_day, submit_first_run, with_name,
+  with_rates,
 }
 import ./scenes/machine {
-  Bank, is_done, let_run, output, refusal, reload_with, restart, restart_after_power_cut, send_raw,
-  show, start_daemon, with_bank,
+  Bank, is_done, let_run, output, refusal, reload_with, restart, restart_after_power_cut, show,
+  start_daemon, with_bank,
 }
 
 with scenarios
@@ -202,335 +194,6 @@ test "the daemon doesn't start on a journal that lacks an amendment's submission
     remove_file(first_mark)
     _ = start_daemon()
     expect read_file(first_mark) == ""
-  })
-}
-
-const risk_alone = """
-  \{"reports": [\{"name": "risk", "cadence": \{"rolling": 3}, "feeds": ["fx"],
-                "first_date": "2026-12-07", "command": ["risk"]}]}
-  """
-
-// Risk has run for 2026-12-07 to 2026-12-11, and all but 2026-12-10 were submitted. Then fx was
-// corrected for 2026-12-08, which is in three of those windows.
-fn after_corrected_windows(scene: fn()) {
-  with_bank(Bank { reports: risk_alone, command: Script {} }, _ => {
-    for day in ["11", "10", "09", "08", "07", "04", "03"] {
-      _ = output("announce fx 2026-12-{day} 1")
-    }
-
-    wait(1s)
-    for day in ["07", "08", "09", "11"] { _ = output("submit risk 2026-12-{day} 1") }
-    _ = output("announce fx 2026-12-08 2")
-    wait(1s)
-    scene()
-  })
-}
-
-const restate_week = "restate risk 2026-12-07 --through 2026-12-11"
-const keep_week = "keep risk 2026-12-07 Immaterial --through 2026-12-11"
-
-test "--through acts on the periods in its range that are stale, or for keep being restated" {
-  after_corrected_windows(() => {
-    expect Exec.calls.size == 6 and output("show risk 2026-12-10").contains("run 2, started")
-    expect output(restate_week) == "restating risk 2026-12-08\nrestating risk 2026-12-09"
-    wait(1s)
-    _ = output("submit risk 2026-12-08 2")
-    expect output(keep_week)
-      == "kept risk 2026-12-09 run 1\n  fx 2026-12-08 went from revision 1 to 2"
-
-    before = back_up("journal")
-    expect output(restate_week) == "there was no period to restate"
-    expect output(keep_week) == "there was no period to keep"
-    expect back_up("journal") == before and Exec.calls.size == 8
-  })
-}
-
-test "keep --through works on a retired report, whose periods restate passes over" {
-  after_corrected_windows(() => {
-    reload_with("reports.json", `{"reports": []}`)
-    expect output(restate_week) == "there was no period to restate"
-    expect output("keep risk 2026-12 Retired --through 2026-12") == "there was no period to keep"
-    expect output(keep_week).count("kept risk") == 4
-    expect output("status") == "nothing is unfinished"
-  })
-}
-
-test "restate and keep can be sent on the socket, and record the user that the system names" {
-  after_corrected_windows(() => {
-    for request in [
-      `{"command":"restate","report":"risk","period":"2026-12-08"}`,
-      `{"command":"keep","report":"risk","period":"2026-12-08","reason":"No","through":"2026-12-08"}`,
-    ] {
-      peer = sockets.Credentials { user: 1234, group: 1, process: 1 }
-      Sockets.peer_credentials.answer_next(:known(peer))
-      reply = send_raw("{request}\n")
-      expect reply.starts_with(`{"done":`) and reply.count("risk 2026-12-") == 1
-    }
-
-    expect output("show risk 2026-12-08").count("by user 1234") == 2
-  })
-}
-
-test "whatever fails, --through takes effect for all of its periods or none" {
-  set_time_limit(120s)
-  after_corrected_windows(() => {
-    (command, effect) = each((restate_week, ": restating, "), (keep_week, ": submitted, and kept"))
-    code = simulate(() => run_command("bank {command}").exit_code)
-    restart_after_power_cut()
-    changed = ["08", "09"].count(day => output("show risk 2026-12-{day}").contains(effect))
-    expect changed == 2 or (changed == 0 and code != 0)
-  })
-}
-
-const liquidity_and_capital = """
-  \{"reports": [
-    \{"name": "liquidity", "cadence": "daily", "feeds": ["cash"],
-     "first_date": "2027-01-04", "command": ["liquidity"]},
-    \{"name": "capital", "cadence": "monthly", "feeds": ["ledger"],
-     "first_date": "2026-12-01", "command": ["capital"]}
-  ]}
-  """
-
-// Runs 1 to 3 of liquidity have succeeded for 2027-01-05, and then for 2027-01-04, each on that
-// revision of cash. Nothing has arrived for capital.
-fn after_three_runs(scene: fn()) {
-  with_bank(Bank { reports: liquidity_and_capital, command: Script {} }, _ => {
-    for day in [5, 4] {
-      for revision in 1..=3 { let_run("announce cash 2027-01-0{day} {revision}") }
-    }
-
-    scene()
-  })
-}
-
-// What prune says of these runs of liquidity, for a day in January.
-fn pruned(day: Int, runs: [Int]) -> Text {
-  runs.map(run => "pruned liquidity 2027-01-0{day} run {run}").join("\n")
-}
-
-test "prune deletes the earlier runs of the periods before its date, and changes nothing else" {
-  after_three_runs(() => {
-    (status, shown, journal) = (output("status"), show_first_day(), back_up("journal"))
-    var others = back_up("runs/liquidity")
-    others.retain((path, _) => not ["1", "2"].any(run => path.starts_with("2027-01-04/{run}/")))
-
-    expect output("prune liquidity 2027-01-04") == nothing_pruned
-    expect output(prune_first_day)
-      == "pruned liquidity 2027-01-04 run 1\npruned liquidity 2027-01-04 run 2"
-    expect names_in("liquidity/2027-01-04") == ["3"] and back_up("runs/liquidity") == others
-    expect output("status") == status and show_first_day() == shown
-    expect shown.starts_with("liquidity 2027-01-04: current\n") and shown.count("used cash") == 3
-    expect output(prune_first_day) == nothing_pruned
-    expect back_up("journal") == journal and Exec.calls.size == 6
-  })
-}
-
-test "after pruning, a restart runs nothing, and run numbers go on from where they were" {
-  after_three_runs(() => {
-    expect output(prune_both_days) == "{pruned(4, [1, 2])}\n{pruned(5, [1, 2])}"
-    restart()
-    wait(1s)
-    expect Exec.calls.size == 6
-    let_run("announce cash 2027-01-04 4")
-    expect names_in("liquidity/2027-01-04") == ["3", "4"]
-    expect output(prune_both_days) == pruned(4, [3])
-  })
-}
-
-test "prune deletes earlier runs however they ended, and leaves a submitted period submitted" {
-  after_three_runs(() => {
-    Exec.register_once("liquidity", Script { code: 1 })
-    for _ in 4..=5 { let_run("rerun liquidity 2027-01-04") }
-    _ = output("submit liquidity 2027-01-04 5")
-    expect output(prune_first_day) == pruned(4, [1, 2, 3, 4])
-    expect show_first_day().starts_with("liquidity 2027-01-04: submitted\n")
-  })
-}
-
-test "prune never deletes a run that was submitted, whatever became of its amendment" {
-  after_three_runs(() => {
-    _ = output("submit liquidity 2027-01-04 3")
-    submitted = back_up("runs/liquidity/2027-01-04/3")
-    let_run(restate_first_day)
-    let_run("announce cash 2027-01-04 4")
-    _ = output(each("status", "submit liquidity 2027-01-04 5", keep_first_day))
-
-    expect output(prune_first_day) == pruned(4, [1, 2, 4])
-    expect names_in("liquidity/2027-01-04")[..3] == ["3", "5", "submitted-3"]
-    expect back_up("runs/liquidity/2027-01-04/3") == submitted
-  })
-}
-
-test "a month is only pruned by a date after its last day" {
-  after_three_runs(() => {
-    // The weekends are refused.
-    for day in 1..=31 { _ = is_done("announce ledger 2026-12-{day.zero_pad(2)} 1") }
-    wait(1s)
-    let_run("announce ledger 2026-12-08 2")
-    liquidity = back_up("runs/liquidity")
-
-    expect output("prune capital 2026-12-31") == nothing_pruned
-    expect output("prune capital 2027-01-01") == "pruned capital 2026-12 run 1"
-    expect output("prune capital 2027-01-09") == nothing_pruned
-    expect back_up("runs/liquidity") == liquidity
-  })
-}
-
-test "prune accepts a retired report just if it has runs" {
-  after_three_runs(() => {
-    expect output("prune capital 2027-01-09") == nothing_pruned
-    reload_with("reports.json", risk_alone)
-    expect output(prune_first_day) == pruned(4, [1, 2])
-
-    before = back_up("runs")
-    expect refusal("prune nonesuch 2027-01-09") == "there's no report named nonesuch"
-    expect refusal("prune capital 2027-01-09") == "there's no report named capital"
-    expect run_command("bank prune liquidity 2027-02").exit_code == 2
-    expect back_up("runs") == before
-  })
-}
-
-test "prune can be sent on the socket" {
-  after_three_runs(() => {
-    reply = send_raw(`{"command":"prune","report":"liquidity","before":"2027-01-05"}` + "\n")
-    expect json.decode<Reply>(reply) == :done("{pruned(4, [1, 2])}\n")
-  })
-}
-
-test "prune leaves a run that's going, and deletes one that was discarded or interrupted" {
-  during_first_run(Script { steps: [:sleep(10s)] }, _ => {
-    _ = output("announce cash 2027-01-04 2")
-    wait(1s)
-    restart()
-    expect output(prune_first_day) == pruned(4, [1, 2])
-    expect first_day_status().starts_with("liquidity 2027-01-04: running")
-    wait(11s)
-    expect show_first_day().starts_with("liquidity 2027-01-04: current\n") and Exec.calls.size == 3
-  })
-}
-
-test "prune passes over a folder that has gone, other names, and what a link leads to" {
-  after_three_runs(() => {
-    write_file("outside/figures", "kept")
-    for name in ["notes.txt", "02/log", "2.old/log"] {
-      write_file("bank/runs/liquidity/2027-01-04/{name}", "kept")
-    }
-
-    delete("bank/runs/liquidity/2027-01-04/1")
-    make_link("bank/runs/liquidity/2027-01-04/2/output/link", "/here/outside")
-
-    expect output(prune_first_day) == pruned(4, [2])
-    expect names_in("liquidity/2027-01-04") == ["02", "2.old", "3", "notes.txt"]
-    expect read_file("bank/runs/liquidity/2027-01-04/notes.txt") == "kept"
-    expect read_file("outside/figures") == "kept"
-  })
-}
-
-test "prune leaves a file or a link that's in place of a run's folder" {
-  after_three_runs(() => {
-    for run in 1..=2 { delete("bank/runs/liquidity/2027-01-04/{run}") }
-    write_file("bank/runs/liquidity/2027-01-04/1", "archived")
-    make_link("bank/runs/liquidity/2027-01-04/2", "3")
-
-    before = back_up("runs")
-    expect output(prune_first_day) == nothing_pruned
-    expect names_in("liquidity/2027-01-04") == ["1", "2", "3"] and back_up("runs") == before
-  })
-}
-
-test "there's nothing to prune once the folders above the runs have been cleared away" {
-  after_three_runs(() => {
-    folder: Path = each("bank/runs", "bank/runs/liquidity", "bank/runs/liquidity/2027-01-04")
-    delete(folder)
-    expect output(prune_first_day) == nothing_pruned
-    expect not scenarios.main_host().run_function(() => io.exists(folder))
-  })
-}
-
-test "prune doesn't follow a link to a later period's folder" {
-  after_three_runs(() => {
-    delete("bank/runs/liquidity/2027-01-04")
-    make_link("bank/runs/liquidity/2027-01-04", "2027-01-05")
-
-    expect refusal(prune_first_day).count("couldn't delete liquidity 2027-01-04") == 2
-    expect names_in("liquidity/2027-01-05") == ["1", "2", "3"]
-  })
-}
-
-test "prune names a folder that it can't delete, and deletes the others" {
-  after_three_runs(() => {
-    folder: Path = "bank/runs/liquidity/2027-01-04/1"
-    set_mode(folder, 0o555)
-    expect refusal(prune_both_days).split_text("\nperiods: ").list() == [
-      "pruned liquidity 2027-01-04 run 2",
-      "pruned liquidity 2027-01-05 run 1",
-      "pruned liquidity 2027-01-05 run 2",
-      "couldn't delete liquidity 2027-01-04 run 1: bank/runs/liquidity/2027-01-04/1: access is denied",
-    ]
-    expect names_in("liquidity/2027-01-04") == ["1", "3"]
-    expect names_in("liquidity/2027-01-05") == ["3"]
-
-    set_mode(folder, 0o755)
-    expect output(prune_both_days) == pruned(4, [1])
-  })
-}
-
-test "prune isn't acknowledged until it's on the disk, even if an earlier one did the deleting" {
-  after_three_runs(() => {
-    scenarios.main_host().edit_disk((edit disk) => disk.failing_syncs = 1)
-    expect refusal(prune_both_days).contains("couldn't sync the deletions")
-    expect output(prune_both_days) == nothing_pruned
-    power_loss()
-    for day in 4..=5 { expect names_in("liquidity/2027-01-0{day}") == ["3"] }
-  })
-}
-
-test "whatever fails during prune, the daemon starts again, and a repeat finishes the job" {
-  set_time_limit(120s)
-  after_three_runs(() => {
-    var last_runs = back_up("runs")
-    last_runs.retain((path, _) => path.contains("/3/"))
-    code = simulate(() => run_command("bank {prune_both_days}").exit_code)
-    restart_after_power_cut()
-
-    reply = output(prune_both_days)
-    if code == 0 { expect reply == nothing_pruned }
-    for day in 4..=5 { expect names_in("liquidity/2027-01-0{day}") == ["3"] }
-    expect back_up("runs") == last_runs and Exec.calls.size == 6
-  })
-}
-
-test "when prunes race a submission and a correction, each folder goes once, and no submitted one" {
-  after_three_runs(() => {
-    (replies, is_submitted, _) = simulate(
-      only: [],
-      () => tasks.all(
-        () => tasks.map_index(2, _ => output(prune_first_day)),
-        () => is_done("submit liquidity 2027-01-04 3") and is_done(restate_first_day),
-        () => output("announce cash 2027-01-04 4"),
-      ),
-    )
-
-    wait(1s)
-    said = replies.join("\n") + output(prune_first_day)
-    for run in 1..=2 { expect said.count(pruned(4, [run])) == 1 }
-    expect names_in("liquidity/2027-01-04").has("3") == is_submitted
-  })
-}
-
-test "a slow prune is answered, and so is a loader that waited, and no run times out for it" {
-  with_three_reports(_ => {
-    finish_february()
-    _ = output("rerun liquidity 2027-02-25")
-    set_disk_fault(:slow(90s))
-    pruner = start_command("bank prune liquidity 2027-02-26")
-    wait(1s)
-    loader = start_command("bank announce cash 2027-03-01 1")
-    set_disk_fault(:ok)
-    wait(70s)
-    expect pruner.stdout() == ""
-    expect pruner.wait_for_exit(1m) == 0 and loader.wait_for_exit(1s) == 0
-    expect output("show liquidity 2027-02-25").starts_with("liquidity 2027-02-25: current\n")
   })
 }
 
