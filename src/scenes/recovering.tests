@@ -1,15 +1,12 @@
-// These tests run the real daemon and its clients on a simulated machine, where today is Monday
-// 2027-03-01.
+// The recover command, and README.md's steps for an older journal.
 import exec { Script }
 import server/scenarios { kill, power_loss, run_command, wait, write_file }
-import ./scenes/disk {
-  Backup, back_up, move_aside, refusal_to_start, restore_journal, stop_and_back_up,
-}
-import ./scenes/january {
+import ./disk { Backup, back_up, move_aside, refusal_to_start, restore_journal, stop_and_back_up }
+import ./january {
   after_first_run, after_submission, nothing_pruned, run_second_day, show_first_day,
   submit_first_run, with_rates,
 }
-import ./scenes/machine {
+import ./machine {
   Bank, is_done, let_run, output, refusal, reload_with, restart, show, start_daemon, with_bank,
 }
 
@@ -43,6 +40,59 @@ const two_day_risk = """
   """
 
 const risk_window = "risk 2027-01-06"
+
+test "recover restores the submissions that it can, names what's left, and leaves runs/ alone" {
+  after_first_run(() => {
+    run_second_day()
+    forgetting(() => {
+      _ = output(submit_first_run)
+      let_run("restate liquidity 2027-01-04")
+      _ = output("submit liquidity 2027-01-04 2")
+      expect refusal("recover") == "another daemon is using bank"
+    })
+
+    before = back_up("runs")
+    outcome = run_command("bank recover")
+    expect outcome.exit_code == 1 and back_up("runs") == before
+    expect outcome.stdout == "recovered the submission of liquidity 2027-01-04 run 1\n"
+    expect outcome.stderr.lines().filter_map(line => line.strip_prefix("the journal lacks "))
+      == ["liquidity 2027-01-04 run 2", "the submission of liquidity 2027-01-04 run 2"]
+
+    follow_the_steps()
+    expect show_first_day() == """
+      liquidity 2027-01-04: submitted
+      run 1, started at 2027-01-07, succeeded
+        used cash 2027-01-04 revision 1
+        used fx 2027-01-04 revision 1
+      run 1 was submitted at an unknown time by an unknown user, and recovered at 2027-01-07
+      """
+    expect output("show liquidity 2027-01-05").starts_with("liquidity 2027-01-05: current\n")
+  })
+}
+
+test "recover doesn't put an empty journal in place of one that's missing" {
+  after_submission(() => {
+    kill()
+    restore_journal(Backup())
+    expect refusal("recover").contains("the journal lacks the submission of liquidity 2027-01-04")
+    expect back_up("journal").is_empty()
+  })
+}
+
+test "whatever fails during recover, a repeat finishes the job, and records nothing twice" {
+  set_time_limit(120s)
+  after_first_run(() => {
+    run_second_day()
+    forgetting(() => for day in 4..=5 { _ = output("submit liquidity 2027-01-0{day} 1") })
+    code = simulate(() => run_command("bank recover").exit_code)
+    power_loss()
+    if code != 0 { _ = output("recover") }
+    _ = start_daemon()
+    for day in 4..=5 {
+      expect output("show liquidity 2027-01-0{day}").count("was submitted") == 1
+    }
+  })
+}
 
 test "a lost submission is restored, though one of its days has become a holiday" {
   with_bank(Bank { reports: two_day_risk, command: Script {} }, _ => {
@@ -143,6 +193,7 @@ type TeamStep =
   | set_report(RiskReport)
 
 type TeamSteps = List<TeamStep> where it.size <= 4
+
 type RiskReport = as_it_was | with_a_new_feed | with_a_longer_window | monthly | retired
 
 // Waits for any run of risk 2027-01-06, and then takes a step, which may be refused. `sent` gets
@@ -211,59 +262,6 @@ test "whatever came before and after a backup, README's steps and prune lose no 
 
     for run, files in sent {
       expect ["runs", "aside"].any(place => back_up("{place}/risk/2027-01-06/{run}") == files)
-    }
-  })
-}
-
-test "recover restores the submissions that it can, names what's left, and leaves runs/ alone" {
-  after_first_run(() => {
-    run_second_day()
-    forgetting(() => {
-      _ = output(submit_first_run)
-      let_run("restate liquidity 2027-01-04")
-      _ = output("submit liquidity 2027-01-04 2")
-      expect refusal("recover") == "another daemon is using bank"
-    })
-
-    before = back_up("runs")
-    outcome = run_command("bank recover")
-    expect outcome.exit_code == 1 and back_up("runs") == before
-    expect outcome.stdout == "recovered the submission of liquidity 2027-01-04 run 1\n"
-    expect outcome.stderr.lines().filter_map(line => line.strip_prefix("the journal lacks "))
-      == ["liquidity 2027-01-04 run 2", "the submission of liquidity 2027-01-04 run 2"]
-
-    follow_the_steps()
-    expect show_first_day() == """
-      liquidity 2027-01-04: submitted
-      run 1, started at 2027-01-07, succeeded
-        used cash 2027-01-04 revision 1
-        used fx 2027-01-04 revision 1
-      run 1 was submitted at an unknown time by an unknown user, and recovered at 2027-01-07
-      """
-    expect output("show liquidity 2027-01-05").starts_with("liquidity 2027-01-05: current\n")
-  })
-}
-
-test "recover doesn't put an empty journal in place of one that's missing" {
-  after_submission(() => {
-    kill()
-    restore_journal(Backup())
-    expect refusal("recover").contains("the journal lacks the submission of liquidity 2027-01-04")
-    expect back_up("journal").is_empty()
-  })
-}
-
-test "whatever fails during recover, a repeat finishes the job, and records nothing twice" {
-  set_time_limit(120s)
-  after_first_run(() => {
-    run_second_day()
-    forgetting(() => for day in 4..=5 { _ = output("submit liquidity 2027-01-0{day} 1") })
-    code = simulate(() => run_command("bank recover").exit_code)
-    power_loss()
-    if code != 0 { _ = output("recover") }
-    _ = start_daemon()
-    for day in 4..=5 {
-      expect output("show liquidity 2027-01-0{day}").count("was submitted") == 1
     }
   })
 }
