@@ -5,7 +5,8 @@ import tasks
 import server/scenarios { run_command }
 import ../protocol { Reply, Request }
 import ./february { deliver, with_three_reports }
-import ./machine { output, refusal, send_raw }
+import ./january { after_first_run }
+import ./machine { output, refusal, send_raw, show }
 
 with scenarios
 
@@ -27,10 +28,27 @@ test "a bad request is refused, and changes nothing" {
   })
 }
 
+test "only the first request on a connection is carried out" {
+  after_first_run(() => {
+    request = `{"command":"announce","feed":"cash","date":"2027-01-05","revision":1}` + "\n"
+    expect send_raw(request + request.replace("01-05", "01-06"))
+      == `{"done":"recorded cash 2027-01-05 revision 1\n"}` + "\n"
+    expect show("liquidity 2027-01-06")
+      .starts_with("liquidity 2027-01-06: waiting\n  lacks cash: 2027-01-06\n")
+  })
+}
+
 test "a name that no feed or report could have is refused" {
   with_three_reports(_ => {
     expect refusal("announce 'a b' 2027-02-01 1") == "no report uses the feed a b"
     expect refusal("show ../x 2027-02") == "there's no report named ../x"
+  })
+}
+
+test "a line break in a name is escaped in a refusal, apart from prune's, which is a list" {
+  with_three_reports(_ => {
+    expect refusal("status 'a\nb\n'") == `there's no report named a\x0ab\x0a`
+    expect refusal("prune 'a\nb\n' 2027-02-01") == "there's no report named a\nperiods: b"
   })
 }
 

@@ -5,7 +5,7 @@ import ./machine { Bank, let_run, output, show, with_bank }
 
 with scenarios
 
-const liquidity_alone = """
+pub const liquidity_alone = """
   \{"reports": [\{"name": "liquidity", "cadence": "daily", "feeds": ["cash", "fx"],
                 "first_date": "2027-01-04", "command": ["liquidity"]}]}
   """
@@ -50,17 +50,11 @@ pub fn run_second_day() {
 }
 
 pub const submit_first_run = "submit liquidity 2027-01-04 1"
-
 pub const restate_first_day = "restate liquidity 2027-01-04"
-
 pub const keep_first_day = "keep liquidity 2027-01-04 'Under the threshold'"
-
 pub const prune_first_day = "prune liquidity 2027-01-05"
-
 pub const prune_both_days = "prune liquidity 2027-01-09"
-
 pub const nothing_pruned = "there was nothing to prune"
-
 pub const first_mark = "bank/runs/liquidity/2027-01-04/submitted-1"
 
 pub fn show_first_day() -> Text { show("liquidity 2027-01-04") }

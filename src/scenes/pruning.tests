@@ -10,8 +10,8 @@ import ../protocol { Reply }
 import ./disk { back_up, delete, make_link, names_in, set_mode }
 import ./february { finish_february, with_three_reports }
 import ./january {
-  during_first_run, first_day_status, keep_first_day, nothing_pruned, prune_both_days,
-  prune_first_day, restate_first_day, show_first_day,
+  after_first_run, during_first_run, first_day_status, keep_first_day, liquidity_alone,
+  nothing_pruned, prune_both_days, prune_first_day, restate_first_day, show_first_day,
 }
 import ./machine {
   Bank, is_done, let_run, output, refusal, reload_with, restart, restart_after_power_cut, send_raw,
@@ -82,6 +82,21 @@ test "prune deletes earlier runs however they ended, and leaves a submitted peri
     _ = output("submit liquidity 2027-01-04 5")
     expect output(prune_first_day) == pruned(4, [1, 2, 3, 4])
     expect show_first_day().starts_with("liquidity 2027-01-04: submitted\n")
+  })
+}
+
+test "a new command reruns nothing, and if its rerun fails, prune deletes the only good result" {
+  after_first_run(() => {
+    Exec.register("broken", Script { code: 1 })
+    reload_with("reports.json", liquidity_alone.replace(`["liquidity"]`, `["broken"]`))
+    wait(11s)
+    expect show_first_day().starts_with("liquidity 2027-01-04: current\n") and Exec.calls.size == 1
+
+    let_run("rerun liquidity 2027-01-04")
+    expect output(prune_first_day) == "pruned liquidity 2027-01-04 run 1"
+    expect names_in("liquidity/2027-01-04") == ["2"]
+    expect show_first_day().starts_with("liquidity 2027-01-04: failed\n")
+    expect show_first_day().count("started at") == 2
   })
 }
 

@@ -3,8 +3,8 @@ import exec { Script }
 import server/scenarios { kill, power_loss, run_command, wait, write_file }
 import ./disk { Backup, back_up, move_aside, refusal_to_start, restore_journal, stop_and_back_up }
 import ./january {
-  after_first_run, after_submission, nothing_pruned, run_second_day, show_first_day,
-  submit_first_run, with_rates,
+  after_first_run, after_submission, keep_first_day, nothing_pruned, progress, run_second_day,
+  show_first_day, submit_first_run, with_rates,
 }
 import ./machine {
   Bank, is_done, let_run, output, refusal, reload_with, restart, show, start_daemon, with_bank,
@@ -76,6 +76,21 @@ test "recover doesn't put an empty journal in place of one that's missing" {
     restore_journal(Backup())
     expect refusal("recover").contains("the journal lacks the submission of liquidity 2027-01-04")
     expect back_up("journal").is_empty()
+  })
+}
+
+test "recover can't tell that a decision to keep was lost, so that has to be repeated" {
+  after_submission(() => {
+    _ = output("announce cash 2027-01-04 2")
+    forgetting(() => _ = output(keep_first_day))
+    expect output("recover") == "the journal has all that runs/ shows"
+    _ = start_daemon()
+    wait(11s)
+    expect show_first_day().starts_with("liquidity 2027-01-04: submitted, but stale\n")
+    expect not show_first_day().contains("kept") and progress(4).runs == 1
+
+    _ = output(keep_first_day)
+    expect show_first_day().starts_with("liquidity 2027-01-04: submitted, and kept\n")
   })
 }
 

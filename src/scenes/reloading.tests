@@ -2,6 +2,7 @@
 import exec
 import server/scenarios { becomes_true, start_command, wait, write_file }
 import ./february { deliver, february, finish_february, standings, with_three_reports }
+import ./january { after_first_run }
 import ./machine { heedless, output, programs_run, refusal, reload_with, show }
 
 with scenarios
@@ -13,6 +14,14 @@ test "a holiday that's added late releases the reports that were waiting for it"
     if each(true, false) { process.signal(:hup) } else { expect output("reload") == "reloaded" }
     wait(1s)
     expect standings().has("capital 2027-02: running")
+  })
+}
+
+test "a second date on a line of holidays.txt is only the holiday's name" {
+  after_first_run(() => {
+    reload_with("holidays.txt", "2027-01-05 2027-01-06\n")
+    expect refusal("announce cash 2027-01-05 1") == "2027-01-05 isn't a business day"
+    expect output("announce cash 2027-01-06 1") == "recorded cash 2027-01-06 revision 1"
   })
 }
 

@@ -13,7 +13,8 @@ import ./disk {
 }
 import ./february { deliver, finish_february, standings, with_three_reports }
 import ./january {
-  after_first_run, during_first_run, first_mark, run_second_day, show_first_day, submit_first_run,
+  after_first_run, during_first_run, first_mark, progress, run_second_day, show_first_day,
+  submit_first_run,
 }
 import ./machine {
   is_done, let_run, output, programs_run, refusal, reload_with, restart, restart_after_power_cut,
@@ -140,6 +141,19 @@ test "a read-only period can't be submitted, and holds no other period up" {
   })
 }
 
+test "a refusal names both a read-only period and a result that's gone" {
+  after_first_run(() => {
+    delete("bank/runs/liquidity/2027-01-04/1/output")
+    set_mode("bank/runs/liquidity/2027-01-04", 0o555)
+    expect refusal(submit_first_run)
+      == "liquidity 2027-01-04 run 1 can't be submitted: "
+        + "the daemon may not write to bank/runs/liquidity/2027-01-04, "
+        + "and bank/runs/liquidity/2027-01-04/1/output is gone, so `rerun` the period"
+    expect show_first_day().starts_with("liquidity 2027-01-04: current\n")
+    expect read_file(first_mark) is none
+  })
+}
+
 type Tampering = owner_rights(Int) | deleted | now_a_file | moved_and_linked
 
 fn tamper(name: Str, tampering: Tampering) {
@@ -199,6 +213,25 @@ test "a daemon that can't mark a submission doesn't acknowledge it, or serve unt
     set_mode(folder, 0o755)
     _ = start_daemon()
     expect read_file(first_mark) == ""
+  })
+}
+
+test "the daemon doesn't serve while a recorded submission's mark can't be made again" {
+  during_first_run(Script {}, process => {
+    wait(1s)
+    _ = output(submit_first_run)
+    remove_file(first_mark)
+    folder: Path = "bank/runs/liquidity/2027-01-04"
+    set_mode(folder, 0o555)
+    expect run_command("bank {submit_first_run}").exit_code == 3
+    expect process.wait_for_exit(10s) == 1
+    expect refusal_to_start().contains("denied")
+
+    set_mode(folder, 0o755)
+    _ = start_daemon()
+    expect read_file(first_mark) == ""
+    expect show_first_day().starts_with("liquidity 2027-01-04: submitted\n")
+    expect progress(4).submissions == 1
   })
 }
 

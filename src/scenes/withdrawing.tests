@@ -43,6 +43,32 @@ test "a mistyped revision can be withdrawn, and is then barred for good" {
   })
 }
 
+test "an announcement that was ignored behind a mistyped revision has to be repeated" {
+  after_first_run(() => {
+    let_run("announce cash 2027-01-04 20270104")
+    for revision in 2..=3 {
+      expect output("announce cash 2027-01-04 {revision}").starts_with("ignored")
+    }
+
+    expect output("withdraw cash 2027-01-04 20270104 2")
+      .ends_with("\n  stale: liquidity 2027-01-04 run 2")
+    expect_current_on(run: 3, revision: 2)
+    expect output("announce cash 2027-01-04 3").starts_with("recorded")
+    expect_current_on(run: 4, revision: 3)
+  })
+}
+
+// Waits for that run, which has to become current on that revision of cash.
+fn expect_current_on(run: Int, revision: Int) {
+  wait(11s)
+  expect show_first_day().starts_with("liquidity 2027-01-04: current\n")
+  expect show_first_day().ends_with("""
+    run {run}, started at 2027-01-07, succeeded
+      used cash 2027-01-04 revision {revision}
+      used fx 2027-01-04 revision 1
+    """)
+}
+
 test "a submitted result is no longer stale once its revision is the latest again" {
   after_first_run(() => {
     _ = output(submit_first_run)
