@@ -13,11 +13,11 @@ import ./home { Home }
 import ./journal { Journal }
 import ./ledger { Outcome, RunId }
 import ./periods { Job, Span }
-import ./protocol { Announce, Keep, Prune, Reply, Restate, Status, Submit, Withdraw }
+import ./protocol { Announce, Keep, Prune, Refused, Reply, Restate, Status, Submit, Withdraw }
 import ./pruning
 import ./revisions { Input, Source, Withdrawal }
 import ./runner { Runner }
-import ./scheduler { Refused, Scheduler }
+import ./scheduler { Scheduler }
 import ./traces
 
 type Daemon {
@@ -135,11 +135,7 @@ fn Daemon.finish(edit self, run: RunId, reported: Outcome) {
 }
 
 fn Daemon.answer(edit self, call: control.Call) -> Reply {
-  {
-    :done(@carry_out(call) catch Refused { reason } { return :refused(reason) })
-  } catch pruning.Incomplete { reply } {
-    :refused(reply)
-  }
+  :done(@carry_out(call) catch Refused { reason } { return :refused(reason) })
 }
 
 fn Daemon.carry_out(edit self, call: control.Call) -> Text {

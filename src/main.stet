@@ -87,18 +87,19 @@ fn recover(home: Home) -> u8 {
   0
 }
 
-fn ask(home: Home, request: Request) -> u8 {
+// A refusal is printed on one line, since it may quote a name that has a line break. The reply
+// doesn't say if it's a list instead, so a command that expects one passes `refusal_is_list`.
+fn ask(home: Home, request: Request, refusal_is_list: Bool = false) -> u8 {
   reply = tasks.limit_waits(answer_timeout, () => control.ask(home.socket(), request)) catch e {
     return io.report(exit_no_answer, "periods: no answer from the daemon: {e}")
   }
 
   match reply {
-    // This one has a line for each folder.
-    :refused(text) if request is :prune(_) => {
-      for line in text.lines() { Log.line("periods: {system.unquoted_line(line)}") }
+    :refused(reason) => {
+      lines: List<Str> = if refusal_is_list { reason.lines() } else { [reason] }
+      for line in lines { Log.line("periods: {system.unquoted_line(line)}") }
       exit_failed
     }
-    :refused(reason) => io.report(exit_failed, "periods: {system.unquoted_line(reason)}")
     :done(text) => {
       for line in text.lines() { Console.print(line) }
       0
@@ -123,7 +124,7 @@ pub fn main() -> u8 {
       ask(home, :restate(Restate { report, period, through }))
     :keep(report, period, reason, SpanOptions { through }) =>
       ask(home, :keep(Keep { report, period, reason, through }))
-    :prune(report, before) => ask(home, :prune(Prune { report, before }))
+    :prune(report, before) => ask(home, :prune(Prune { report, before }), refusal_is_list: true)
     :reload => ask(home, :reload)
   }
 }

@@ -29,3 +29,6 @@ pub Request is Json { tag = :member("command") }
 // Both hold text for a person to read.
 pub type Reply = done(Text) | refused(Text)
 pub Reply is Json
+
+// What a request fails with, to get a `refused` reply. It has recorded nothing in the journal.
+pub data Refused { reason: Text }

@@ -3,11 +3,10 @@ import io
 import ./home { Home, run_path }
 import ./ledger { RunId }
 import ./periods { Job }
+import ./protocol { Refused }
 
-// Something went wrong. `reply` says what, and also what was deleted.
-pub data Incomplete { reply: Text }
-
-// Goes on past a folder that can't be deleted. Returns what to tell the client.
+// Returns what to tell the client. It goes on past a folder that can't be deleted, and then fails
+// with a reason that has a line for each folder, including those that were deleted.
 pub fn delete_folders(home: Home, runs: [RunId]) -> Text {
   var reply = "", problems = "", jobs = Set<Job>()
   for run in runs {
@@ -23,7 +22,7 @@ pub fn delete_folders(home: Home, runs: [RunId]) -> Text {
   }
 
   sync_folders(home, jobs) catch e { problems += "couldn't sync the deletions: {e.unquoted()}\n" }
-  if not problems.is_empty() { fail Incomplete { reply: reply + problems } }
+  if not problems.is_empty() { fail Refused { reason: reply + problems } }
   if reply.is_empty() { "there was nothing to prune\n" } else { reply }
 }
 

@@ -7,12 +7,10 @@ import ./ledger {
   Event, Ledger, Outcome, RunId, Standing, changes_only_its_subject, has_effect, revises_only,
 }
 import ./periods { Job, Span }
+import ./protocol { Refused }
 import ./queue { Queue }
 import ./revisions { Difference, Input, Source, Withdrawal }
 import ./status
-
-// A request that wasn't carried out, and changed nothing.
-pub data Refused { reason: Text }
 
 pub type Scheduler {
   pub readonly config: Config,
