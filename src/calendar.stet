@@ -45,7 +45,7 @@ pub fn Calendar.business_days(self, first: Date, last: Date) -> List<Date> {
   first.through(last).filter(date => @is_business_day(date))
 }
 
-// Lists no more than the first `count` of those, without looking at the rest.
+// Lists the business days from `first` to `last`, but stops once it has `count` of them.
 pub fn Calendar.first_business_days(self, first: Date, last: Date, count: Int) -> List<Date> {
   claim every date: Date {
     result.has(date)

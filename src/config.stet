@@ -145,74 +145,60 @@ pub fn Config.jobs_through(self, last: Date) -> List<Job> {
   jobs
 }
 
-// Lists the jobs that need a source, leaving out any that are named for a day after `horizon`.
-pub fn Config.jobs_needing(self, source: Source, horizon: Date) -> List<Job> {
-  claim if source.date <= horizon {
-    every job: Job {
-      result.has(job) == (@depends_on(job, source) and job.period.first_day() <= horizon)
-    }
-  }
-
-  if not @calendar.is_business_day(source.date) { return [] }
-
-  var jobs = List<Job>()
-  for name, report in @reports {
-    invariant if source.date <= horizon {
-      every job: Job {
-        jobs.has(job)
-          == (@depends_on(job, source)
-            and job.period.first_day() <= horizon
-            and not _rest.has(job.report))
-      }
-    }
-
-    if not report.has_feed(source.feed) { continue }
-    periods = report.cadence.periods_covering(source.date, horizon, @calendar)
-    jobs.append(jobs_of(name, periods.filter(period => period.last_day() >= report.first_date)))
-  }
-
-  jobs
+// The jobs that need one feed's figures for one date, by report and then by period.
+pub data Dependents {
+  all: List<Job> = [],
+  complete: List<Job> = [],  // These are the ones that have everything that they need.
 }
 
-// Lists those of the same jobs that have all that they need.
-pub fn Config.complete_jobs_needing(
-  self,
-  source: Source,
-  horizon: Date,
-  revisions: Revisions,
-) -> List<Job> {
+// Finds the jobs that need a source, leaving out any that are named for a day after `horizon`.
+pub fn Config.dependents(self, source: Source, horizon: Date, revisions: Revisions) -> Dependents {
   claim if source.date <= horizon {
     every job: Job {
-      result.has(job)
-        == (@depends_on(job, source)
-          and job.period.first_day() <= horizon
-          and @is_complete(job, revisions))
+      result.all.has(job) == (@depends_on(job, source) and job.period.first_day() <= horizon)
     }
   }
 
-  if not @calendar.is_business_day(source.date) { return [] }
+  claim if source.date <= horizon {
+    every job: Job {
+      result.complete.has(job) == (result.all.has(job) and @is_complete(job, revisions))
+    }
+  }
 
-  var jobs = List<Job>()
+  var found = Dependents {}
+  if not @calendar.is_business_day(source.date) { return found }
   for name, report in @reports {
     invariant if source.date <= horizon {
       every job: Job {
-        jobs.has(job)
+        found.all.has(job)
           == (@depends_on(job, source)
             and job.period.first_day() <= horizon
-            and @is_complete(job, revisions)
             and not _rest.has(job.report))
       }
     }
 
+    invariant if source.date <= horizon {
+      every job: Job {
+        found.complete.has(job) == (found.all.has(job) and @is_complete(job, revisions))
+      }
+    }
+
     if not report.has_feed(source.feed) { continue }
-    periods = report.cadence.complete_periods_covering(source.date, horizon, @calendar, date => {
+    all = report.cadence.periods_covering(source.date, horizon, @calendar)
+    complete = report.cadence.complete_periods_covering(source.date, horizon, @calendar, date => {
       report.feeds.all(feed => revisions.latest.has(Source { feed, date }))
     })
 
-    jobs.append(jobs_of(name, periods.filter(period => period.last_day() >= report.first_date)))
+    found.all.append(jobs_of(name, report.without_earlier(all)))
+    found.complete.append(jobs_of(name, report.without_earlier(complete)))
   }
 
-  jobs
+  found
+}
+
+// Leaves out the periods that come before the report's first.
+fn Report.without_earlier(self, periods: [Period]) -> List<Period> {
+  periods.filter(period => period.last_day() >= @first_date)
 }
 
 fn jobs_of(report: Str, periods: [Period]) -> List<Job> {

@@ -149,8 +149,9 @@ pub fn Cadence.periods_covering(
   calendar.first_business_days(date, horizon, size).map(last => :day(last))
 }
 
-// Lists those of the same periods whose days have all arrived. Windows overlap, so this looks at
-// each day once, and not once for each window.
+// Lists the periods that cover a business day and whose days have all arrived, leaving out any that
+// are named for a day after `horizon`. Windows overlap, so this looks at each day once, and not
+// once for each window.
 pub fn Cadence.complete_periods_covering(
   self,
   date: Date,

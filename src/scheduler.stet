@@ -409,10 +409,12 @@ fn Scheduler.revise(edit self, event: Event, input: Input) -> Text {
   }
 
   last_date = @journal.ledger.revisions.last_date else panic("these figures have arrived")
-  complete = @config.complete_jobs_needing(input.source, last_date, @journal.ledger.revisions)
-  consider(edit @candidates, complete, @config)
-  affected = @config.jobs_needing(input.source, last_date)
-  status.made_stale(input, union(affected, submitted), were_kept, @config, @journal.ledger)
+  dependents = @config.dependents(input.source, last_date, @journal.ledger.revisions)
+
+  // A job that still lacks something can't run, and queuing it would make a backfill slow. But it
+  // may have a run from before its needs changed, so the reply looks at them all.
+  consider(edit @candidates, dependents.complete, @config)
+  status.made_stale(input, union(dependents.all, submitted), were_kept, @config, @journal.ledger)
 }
 
 // Only figures that have never arrived are checked. A result may have used any others, so their
