@@ -42,14 +42,16 @@ pub data Run { inputs: List<Input>, started: Moment, outcome: Outcome? = none }
 fn Run.has_used(self, source: Source) -> Bool { @inputs.any(input => input.source == source) }
 
 // Something that a person did about a job's submission. `run` is the number of the last run that
-// had then been submitted, and `user` is the id that the system gave for whoever asked. If a
-// submission was recovered, `at` is when that was done.
-pub data Act { kind: ActKind, run: Int, at: Moment, user: Int?, is_recovered: Bool = false }
+// had then been submitted, and `user` is the id that the system gave for whoever asked.
+pub data Act { kind: ActKind, run: Int, at: Moment, user: Int? }
 
 pub type ActKind =
   | submitted
+  | recovered                    // This restores a submission whose own record was lost.
   | restated(earlier_runs: Int)  // This opens an amendment, which none of those runs counts for.
   | kept(Decision)
+
+fn Act.is_submission(self) -> Bool { @kind is :submitted | :recovered }
 
 // That a submission stands, for as long as it's stale in just these ways.
 pub data Decision { reason: Text, differences: Set<Difference> }
@@ -69,17 +71,19 @@ pub type History {
   }
   // A job is only submitted again from an open amendment, by a run that began after it was opened.
   claim every i in 1..@acts.size {
-    if @acts[i].kind is :submitted {
+    if @acts[i].kind is :submitted | :recovered {
       @acts[i - 1].kind is :restated(earlier_runs) and @acts[i].run > earlier_runs
     }
   }
   // Nothing but a submission changes which run was submitted last.
   claim every i, act in @acts {
-    act.kind is :submitted or (i > 0 and act.run == @acts[i - 1].run)
+    act.kind is :submitted | :recovered or (i > 0 and act.run == @acts[i - 1].run)
   }
   // So every act is about a run that was submitted.
   claim every act in @acts {
-    any submission in @acts { submission.kind is :submitted and submission.run == act.run }
+    any submission in @acts {
+      submission.kind is :submitted | :recovered and submission.run == act.run
+    }
   }
 
 pub data RunId { job: Job, number: Int }
@@ -316,7 +320,7 @@ pub spec fn has_effect(event: Event, before: Ledger, after: Ledger) -> Bool {
         and history.acts.size == earlier.acts.size + 1
         and (every i, done in earlier.acts { identical(history.acts[i], done) })
         and history.acts.last() is some(act)
-        and act.kind is :submitted
+        and act.kind is :recovered
         and act.run == history.runs.size
     }
     :restated(jobs, user) => every job in jobs {
@@ -465,8 +469,7 @@ pub fn Ledger.apply(edit self, take event: Event, at: Moment) {
     }
     :recovered(job) => {
       edit history = @histories[job]
-      run = history.runs.size
-      history.acts.push(Act { kind: :submitted, run, at, user: none, is_recovered: true })
+      history.acts.push(Act { kind: :recovered, run: history.runs.size, at, user: none })
       history.wants_rerun = false
     }
     :restated(jobs, user) => @restate(jobs, at, user)
@@ -561,7 +564,7 @@ pub fn Ledger.is_restating(self, job: Job) -> Bool {
 
 pub fn Ledger.has_submitted(self, run: RunId) -> Bool {
   @histories.get(run.job) is some(history)
-    and history.acts.any(act => act.kind is :submitted and act.run == run.number)
+    and history.acts.any(act => act.is_submission() and act.run == run.number)
 }
 
 pub fn Ledger.submitted_runs(self) -> List<RunId> {
@@ -569,7 +572,7 @@ pub fn Ledger.submitted_runs(self) -> List<RunId> {
 
   @histories.keys().flat_map(job => {
     @histories[job].acts
-      .filter(act => act.kind is :submitted)
+      .filter(act => act.is_submission())
       .map(act => RunId { job, number: act.run })
   })
 }

@@ -84,9 +84,9 @@ pub fn history(job: Job, standing: Standing, config: Config, ledger: Ledger) -> 
 fn describe_act(act: Act) -> Text {
   who = if act.user is some(id) { "user {id}" } else { "an unknown user" }
   match act.kind {
-    :submitted if act.is_recovered =>
-      "run {act.run} was submitted at an unknown time by {who}, and recovered at {act.at}\n"
     :submitted => "run {act.run} was submitted at {act.at} by {who}\n"
+    :recovered =>
+      "run {act.run} was submitted at an unknown time by {who}, and recovered at {act.at}\n"
     :restated(_) => "a restatement of run {act.run} was opened at {act.at} by {who}\n"
     :kept(made) => {
       reason = printf.replace_control_chars(made.reason)

@@ -38,8 +38,9 @@ pub fn open_journal(home: Home, config: Config) -> Journal {
         match trace {
           :run(run) => (result.ledger.histories.get(run.job)?.runs.size else 0) >= run.number
           :submission(run) => {
-            result.ledger.histories.get(run.job) is some(history)
-              and any act in history.acts { act.kind is :submitted and act.run == run.number }
+            result.ledger.histories.get(run.job) is some(history) and any act in history.acts {
+              act.kind is :submitted | :recovered and act.run == run.number
+            }
           }
         }
       }
