@@ -661,16 +661,6 @@ pub table Standing | text: Str              | is_finished: Bool {
 // there's no mark that a correction or a new calendar could forget to clear.
 pub fn Ledger.standing(self, job: Job, needs: [Source]) -> Standing {
   // A job is only ready once all that it needs has arrived, and never while it's closed.
-  claim if result is :ready {
-    needs.size > 0
-      and (every source in needs { @revisions.latest.has(source) })
-      and not @is_closed(job)
-  }
-
-  claim if needs.size > 0 and not @histories.has(job) {
-    (result is :ready) == every source in needs { @revisions.latest.has(source) }
-  }
-
   claim (result is :ready) == @calls_for_a_run(job, needs)
 
   // A result is current just if its run succeeded, none of its inputs has changed since it began,
@@ -730,8 +720,9 @@ pub fn Ledger.standing(self, job: Job, needs: [Source]) -> Standing {
   }
 }
 
-// Returns the ledger as it would be after an announcement.
-fn Ledger.after(self, input: Input, at: Moment) -> Ledger {
+// Returns the ledger as it would be after an announcement. Only the lemmas use this, to compare the
+// two. It isn't a spec function, so that what they prove is about the real `apply`.
+fn Ledger.after_announcing(self, input: Input, at: Moment) -> Ledger {
   var next = copy self
   if next.allows(:announced(input)) { next.apply(:announced(input), at) }
   next
@@ -749,7 +740,7 @@ pub proof fn other_jobs_are_unaffected(
   require not needs.has(input.source)
     or (ledger.revisions.latest.get(input.source) is some(known) and input.revision <= known)
 
-  claim if ledger.after(input, at) returns after {
+  claim if ledger.after_announcing(input, at) returns after {
     after.standing(job, needs) == ledger.standing(job, needs)
       or (ledger.revisions.is_new(input)
         and ledger.histories.get(job)?.submitted_run() is some(run)
@@ -774,11 +765,12 @@ pub proof fn a_correction_calls_for_a_rerun(
   require not ledger.revisions.withdrawn.has(input)
 
   claim if ledger.standing(job, needs) is :current | :failed
-      and ledger.after(input, at) returns after {
+      and ledger.after_announcing(input, at) returns after {
     after.standing(job, needs) is :ready
   }
 
-  claim if ledger.standing(job, needs) is :submitted and ledger.after(input, at) returns after {
+  claim if ledger.standing(job, needs) is :submitted
+      and ledger.after_announcing(input, at) returns after {
     after.standing(job, needs) is :submitted_stale
       or (after.standing(job, needs) is :submitted_kept
         and ledger.histories.get(job)?.decision() is some(decision)
