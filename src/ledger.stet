@@ -1,126 +1,10 @@
 // Everything that the daemon remembers. It changes only by events, so replaying the journal's
 // events rebuilds it.
+part ledger/history, ledger/events
+
 import bytes { Bytes }
 import ./periods { Job }
 import ./revisions { Difference, Input, Revisions, Source, Withdrawal }
-
-pub type Event =
-  | announced(Input)
-  | started(job: Job, inputs: List<Input>)
-  | ended(job: Job, outcome: Outcome)
-  | rerun_requested(job: Job)
-  | submitted(job: Job, user: Int?)
-  | withdrawn(Withdrawal)
-  | restated(jobs: Set<Job>, user: Int?)
-  | kept(covered: Map<Job, Set<Difference>>, reason: Text, user: Int?)
-  | recovered(job: Job)  // Its last run was submitted, and the record of that was lost.
-
-pub type Outcome =
-  | succeeded
-  | failed(reason: Text)
-  | superseded   // Its inputs changed midway.
-  | interrupted  // The daemon stopped midway.
-  | abandoned    // Its amendment was closed midway.
-
-pub Outcome is Shown {
-  fn text(self) -> Text {
-    match self {
-      :succeeded => "succeeded"
-      :failed(reason) => "failed: {reason}"
-      :superseded => "was discarded: its inputs changed midway"
-      :interrupted => "was interrupted"
-      :abandoned => "was discarded: its amendment was closed midway"
-    }
-  }
-}
-
-pub Outcome is Bytes
-
-// A run has no outcome until it ends.
-pub data Run { inputs: List<Input>, started: Moment, outcome: Outcome? = none }
-
-fn Run.has_used(self, source: Source) -> Bool { @inputs.any(input => input.source == source) }
-
-// Something that a person did about a job's submission. `run` is the number of the last run that
-// had then been submitted, and `user` is the id that the system gave for whoever asked.
-pub data Act { kind: ActKind, run: Int, at: Moment, user: Int? }
-
-pub type ActKind =
-  | submitted
-  | recovered                    // This restores a submission whose own record was lost.
-  | restated(earlier_runs: Int)  // This opens an amendment, which none of those runs counts for.
-  | kept(Decision)
-
-fn Act.is_submission(self) -> Bool { @kind is :submitted | :recovered }
-
-// That a submission stands, for as long as it's stale in just these ways.
-pub data Decision { reason: Text, differences: Set<Difference> }
-
-// A job's runs are numbered from 1. Only the last one can be running or current. It has no acts
-// until it's submitted, and then the last one says where it stands.
-pub type History {
-  pub readonly runs: List<Run>,
-  pub readonly wants_rerun: Bool = false,
-  pub readonly acts: List<Act> = [],
-} where @runs.size > 0
-  claim every act in @acts {
-    1 <= act.run <= @runs.size and @runs[act.run - 1].outcome is some(:succeeded)
-  }
-  claim every act in @acts {
-    if act.kind is :restated(earlier_runs) { earlier_runs <= @runs.size }
-  }
-  // A job is only submitted again from an open amendment, by a run that began after it was opened.
-  claim every i in 1..@acts.size {
-    if @acts[i].kind is :submitted | :recovered {
-      @acts[i - 1].kind is :restated(earlier_runs) and @acts[i].run > earlier_runs
-    }
-  }
-  // Nothing but a submission changes which run was submitted last.
-  claim every i, act in @acts {
-    act.kind is :submitted | :recovered or (i > 0 and act.run == @acts[i - 1].run)
-  }
-  // So every act is about a run that was submitted.
-  claim every act in @acts {
-    any submission in @acts {
-      submission.kind is :submitted | :recovered and submission.run == act.run
-    }
-  }
-
-pub data RunId { job: Job, number: Int }
-
-pub RunId is Shown {
-  fn text(self) -> Text { "{@job} run {@number}" }
-}
-
-pub fn History.last(self) -> read Run { @runs[@runs.size - 1] }
-
-// Returns the number of the run that was submitted last.
-pub fn History.submitted_number(self) -> Int? { @acts.last()?.run }
-
-pub fn History.submitted_run(self) -> read Run? { @runs[(try @submitted_number()) - 1] }
-
-pub fn History.is_restating(self) -> Bool { @acts.last()?.kind is some(:restated(_)) }
-
-// A closed job has been submitted, and gets no more runs until it's restated.
-pub fn History.is_closed(self) -> Bool { not @acts.is_empty() and not @is_restating() }
-
-// Returns the only decision that can count, which is one that nothing has been done since.
-pub fn History.decision(self) -> read Decision? {
-  act = try @acts.last()
-  if act.kind is :kept(decision) { decision } else { none }
-}
-
-// Returns whether the last run is one that could come to be submitted.
-pub fn History.last_run_counts(self) -> Bool {
-  act = @acts.last() else return true
-  act.kind is :restated(earlier_runs) and @runs.size > earlier_runs
-}
-
-// Returns the number of the run that the job is judged by, or none if an amendment has had no run.
-pub fn History.result_number(self) -> Int? {
-  if @is_closed() { return @submitted_number() }
-  if @last_run_counts() { @runs.size } else { none }
-}
 
 pub type Ledger {
   pub readonly revisions: Revisions = Revisions.new(),
@@ -270,153 +154,7 @@ pub spec fn Ledger.calls_for_a_run(self, job: Job, needs: [Source]) -> Bool {
     }
 }
 
-// What an event does to the ledger.
-pub spec fn has_effect(event: Event, before: Ledger, after: Ledger) -> Bool {
-  changes_only_its_subject(event, before, after) and match event {
-    :announced(input) => {
-      after.revisions.latest.get(input.source) == input.revision
-        and identical(after.revisions.withdrawn, before.revisions.withdrawn)
-    }
-    :withdrawn(withdrawal) => {
-      after.revisions.latest.get(withdrawal.source) == withdrawal.right
-        and after.revisions.withdrawn.get(withdrawal.wrong_input()) == withdrawal.right
-        and every other: Input {
-          other == withdrawal.wrong_input()
-            or after.revisions.withdrawn.get(other) == before.revisions.withdrawn.get(other)
-        }
-    }
-    :started(job, inputs) => {
-      after.histories.get(job) is some(history)
-        and history.runs.size == (before.histories.get(job)?.runs.size else 0) + 1
-        and history.last().inputs == inputs
-        and history.last().outcome is none
-        and history.last_run_counts()
-    }
-    :ended(job, outcome) => {
-      after.histories.get(job) is some(history)
-        and before.histories.get(job) is some(earlier)
-        and history.runs.size == earlier.runs.size
-        and history.last().inputs == earlier.last().inputs
-        and history.last().outcome == outcome
-        and not history.wants_rerun
-        and identical(history.acts, earlier.acts)
-    }
-    :rerun_requested(job) => after.histories.get(job) is some(history)
-      and history.wants_rerun
-      and history.last().outcome is not none
-      and not history.is_closed()
-    :submitted(job, user) => {
-      after.histories.get(job) is some(history)
-        and history.acts.last() is some(act)
-        and act.kind is :submitted
-        and act.run == history.runs.size
-        and act.user == user
-        and history.runs == before.histories.get(job)?.runs
-    }
-    :recovered(job) => {
-      after.histories.get(job) is some(history)
-        and before.histories.get(job) is some(earlier)
-        and history.runs == earlier.runs
-        and history.acts.size == earlier.acts.size + 1
-        and (every i, done in earlier.acts { identical(history.acts[i], done) })
-        and history.acts.last() is some(act)
-        and act.kind is :recovered
-        and act.run == history.runs.size
-    }
-    :restated(jobs, user) => every job in jobs {
-      after.histories.get(job) is some(history)
-        and before.histories.get(job) is some(earlier)
-        and has_one_more_act(earlier, history, user)
-        and history.acts.last()?.kind is some(:restated(earlier_runs))
-        and earlier_runs == history.runs.size
-    }
-    :kept(covered, reason, user) => every job, differences in covered {
-      after.histories.get(job) is some(history)
-        and before.histories.get(job) is some(earlier)
-        and has_one_more_act(earlier, history, user)
-        and history.decision() is some(decision)
-        and decision.reason == reason
-        and identical(decision.differences, differences)
-    }
-  }
-}
-
-// This user has done one more thing about the same submission, and no run has changed.
-pub spec fn has_one_more_act(before: History, after: History, user: Int?) -> Bool {
-  after.runs == before.runs
-    and not after.wants_rerun
-    and after.acts.size == before.acts.size + 1
-    and (every i, earlier in before.acts { identical(after.acts[i], earlier) })
-    and after.acts.last() is some(act)
-    and act.run == before.submitted_number()
-    and act.user == user
-}
-
-// An announcement or a withdrawal changes one revision, and any other event changes the histories
-// of the jobs that it names.
-pub spec fn changes_only_its_subject(event: Event, before: Ledger, after: Ledger) -> Bool {
-  match event {
-    :announced(input) => revises_only(input.source, before, after)
-    :withdrawn(withdrawal) => revises_only(withdrawal.source, before, after)
-    :started(job, _)
-        | :ended(job, _)
-        | :rerun_requested(job)
-        | :submitted(job, _)
-        | :recovered(job) => {
-      identical(after.revisions, before.revisions) and every other: Job {
-        other == job or identical(after.histories.get(other), before.histories.get(other))
-      }
-    }
-    :restated(jobs, _) => {
-      identical(after.revisions, before.revisions) and every other: Job {
-        jobs.has(other) or identical(after.histories.get(other), before.histories.get(other))
-      }
-    }
-    :kept(covered, _, _) => {
-      identical(after.revisions, before.revisions) and every other: Job {
-        covered.has(other) or identical(after.histories.get(other), before.histories.get(other))
-      }
-    }
-  }
-}
-
-pub spec fn revises_only(source: Source, before: Ledger, after: Ledger) -> Bool {
-  identical(after.histories, before.histories) and every other: Source {
-    other == source or after.revisions.latest.get(other) == before.revisions.latest.get(other)
-  }
-}
-
 pub fn Ledger.new() -> Ledger { Ledger {} }
-
-// These rules don't depend on the reports or the calendar, which may have changed by the time that
-// an event is replayed.
-pub fn Ledger.allows(self, event: Event) -> Bool {
-  match event {
-    :announced(input) => @revisions.is_new(input)
-    :withdrawn(withdrawal) => @revisions.objection_to(withdrawal) is none
-    :started(job, inputs) =>
-      not @is_closed(job) and not @is_running(job) and @revisions.are_latest(inputs)
-    :ended(job, outcome) =>
-      @is_running(job) and (outcome is not :succeeded or @undisturbed.has(job))
-    :rerun_requested(job) => {
-      @histories.get(job) is some(history) and history.last_run_counts() and not @is_running(job)
-    }
-    :submitted(job, _) => {
-      history = @histories.get(job) else return false
-      history.last_run_counts()
-        and not history.wants_rerun
-        and history.last().outcome is some(:succeeded)
-        and @revisions.are_latest(history.last().inputs)
-    }
-    // Its inputs were the latest when it was submitted, but what made them so may be lost too.
-    :recovered(job) => {
-      history = @histories.get(job) else return false
-      history.last_run_counts() and history.last().outcome is some(:succeeded)
-    }
-    :restated(jobs, _) => jobs.all(job => @is_closed(job))
-    :kept(covered, _, _) => covered.all((job, _) => @has_submission(job))
-  }
-}
 
 pub fn Ledger.apply(edit self, take event: Event, at: Moment) {
   require @allows(event)
@@ -530,16 +268,6 @@ fn Ledger.keep(
 
     @histories[job].add_act(:kept(Decision { reason, differences }), at, user)
   }
-}
-
-// Adds an act that's about the last submission. It takes the place of any request for a rerun.
-fn History.add_act(edit self, take kind: ActKind, at: Moment, user: Int?) {
-  proved require kind is :kept(_) or kind == :restated(@runs.size)
-  claim has_one_more_act(old self, self, user) and identical(@acts.last()?.kind, some(old kind))
-
-  run = @submitted_number() else panic("the job has been submitted")
-  @acts.push(Act { kind, run, at, user })
-  @wants_rerun = false
 }
 
 fn Ledger.disturb_runs_using(edit self, source: Source) {
