@@ -1,6 +1,6 @@
 // Everything that the daemon remembers. It changes only by events, so replaying the journal's
 // events rebuilds it.
-part ledger/history, ledger/events
+part ledger/history, ledger/events, ledger/standing, ledger/lemmas
 
 import bytes { Bytes }
 import ./periods { Job }
@@ -100,58 +100,6 @@ spec fn keeps_disturbances(before: Ledger, after: Ledger) -> Bool {
         and after.histories.get(job)?.runs.get(history.runs.size - 1)?.outcome != some(:succeeded)
     }
   }
-}
-
-// The inputs are exactly what's needed, each at the latest revision that has been announced.
-pub spec fn Ledger.is_up_to_date(self, inputs: [Input], needs: [Source]) -> Bool {
-  inputs.size == needs.size and every i in 0..needs.size {
-    inputs[i].source == needs[i] and @revisions.latest.get(needs[i]) == inputs[i].revision
-  }
-}
-
-pub spec fn Ledger.has_current_result(self, job: Job, needs: [Source]) -> Bool {
-  needs.size > 0
-    and @histories.get(job) is some(history)
-    and history.last().outcome is some(:succeeded)
-    and @is_up_to_date(history.last().inputs, needs)
-    and not history.wants_rerun
-    and history.last_run_counts()
-}
-
-// These are just the ways in which a job's last submission is stale.
-pub spec fn Ledger.are_its_differences(
-  self,
-  differences: Set<Difference>,
-  job: Job,
-  needs: [Source],
-) -> Bool {
-  @histories.get(job)?.submitted_run() is some(run) and every difference: Difference {
-    differences.has(difference) == @revisions.has_difference(difference, run.inputs, needs)
-  }
-}
-
-// The last thing done about a stale submission was to keep it, and it's stale just as it was then.
-pub spec fn Ledger.is_kept(self, job: Job, needs: [Source]) -> Bool {
-  @histories.get(job) is some(history)
-    and history.acts.last()?.kind is some(:kept(decision))
-    and history.submitted_run() is some(run)
-    and not @is_up_to_date(run.inputs, needs)
-    and @are_its_differences(decision.differences, job, needs)
-}
-
-// All that the job needs has arrived, and there's a reason to run it: it has never run, or its last
-// run had other inputs or was cut short, or someone has asked for another or for an amendment.
-pub spec fn Ledger.calls_for_a_run(self, job: Job, needs: [Source]) -> Bool {
-  needs.size > 0
-    and (every source in needs { @revisions.latest.has(source) })
-    and if @histories.get(job) is some(history) {
-      not history.is_closed()
-        and history.last().outcome is some(outcome)
-        and (not @is_up_to_date(history.last().inputs, needs)
-          or outcome is :superseded | :interrupted | :abandoned
-          or history.wants_rerun
-          or not history.last_run_counts())
-    }
 }
 
 pub fn Ledger.new() -> Ledger { Ledger {} }
@@ -363,185 +311,4 @@ pub fn Ledger.corrected_submissions(self) -> List<Job> {
   @histories.keys().filter(job => {
     @histories[job].submitted_run() is some(run) and not @revisions.are_latest(run.inputs)
   })
-}
-
-// A job that's being restated stands as an unsubmitted one does, but is never finished.
-pub table Standing | text: Str              | is_finished: Bool {
-  // The reports and the calendar have no such job, though they may once have had.
-  unscheduled      | "not scheduled"        | true
-  // Some of its inputs haven't arrived.
-  waiting          | "waiting"              | false
-  // It needs a run, and can have one.
-  ready            | "ready"                | false
-  running          | "running"              | false
-  // Its last run had the latest inputs, and failed.
-  failed           | "failed"               | false
-  // Its last run had the latest inputs, and succeeded.
-  current          | "current"              | true
-  submitted        | "submitted"            | true
-  // It's stale in just the ways that someone has decided don't matter.
-  submitted_kept   | "submitted, and kept"  | true
-  // Someone has to decide whether to restate it or keep it.
-  submitted_stale  | "submitted, but stale" | false
-}
-
-// Says where a job stands, given what it needs. This is worked out each time and never stored, so
-// there's no mark that a correction or a new calendar could forget to clear.
-pub fn Ledger.standing(self, job: Job, needs: [Source]) -> Standing {
-  // A job is only ready once all that it needs has arrived, and never while it's closed.
-  claim (result is :ready) == @calls_for_a_run(job, needs)
-
-  // A result is current just if its run succeeded, none of its inputs has changed since it began,
-  // and nobody has submitted it or asked for another.
-  claim (result is :current) == @has_current_result(job, needs)
-
-  // No result that used a withdrawn revision is current, or passes for a sound submission.
-  claim if result is :current and @histories.get(job) is some(history) {
-    every input in history.last().inputs { not @revisions.withdrawn.has(input) }
-  }
-
-  claim if result is :submitted and @histories.get(job)?.submitted_run() is some(run) {
-    every input in run.inputs { not @revisions.withdrawn.has(input) }
-  }
-
-  // A submitted period is stale just if its run's inputs aren't those that it would have now.
-  claim (result is :submitted | :submitted_kept | :submitted_stale) == @is_closed(job)
-  claim if @is_closed(job) {
-    @histories.get(job)?.submitted_run() is some(run)
-      and (result is :submitted) == @is_up_to_date(run.inputs, needs)
-  }
-
-  claim (result is :submitted_kept) == @is_kept(job, needs)
-
-  // A period that can still run is waiting just if it lacks something.
-  claim if not @is_closed(job) and not @is_running(job) {
-    (result is :waiting) == any source in needs { not @revisions.latest.has(source) }
-  }
-
-  // Status only leaves out a period that has a good result from the latest inputs, or that's kept.
-  claim if needs.size > 0 and result.is_finished and not @is_kept(job, needs) {
-    @histories.get(job) is some(history)
-      and (if history.is_closed() { history.submitted_run() } else { history.last() }) is some(run)
-      and run.outcome is some(:succeeded)
-      and @is_up_to_date(run.inputs, needs)
-  }
-
-  if @is_closed(job) {
-    run = @histories[job].submitted_run() else panic("a closed job has been submitted")
-    if @revisions.are_latest_of(run.inputs, needs) { return :submitted }
-    is_kept = @histories[job].decision() is some(decision)
-      and decision.differences == @revisions.differences(run.inputs, needs)
-    return if is_kept { :submitted_kept } else { :submitted_stale }
-  }
-
-  if @is_running(job) { return :running }
-  if needs.is_empty() { return :unscheduled }
-  if not @revisions.has_all(needs) { return :waiting }
-  history = @histories.get(job) else return :ready
-  if history.wants_rerun or not history.last_run_counts() { return :ready }
-  if not @revisions.are_latest_of(history.last().inputs, needs) { return :ready }
-
-  match history.last().outcome else panic("it isn't running") {
-    :succeeded => :current
-    :failed(_) => :failed
-    :superseded | :interrupted | :abandoned => :ready
-  }
-}
-
-// Returns the ledger as it would be after an announcement. Only the lemmas use this, to compare the
-// two. It isn't a spec function, so that what they prove is about the real `apply`.
-fn Ledger.after_announcing(self, input: Input, at: Moment) -> Ledger {
-  var next = copy self
-  if next.allows(:announced(input)) { next.apply(:announced(input), at) }
-  next
-}
-
-// An announcement only affects a job if it's a higher revision of something that the job needs. One
-// of something that only its submission used can also change whether that's kept.
-pub proof fn other_jobs_are_unaffected(
-  ledger: Ledger,
-  input: Input,
-  at: Moment,
-  job: Job,
-  needs: [Source],
-) {
-  require not needs.has(input.source)
-    or (ledger.revisions.latest.get(input.source) is some(known) and input.revision <= known)
-
-  claim if ledger.after_announcing(input, at) returns after {
-    after.standing(job, needs) == ledger.standing(job, needs)
-      or (ledger.revisions.is_new(input)
-        and ledger.histories.get(job)?.submitted_run() is some(run)
-        and run.has_used(input.source)
-        and ledger.standing(job, needs) is :submitted_kept | :submitted_stale
-        and after.standing(job, needs) is :submitted_kept | :submitted_stale)
-  }
-}
-
-// A correction to something that a current or failed run used makes its job ready to run again, and
-// one to a submitted result flags it as stale, unless the last decision was about that very
-// revision.
-pub proof fn a_correction_calls_for_a_rerun(
-  ledger: Ledger,
-  input: Input,
-  at: Moment,
-  job: Job,
-  needs: [Source],
-) {
-  require needs.has(input.source)
-  require ledger.revisions.latest.get(input.source) is some(known) and input.revision > known
-  require not ledger.revisions.withdrawn.has(input)
-
-  claim if ledger.standing(job, needs) is :current | :failed
-      and ledger.after_announcing(input, at) returns after {
-    after.standing(job, needs) is :ready
-  }
-
-  claim if ledger.standing(job, needs) is :submitted
-      and ledger.after_announcing(input, at) returns after {
-    after.standing(job, needs) is :submitted_stale
-      or (after.standing(job, needs) is :submitted_kept
-        and ledger.histories.get(job)?.decision() is some(decision)
-        and any used in ledger.histories.get(job)?.submitted_run()?.inputs else [] {
-          used.source == input.source and decision.differences.has(:revised(used, input.revision))
-        })
-  }
-}
-
-// No decision hides a later change to anything that the job needs or that its submission used,
-// whether that's a correction, a withdrawal or a first arrival. Nor does it hide a change of needs.
-pub proof fn a_decision_hides_nothing_new(
-  before: Ledger,
-  after: Ledger,
-  job: Job,
-  needs: [Source],
-  later_needs: [Source],
-  source: Source,
-) {
-  require before.is_kept(job, needs) and after.is_kept(job, later_needs)
-  require identical(after.histories.get(job), before.histories.get(job))
-
-  spec used = before.histories.get(job)?.submitted_run()?.inputs else []
-  claim later_needs.has(source) == needs.has(source)
-  claim if needs.has(source) or used.any(input => input.source == source) {
-    after.revisions.latest.get(source) == before.revisions.latest.get(source)
-  }
-
-  // Any such change would have added or removed one of these differences.
-  (earlier, later) = (before.revisions, after.revisions)
-  if used.first_where(input => input.source == source) is some(input) {
-    prove earlier.has_difference(:unneeded(source), used, needs)
-      == later.has_difference(:unneeded(source), used, later_needs)
-    prove earlier.latest.get(source) is some(revision)
-      and earlier.has_difference(:revised(input, revision), used, needs)
-        == later.has_difference(:revised(input, revision), used, later_needs)
-    prove later.latest.get(source) is some(revision)
-      and earlier.has_difference(:revised(input, revision), used, needs)
-        == later.has_difference(:revised(input, revision), used, later_needs)
-  } else {
-    prove earlier.has_difference(:needed(source, earlier.latest.get(source)), used, needs)
-      == later.has_difference(:needed(source, earlier.latest.get(source)), used, later_needs)
-    prove earlier.has_difference(:needed(source, later.latest.get(source)), used, needs)
-      == later.has_difference(:needed(source, later.latest.get(source)), used, later_needs)
-  }
 }
