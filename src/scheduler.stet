@@ -3,6 +3,7 @@
 import time { Date }
 import ./config { Config }
 import ./journal { Journal }
+import ./known
 import ./ledger {
   Event, Ledger, Outcome, RunId, Standing, changes_only_its_subject, has_effect, revises_only,
 }
@@ -275,8 +276,8 @@ fn Scheduler.is_superseded(self, job: Job) -> Bool {
 pub fn Scheduler.announce(edit self, input: Input, today: Date) -> Text {
   // A correction makes ready each current result that covers its feed and date.
   claim if succeeds
-      and (old @journal.ledger).revisions.latest.get(input.source) is some(known)
-      and input.revision > known {
+      and (old @journal.ledger).revisions.latest.get(input.source) is some(previous)
+      and input.revision > previous {
     every job: Job {
       if @config.depends_on(job, input.source) and is_current(job, @config, old @journal.ledger) {
         is_ready(job, @config, @journal.ledger)
@@ -290,8 +291,8 @@ pub fn Scheduler.announce(edit self, input: Input, today: Date) -> Text {
       or is_ready(job, @config, @journal.ledger) == is_ready(job, @config, old @journal.ledger)
   }
 
-  claim if (old @journal.ledger).revisions.latest.get(input.source) is some(known)
-      and input.revision <= known {
+  claim if (old @journal.ledger).revisions.latest.get(input.source) is some(previous)
+      and input.revision <= previous {
     identical(self, old self)
   }
 
@@ -434,7 +435,7 @@ fn Scheduler.check_first_arrival(self, source: Source, today: Date) {
 // Lists the unfinished jobs of one report or of all, leaving out periods that ended before `since`.
 pub fn Scheduler.status(self, report: Text?, since: Date?, today: Date) -> Text {
   ledger = @journal.ledger
-  if report is some(name) and not ledger.has_runs_of(name) { @check_report(name) }
+  if report is some(name) { known.check_report(name, @config, ledger) }
 
   horizon = if ledger.revisions.last_date is some(last) and last > today { last } else { today }
 
@@ -451,13 +452,15 @@ pub fn Scheduler.status(self, report: Text?, since: Date?, today: Date) -> Text 
 fn union(jobs: [Job], more: [Job]) -> List<Job> { Set.of(jobs + more).keys() }
 
 pub fn Scheduler.show(self, job: Job) -> Text {
-  status.history(job, @standing(job), @config, @journal.ledger)
+  known.check_job(job, @config, @journal.ledger)
+  status.history(job, @config, @journal.ledger)
 }
 
 // Gives a job another run with the same inputs, as after its command has been mended.
 pub fn Scheduler.rerun(edit self, job: Job) -> Text {
   claim if succeeds { is_ready(job, @config, @journal.ledger) }
 
+  known.check_job(job, @config, @journal.ledger)
   standing = @standing(job)
   if standing is not :failed | :current {
     fail Refused {
@@ -471,8 +474,7 @@ pub fn Scheduler.rerun(edit self, job: Job) -> Text {
 }
 
 pub fn Scheduler.is_current_run(self, run: RunId) -> Bool {
-  @journal.ledger.standing(run.job, @config.needs(run.job)) is :current
-    and @journal.ledger.histories[run.job].runs.size == run.number
+  @standing(run.job) is :current and @journal.ledger.histories[run.job].runs.size == run.number
 }
 
 // Marks a job's current result as submitted. The caller names the run that they looked at, so that
@@ -494,6 +496,7 @@ pub fn Scheduler.submit(edit self, run: RunId, user: Int?) -> Text {
 
   if @journal.ledger.has_submitted(run) { return "{run} was already submitted\n" }
   job = run.job
+  known.check_job(job, @config, @journal.ledger)
   standing = @standing(job)
   if standing is not :current | :submitted | :submitted_kept | :submitted_stale {
     label = status.label(job, standing, @journal.ledger)
@@ -635,7 +638,7 @@ fn Scheduler.jobs_in(self, span: Span) -> List<Job> {
   }
 
   (first, last) = (span.first, span.last)
-  if not @journal.ledger.has_runs_of(span.report) { @check_report(span.report) }
+  known.check_report(span.report, @config, @journal.ledger)
   if first.is_month() != last.is_month() {
     fail Refused { reason: "{first} and {last} have to be both dates or both months" }
   }
@@ -653,7 +656,7 @@ fn Scheduler.awaits_decision(self, job: Job) -> Bool {
 fn Scheduler.is_stale(self, job: Job) -> Bool {
   claim result == is_stale(job, @config, @journal.ledger)
 
-  @journal.ledger.standing(job, @config.needs(job)) is :submitted_stale
+  @standing(job) is :submitted_stale
 }
 
 fn check_reason(reason: Str) {
@@ -675,7 +678,7 @@ pub fn Scheduler.prunable_runs(self, report: Str, date: Date) -> List<RunId> {
   }
 
   ledger = @journal.ledger
-  if not ledger.has_runs_of(report) { @check_report(report) }
+  known.check_report(report, @config, ledger)
   var runs = List<RunId>()
   for job, _ in ledger.histories {
     invariant every run: RunId {
@@ -689,25 +692,14 @@ pub fn Scheduler.prunable_runs(self, report: Str, date: Date) -> List<RunId> {
 }
 
 fn Scheduler.check_submitted(self, job: Job) {
-  _ = @standing(job)
+  known.check_job(job, @config, @journal.ledger)
   if not @journal.ledger.has_submission(job) {
     fail Refused { reason: "{job} has never been submitted" }
   }
 }
 
-// Refuses a job that has never existed.
 fn Scheduler.standing(self, job: Job) -> Standing {
-  needs = @config.needs(job)
-  if needs.is_empty() and not @journal.ledger.histories.has(job) {
-    @check_report(job.report)
-    fail Refused { reason: "{job.report} has no period {job.period}" }
-  }
-
-  @journal.ledger.standing(job, needs)
-}
-
-fn Scheduler.check_report(self, name: Str) {
-  if not @config.reports.has(name) { fail Refused { reason: "there's no report named {name}" } }
+  @journal.ledger.standing(job, @config.needs(job))
 }
 
 // A job that's ready exists, and is among those up to the last date that anything has arrived for.

@@ -68,8 +68,9 @@ pub fn decision(job: Job, ledger: Ledger) -> Text {
 }
 
 // Says where a job stands, and lists each of its runs with the inputs that it used.
-pub fn history(job: Job, standing: Standing, config: Config, ledger: Ledger) -> Text {
-  var text = describe(job, standing, config.needs(job), config, ledger)
+pub fn history(job: Job, config: Config, ledger: Ledger) -> Text {
+  needs = config.needs(job)
+  var text = describe(job, ledger.standing(job, needs), needs, config, ledger)
   recorded = ledger.histories.get(job) else return text
   for index, run in recorded.runs {
     ending = if run.outcome is some(outcome) { "{outcome}" } else { "is running" }

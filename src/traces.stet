@@ -6,6 +6,7 @@ import system
 import ./config { Config, Name }
 import ./home { Home, submission_prefix }
 import ./journal { Journal }
+import ./known
 import ./ledger { Ledger, RunId }
 import ./periods { Job, Period }
 import ./scheduler
@@ -130,10 +131,7 @@ fn find_traces(home: Home, config: Config, ledger: Ledger) -> Set<Trace> {
     if Name.of(report.name) is none { continue }
 
     // A real folder may be all that's left of a report, but the daemon makes no links.
-    if report.stat.kind is :link
-        and not (config.reports.has(report.name) or ledger.has_runs_of(report.name)) {
-      continue
-    }
+    if report.stat.kind is :link and not known.is_report(report.name, config, ledger) { continue }
 
     for period in entries_of(home.report_folder(report.name)) {
       job = Job { report: report.name, period: Period.read(period.name) else continue }
