@@ -160,7 +160,7 @@ fn Daemon.carry_out(edit self, call: control.Call) -> Text {
       last = through else return @scheduler.keep(Job { report, period }, reason, call.user)
       @scheduler.keep_span(Span { report, first: period, last }, reason, call.user)
     }
-    :prune(Prune { report, before }) => @prune(report, before)
+    :prune(Prune { report, before }) => pruning.prune(@home, @scheduler, report, before)
     :reload => {
       @reload() catch e { fail Refused { reason: e.problem } }
       "reloaded\n"
@@ -212,27 +212,6 @@ fn output_problem(home: Home, run: RunId) -> Text? {
   found = io.stat(output) catch e { return e.unquoted() }
   if found?.kind is some(:folder) { return none }
   "{output.display()} is gone, so `rerun` the period"
-}
-
-fn Daemon.prune(self, report: Str, date: Date) -> Text {
-  // No other report or later period loses a folder.
-  claim before pruning.delete_folder(_, run) {
-    run.job.report == report and run.job.period.last_day() < date
-  }
-
-  // Nor does a run that's going, that its period is judged by, or that was ever submitted.
-  claim before pruning.delete_folder(_, run) {
-    @scheduler.journal.ledger.histories.get(run.job) is some(history)
-      and history.runs.get(run.number - 1)?.outcome is not none
-      and history.result_number() != run.number
-      and every act in history.acts { act.run != run.number }
-  }
-
-  // It records nothing, and starts nothing.
-  claim never uses Journal.commit
-  claim never uses programs
-
-  pruning.delete_folders(@home, @scheduler.prunable_runs(report, date))
 }
 
 // If the files have a mistake, the daemon carries on with what it had.

@@ -30,7 +30,7 @@ claim never uses scheduler.recover_submission except [traces.recover]
 // Folders are only deleted by prune, and only as the folders of the runs that it chose.
 claim never uses io.remove_tree
 claim never uses io.Folder.remove_tree except [pruning.delete_folder]
-claim never uses pruning.delete_folder except [daemon.Daemon.prune]
+claim never uses pruning.delete_folder except [pruning.prune]
 
 // Runs reports for business periods once their inputs are complete.
 data Options { folder: cli.File, command: Command }

@@ -1,13 +1,67 @@
 // Deletes the folders of old runs. The journal keeps their records, and isn't told.
 import io
+import time { Date }
+import ./config { Config }
 import ./home { Home, run_path }
-import ./ledger { RunId }
+import ./journal { Journal }
+import ./known
+import ./ledger { Ledger, RunId }
 import ./periods { Job }
 import ./protocol { Refused }
+import ./scheduler { Scheduler }
 
-// Returns what to tell the client. It goes on past a folder that can't be deleted, and then fails
+// Returns what to tell the client.
+pub fn prune(home: Home, scheduler: Scheduler, report: Str, date: Date) -> Text {
+  // No other report or later period loses a folder.
+  claim before delete_folder(_, run) {
+    run.job.report == report and run.job.period.last_day() < date
+  }
+
+  // Nor does a run that's going, that its period is judged by, or that was ever submitted.
+  claim before delete_folder(_, run) {
+    scheduler.journal.ledger.histories.get(run.job) is some(history)
+      and history.runs.get(run.number - 1)?.outcome is not none
+      and history.result_number() != run.number
+      and every act in history.acts { act.run != run.number }
+  }
+
+  // It records nothing, and starts nothing.
+  claim never uses Journal.commit
+  claim never uses programs
+
+  delete_folders(home, prunable_runs(report, date, scheduler.config, scheduler.journal.ledger))
+}
+
+// Lists a report's obsolete runs for the periods that end before a date, in order.
+fn prunable_runs(report: Str, date: Date, config: Config, ledger: Ledger) -> List<RunId> {
+  claim fails == not (config.reports.has(report) or ledger.has_runs_of(report))
+  claim if succeeds {
+    every run: RunId { result.has(run) == is_prunable(run, report, date, ledger) }
+  }
+
+  known.check_report(report, config, ledger)
+  var runs = List<RunId>()
+  for job, _ in ledger.histories {
+    invariant every run: RunId {
+      runs.has(run) == (is_prunable(run, report, date, ledger) and not _rest.has(run.job))
+    }
+
+    if job.report == report and job.period.last_day() < date { runs += ledger.obsolete_runs(job) }
+  }
+
+  runs.sorted_by(run => (run.job.period.last_day(), run.number))
+}
+
+spec fn is_prunable(run: RunId, report: Str, date: Date, ledger: Ledger) -> Bool {
+  run.job.report == report
+    and run.job.period.last_day() < date
+    and 1 <= run.number < (ledger.histories.get(run.job)?.runs.size else 0)
+    and not ledger.has_submitted(run)
+}
+
+// Goes on past a folder that can't be deleted, and then fails
 // with a reason that has a line for each folder, including those that were deleted.
-pub fn delete_folders(home: Home, runs: [RunId]) -> Text {
+fn delete_folders(home: Home, runs: [RunId]) -> Text {
   var reply = "", problems = "", jobs = Set<Job>()
   for run in runs {
     was_there = delete_folder(home, run) catch e {

@@ -10,6 +10,7 @@ import ./ledger {
 import ./periods { Job, Span }
 import ./protocol { Refused }
 import ./queue { Queue }
+import ./reasons
 import ./revisions { Difference, Input, Source, Withdrawal }
 import ./status
 
@@ -45,13 +46,6 @@ spec fn is_stale(job: Job, config: Config, ledger: Ledger) -> Bool {
     and ledger.histories.get(job)?.submitted_run() is some(run)
     and not ledger.is_up_to_date(run.inputs, config.needs(job))
     and not ledger.is_kept(job, config.needs(job))
-}
-
-spec fn is_prunable(run: RunId, report: Str, date: Date, ledger: Ledger) -> Bool {
-  run.job.report == report
-    and run.job.period.last_day() < date
-    and 1 <= run.number < (ledger.histories.get(run.job)?.runs.size else 0)
-    and not ledger.has_submitted(run)
 }
 
 // The rules for an event that depend on the reports and the calendar. `Ledger.allows` can't have
@@ -580,7 +574,7 @@ pub fn Scheduler.keep(edit self, job: Job, reason: Str, user: Int?) -> Text {
 
   claim every other: Job { other == job or is_unchanged(other, before, @journal.ledger) }
 
-  check_reason(reason)
+  reasons.check(reason)
   @check_submitted(job)
   if not @awaits_decision(job) { return "{job} has nothing new to keep\n" }
   @keep_all([job], reason, user)
@@ -600,7 +594,7 @@ pub fn Scheduler.keep_span(edit self, span: Span, reason: Str, user: Int?) -> Te
     }
   }
 
-  check_reason(reason)
+  reasons.check(reason)
   jobs = @jobs_in(span).filter(job => @awaits_decision(job))
   if jobs.is_empty() { return "there was no period to keep\n" }
   @keep_all(jobs, reason, user)
@@ -657,38 +651,6 @@ fn Scheduler.is_stale(self, job: Job) -> Bool {
   claim result == is_stale(job, @config, @journal.ledger)
 
   @standing(job) is :submitted_stale
-}
-
-fn check_reason(reason: Str) {
-  if reason.is_blank() { fail Refused { reason: "the reason can't be blank" } }
-  if reason.chars.any(is_line_break) { fail Refused { reason: "the reason has to be one line" } }
-}
-
-fn is_line_break(character: Char) -> Bool {
-  character is '\n'..='\r' | '\u{85}' | '\u{2028}' | '\u{2029}'
-}
-
-// Lists a report's obsolete runs for the periods that end before a date, in order.
-pub fn Scheduler.prunable_runs(self, report: Str, date: Date) -> List<RunId> {
-  claim fails == not (@config.reports.has(report) or @journal.ledger.has_runs_of(report))
-  claim if succeeds {
-    every run: RunId {
-      result.has(run) == is_prunable(run, report, date, @journal.ledger)
-    }
-  }
-
-  ledger = @journal.ledger
-  known.check_report(report, @config, ledger)
-  var runs = List<RunId>()
-  for job, _ in ledger.histories {
-    invariant every run: RunId {
-      runs.has(run) == (is_prunable(run, report, date, ledger) and not _rest.has(run.job))
-    }
-
-    if job.report == report and job.period.last_day() < date { runs += ledger.obsolete_runs(job) }
-  }
-
-  runs.sorted_by(run => (run.job.period.last_day(), run.number))
 }
 
 fn Scheduler.check_submitted(self, job: Job) {
