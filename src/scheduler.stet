@@ -12,6 +12,7 @@ import ./protocol { Refused }
 import ./queue { Queue }
 import ./reasons
 import ./revisions { Difference, Input, Source, Withdrawal }
+import ./staleness
 import ./status
 
 pub type Scheduler {
@@ -389,7 +390,7 @@ fn Scheduler.revise(edit self, event: Event, input: Input) -> Text {
   // A submitted result may have used these figures, though its period no longer needs them.
   is_correction = @journal.ledger.revisions.latest.has(input.source)
   submitted = if is_correction { @journal.ledger.submissions_using(input.source) } else { [] }
-  were_kept = Set.of(submitted.filter(job => status.is_kept(job, @config, @journal.ledger)))
+  were_kept = Set.of(submitted.filter(job => staleness.is_kept(job, @config, @journal.ledger)))
 
   spec before = @journal.ledger
   record(edit @journal, @config, event)
@@ -409,7 +410,9 @@ fn Scheduler.revise(edit self, event: Event, input: Input) -> Text {
   // A job that still lacks something can't run, and queuing it would make a backfill slow. But it
   // may have a run from before its needs changed, so the reply looks at them all.
   consider(edit @candidates, dependents.complete, @config)
-  status.made_stale(input, union(dependents.all, submitted), were_kept, @config, @journal.ledger)
+  affected = union(dependents.all, submitted)
+  stale = staleness.made_stale(input, affected, were_kept, @config, @journal.ledger)
+  status.stale_runs(stale, @journal.ledger)
 }
 
 // Only figures that have never arrived are checked. A result may have used any others, so their

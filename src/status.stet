@@ -2,9 +2,9 @@
 import printf
 import time { Date }
 import ./config { Config }
-import ./ledger { Act, Decision, Ledger, Run, Standing }
+import ./ledger { Act, Decision, Ledger, Run, RunId, Standing }
 import ./periods { Job }
-import ./revisions { Input, Revisions, Source }
+import ./revisions { Revisions, Source }
 
 // Lists the unfinished ones among these jobs.
 pub fn unfinished(jobs: [Job], config: Config, ledger: Ledger) -> Text {
@@ -19,44 +19,15 @@ pub fn unfinished(jobs: [Job], config: Config, ledger: Ledger) -> Text {
   if text.is_empty() { "nothing is unfinished\n" } else { text }
 }
 
-// Lists the runs that a new revision has made stale, given the jobs that it affects, and those
-// of them that were kept until it came.
-pub fn made_stale(
-  latest: Input,
-  affected: [Job],
-  were_kept: Set<Job>,
-  config: Config,
-  ledger: Ledger,
-) -> Text {
+// Lists the runs that a loader's request has made stale.
+pub fn stale_runs(runs: [RunId], ledger: Ledger) -> Text {
   var text = ""
-  for job in affected {
-    history = ledger.histories.get(job) else continue
-    number = history.result_number() else continue
-    if is_kept(job, config, ledger) { continue }
-
-    // After a withdrawal, a revision that a run used can be the latest again. That still ends a
-    // decision, which may have covered other differences too.
-    inputs = history.runs[number - 1].inputs
-    is_stale_again = were_kept.has(job) and is_outdated(inputs, config.needs(job), ledger.revisions)
-    if inputs.has(latest) and not is_stale_again { continue }
-
-    remark = if history.is_closed() { " (submitted, so restate or keep it)" } else { "" }
-    text += "  stale: {job} run {number}{remark}\n"
+  for run in runs {
+    remark = if ledger.is_closed(run.job) { " (submitted, so restate or keep it)" } else { "" }
+    text += "  stale: {run}{remark}\n"
   }
 
   text
-}
-
-pub fn is_kept(job: Job, config: Config, ledger: Ledger) -> Bool {
-  // Most jobs have no decision, and a long window's needs are slow to list.
-  ledger.histories.get(job)?.decision() is not none
-    and ledger.standing(job, config.needs(job)) is :submitted_kept
-}
-
-// Once a period no longer exists, only a correction brings its submission to anyone's notice.
-fn is_outdated(inputs: [Input], needs: [Source], revisions: Revisions) -> Bool {
-  if needs.is_empty() { return not revisions.are_latest(inputs) }
-  not revisions.are_latest_of(inputs, needs)
 }
 
 // Lists the differences that the decision which has just been made covers.
