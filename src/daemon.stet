@@ -94,7 +94,7 @@ fn Daemon.run(edit self, signals: sockets.SignalQueue) {
 
     while @server.next_call() is some(call) { @server.reply(call.client, @answer(call)) }
     while @runner.next_ending() is some(ending) { @finish(ending.run, ending.outcome) }
-    for run in @scheduler.superseded_runs() { @runner.stop(run) }
+    for run in @scheduler.runs_to_stop() { @runner.stop(run) }
   }
 }
 

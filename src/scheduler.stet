@@ -226,7 +226,7 @@ pub fn Scheduler.finish(edit self, job: Job, reported: Outcome) -> Outcome {
   history = @journal.ledger.histories.get(job) else panic("the job has been started")
   outcome: Outcome = if not history.last_run_counts() {
     :abandoned
-  } else if @is_superseded(job) {
+  } else if @will_be_discarded(job) {
     :superseded
   } else {
     reported
@@ -241,21 +241,23 @@ pub fn Scheduler.finish(edit self, job: Job, reported: Outcome) -> Outcome {
 }
 
 // Lists the runs that are still going, though their results can no longer count.
-pub fn Scheduler.superseded_runs(self) -> List<RunId> {
+pub fn Scheduler.runs_to_stop(self) -> List<RunId> {
   claim every run in result {
-    @journal.ledger.is_running(run.job) and @is_superseded(run.job)
+    @journal.ledger.is_running(run.job) and @will_be_discarded(run.job)
   }
 
   claim every job: Job {
-    if @journal.ledger.is_running(job) and @is_superseded(job) { result.any(run => run.job == job) }
+    if @journal.ledger.is_running(job) and @will_be_discarded(job) {
+      result.any(run => run.job == job)
+    }
   }
 
-  @running.filter(run => @is_superseded(run.job))
+  @running.filter(run => @will_be_discarded(run.job))
 }
 
-// Returns whether a running job's inputs have changed midway, its amendment has been closed, or its
-// period now needs other inputs.
-fn Scheduler.is_superseded(self, job: Job) -> Bool {
+// Returns whether a job's run can't count as things stand. It's abandoned if its amendment has been
+// closed, and superseded if its inputs have changed midway or its period now needs other ones.
+fn Scheduler.will_be_discarded(self, job: Job) -> Bool {
   claim @journal.ledger.histories.get(job) is some(history)
     and result
       == not (@journal.ledger.undisturbed.has(job)

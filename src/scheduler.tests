@@ -621,7 +621,7 @@ fn compare_with_model(room: Room, steps: [Step]) {
 
 fn expect_same_runs(edit scheduler: Scheduler, edit model: Model, room: Room) {
   expect start_all(edit scheduler, room.max_running) == model.start_all(room.max_running)
-  expect scheduler.superseded_runs().map(run => "{run.job}").sorted()
+  expect scheduler.runs_to_stop().map(run => "{run.job}").sorted()
     == model.running().filter(name => not model.has_latest(name)).sorted()
   expect_same_status(scheduler, model)
 }
