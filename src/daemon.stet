@@ -1,5 +1,4 @@
 // The event loop, which owns all of the state.
-import error
 import io
 import net { Reload }
 import sockets
@@ -18,6 +17,7 @@ import ./pruning
 import ./revisions { Input, Source, Withdrawal }
 import ./runner { Runner }
 import ./scheduler { Scheduler }
+import ./startup
 import ./traces
 
 type Daemon {
@@ -37,8 +37,8 @@ pub fn serve(home: Home, max_running: Int, signals: sockets.SignalQueue) {
   config = Config.load(home)
   time_zone = zone.local(system.time_zone())
 
-  _lock = lock(home)
-  journal = traces.open_journal(home, config)
+  _lock = startup.lock(home)
+  journal = startup.open_journal(home, config)
   var daemon = Daemon {
     home,
     scheduler: Scheduler.resume(config, journal),
@@ -56,22 +56,6 @@ pub fn serve(home: Home, max_running: Int, signals: sockets.SignalQueue) {
 
   // The next daemon records these runs as interrupted, just as it would after a crash.
   daemon.runner.stop_all()
-}
-
-// Brings back the submissions that an older journal lacks. No daemon may be serving, since it would
-// run those periods again first.
-pub fn recover(home: Home) {
-  config = Config.load(home)
-  _lock = lock(home)
-  traces.recover(home, config)
-}
-
-// The system releases the lock however this process ends, so it's never left stale. The wait is for
-// a daemon that has just been killed, and hasn't finished exiting.
-fn lock(home: Home) -> io.Lock {
-  io.lock(home.lock(), 3s) catch io.Error { reason: :busy, .. } {
-    fail error.other("another daemon is using {home.folder.display()}")
-  }
 }
 
 fn Daemon.run(edit self, signals: sockets.SignalQueue) {

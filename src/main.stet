@@ -15,17 +15,18 @@ import ./journal { Journal }
 import ./periods { Job, Period }
 import ./protocol { Announce, Keep, Prune, Request, Restate, Status, Submit, Withdraw }
 import ./pruning
+import ./recovery
 import ./revisions { Revision }
 import ./scheduler { Scheduler }
-import ./traces
+import ./startup
 
 // No event reaches the journal without meeting the scheduler's rules.
 claim never uses Journal.commit except [scheduler.record]
 
 // No journal is used without being compared with runs/, and no submission goes unmarked there.
-claim never uses Journal.open except [traces.open_journal, traces.recover]
+claim never uses Journal.open except [startup.open_journal, recovery.recover]
 claim never uses Scheduler.submit except [daemon.Daemon.submit]
-claim never uses scheduler.recover_submission except [traces.recover]
+claim never uses recovery.restore_submission except [recovery.recover]
 
 // Folders are only deleted by prune, and only as the folders of the runs that it chose.
 claim never uses io.remove_tree
@@ -74,7 +75,7 @@ const exit_no_answer: u8 = 3
 
 const answer_timeout = 5m
 
-fn serve(home: Home, jobs: Int) -> u8 {
+fn run_daemon(home: Home, jobs: Int) -> u8 {
   sockets.receive_signals([:term, :int], signals => daemon.serve(home, jobs, signals)) catch e {
     return io.report(exit_failed, "periods: {e}")
   }
@@ -82,8 +83,8 @@ fn serve(home: Home, jobs: Int) -> u8 {
   0
 }
 
-fn recover(home: Home) -> u8 {
-  daemon.recover(home) catch e { return io.report(exit_failed, "periods: {e}") }
+fn run_recovery(home: Home) -> u8 {
+  recovery.recover(home) catch e { return io.report(exit_failed, "periods: {e}") }
   0
 }
 
@@ -111,8 +112,8 @@ pub fn main() -> u8 {
   options = cli.read<Options>("periods") catch e { return cli.report(e) }
   home = Home.new(options.folder.path())
   match options.command {
-    :serve(ServeOptions { jobs }) => serve(home, jobs)
-    :recover => recover(home)
+    :serve(ServeOptions { jobs }) => run_daemon(home, jobs)
+    :recover => run_recovery(home)
     :announce(feed, date, revision) => ask(home, :announce(Announce { feed, date, revision }))
     :withdraw(feed, date, wrong, right) =>
       ask(home, :withdraw(Withdraw { feed, date, wrong, right }))

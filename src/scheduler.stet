@@ -51,7 +51,7 @@ spec fn is_stale(job: Job, config: Config, ledger: Ledger) -> Bool {
 
 // The rules for an event that depend on the reports and the calendar. `Ledger.allows` can't have
 // these, since it also judges old events as they're replayed, and those files may have changed.
-spec fn suits(event: Event, config: Config, ledger: Ledger) -> Bool {
+pub spec fn suits(event: Event, config: Config, ledger: Ledger) -> Bool {
   match event {
     :started(job, inputs) =>
       is_ready(job, config, ledger) and ledger.is_up_to_date(inputs, config.needs(job))
@@ -74,39 +74,12 @@ spec fn is_unchanged(job: Job, before: Ledger, after: Ledger) -> Bool {
 }
 
 // Every event is saved through here, as main.stet claims.
-fn record(edit journal: Journal, config: Config, take event: Event) {
+pub fn record(edit journal: Journal, config: Config, take event: Event) {
   proved require suits(event, config, journal.ledger)
   claim if succeeds { has_effect(old event, old journal.ledger, journal.ledger) }
   claim if fails { identical(journal.ledger, old journal.ledger) }
 
   journal.commit(event)
-}
-
-// Records a submission that the journal has lost, however stale it now is. Returns false if it
-// isn't lost, or can't be recovered.
-pub fn recover_submission(edit journal: Journal, config: Config, run: RunId) -> Bool {
-  spec before = old journal.ledger
-  claim if succeeds {
-    result
-      == (before.histories.get(run.job) is some(history)
-        and history.runs.size == run.number
-        and history.last().outcome is some(:succeeded)
-        and history.last_run_counts())
-  }
-
-  // The job then has no more runs, whatever the reports and the calendar say, and prune spares it.
-  claim if succeeds and result {
-    journal.ledger.has_submitted(run)
-      and journal.ledger.is_closed(run.job)
-      and has_effect(:recovered(run.job), before, journal.ledger)
-  } else {
-    identical(journal.ledger, before)
-  }
-
-  is_last = journal.ledger.histories.get(run.job)?.runs.size == run.number
-  if not (is_last and journal.ledger.allows(:recovered(run.job))) { return false }
-  record(edit journal, config, :recovered(run.job))
-  true
 }
 
 // Takes up where the last daemon left off.

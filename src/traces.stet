@@ -5,16 +5,14 @@ import io
 import system
 import ./config { Config, Name }
 import ./home { Home, submission_prefix }
-import ./journal { Journal }
 import ./known
 import ./ledger { Ledger, RunId }
 import ./periods { Job, Period }
-import ./scheduler
 
 // A run's folder, or the empty file beside it that marks it as submitted.
-type Trace = run(RunId) | submission(RunId)
+pub type Trace = run(RunId) | submission(RunId)
 
-Trace is Shown {
+pub Trace is Shown {
   fn text(self) -> Text {
     match self {
       :run(run) => "{run}"
@@ -30,63 +28,8 @@ fn is_recorded(trace: Trace, ledger: Ledger) -> Bool {
   }
 }
 
-// Fails, leaving runs/ as it was, if that shows anything which the journal lacks. Otherwise it
-// marks the submissions that a crash or an earlier version left unmarked.
-pub fn open_journal(home: Home, config: Config) -> Journal {
-  claim if succeeds {
-    any find_traces(_, _, _) returned found {
-      every trace in found {
-        match trace {
-          :run(run) => (result.ledger.histories.get(run.job)?.runs.size else 0) >= run.number
-          :submission(run) => {
-            result.ledger.histories.get(run.job) is some(history) and any act in history.acts {
-              act.kind is :submitted | :recovered and act.run == run.number
-            }
-          }
-        }
-      }
-    }
-  }
-
-  claim before mark_submitted(_, _, _) { check never failed }
-
-  journal = replay_journal(home, config)
-  check(find_traces(home, config, journal.ledger), journal.ledger)
-  mark_submitted(home, journal.ledger.submitted_runs(), journal.ledger)
-  journal
-}
-
-// Gives an older journal the submissions that are marked in runs/, where it can, and prints those.
-// Then it fails if the journal still lacks anything.
-pub fn recover(home: Home, config: Config) {
-  // Only a run that's marked as submitted becomes so.
-  claim before scheduler.recover_submission(_, _, run) {
-    any find_traces(_, _, _) returned found { found.has(:submission(run)) }
-  }
-
-  claim never uses Journal.commit except [scheduler.recover_submission]
-  claim never uses programs
-
-  var journal = replay_journal(home, config)
-  traces = find_traces(home, config, journal.ledger)
-  for trace in traces {
-    :submission(run) = trace else continue
-    if scheduler.recover_submission(edit journal, config, run) {
-      Console.print("recovered {trace}")
-    }
-  }
-
-  check(traces, journal.ledger)
-  Console.print("the journal has all that runs/ shows")
-}
-
-fn replay_journal(home: Home, config: Config) -> Journal {
-  // Opening would make an empty journal, which would be in the way of putting the real one back.
-  if not io.exists(home.journal()) { check(find_traces(home, config, Ledger.new()), Ledger.new()) }
-  Journal.open(home.journal())
-}
-
-fn check(traces: Set<Trace>, ledger: Ledger) {
+// Fails if the journal lacks any of these, and logs each one that it lacks.
+pub fn check_recorded(traces: Set<Trace>, ledger: Ledger) {
   claim succeeds == every trace in traces { is_recorded(trace, ledger) }
 
   lacking = traces.filter(trace => not is_recorded(trace, ledger))
@@ -124,8 +67,9 @@ pub fn is_forbidden_to_mark(home: Home, run: RunId) -> Bool {
   false
 }
 
-// Passes over whatever the daemon couldn't have made, such as lost+found or someone's notes.
-fn find_traces(home: Home, config: Config, ledger: Ledger) -> Set<Trace> {
+// Lists what runs/ shows. It passes over whatever the daemon couldn't have made, such as lost+found
+// or someone's notes.
+pub fn find(home: Home, config: Config, ledger: Ledger) -> Set<Trace> {
   var traces = Set<Trace>()
   for report in entries_of(home.runs()) {
     if Name.of(report.name) is none { continue }
