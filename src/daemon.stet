@@ -1,5 +1,4 @@
 // The event loop, which owns all of the state.
-import io
 import net { Reload }
 import sockets
 import system
@@ -9,7 +8,6 @@ import zone
 import ./config { Config }
 import ./control
 import ./home { Home }
-import ./journal { Journal }
 import ./ledger { Outcome, RunId }
 import ./periods { Job, Span }
 import ./protocol { Announce, Keep, Prune, Refused, Reply, Restate, Status, Submit, Withdraw }
@@ -18,7 +16,7 @@ import ./revisions { Input, Source, Withdrawal }
 import ./runner { Runner }
 import ./scheduler { Scheduler }
 import ./startup
-import ./traces
+import ./submitting
 
 type Daemon {
   home: Home,
@@ -134,7 +132,8 @@ fn Daemon.carry_out(edit self, call: control.Call) -> Text {
     :show(job) => @scheduler.show(job)
     :rerun(job) => @scheduler.rerun(job)
     :submit(Submit { report, period, run }) => {
-      @submit(RunId { job: Job { report, period }, number: run }, call.user)
+      id = RunId { job: Job { report, period }, number: run }
+      submitting.submit(@home, edit @scheduler, id, call.user)
     }
     :restate(Restate { report, period, through }) => {
       last = through else return @scheduler.restate(Job { report, period }, call.user)
@@ -150,52 +149,6 @@ fn Daemon.carry_out(edit self, call: control.Call) -> Text {
       "reloaded\n"
     }
   }
-}
-
-// If the disk fails before the mark is made, the daemon stops, and the next one makes it.
-fn Daemon.submit(edit self, run: RunId, user: Int?) -> Text {
-  claim if succeeds {
-    any traces.mark_submitted(_, marked, _) returned _ { marked.has(run) }
-  }
-
-  // Whatever becomes submitted has just been seen to have a result to send.
-  claim if @scheduler.journal.ledger.has_submitted(run)
-      and not (old @scheduler).journal.ledger.has_submitted(run) {
-    any io.stat(path) returned some(found) {
-      path.display() == @home.output_folder(run).display() and found.kind is :folder
-    }
-  }
-
-  // A refusal records nothing, and marks nothing.
-  claim if fails Refused(_) {
-    identical(@scheduler.journal.ledger, (old @scheduler).journal.ledger)
-      and Journal.commit never called
-      and traces.mark_submitted never called
-  }
-
-  if @scheduler.is_current_run(run) { check_files(@home, run) }
-  reply = @scheduler.submit(run, user)
-  traces.mark_submitted(@home, [run], @scheduler.journal.ledger)
-  reply
-}
-
-// Refuses a new submission for the state of runs/.
-fn check_files(home: Home, run: RunId) {
-  var problems = List<Text>()
-  if traces.is_forbidden_to_mark(home, run) {
-    problems.push("the daemon may not write to {home.job_folder(run.job).display()}")
-  }
-
-  if output_problem(home, run) is some(problem) { problems.push(problem) }
-  if problems.is_empty() { return }
-  fail Refused { reason: "{run} can't be submitted: {problems.join(", and ")}" }
-}
-
-fn output_problem(home: Home, run: RunId) -> Text? {
-  output = home.output_folder(run)
-  found = io.stat(output) catch e { return e.unquoted() }
-  if found?.kind is some(:folder) { return none }
-  "{output.display()} is gone, so `rerun` the period"
 }
 
 // If the files have a mistake, the daemon carries on with what it had.

@@ -19,13 +19,14 @@ import ./recovery
 import ./revisions { Revision }
 import ./scheduler { Scheduler }
 import ./startup
+import ./submitting
 
 // No event reaches the journal without meeting the scheduler's rules.
 claim never uses Journal.commit except [scheduler.record]
 
 // No journal is used without being compared with runs/, and no submission goes unmarked there.
 claim never uses Journal.open except [startup.open_journal, recovery.recover]
-claim never uses Scheduler.submit except [daemon.Daemon.submit]
+claim never uses Scheduler.submit except [submitting.submit]
 claim never uses recovery.restore_submission except [recovery.recover]
 
 // Folders are only deleted by prune, and only as the folders of the runs that it chose.

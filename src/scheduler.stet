@@ -40,6 +40,10 @@ spec fn is_current(job: Job, config: Config, ledger: Ledger) -> Bool {
   config.needs(job) returns _ and ledger.has_current_result(job, config.needs(job))
 }
 
+pub spec fn is_current_run(run: RunId, config: Config, ledger: Ledger) -> Bool {
+  is_current(run.job, config, ledger) and ledger.histories.get(run.job)?.runs.size == run.number
+}
+
 // The job is "submitted, but stale".
 spec fn is_stale(job: Job, config: Config, ledger: Ledger) -> Bool {
   config.needs(job) returns _
@@ -445,28 +449,16 @@ pub fn Scheduler.rerun(edit self, job: Job) -> Text {
   "{job} will run again\n"
 }
 
-pub fn Scheduler.is_current_run(self, run: RunId) -> Bool {
-  @standing(run.job) is :current and @journal.ledger.histories[run.job].runs.size == run.number
-}
+pub type Submission = new | repeat
 
-// Marks a job's current result as submitted. The caller names the run that they looked at, so that
-// a rerun that has finished since isn't submitted in its place.
-pub fn Scheduler.submit(edit self, run: RunId, user: Int?) -> Text {
-  // What's acknowledged as submitted is the run that was named, and that was current at the time.
-  claim if succeeds {
-    @journal.ledger.has_submitted(run)
-      and ((old @journal.ledger).has_submitted(run)
-        or (is_current(run.job, @config, old @journal.ledger)
-          and (old @journal.ledger).histories.get(run.job)?.runs.size == run.number))
-  }
+// Refuses a run that's neither current nor already submitted. The caller names the run that they
+// looked at, so that a rerun that has finished since isn't submitted in its place.
+pub fn Scheduler.check_submission(self, run: RunId) -> Submission {
+  claim succeeds
+    == (@journal.ledger.has_submitted(run) or is_current_run(run, @config, @journal.ledger))
+  claim if succeeds { (result is :repeat) == @journal.ledger.has_submitted(run) }
 
-  // A current run is never refused.
-  claim if is_current(run.job, @config, old @journal.ledger)
-      and (old @journal.ledger).histories.get(run.job)?.runs.size == run.number {
-    never (fails Refused)
-  }
-
-  if @journal.ledger.has_submitted(run) { return "{run} was already submitted\n" }
+  if @journal.ledger.has_submitted(run) { return :repeat }
   job = run.job
   known.check_job(job, @config, @journal.ledger)
   standing = @standing(job)
@@ -482,8 +474,15 @@ pub fn Scheduler.submit(edit self, run: RunId, user: Int?) -> Text {
     }
   }
 
-  record(edit @journal, @config, :submitted(job, user))
-  "submitted {run}\n"
+  :new
+}
+
+// Records a submission that `check_submission` has found to be new.
+pub fn Scheduler.submit(edit self, run: RunId, user: Int?) {
+  proved require is_current_run(run, @config, @journal.ledger)
+  claim if succeeds { @journal.ledger.has_submitted(run) }
+
+  record(edit @journal, @config, :submitted(run.job, user))
 }
 
 // Opens an amendment to a submitted job, which then runs as if it had never run.

@@ -335,8 +335,10 @@ fn submit(name: Str, number: Int, edit scheduler: Scheduler, edit model: Model) 
     job = ModelJob { ..job, is_closed: true, is_set_aside: true, kept_at: none }
   }
 
-  expect is_accepted(() => scheduler.submit(RunId { job: job_named(name), number }, none))
-    == job.submissions.any(run => run.number == number)
+  id = RunId { job: job_named(name), number }
+  submission: Submission? = scheduler.check_submission(id) catch Refused(_) { none }
+  if submission is some(:new) { scheduler.submit(id, none) }
+  expect (submission is not none) == job.submissions.any(run => run.number == number)
 }
 
 // Returns the job of the same report for that day, or for its month if this one is a month's.

@@ -52,21 +52,6 @@ pub fn mark_submitted(home: Home, runs: [RunId], ledger: Ledger) {
   io.sync_all(runs.map(run => home.job_folder(run.job)))
 }
 
-data GaveUp {}
-
-// Finds out by beginning to save the mark, which leaves nothing behind. A disk that's full or
-// failing doesn't count.
-pub fn is_forbidden_to_mark(home: Home, run: RunId) -> Bool {
-  {
-    _ = io.list_names(home.job_folder(run.job))  // A folder has to be readable to be synced.
-    io.save_with(home.submission_mark(run), _ => fail GaveUp {}) catch GaveUp(_) {}
-  } catch e {
-    return e.reason is :denied | :read_only
-  }
-
-  false
-}
-
 // Lists what runs/ shows. It passes over whatever the daemon couldn't have made, such as lost+found
 // or someone's notes.
 pub fn find(home: Home, config: Config, ledger: Ledger) -> Set<Trace> {
