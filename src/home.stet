@@ -19,8 +19,10 @@ pub fn Home.job_folder(self, job: Job) -> Path {
   "{@report_folder(job.report)}/{period}"
 }
 
+pub const output_name = "output"
+
 pub fn Home.run_folder(self, run: RunId) -> Path { "{@job_folder(run.job)}/{run.number}" }
-pub fn Home.output_folder(self, run: RunId) -> Path { "{@run_folder(run)}/output" }
+pub fn Home.output_folder(self, run: RunId) -> Path { "{@run_folder(run)}/{output_name}" }
 
 // Where a run's folder is, within runs/.
 pub fn run_path(run: RunId) -> Text { "{run.job.report}/{run.job.period}/{run.number}" }

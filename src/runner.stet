@@ -3,10 +3,9 @@ import children { Children }
 import exec
 import file_details
 import io
-import system
 import time
 import ./config { Report }
-import ./home { Home }
+import ./home { Home, output_name }
 import ./ledger { Outcome, RunId }
 import ./revisions { Input }
 
@@ -41,8 +40,9 @@ pub fn Runner.start(edit self, run: RunId, report: Report, inputs: [Input], amen
   }
 
   folder = @home.run_folder(run)
-  make_run_folder(@home.job_folder(run.job), folder, inputs)
+  make_run_folder(@home, run, inputs)
 
+  // The command runs in another folder, so it needs absolute paths.
   absolute = io.real_path(folder)
   var options = exec.Start {
     folder: @home.folder,
@@ -54,14 +54,15 @@ pub fn Runner.start(edit self, run: RunId, report: Report, inputs: [Input], amen
       exec.Variable { name: "PERIODS_REPORT", value: run.job.report },
       exec.Variable { name: "PERIODS_PERIOD", value: "{run.job.period}" },
       exec.Variable { name: "PERIODS_INPUTS", value: "{absolute}/inputs.csv" },
-      exec.Variable { name: "PERIODS_OUTPUT", value: "{absolute}/output" },
+      exec.Variable { name: "PERIODS_OUTPUT", value: "{absolute}/{output_name}" },
     ],
   }
 
   if amends is some(number) {
     // That run's own folder may have been archived, and the command may not need it.
     parent = io.real_path(@home.job_folder(run.job))
-    options.env.push(exec.Variable { name: "PERIODS_AMENDS", value: "{parent}/{number}/output" })
+    amended = "{parent}/{number}/{output_name}"
+    options.env.push(exec.Variable { name: "PERIODS_AMENDS", value: amended })
   } else {
     options.settings.push(exec.unset("PERIODS_AMENDS"))  // The daemon may have inherited one.
   }
@@ -74,10 +75,11 @@ pub fn Runner.start(edit self, run: RunId, report: Report, inputs: [Input], amen
 }
 
 // Fails if the folder exists, since whoever put it there may have restored a submitted result.
-fn make_run_folder(parent: Path, folder: Path, inputs: [Input]) {
-  io.make_folders(parent)
+fn make_run_folder(home: Home, run: RunId, inputs: [Input]) {
+  folder = home.run_folder(run)
+  io.make_folders(home.job_folder(run.job))
   file_details.make_folder(folder, 0o777)
-  file_details.make_folder("{folder}/output", 0o777)
+  file_details.make_folder(home.output_folder(run), 0o777)
 
   var csv = "feed,date,revision\n"
   for index, input in inputs {
