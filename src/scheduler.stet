@@ -1,5 +1,7 @@
 // Decides what each request does, and which job runs next. It saves to the journal, and knows
 // nothing of sockets or processes.
+part scheduler/runs, scheduler/announcements
+
 import time { Date }
 import ./config { Config }
 import ./journal { Journal }
@@ -137,277 +139,6 @@ fn consider(edit candidates: Queue, jobs: [Job], config: Config) {
   for job in jobs { candidates.add(job) }
 }
 
-// `amends` is the number of the job's last submitted run, if it has one.
-pub data NewRun { id: RunId, inputs: List<Input>, amends: Int? }
-
-// Records the start of the next run, if there's one to start and room for it.
-pub fn Scheduler.start_next(edit self, max_running: Int) -> NewRun? {
-  // A run starts with the latest revision of all that its job needs, and that's what is recorded.
-  claim if succeeds and result is some(run) {
-    run.inputs.size > 0
-      and @journal.ledger.is_up_to_date(run.inputs, @config.needs(run.id.job))
-      and @journal.ledger.histories.get(run.id.job) is some(history)
-      and history.runs.size == run.id.number
-      and history.last().inputs == run.inputs
-      and not history.is_closed()
-      and history.submitted_number() == run.amends
-  }
-
-  // Only a job that's ready starts, and no older one is passed over.
-  claim if succeeds and result is some(run) {
-    is_ready(run.id.job, @config, old @journal.ledger)
-      and @running.size <= max_running
-      and every job: Job {
-        if is_ready(job, @config, old @journal.ledger) {
-          run.id.job.period.last_day() <= job.period.last_day()
-        }
-      }
-  }
-
-  // If there's room, a job that's ready does start.
-  claim if succeeds and result is none and @running.size < max_running {
-    every job: Job { not is_ready(job, @config, @journal.ledger) }
-  }
-
-  while @running.size < max_running and @candidates.first() is some(job) {
-    needs = @config.needs(job)
-    if @journal.ledger.standing(job, needs) is not :ready {
-      @candidates.remove(job)
-      continue
-    }
-
-    inputs = @journal.ledger.revisions.inputs_for(needs)
-    record(edit @journal, @config, :started(job, inputs))
-    @candidates.remove(job)
-    history = @journal.ledger.histories[job]
-    id = RunId { job, number: history.runs.size }
-    @running.push(id)
-    return NewRun { id, inputs, amends: history.submitted_number() }
-  }
-
-  none
-}
-
-// Records the end of a job's run, and returns the outcome that counts.
-pub fn Scheduler.finish(edit self, job: Job, reported: Outcome) -> Outcome {
-  // The job is then current just if its command succeeded, and its inputs are the right ones and
-  // haven't changed since it began.
-  claim if succeeds and (old @journal.ledger).histories.get(job) is some(earlier) {
-    is_current(job, @config, @journal.ledger)
-      == (reported is :succeeded
-        and (old @journal.ledger).undisturbed.has(job)
-        and earlier.last().inputs.size > 0
-        and (old @journal.ledger).is_up_to_date(earlier.last().inputs, @config.needs(job)))
-  }
-
-  history = @journal.ledger.histories.get(job) else panic("the job has been started")
-  outcome: Outcome = if not history.last_run_counts() {
-    :abandoned
-  } else if @will_be_discarded(job) {
-    :superseded
-  } else {
-    reported
-  }
-
-  record(edit @journal, @config, :ended(job, outcome))
-  @running.retain(run => run.job != job)
-
-  // If a reload has changed the report's cadence, this job would displace a real candidate.
-  if not @config.needs(job).is_empty() { consider(edit @candidates, [job], @config) }
-  outcome
-}
-
-// Lists the runs that are still going, though their results can no longer count.
-pub fn Scheduler.runs_to_stop(self) -> List<RunId> {
-  claim every run in result {
-    @journal.ledger.is_running(run.job) and @will_be_discarded(run.job)
-  }
-
-  claim every job: Job {
-    if @journal.ledger.is_running(job) and @will_be_discarded(job) {
-      result.any(run => run.job == job)
-    }
-  }
-
-  @running.filter(run => @will_be_discarded(run.job))
-}
-
-// Returns whether a job's run can't count as things stand. It's abandoned if its amendment has been
-// closed, and superseded if its inputs have changed midway or its period now needs other ones.
-fn Scheduler.will_be_discarded(self, job: Job) -> Bool {
-  claim @journal.ledger.histories.get(job) is some(history)
-    and result
-      == not (@journal.ledger.undisturbed.has(job)
-        and @journal.ledger.is_up_to_date(history.last().inputs, @config.needs(job)))
-
-  ledger = @journal.ledger
-  history = ledger.histories.get(job) else panic("the job has been started")
-  not ledger.undisturbed.has(job)
-    or not ledger.revisions.are_latest_of(history.last().inputs, @config.needs(job))
-}
-
-// Returns what to tell the loader.
-pub fn Scheduler.announce(edit self, input: Input, today: Date) -> Text {
-  // A correction makes ready each current result that covers its feed and date.
-  claim if succeeds
-      and (old @journal.ledger).revisions.latest.get(input.source) is some(previous)
-      and input.revision > previous {
-    every job: Job {
-      if @config.depends_on(job, input.source) and is_current(job, @config, old @journal.ledger) {
-        is_ready(job, @config, @journal.ledger)
-      }
-    }
-  }
-
-  // It makes no other job ready, and a repeated or older revision changes nothing at all.
-  claim every job: Job {
-    @config.depends_on(job, input.source)
-      or is_ready(job, @config, @journal.ledger) == is_ready(job, @config, old @journal.ledger)
-  }
-
-  claim if (old @journal.ledger).revisions.latest.get(input.source) is some(previous)
-      and input.revision <= previous {
-    identical(self, old self)
-  }
-
-  // It takes as long to look at a candidate as to list its inputs. So in whatever order figures
-  // arrive, they only make a candidate of a job that has them all.
-  claim every job: Job {
-    if @candidates.has(job) and not (old @candidates).has(job) {
-      @config.is_complete(job, @journal.ledger.revisions)
-    }
-  }
-
-  // What's acknowledged has been recorded, unless a later revision has.
-  claim if succeeds {
-    @journal.ledger.revisions.latest.get(input.source) is some(latest) and latest >= input.revision
-  }
-
-  // A new revision is recorded just as it was announced, and nothing else is.
-  claim if succeeds and (old @journal.ledger).revisions.is_new(input) {
-    has_effect(:announced(input), old @journal.ledger, @journal.ledger)
-  }
-
-  // A withdrawn revision is always refused.
-  spec is_withdrawn = (old @journal.ledger).revisions.withdrawn.has(input)
-  claim if is_withdrawn { (fails Refused) and identical(self, old self) }
-
-  // Otherwise figures that a report needs are never refused, once their day has come.
-  claim every job: Job {
-    if @config.depends_on(job, input.source) and input.source.date <= today and not is_withdrawn {
-      never (fails Refused)
-    }
-  }
-
-  // Nor is a correction, whatever the calendar, the reports and the clock now say.
-  claim if (old @journal.ledger).revisions.latest.has(input.source) and not is_withdrawn {
-    never (fails Refused)
-  }
-
-  revisions = @journal.ledger.revisions
-  if not revisions.latest.has(input.source) { @check_first_arrival(input.source, today) }
-  if revisions.withdrawn.has(input) { fail Refused { reason: "{input} was withdrawn" } }
-  if not revisions.is_new(input) {
-    return "ignored {input}: already have revision {revisions.latest[input.source]}\n"
-  }
-
-  "recorded {input}\n" + @revise(:announced(input), input)
-}
-
-// Returns what to tell the loader.
-pub fn Scheduler.withdraw(edit self, withdrawal: Withdrawal) -> Text {
-  spec before = old @journal.ledger
-  spec is_repeat = before.revisions.withdrawn.get(withdrawal.wrong_input()) == withdrawal.right
-  spec is_valid = before.revisions.latest.get(withdrawal.source) == withdrawal.wrong
-    and withdrawal.right < withdrawal.wrong
-    and not before.revisions.withdrawn.has(withdrawal.right_input())
-
-  claim (fails Refused) == not (is_valid or is_repeat)
-  claim if not is_valid { identical(self, old self) }
-  claim if is_repeat { succeeds and identical(self, old self) }
-  claim if is_valid and succeeds { has_effect(:withdrawn(withdrawal), before, @journal.ledger) }
-
-  // Like a correction, it makes ready each current result that covers its feed and date.
-  claim if is_valid and succeeds {
-    every job: Job {
-      if @config.depends_on(job, withdrawal.source) and is_current(job, @config, before) {
-        is_ready(job, @config, @journal.ledger)
-      }
-    }
-  }
-
-  claim every job: Job {
-    @config.depends_on(job, withdrawal.source)
-      or is_ready(job, @config, @journal.ledger) == is_ready(job, @config, before)
-  }
-
-  (wrong, right) = (withdrawal.wrong_input(), withdrawal.right_input())
-  revisions = @journal.ledger.revisions
-  if revisions.withdrawn.get(wrong) == right.revision { return "{wrong} was already withdrawn\n" }
-  if revisions.objection_to(withdrawal) is some(objection) {
-    reason = match objection {
-      :not_announced => "{wrong.source} hasn't been announced"
-      :not_latest(latest) =>
-        "the latest revision of {wrong.source} is {latest}, not {wrong.revision}"
-      :not_lower => "revision {right.revision} isn't lower than {wrong.revision}"
-      :right_was_withdrawn => "{right} was withdrawn"
-    }
-
-    fail Refused { reason }
-  }
-
-  "withdrew {wrong}: the latest is now revision {right.revision}\n"
-    + @revise(:withdrawn(withdrawal), right)
-}
-
-// Records an event that makes `input` the latest revision, and lists the runs that it makes stale.
-fn Scheduler.revise(edit self, event: Event, input: Input) -> Text {
-  proved require event == :announced(input)
-    or (event is :withdrawn(withdrawal) and withdrawal.right_input() == input)
-  proved require @journal.ledger.revisions.latest.get(input.source) != input.revision
-
-  // A submitted result may have used these figures, though its period no longer needs them.
-  is_correction = @journal.ledger.revisions.latest.has(input.source)
-  submitted = if is_correction { @journal.ledger.submissions_using(input.source) } else { [] }
-  were_kept = Set.of(submitted.filter(job => staleness.is_kept(job, @config, @journal.ledger)))
-
-  spec before = @journal.ledger
-  record(edit @journal, @config, event)
-
-  // Each current result that needs these figures used another revision of them.
-  prove every job: Job {
-    if @config.depends_on(job, input.source) and is_current(job, @config, before) {
-      is_ready(job, @config, @journal.ledger)
-    }
-  } by {
-    corrected_results_are_ready(job, @config, input, before, @journal.ledger)
-  }
-
-  last_date = @journal.ledger.revisions.last_date else panic("these figures have arrived")
-  dependents = @config.dependents(input.source, last_date, @journal.ledger.revisions)
-
-  // A job that still lacks something can't run, and queuing it would make a backfill slow. But it
-  // may have a run from before its needs changed, so the reply looks at them all.
-  consider(edit @candidates, dependents.complete, @config)
-  affected = union(dependents.all, submitted)
-  stale = staleness.made_stale(input, affected, were_kept, @config, @journal.ledger)
-  status.stale_runs(stale, @journal.ledger)
-}
-
-// Only figures that have never arrived are checked. A result may have used any others, so their
-// corrections matter even while no report needs them.
-fn Scheduler.check_first_arrival(self, source: Source, today: Date) {
-  (feed, date) = (source.feed, source.date)
-  if not @config.has_feed(feed) { fail Refused { reason: "no report uses the feed {feed}" } }
-  if not @config.calendar.is_business_day(date) {
-    fail Refused { reason: "{date} isn't a business day" }
-  }
-
-  // If a mistyped date were kept, that day's real figures would be taken for a repeat. Tomorrow is
-  // allowed, for a loader in a time zone to the east.
-  if time.days_between(today, date) > 1 { fail Refused { reason: "{date} is in the future" } }
-}
-
 // Lists the unfinished jobs of one report or of all, leaving out periods that ended before `since`.
 pub fn Scheduler.status(self, report: Text?, since: Date?, today: Date) -> Text {
   ledger = @journal.ledger
@@ -430,23 +161,6 @@ fn union(jobs: [Job], more: [Job]) -> List<Job> { Set.of(jobs + more).keys() }
 pub fn Scheduler.show(self, job: Job) -> Text {
   known.check_job(job, @config, @journal.ledger)
   status.history(job, @config, @journal.ledger)
-}
-
-// Gives a job another run with the same inputs, as after its command has been mended.
-pub fn Scheduler.rerun(edit self, job: Job) -> Text {
-  claim if succeeds { is_ready(job, @config, @journal.ledger) }
-
-  known.check_job(job, @config, @journal.ledger)
-  standing = @standing(job)
-  if standing is not :failed | :current {
-    fail Refused {
-      reason: "{job} can't be rerun: it's {status.label(job, standing, @journal.ledger)}",
-    }
-  }
-
-  record(edit @journal, @config, :rerun_requested(job))
-  consider(edit @candidates, [job], @config)
-  "{job} will run again\n"
 }
 
 pub type Submission = new | repeat
