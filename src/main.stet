@@ -24,6 +24,19 @@ import ./submitting
 // No event reaches the journal without meeting the scheduler's rules.
 claim never uses Journal.commit except [scheduler.record]
 
+// Only the scheduler and recovery record events.
+claim never uses scheduler.record except [
+  Scheduler.resume,
+  Scheduler.start_next,
+  Scheduler.finish,
+  Scheduler.rerun,
+  Scheduler.revise,
+  Scheduler.submit,
+  Scheduler.restate_all,
+  Scheduler.keep_all,
+  recovery.restore_submission,
+]
+
 // No journal is used without being compared with runs/, and no submission goes unmarked there.
 claim never uses Journal.open except [startup.open_journal, recovery.recover]
 claim never uses Scheduler.submit except [submitting.submit]

@@ -34,7 +34,6 @@ pub fn open_journal(home: Home, config: Config) -> Journal {
   }
 
   claim before traces.mark_submitted(_, _, _) { traces.check_recorded never failed }
-  claim never uses Journal.commit
 
   journal = replay_journal(home, config)
   traces.check_recorded(traces.find(home, config, journal.ledger), journal.ledger)
