@@ -246,11 +246,17 @@ pub fn Ledger.has_submitted(self, run: RunId) -> Bool {
 pub fn Ledger.submitted_runs(self) -> List<RunId> {
   claim every run: RunId { result.has(run) == @has_submitted(run) }
 
-  @histories.keys().flat_map(job => {
-    @histories[job].acts
-      .filter(act => act.is_submission())
-      .map(act => RunId { job, number: act.run })
-  })
+  var runs = List<RunId>()
+  for job, history in @histories {
+    invariant every run: RunId {
+      runs.has(run) == (@has_submitted(run) and not _rest.has(run.job))
+    }
+
+    submissions = history.acts.filter(act => act.is_submission())
+    runs += submissions.map(act => RunId { job, number: act.run })
+  }
+
+  runs
 }
 
 // Lists the runs that came before a job's last, apart from any that were submitted.
