@@ -122,6 +122,7 @@ fn ask(home: Home, request: Request, refusal_is_list: Bool = false) -> u8 {
   }
 }
 
+// It's pub so that the tests in scenes/ can run it.
 pub fn main() -> u8 {
   options = cli.read<Options>("periods") catch e { return cli.report(e) }
   home = Home.new(options.folder.path())
